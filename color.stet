@@ -19,6 +19,11 @@ pub const black = Pixel { red: 0, green: 0, blue: 0 }
 
 pub fn Color.is_opaque(self) -> Bool { @alpha == 255 }
 
+pub fn Color.squared_distance(self, other: Color) -> Int {
+  (red, green, blue) = (Int(@red) - other.red, Int(@green) - other.green, Int(@blue) - other.blue)
+  red * red + green * green + blue * blue
+}
+
 // Paints this color on a pixel. Like a browser, it blends the encoded values and rounds each layer.
 pub fn Color.over(self, below: Pixel) -> Pixel {
   Pixel {

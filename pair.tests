@@ -34,3 +34,9 @@ test "layers are flattened from the nearest opaque one upward" {
   flat = on(0, 1).contrast([rgb(0x666666), rgb(0xcccccc)], wcag_weights)
   expect layered.contrast(palette, wcag_weights) == flat
 }
+
+test "clear and covered backgrounds aren't visible" {
+  palette = [rgb(0x000000), rgb(0x111111, 0), rgb(0x222222, 1), rgb(0x333333), rgb(0x444444)]
+  layered = Pair { text: 0, backgrounds: [1, 2, 3, 4], min_ratio: 4.5 }
+  expect layered.visible(palette).backgrounds == [2, 3]
+}

@@ -1,0 +1,222 @@
+// The state of a search: which shades each color may still become. A board rules out shades that
+// can't be part of any repair, and can undo what it has done.
+//
+// A later shade is never darker, so the first and last shades that are left bound every brightness
+// that a pair can have. Those bounds are exact when each of its colors has one shade left.
+
+import ./color { Color, Weights, ratio }
+import ./pair { Pair }
+
+// Positions in a color's list of shades. Both ends are included.
+pub data Span { low: Size, high: Size } where low <= high
+
+// Whether a pair's text is to be lighter or darker than its background.
+pub type Side = either | lighter | darker
+
+// One thing that a search may suppose.
+pub type Choice = span(color: Size, span: Span) | side(pair: Size, side: Side)
+
+pub type Board {
+  weights: Weights,
+  shades: [List<Color>],
+  // Where each color as it was given is among its shades.
+  homes: List<Size>,
+  pub readonly pairs: List<Pair>,
+  // For each pair, the colors in it that can change.
+  pub readonly colors_of: List<List<Size>>,
+  // For each color that can change, the pairs with it that are enforced.
+  pub readonly pairs_of: List<List<Size>>,
+
+  pub readonly spans: List<Span>,
+  pub readonly sides: List<Side>,
+  // These three palettes follow the spans. The last has the shades nearest to the given colors.
+  darkest: List<Color>,
+  lightest: List<Color>,
+  nearest: List<Color>,
+  // The squared distance from `nearest` to the given palette. No repair within the spans is nearer.
+  pub readonly distance: Int = 0,
+
+  // The choices that would undo what has been supposed and inferred, oldest first.
+  trail: List<Choice> = [],
+  // The pairs to look at again, because one of their colors has lost shades.
+  pending: Deque<Size> = Deque(),
+  is_pending: List<Bool>,
+
+  // How much work has been done. A step is about as much as flattening one pair of opaque colors.
+  pub steps: Int = 0,
+}
+
+// Starts with each color held to the shade that it has, and with no pair enforced.
+pub fn Board.new(
+  palette: [Color],
+  shades: [List<Color>],
+  pairs: [Pair],
+  weights: Weights,
+) -> Board {
+  homes = List.filled_by(palette.size, color => {
+    Size(shades[color].find(palette[color]) else panic("a color is one of its own shades"))
+  })
+
+  // An unseen layer would be searched for nothing.
+  visible = pairs.map(pair => pair.visible(palette))
+  Board {
+    weights,
+    shades,
+    spans: homes.map(home => Span { low: home, high: home }),
+    homes,
+    colors_of: visible.map(pair => changeable_colors(pair, shades)),
+    pairs: visible,
+    pairs_of: List.filled(palette.size, List<Size>()),
+    sides: List.filled(pairs.size, Side.either),
+    darkest: palette,
+    lightest: palette,
+    nearest: palette,
+    is_pending: List.filled(pairs.size, false),
+  }
+}
+
+fn changeable_colors(pair: Pair, shades: [List<Color>]) -> List<Size> {
+  var colors = Set.of([pair.text])
+  colors.extend(pair.backgrounds)
+  colors.keys().filter(color => shades[color].size > 1)
+}
+
+pub fn Board.enforce(edit self, pair: Size) {
+  for color in @colors_of[pair] { @pairs_of[color].push(pair) }
+}
+
+// Returns the position of the shade that's nearest to the given color, of those that are left.
+pub fn Board.nearest_shade(self, color: Size) -> Size {
+  @homes[color].clamp(@spans[color].low, @spans[color].high)
+}
+
+// Tests a pair on the nearest shades.
+pub fn Board.passes(edit self, pair: Size) -> Bool {
+  @steps += @pairs[pair].backgrounds.size
+  @pairs[pair].passes(@nearest, @weights)
+}
+
+// Lets a color be any of its shades. This and `hold` are for use between searches.
+pub fn Board.release(edit self, color: Size) {
+  @set_span(color, Span { low: 0, high: @shades[color].size - 1 })
+}
+
+pub fn Board.hold(edit self, color: Size, shade: Size) {
+  @set_span(color, Span { low: shade, high: shade })
+}
+
+// Returns a point for `undo` to go back to.
+pub fn Board.mark(self) -> Size { @trail.size }
+
+pub fn Board.undo(edit self, mark: Size) {
+  while @trail.size > mark and @trail.pop() is some(choice) {
+    match choice {
+      :span(color, span) => @set_span(color, span)
+      :side(pair, side) => @sides[pair] = side
+    }
+  }
+}
+
+// Makes a choice, which the next `narrow` draws the consequences of.
+pub fn Board.suppose(edit self, choice: Choice) {
+  match choice {
+    :span(color, span) => {
+      @trail.push(:span(color, @spans[color]))
+      @set_span(color, span)
+      @steps += @pairs_of[color].size
+      for at in 0..@pairs_of[color].size { @review(@pairs_of[color][at]) }
+    }
+    :side(pair, side) => {
+      @trail.push(:side(pair, @sides[pair]))
+      @sides[pair] = side
+      @review(pair)
+    }
+  }
+}
+
+// Has the next `narrow` look at a pair.
+pub fn Board.review(edit self, pair: Size) {
+  if not @is_pending[pair] { @pending.push_back(pair) }
+  @is_pending[pair] = true
+}
+
+// Rules out shades until every pair could pass at both ends of each of its spans. Returns false if
+// some pair can't pass, and also if `steps` goes past `last_step`.
+pub fn Board.narrow(edit self, last_step: Int) -> Bool {
+  var is_possible = true
+  while @pending.pop_front() is some(pair) {
+    @is_pending[pair] = false
+    is_possible = is_possible and @steps <= last_step and @narrow_pair(pair, last_step)
+  }
+
+  is_possible
+}
+
+fn Board.narrow_pair(edit self, pair: Size, last_step: Int) -> Bool {
+  if not @could_pass(pair) { return false }
+
+  for at in 0..@colors_of[pair].size {
+    color = @colors_of[pair][at]
+    span = @spans[color]
+    if span.low == span.high { continue }
+    if @steps > last_step { return false }
+
+    low = @first_possible(pair, color, span.low, span.high) else return false
+    high = @first_possible(pair, color, span.high, low) else return false
+    if low != span.low or high != span.high { @suppose(:span(color, Span { low, high })) }
+  }
+
+  true
+}
+
+// Returns the first of a color's shades with which the pair could pass, going up or down from
+// `from` to `to`. It skips ever longer runs of shades that fail as a whole.
+fn Board.first_possible(edit self, pair: Size, color: Size, from: Size, to: Size) -> Size? {
+  direction = if from <= to { 1 } else { -1 }
+  var start: Int = from, left = (to - from).abs() + 1, run = 1
+  while left > 0 {
+    run = min(run, left)
+    end = start + direction * (run - 1)
+    if not @could_pass_within(pair, color, Span { low: min(start, end), high: max(start, end) }) {
+      (start, left, run) = (end + direction, left - run, run * 2)
+    } else if run > 1 {
+      run /= 2
+    } else {
+      return start
+    }
+  }
+
+  none
+}
+
+fn Board.could_pass_within(edit self, pair: Size, color: Size, span: Span) -> Bool {
+  @set_bounds(color, span)
+  could_pass = @could_pass(pair)
+  @set_bounds(color, @spans[color])
+  could_pass
+}
+
+// If this is false, no choice within the spans passes.
+fn Board.could_pass(edit self, pair: Size) -> Bool {
+  @steps += 2 * @pairs[pair].backgrounds.size
+
+  least = @pairs[pair].brightness(@darkest, @weights)
+  most = @pairs[pair].brightness(@lightest, @weights)
+  needed = @pairs[pair].min_ratio
+  (@sides[pair] != :darker and ratio(most.text, least.background) >= needed)
+    or (@sides[pair] != :lighter and ratio(most.background, least.text) >= needed)
+}
+
+fn Board.set_span(edit self, color: Size, span: Span) {
+  given = @shades[color][@homes[color]]
+  @distance -= given.squared_distance(@nearest[color])
+  @spans[color] = span
+  @set_bounds(color, span)
+  @nearest[color] = @shades[color][@nearest_shade(color)]
+  @distance += given.squared_distance(@nearest[color])
+}
+
+fn Board.set_bounds(edit self, color: Size, span: Span) {
+  @darkest[color] = @shades[color][span.low]
+  @lightest[color] = @shades[color][span.high]
+}
