@@ -32,7 +32,7 @@ pub type Board {
   // These three palettes follow the spans. The last has the shades nearest to the given colors.
   darkest: List<Color>,
   lightest: List<Color>,
-  nearest: List<Color>,
+  pub readonly nearest: List<Color>,
   // The squared distance from `nearest` to the given palette. No repair within the spans is nearer.
   pub readonly distance: Int = 0,
 
@@ -94,6 +94,11 @@ pub fn Board.nearest_shade(self, color: Size) -> Size {
 pub fn Board.passes(edit self, pair: Size) -> Bool {
   @steps += @pairs[pair].backgrounds.size
   @pairs[pair].passes(@nearest, @weights)
+}
+
+pub fn Board.has_lighter_text(self, pair: Size) -> Bool {
+  brightness = @pairs[pair].brightness(@nearest, @weights)
+  brightness.text > brightness.background
 }
 
 // Lets a color be any of its shades. This and `hold` are for use between searches.

@@ -1,0 +1,133 @@
+// A branch and bound search for shades that pass every enforced pair.
+//
+// It first decides which side of each pair is the lighter one. That's the hard part: once it's
+// decided, narrowing alone shows whether opaque pairs can pass. Then, while some pair fails on the
+// nearest shades, it halves the span of one of that pair's colors.
+
+import ./board { Board, Choice, Span }
+
+pub type Outcome = found | impossible | out_of_steps
+
+// A choice that was made, and the one to try if it leads nowhere.
+data Fork { first: Choice, second: Choice }
+
+type Search {
+  // The pairs that the free colors are in. Those that were hard to settle move to the front.
+  pairs: List<Size>,
+  // The pairs before this position have their sides.
+  decided: Size = 0,
+  // Where a failing pair was last seen, and so where to look first for the next.
+  failing_at: Size = 0,
+  // The choices that are still to be tried, each with the mark to go back to.
+  untried: List<(Size, Choice)> = [],
+}
+
+// Looks for shades of the `free` colors that pass all of their enforced pairs, while the other
+// colors stay as they are. If it finds none, the free colors stay as they are too.
+pub fn search(edit board: Board, free: [Size], max_steps: Int) -> Outcome {
+  last_step = board.steps + max_steps
+  var best = free.map(color => board.nearest_shade(color)), outcome = Outcome.impossible
+  var state = Search { pairs: pairs_with(board, free) }
+  board.steps += free.size + state.pairs.size
+
+  for color in free { board.release(color) }
+  for pair in state.pairs { board.review(pair) }
+  start = board.mark()
+
+  var is_possible = board.narrow(last_step)
+  loop {
+    if board.steps > last_step {
+      outcome = :out_of_steps
+      break
+    }
+
+    if not is_possible {
+      (mark, choice) = state.untried.pop() else break
+      board.undo(mark)
+      board.suppose(choice)
+      is_possible = board.narrow(last_step)
+      if choice is :side(pair, _) { state.reconsider_sides(edit board, pair, not is_possible) }
+    } else if state.next_fork(edit board) is some(fork) {
+      state.untried.push((board.mark(), fork.second))
+      board.suppose(fork.first)
+      is_possible = board.narrow(last_step)
+    } else {
+      best = free.map(color => board.nearest_shade(color))
+      outcome = :found
+      break
+    }
+  }
+
+  board.undo(start)
+  for at, color in free { board.hold(color, best[at]) }
+  outcome
+}
+
+// Returns the enforced pairs that have any of the colors, in the caller's order.
+fn pairs_with(board: Board, colors: [Size]) -> List<Size> {
+  var pairs = List<Size>()
+  for color in colors { pairs.extend(board.pairs_of[color]) }
+  pairs.sort()
+  pairs.dedup()
+  pairs
+}
+
+// Returns none if every pair passes on the nearest shades.
+fn Search.next_fork(edit self, edit board: Board) -> Fork? {
+  while @decided < @pairs.size {
+    pair = @pairs[@decided]
+    @decided += 1
+    board.steps += 1
+    if board.sides[pair] == :either { return side_fork(board, pair) }
+  }
+
+  for _ in 0..@pairs.size {
+    pair = @pairs[@failing_at]
+    if not board.passes(pair) { return span_fork(board, pair) }
+    @failing_at = (@failing_at + 1) % @pairs.size
+  }
+
+  none
+}
+
+// Call this after going back to a pair's other side. If neither side was possible, the fault is in
+// an earlier choice, and taking this pair first from now on finds that choice without trying every
+// combination of those in between.
+fn Search.reconsider_sides(edit self, edit board: Board, pair: Size, is_stuck: Bool) {
+  at = @pairs.find(pair) else panic("a side was chosen for a pair outside the search")
+  board.steps += at
+  if is_stuck {
+    @pairs.remove(at)
+    @pairs.insert(0, pair)
+  }
+
+  @decided = 0
+}
+
+// Dark text stays dark if it can.
+fn side_fork(board: Board, pair: Size) -> Fork {
+  (lighter, darker) = (Choice.side(pair, :lighter), Choice.side(pair, :darker))
+  if board.has_lighter_text(pair) {
+    Fork { first: lighter, second: darker }
+  } else {
+    Fork { first: darker, second: lighter }
+  }
+}
+
+// Settles the color that's in the most pairs, and near its given shade if it can. The colors that
+// it's paired with then follow by narrowing.
+fn span_fork(board: Board, pair: Size) -> Fork {
+  open = board.colors_of[pair].filter(color => board.spans[color].low < board.spans[color].high)
+  color = open.max_by(each => board.pairs_of[each].size)
+    else panic("narrowing kept a failing pair whose colors were all settled")
+
+  Span { low, high } = board.spans[color]
+  middle = (low + high) / 2
+  darker = Choice.span(color, Span { low, high: middle })
+  lighter = Choice.span(color, Span { low: middle + 1, high })
+  if board.nearest_shade(color) <= middle {
+    Fork { first: darker, second: lighter }
+  } else {
+    Fork { first: lighter, second: darker }
+  }
+}
