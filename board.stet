@@ -85,6 +85,13 @@ pub fn Board.enforce(edit self, pair: Size) {
   for color in @colors_of[pair] { @pairs_of[color].push(pair) }
 }
 
+// Undoes the latest `enforce`.
+pub fn Board.waive(edit self, pair: Size) {
+  for color in @colors_of[pair] {
+    if @pairs_of[color].pop() != pair { panic("pairs are waived newest first") }
+  }
+}
+
 // Returns the position of the shade that's nearest to the given color, of those that are left.
 pub fn Board.nearest_shade(self, color: Size) -> Size {
   @homes[color].clamp(@spans[color].low, @spans[color].high)

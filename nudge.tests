@@ -1,0 +1,105 @@
+import ./color { wcag_weights }
+import ./plan { Reason }
+import ./samples { locked, on, rgb }
+
+fn repaired(given: [Color], pairs: [Pair], weights: Weights = wcag_weights) -> List<Color> {
+  var palette = copy given
+  changed = repair(edit palette, pairs, weights)
+  for at, color in palette { expect changed.has(at) == (color != given[at]) }
+  palette
+}
+
+// Returns what a failed repair lists, and checks that it changed nothing.
+fn unmet(
+  given: [Color],
+  pairs: [Pair],
+  max_steps: Size = default_max_steps,
+) -> List<(Int, Reason)> {
+  var palette = copy given
+  _ = repair(edit palette, pairs, wcag_weights, max_steps) catch :unsatisfied(listed) {
+    expect palette == given
+    expect listed.all(each => each.contrast == pairs[each.pair].contrast(given, wcag_weights))
+    return listed.map(each => (Int(each.pair), each.reason))
+  }
+
+  []
+}
+
+test "pale text is darkened just enough, and other colors are left alone" {
+  expect repaired([rgb(0x999999), locked(0xffffff), rgb(0x123456)], [on(0, 1)])
+    == [rgb(0x767676), locked(0xffffff), rgb(0x123456)]
+}
+
+test "a palette that passes comes back as it was, even with no steps to spend" {
+  var palette = [rgb(0x767676), rgb(0xffffff), rgb(0xabcdef, 0)]
+  expect repair(edit palette, [on(0, 1)], wcag_weights, 0).is_empty()
+  expect palette == [rgb(0x767676), rgb(0xffffff), rgb(0xabcdef, 0)]
+  expect repaired([], []).is_empty()
+}
+
+test "the background gives way to locked brand text" {
+  expect repaired([locked(0x000000), rgb(0x555555)], [on(0, 1)])
+    == [locked(0x000000), rgb(0x757575)]
+}
+
+test "a repair carries through a pair that passed" {
+  // The link is darkened for the page, and then the dark label on the link has to become light.
+  palette = repaired([rgb(0x66aaff), locked(0xffffff), rgb(0x222222)], [on(0, 1, 7.0), on(2, 0)])
+  expect palette[0].blue < 0xff and palette[2].red > 0x80
+}
+
+test "translucent text is judged as it's seen" {
+  // At 60%, #1b1b1b on white shows as #767676.
+  expect repaired([rgb(0x444444, 153), locked(0xffffff)], [on(0, 1)])[0] == rgb(0x1b1b1b, 153)
+}
+
+test "other weights call for another repair" {
+  given = [rgb(0x0000ff), locked(0xffffff)]
+  expect repaired(given, [on(0, 1)]) == given
+  expect repaired(given, [on(0, 1)], Weights { red: 0.0, green: 0.0, blue: 1.0 })[0]
+    == rgb(0x000076)
+}
+
+test "a pair of locked colors is listed, and the pair that could be repaired isn't touched" {
+  palette = [rgb(0x999999), locked(0xffffff), locked(0xeeeeee)]
+  expect unmet(palette, [on(0, 1), on(2, 1)]) == [(1, :impossible)]
+}
+
+test "of two pairs that conflict, the one that passes as given is kept, or else the first" {
+  (white, black) = (locked(0xffffff), locked(0x000000))
+  pairs = [on(0, 1, 7.0), on(0, 2, 7.0)]
+  expect unmet([rgb(0xcccccc), white, black], pairs) == [(0, :impossible)]
+  expect unmet([rgb(0x777777), white, black], pairs) == [(1, :impossible)]
+}
+
+test "a hue isn't given up to reach a ratio" {
+  expect unmet([rgb(0x808080), locked(0xffffff)], [on(0, 1, 21.0)]).is_empty()
+  expect unmet([rgb(0x8080ff), locked(0xffffff)], [on(0, 1, 21.0)]) == [(0, :impossible)]
+  expect unmet([rgb(0x808080), rgb(0xffffff)], [on(0, 1, 22.0)]) == [(0, :impossible)]
+}
+
+test "a search that's cut short says so" {
+  expect unmet([rgb(0x999999), rgb(0xffffff)], [on(0, 1)], each(0, 5)) == [(0, :out_of_steps)]
+}
+
+test "mistakes in the arguments are refused" {
+  var palette = [rgb(0x000000), rgb(0xffffff), rgb(0xffffff, 254)]
+  expect repair(edit palette, [], Weights {
+    red: 299.0,
+    green: 587.0,
+    blue: 114.0,
+  }) fails :bad_weights
+
+  for ratio in [0.99, -4.5, F64.nan(), F64.infinity()] {
+    expect repair(edit palette, [on(0, 1), on(0, 1, ratio)], wcag_weights) fails :bad_ratio(1)
+  }
+
+  expect repair(edit palette, [on(3, 1)], wcag_weights) fails :unknown_color(0)
+  expect repair(edit palette, [on(0, 3)], wcag_weights) fails :unknown_color(0)
+  expect repair(edit palette, [on(0, 2)], wcag_weights) fails :no_opaque_background(0)
+  expect repair(
+    edit palette,
+    [Pair { ..on(0, 1), backgrounds: [] }],
+    wcag_weights,
+  ) fails :no_opaque_background(0)
+}

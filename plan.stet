@@ -1,0 +1,92 @@
+// Decides which searches to run, and shares the caller's steps among them.
+
+import ./board { Board }
+import ./color { Color, Weights }
+import ./pair { Pair }
+import ./search { Outcome, search }
+
+// A pair that fails in the given palette, and that couldn't be repaired.
+pub data Unmet {
+  // Its position among the pairs.
+  pair: Size,
+  // The contrast that it has in the given palette.
+  contrast: F64,
+  reason: Reason,
+}
+
+pub type Reason =
+  // No shades pass this pair along with those that aren't listed.
+  | impossible
+  // The search stopped before it knew. A larger `max_steps` may find a repair.
+  | out_of_steps
+
+// Either the position of the shade to use for each color, or the pairs that stand in the way.
+pub type Plan = use_shades(List<Size>) | unmet(List<Unmet>)
+
+pub fn plan(
+  palette: [Color],
+  shades: [List<Color>],
+  pairs: [Pair],
+  weights: Weights,
+  max_steps: Size,
+) -> Plan {
+  var board = Board.new(palette, shades, pairs, weights), failing = List<Size>()
+  for at, pair in pairs {
+    if pair.passes(palette, weights) { board.enforce(at) } else { failing.push(at) }
+  }
+
+  // If they can't all be repaired at once, taking them one at a time shows which are at fault.
+  if satisfy(edit board, failing, max_steps) != :found {
+    var unmet = List<Unmet>()
+    for pair in failing {
+      reason: Reason = match satisfy(edit board, [pair], max_steps) {
+        :found => continue
+        :impossible => :impossible
+        :out_of_steps => :out_of_steps
+      }
+
+      unmet.push(Unmet { pair, contrast: pairs[pair].contrast(palette, weights), reason })
+    }
+
+    if not unmet.is_empty() { return :unmet(unmet) }
+  }
+
+  :use_shades(List.filled_by(palette.size, color => board.nearest_shade(color)))
+}
+
+// Enforces pairs that fail as given, if they can pass along with those that are enforced already.
+fn satisfy(edit board: Board, pairs: [Size], max_steps: Size) -> Outcome {
+  // No search would look at a pair whose colors are all locked.
+  if pairs.any(pair => board.colors_of[pair].is_empty()) { return :impossible }
+  if board.steps >= max_steps { return :out_of_steps }
+
+  for pair in pairs { board.enforce(pair) }
+  free = linked_colors(board, pairs.flat_map(pair => board.colors_of[pair]))
+  outcome = search(edit board, free, allowance(board, max_steps))
+  if outcome != :found {
+    for pair in reverse pairs { board.waive(pair) }
+  }
+
+  outcome
+}
+
+// A search gets half of the steps that are left, so that a hard one doesn't starve the rest.
+fn allowance(board: Board, max_steps: Size) -> Int { (max_steps - board.steps) / 2 }
+
+// Returns some colors, and all that a shift of theirs could force to shift as well.
+fn linked_colors(board: Board, colors: [Size]) -> List<Size> {
+  var seen = Set.of(colors), seen_pairs = Set<Size>()
+  var linked = seen.keys(), at = 0
+  while at < linked.size {
+    for pair in board.pairs_of[linked[at]] {
+      if not seen_pairs.add(pair) { continue }
+      for color in board.colors_of[pair] {
+        if seen.add(color) { linked.push(color) }
+      }
+    }
+
+    at += 1
+  }
+
+  linked
+}
