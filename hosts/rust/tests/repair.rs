@@ -1,0 +1,205 @@
+//! Calls the built library, and judges its answers with formulas that are written out again here.
+use stet_nudge::{repair, stet, Color, Pair, Reason, Refusal, Unmet, Weights};
+use stet_nudge::{DEFAULT_MAX_STEPS, WCAG_WEIGHTS};
+
+fn channels(color: &Color) -> [f64; 3] {
+    [color.red, color.green, color.blue].map(f64::from)
+}
+
+fn paint(color: &Color, below: [f64; 3]) -> [f64; 3] {
+    let alpha = f64::from(color.alpha) / 255.0;
+    [0, 1, 2].map(|at| (channels(color)[at] * alpha + below[at] * (1.0 - alpha)).round())
+}
+
+fn luminance(pixel: [f64; 3], weights: &Weights) -> f64 {
+    let [red, green, blue] = pixel.map(|value| match value / 255.0 {
+        dim if dim <= 0.04045 => dim / 12.92,
+        bright => ((bright + 0.055) / 1.055).powf(2.4),
+    });
+    weights.red * red + weights.green * green + weights.blue * blue
+}
+
+fn contrast(palette: &[Color], pair: &Pair, weights: &Weights) -> f64 {
+    let behind = pair.backgrounds.iter().rfold([255.0; 3], |below, &at| paint(&palette[at], below));
+    let (a, b) =
+        (luminance(paint(&palette[pair.text], behind), weights), luminance(behind, weights));
+    (a.max(b) + 0.05) / (a.min(b) + 0.05)
+}
+
+fn hue(color: &Color) -> Option<f64> {
+    let [red, green, blue] = channels(color);
+    let top = red.max(green).max(blue);
+    let range = top - red.min(green).min(blue);
+    let sixths = match top {
+        _ if range == 0.0 => return None,
+        _ if top == red => (green - blue) / range,
+        _ if top == green => (blue - red) / range + 2.0,
+        _ => (red - green) / range + 4.0,
+    };
+    Some(60.0 * sixths)
+}
+
+/// Repairs a copy of the palette, checks every promise, and returns the pairs that were listed.
+fn checked_repair(given: &[Color], pairs: &[Pair], weights: &Weights) -> Vec<Unmet> {
+    let passes =
+        |palette: &[Color], pair: &Pair| contrast(palette, pair, weights) >= pair.min_ratio;
+    let mut palette = given.to_vec();
+    match repair(&mut palette, pairs, weights, DEFAULT_MAX_STEPS) {
+        Ok(changed) => {
+            assert!(pairs.iter().all(|pair| passes(&palette, pair)));
+            assert_eq!(changed.is_empty(), pairs.iter().all(|pair| passes(given, pair)));
+            assert!(changed
+                .into_iter()
+                .eq((0..given.len()).filter(|&at| palette[at] != given[at])));
+            for (old, new) in given.iter().zip(&palette) {
+                assert!(!old.is_locked || old == new);
+                assert_eq!((old.alpha, old.is_locked), (new.alpha, new.is_locked));
+                match (hue(old), hue(new)) {
+                    (Some(a), Some(b)) => {
+                        assert!(((a - b + 540.0) % 360.0 - 180.0).abs() < 2.000001)
+                    }
+                    (a, b) => assert_eq!(a, b),
+                }
+            }
+            Vec::new()
+        }
+        Err(stet::Error::Failed(Refusal::Unsatisfied(unmet))) => {
+            assert_eq!(palette, given);
+            assert!(
+                !unmet.is_empty() && unmet.iter().all(|each| !passes(given, &pairs[each.pair]))
+            );
+            unmet
+        }
+        Err(other) => panic!("{other}"),
+    }
+}
+
+fn without(pairs: &[Pair], unmet: &[Unmet]) -> Vec<Pair> {
+    let kept = (0..pairs.len()).filter(|&at| unmet.iter().all(|each| each.pair != at));
+    kept.map(|at| pairs[at].clone()).collect()
+}
+
+struct Random(u64);
+
+impl Random {
+    fn below(&mut self, end: usize) -> usize {
+        self.0 = self.0.wrapping_mul(6364136223846793005).wrapping_add(1442695040888963407);
+        (self.0 >> 33) as usize % end
+    }
+
+    fn color(&mut self, low: usize, high: usize) -> Color {
+        let [red, green, blue] = [(); 3].map(|_| (low + self.below(high - low + 1)) as u8);
+        Color { red, green, blue, alpha: 255, is_locked: false }
+    }
+}
+
+/// A light theme. A tenth of its colors are surfaces, and a tenth are tints that lie on those. Each
+/// of the rest is text, with three pairs. Some text is translucent, and some is also a button.
+fn theme(random: &mut Random, size: usize, locked_percent: usize) -> (Vec<Color>, Vec<Pair>) {
+    let surfaces = size / 10;
+    let mut palette: Vec<Color> = (0..surfaces).map(|_| random.color(215, 255)).collect();
+    palette.extend((0..surfaces).map(|_| Color { alpha: 30, ..random.color(0, 255) }));
+
+    let mut pairs = Vec::new();
+    for text in 2 * surfaces..size {
+        let alpha = if random.below(5) == 0 { 200 } else { 255 };
+        palette.push(Color { alpha, ..random.color(0, 200) });
+        for _ in 0..3 {
+            let mut backgrounds = vec![random.below(surfaces)];
+            if random.below(4) == 0 {
+                backgrounds.insert(0, surfaces + random.below(surfaces));
+            }
+            pairs.push(Pair {
+                text,
+                backgrounds,
+                min_ratio: [3.0, 4.5, 4.5, 7.0][random.below(4)],
+            });
+        }
+        if alpha == 255 && random.below(10) == 0 {
+            pairs.push(Pair {
+                text: random.below(surfaces),
+                backgrounds: vec![text],
+                min_ratio: 4.5,
+            });
+        }
+    }
+    for color in &mut palette {
+        color.is_locked = random.below(100) < locked_percent;
+    }
+    (palette, pairs)
+}
+
+/// Colors that meet at random, with none of a real theme's order.
+fn tangle(
+    random: &mut Random,
+    size: usize,
+    pair_count: usize,
+    min_ratio: f64,
+) -> (Vec<Color>, Vec<Pair>) {
+    let palette = (0..size).map(|_| random.color(0, 255)).collect();
+    let pairs = (0..pair_count).map(|_| {
+        let text = random.below(size);
+        Pair { text, backgrounds: vec![(text + 1 + random.below(size - 1)) % size], min_ratio }
+    });
+    (palette, pairs.collect())
+}
+
+#[test]
+fn themes_without_locks_are_all_repaired() {
+    let video = Weights { red: 0.299, green: 0.587, blue: 0.114 };
+    for seed in 0..60 {
+        let (palette, pairs) = theme(&mut Random(seed), 10 + seed as usize, 0);
+        let weights = if seed % 2 == 0 { &WCAG_WEIGHTS } else { &video };
+        assert_eq!(checked_repair(&palette, &pairs, weights), [], "seed {seed}");
+    }
+}
+
+#[test]
+fn dropping_the_listed_pairs_leaves_a_theme_that_can_be_repaired() {
+    let mut listed = 0;
+    for seed in 0..60 {
+        let (palette, pairs) = theme(&mut Random(seed), 10 + seed as usize, 20);
+        let unmet = checked_repair(&palette, &pairs, &WCAG_WEIGHTS);
+        assert!(unmet.iter().all(|each| each.reason == Reason::Impossible), "seed {seed}");
+        assert_eq!(
+            checked_repair(&palette, &without(&pairs, &unmet), &WCAG_WEIGHTS),
+            [],
+            "seed {seed}"
+        );
+        listed += unmet.len();
+    }
+    assert!(listed > 0);
+}
+
+#[test]
+fn a_theme_of_ten_thousand_colors_is_repaired() {
+    let (palette, pairs) = theme(&mut Random(1), 10_000, 0);
+    assert_eq!(checked_repair(&palette, &pairs, &WCAG_WEIGHTS), []);
+}
+
+#[test]
+fn a_tangle_of_pairs_is_decided() {
+    let (palette, pairs) = tangle(&mut Random(1), 300, 900, 4.5);
+    let unmet = checked_repair(&palette, &pairs, &WCAG_WEIGHTS);
+    assert!(unmet.iter().all(|each| each.reason == Reason::Impossible));
+}
+
+/// Sixteen colors can't all be 1.25 apart, but only trying them in every order would show it.
+#[test]
+fn a_hostile_theme_is_given_up_on() {
+    let palette = [Color { red: 128, green: 128, blue: 128, alpha: 255, is_locked: false }; 16];
+    let pairs: Vec<Pair> = (0..16)
+        .flat_map(|text| {
+            (0..text).map(move |other| Pair { text, backgrounds: vec![other], min_ratio: 1.25 })
+        })
+        .collect();
+    let unmet = checked_repair(&palette, &pairs, &WCAG_WEIGHTS);
+    assert!(unmet.iter().any(|each| each.reason == Reason::OutOfSteps));
+}
+
+#[test]
+fn a_mistake_arrives_as_its_own_case() {
+    let pairs = [Pair { text: 0, backgrounds: vec![1], min_ratio: 4.5 }];
+    let result = repair(&mut [], &pairs, &WCAG_WEIGHTS, DEFAULT_MAX_STEPS);
+    assert!(matches!(result, Err(stet::Error::Failed(Refusal::UnknownColor { pair: 0 }))));
+}
