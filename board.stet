@@ -92,6 +92,26 @@ pub fn Board.waive(edit self, pair: Size) {
   }
 }
 
+// Returns some colors, and all that a shift of theirs could force to shift as well.
+pub fn Board.linked_colors(self, colors: [Size]) -> List<Size> {
+  var seen = Set.of(colors), seen_pairs = Set<Size>()
+  var linked = seen.keys(), at = 0
+  while at < linked.size {
+    for pair in @pairs_of[linked[at]] {
+      if not seen_pairs.add(pair) { continue }
+      for color in @colors_of[pair] {
+        if seen.add(color) { linked.push(color) }
+      }
+    }
+
+    at += 1
+  }
+
+  linked
+}
+
+pub fn Board.has_moved(self, color: Size) -> Bool { @nearest_shade(color) != @homes[color] }
+
 // Returns the position of the shade that's nearest to the given color, of those that are left.
 pub fn Board.nearest_shade(self, color: Size) -> Size {
   @homes[color].clamp(@spans[color].low, @spans[color].high)

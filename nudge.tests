@@ -103,3 +103,30 @@ test "mistakes in the arguments are refused" {
     wcag_weights,
   ) fails :no_opaque_background(0)
 }
+
+test "text and background share the shift when both are free" {
+  given = [rgb(0x707070), rgb(0xc0c0c0)]
+  palette = repaired(given, [on(0, 1)])
+  expect palette[0].red < 0x70 and palette[1].red > 0xc0
+
+  // No two grays that pass are nearer.
+  distance = (0x70 - Int(palette[0].red)).pow(2) + (Int(palette[1].red) - 0xc0).pow(2)
+  for text in 0..256 {
+    for background in 0..256 {
+      if (text - 0x70).pow(2) + (background - 0xc0).pow(2) >= distance { continue }
+      grays = [rgb(u32(text) * 0x010101), rgb(u32(background) * 0x010101)]
+      expect not on(0, 1).passes(grays, wcag_weights)
+    }
+  }
+}
+
+test "a background gives more when more text is on it" {
+  (text, background) = (rgb(0x707070), rgb(0xc0c0c0))
+  alone = repaired([background, text], [on(1, 0)])
+  crowded = repaired([background, text, text, text], [on(1, 0), on(2, 0), on(3, 0)])
+  expect crowded[0].red > alone[0].red and crowded[1].red > alone[1].red
+}
+
+test "text crosses its background when that's the nearer repair" {
+  expect repaired([rgb(0x818181), locked(0x808080)], [on(0, 1, 3.0)])[0] == rgb(0x373737)
+}

@@ -3,6 +3,7 @@
 import ./board { Board }
 import ./color { Color, Weights }
 import ./pair { Pair }
+import ./refine { refine }
 import ./search { Outcome, search }
 
 // A pair that fails in the given palette, and that couldn't be repaired.
@@ -51,6 +52,7 @@ pub fn plan(
     if not unmet.is_empty() { return :unmet(unmet) }
   }
 
+  refine(edit board, max_steps)
   :use_shades(List.filled_by(palette.size, color => board.nearest_shade(color)))
 }
 
@@ -61,8 +63,8 @@ fn satisfy(edit board: Board, pairs: [Size], max_steps: Size) -> Outcome {
   if board.steps >= max_steps { return :out_of_steps }
 
   for pair in pairs { board.enforce(pair) }
-  free = linked_colors(board, pairs.flat_map(pair => board.colors_of[pair]))
-  outcome = search(edit board, free, allowance(board, max_steps))
+  free = board.linked_colors(pairs.flat_map(pair => board.colors_of[pair]))
+  outcome = search(edit board, free, :any_repair, allowance(board, max_steps))
   if outcome != :found {
     for pair in reverse pairs { board.waive(pair) }
   }
@@ -72,21 +74,3 @@ fn satisfy(edit board: Board, pairs: [Size], max_steps: Size) -> Outcome {
 
 // A search gets half of the steps that are left, so that a hard one doesn't starve the rest.
 fn allowance(board: Board, max_steps: Size) -> Int { (max_steps - board.steps) / 2 }
-
-// Returns some colors, and all that a shift of theirs could force to shift as well.
-fn linked_colors(board: Board, colors: [Size]) -> List<Size> {
-  var seen = Set.of(colors), seen_pairs = Set<Size>()
-  var linked = seen.keys(), at = 0
-  while at < linked.size {
-    for pair in board.pairs_of[linked[at]] {
-      if not seen_pairs.add(pair) { continue }
-      for color in board.colors_of[pair] {
-        if seen.add(color) { linked.push(color) }
-      }
-    }
-
-    at += 1
-  }
-
-  linked
-}

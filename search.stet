@@ -6,6 +6,12 @@
 
 import ./board { Board, Choice, Span }
 
+pub type Goal =
+  // Stop at the first shades that pass.
+  | any_repair
+  // The free colors pass as they are. Find the nearest shades that do, or the best in the time.
+  | nearer_repair
+
 pub type Outcome = found | impossible | out_of_steps
 
 // A choice that was made, and the one to try if it leads nowhere.
@@ -24,11 +30,12 @@ type Search {
 
 // Looks for shades of the `free` colors that pass all of their enforced pairs, while the other
 // colors stay as they are. If it finds none, the free colors stay as they are too.
-pub fn search(edit board: Board, free: [Size], max_steps: Int) -> Outcome {
+pub fn search(edit board: Board, free: [Size], goal: Goal, max_steps: Int) -> Outcome {
   last_step = board.steps + max_steps
   var best = free.map(color => board.nearest_shade(color)), outcome = Outcome.impossible
+  var to_beat = if goal == :nearer_repair { board.distance } else { Int.max_value() }
   var state = Search { pairs: pairs_with(board, free) }
-  board.steps += free.size + state.pairs.size
+  board.steps += free.sum(color => 1 + board.pairs_of[color].size)
 
   for color in free { board.release(color) }
   for pair in state.pairs { board.review(pair) }
@@ -37,11 +44,11 @@ pub fn search(edit board: Board, free: [Size], max_steps: Int) -> Outcome {
   var is_possible = board.narrow(last_step)
   loop {
     if board.steps > last_step {
-      outcome = :out_of_steps
+      if outcome != :found { outcome = :out_of_steps }
       break
     }
 
-    if not is_possible {
+    if not is_possible or board.distance >= to_beat {
       (mark, choice) = state.untried.pop() else break
       board.undo(mark)
       board.suppose(choice)
@@ -53,8 +60,9 @@ pub fn search(edit board: Board, free: [Size], max_steps: Int) -> Outcome {
       is_possible = board.narrow(last_step)
     } else {
       best = free.map(color => board.nearest_shade(color))
-      outcome = :found
-      break
+      (outcome, to_beat) = (:found, board.distance)
+      board.steps += free.size
+      if goal == :any_repair { break }
     }
   }
 

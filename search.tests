@@ -13,7 +13,8 @@ fn search_all(
   var board = Board.new(palette, shades, pairs, wcag_weights)
   for pair in 0..pairs.size { board.enforce(pair) }
 
-  outcome = search(edit board, List.filled_by(palette.size, color => Size(color)), max_steps)
+  outcome =
+    search(edit board, List.filled_by(palette.size, color => Size(color)), :any_repair, max_steps)
   if outcome == :found {
     expect pairs.all(pair => pair.passes(board.nearest, wcag_weights))
   } else {

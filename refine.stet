@@ -1,0 +1,78 @@
+// Brings a repair nearer to the given palette. Each search here frees a few colors, holds the rest,
+// and only keeps what's nearer, so the pairs pass wherever it stops.
+
+import ./board { Board }
+import ./search { search }
+
+// How long to search some colors, for each pair that they're in. The rest of the caller's steps
+// would be spent on gains too small to see.
+const steps_per_pair = 2000
+const steps_per_search = 200_000
+
+pub fn refine(edit board: Board, max_steps: Size) {
+  var is_done = List.filled(board.spans.size, false), groups = List<List<Size>>()
+  for color in 0..board.spans.size {
+    if is_done[color] or not board.has_moved(color) { continue }
+
+    group = board.linked_colors([color])
+    for member in group { is_done[member] = true }
+    groups.push(group)
+  }
+
+  for group in groups { settle_each(edit board, group, max_steps) }
+
+  // Shifting several colors at once takes longer, and mustn't use up the steps for the last pass.
+  last_step = (board.steps + max_steps) / 2
+  for group in groups {
+    settle_circles(edit board, group, last_step)
+    _ = bring_nearer(edit board, group, last_step)
+    settle_each(edit board, group, max_steps)
+  }
+}
+
+// Goes on until no color could be nearer by itself.
+fn settle_each(edit board: Board, group: [Size], last_step: Int) {
+  var has_gained = true
+  while has_gained {
+    has_gained = false
+    for color in group {
+      if bring_nearer(edit board, [color], last_step) { has_gained = true }
+    }
+  }
+}
+
+// A small shift of a background can spare all the text on it a large one.
+fn settle_circles(edit board: Board, group: [Size], last_step: Int) {
+  var has_gained = true
+  while has_gained {
+    has_gained = false
+    for color in group {
+      if board.steps >= last_step { return }
+
+      circle = circle_of(edit board, color)
+      if bring_nearer(edit board, circle, last_step) { has_gained = true }
+    }
+  }
+}
+
+// Returns a color, and those that it's paired with which are in no more pairs than it is.
+fn circle_of(edit board: Board, center: Size) -> List<Size> {
+  board.steps += board.pairs_of[center].sum(pair => board.colors_of[pair].size)
+
+  var circle = Set.of([center])
+  for pair in board.pairs_of[center] {
+    for color in board.colors_of[pair] {
+      if board.pairs_of[color].size <= board.pairs_of[center].size { circle.add(color) }
+    }
+  }
+
+  circle.keys()
+}
+
+// Returns whether it found nearer shades for these colors.
+fn bring_nearer(edit board: Board, free: [Size], last_step: Int) -> Bool {
+  if board.steps >= last_step or not free.any(color => board.has_moved(color)) { return false }
+
+  worthwhile = steps_per_search + steps_per_pair * free.sum(color => board.pairs_of[color].size)
+  search(edit board, free, :nearer_repair, min(worthwhile, last_step - board.steps)) == :found
+}
