@@ -6,7 +6,7 @@ SPEC.md is a short brief. These are the readings that were chosen where it's sil
 - **What is behind a translucent background?** The caller says, by listing a pair's backgrounds down to an opaque one. A pair with none is refused, since a guess of white could approve text that nobody can read on a dark page.
 - **How exactly is a hue preserved?** To within 2 degrees of HSL hue. So a color never becomes pure black or white unless it was a gray, and a pair that only those could satisfy is reported.
 - **May dark text become light text?** Yes, if that's the nearest repair that is found.
-- **Which pairs are listed when several conflict?** Pairs that pass as given are kept, and then the earlier ones in the list. The rest are listed.
+- **Which pairs are listed when several conflict?** Pairs that pass as given are kept, then those that a shift of one color repairs, and then the rest, each in the caller's order. So a pair is only listed if it had to be, given those that were kept, but a shorter list may exist.
 
 ## Rules that must always hold
 1. If I'm told that it worked, every pair has its contrast in the eight-bit colors that I get back.

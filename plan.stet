@@ -36,8 +36,11 @@ pub fn plan(
     if pair.passes(palette, weights) { board.enforce(at) } else { failing.push(at) }
   }
 
-  // If they can't all be repaired at once, taking them one at a time shows which are at fault.
   if satisfy(edit board, failing, max_steps) != :found {
+    // Taking the pairs one at a time shows which are at fault. The easy ones go first, so that they
+    // aren't listed just because the hard ones used up the steps.
+    failing.retain(pair => not satisfy_simply(edit board, pair, max_steps))
+
     var unmet = List<Unmet>()
     for pair in failing {
       reason: Reason = match satisfy(edit board, [pair], max_steps) {
@@ -70,6 +73,20 @@ fn satisfy(edit board: Board, pairs: [Size], max_steps: Size) -> Outcome {
   }
 
   outcome
+}
+
+// Enforces a pair if that takes a shift of just one of its colors.
+fn satisfy_simply(edit board: Board, pair: Size, max_steps: Size) -> Bool {
+  board.enforce(pair)
+  for color in board.colors_of[pair].sorted_by(each => board.pairs_of[each].size) {
+    if board.steps >= max_steps { break }
+    if search(edit board, [color], :any_repair, allowance(board, max_steps)) == :found {
+      return true
+    }
+  }
+
+  board.waive(pair)
+  false
 }
 
 // A search gets half of the steps that are left, so that a hard one doesn't starve the rest.

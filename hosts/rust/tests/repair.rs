@@ -178,6 +178,13 @@ fn a_theme_of_ten_thousand_colors_is_repaired() {
 }
 
 #[test]
+fn the_faults_in_a_large_theme_are_found_without_giving_up() {
+    let (palette, pairs) = theme(&mut Random(1), 500, 10);
+    let unmet = checked_repair(&palette, &pairs, &WCAG_WEIGHTS);
+    assert!(!unmet.is_empty() && unmet.iter().all(|each| each.reason == Reason::Impossible));
+}
+
+#[test]
 fn a_tangle_of_pairs_is_decided() {
     let (palette, pairs) = tangle(&mut Random(1), 300, 900, 4.5);
     let unmet = checked_repair(&palette, &pairs, &WCAG_WEIGHTS);
