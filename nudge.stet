@@ -2,8 +2,8 @@
 
 import ./color { Color, Weights }
 import ./pair { Pair }
-import ./plan { Unmet, plan }
-import ./shades { shades_of }
+import ./plan { Unmet, are_failing, plan }
+import ./shades { is_shade_of, shades_of }
 
 // Why a palette was left as it was. Pairs and colors are named by their positions, from 0.
 pub type Refusal =
@@ -40,6 +40,35 @@ export fn repair(
   weights: Weights,
   max_steps: Size = default_max_steps,
 ) -> List<Size> fails Refusal {
+  spec given = old palette
+  spec is_sound = is_well_formed(given, pairs, weights)
+
+  // Success means that every pair passes, and that the result names just the colors that changed.
+  claim if succeeds {
+    is_sound and every pair in pairs { pair.passes(palette, weights) }
+  }
+
+  claim if succeeds {
+    every at in 0..palette.size { result.has(at) == (palette[at] != given[at]) }
+  }
+
+  // A color keeps its hue and its opacity, and a locked one keeps everything.
+  claim every at in 0..palette.size { is_shade_of(palette[at], given[at]) }
+  claim every at in 0..palette.size {
+    if given[at].is_locked { palette[at] == given[at] }
+  }
+
+  // A palette that passes is accepted as it is, and one that's refused is left as it is.
+  claim if is_sound and every pair in pairs { pair.passes(given, weights) } {
+    succeeds and palette == given
+  }
+
+  claim if fails { palette == given }
+
+  // Sound arguments are only refused with a list of pairs that really fail.
+  claim if fails { is_sound == fails :unsatisfied(_) }
+  claim if fails :unsatisfied(unmet) { are_failing(unmet, given, pairs, weights) }
+
   if find_mistake(palette, pairs, weights) is some(mistake) { fail mistake }
   if all_pass(palette, pairs, weights) { return [] }
 
@@ -55,7 +84,20 @@ export fn repair(
   changed
 }
 
+spec fn is_well_formed(palette: [Color], pairs: [Pair], weights: Weights) -> Bool {
+  weights.is_valid() and every pair in pairs {
+    pair.min_ratio.is_finite()
+      and pair.min_ratio >= 1.0
+      and pair.text < palette.size
+      and (every layer in pair.backgrounds { layer < palette.size })
+      and (any layer in pair.backgrounds { palette[layer].alpha == 255 })
+  }
+}
+
 fn find_mistake(palette: [Color], pairs: [Pair], weights: Weights) -> Refusal? {
+  claim (result is none) == is_well_formed(palette, pairs, weights)
+  claim result is not some(:unsatisfied(_))
+
   if not weights.is_valid() { return :bad_weights }
 
   for at, pair in pairs {
@@ -78,6 +120,15 @@ fn all_pass(palette: [Color], pairs: [Pair], weights: Weights) -> Bool {
 // The search only picks from each color's shades, so no fault in it can change a hue or a lock.
 fn find_repair(palette: [Color], pairs: [Pair], weights: Weights, max_steps: Size) -> List<Color>
     fails Refusal {
+  claim if succeeds { result.size == palette.size }
+  claim if succeeds {
+    every at in 0..palette.size { is_shade_of(result[at], palette[at]) }
+  }
+
+  claim if fails {
+    fails :unsatisfied(unmet) and are_failing(unmet, palette, pairs, weights)
+  }
+
   shades = palette.map(color => shades_of(color))
   match plan(palette, shades, pairs, weights, max_steps) {
     :use_shades(picks) => List.filled_by(palette.size, at => shades[at][picks[at]])

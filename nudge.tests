@@ -130,3 +130,8 @@ test "a background gives more when more text is on it" {
 test "text crosses its background when that's the nearer repair" {
   expect repaired([rgb(0x818181), locked(0x808080)], [on(0, 1, 3.0)])[0] == rgb(0x373737)
 }
+
+test "a refusal names the pairs in its message" {
+  unmet = [1, 4].map(pair => Unmet { pair, contrast: 1.0, reason: :impossible })
+  expect "{Refusal.unsatisfied(unmet)}" == "couldn't satisfy these pairs: [1, 4]"
+}

@@ -24,6 +24,12 @@ pub type Reason =
 // Either the position of the shade to use for each color, or the pairs that stand in the way.
 pub type Plan = use_shades(List<Size>) | unmet(List<Unmet>)
 
+pub spec fn are_failing(unmet: [Unmet], palette: [Color], pairs: [Pair], weights: Weights) -> Bool {
+  unmet.size > 0 and every each in unmet {
+    each.pair < pairs.size and not pairs[each.pair].passes(palette, weights)
+  }
+}
+
 pub fn plan(
   palette: [Color],
   shades: [List<Color>],
@@ -31,6 +37,8 @@ pub fn plan(
   weights: Weights,
   max_steps: Size,
 ) -> Plan {
+  claim if result is :unmet(unmet) { are_failing(unmet, palette, pairs, weights) }
+
   var board = Board.new(palette, shades, pairs, weights), failing = List<Size>()
   for at, pair in pairs {
     if pair.passes(palette, weights) { board.enforce(at) } else { failing.push(at) }
