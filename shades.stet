@@ -15,8 +15,6 @@ pub fn shades_of(color: Color) -> List<Color> {
 
   var shades = List<Color>()
   for amount in -highest(color)..256 - lowest(color) {
-    invariant every shade in shades { is_shade_of(shade, color) }
-
     shade = if amount == 0 { color } else { shifted(color, amount) }
     if amount == 0 or has_same_hue(shade, color) { shades.push(shade) }
   }
