@@ -18,6 +18,7 @@ pub type Outcome = found | impossible | out_of_steps
 data Fork { first: Choice, second: Choice }
 
 type Search {
+  goal: Goal,
   // The pairs that the free colors are in. Those that were hard to settle move to the front.
   pairs: List<Size>,
   // The pairs before this position have their sides.
@@ -34,7 +35,7 @@ pub fn search(edit board: Board, free: [Size], goal: Goal, max_steps: Int) -> Ou
   last_step = board.steps + max_steps
   var best = free.map(color => board.nearest_shade(color)), outcome = Outcome.impossible
   var to_beat = if goal == :nearer_repair { board.distance } else { Int.max_value() }
-  var state = Search { pairs: pairs_with(board, free) }
+  var state = Search { goal, pairs: pairs_with(board, free) }
   board.steps += free.sum(color => 1 + board.pairs_of[color].size)
 
   for color in free { board.release(color) }
@@ -91,7 +92,11 @@ fn Search.next_fork(edit self, edit board: Board) -> Fork? {
 
   for _ in 0..@pairs.size {
     pair = @pairs[@failing_at]
-    if not board.passes(pair) { return span_fork(board, pair) }
+    if not board.passes(pair) {
+      is_bold = @goal == :any_repair and not board.nearest[board.pairs[pair].text].is_opaque()
+      return if is_bold { bold_fork(board, pair) } else { near_fork(board, pair) }
+    }
+
     @failing_at = (@failing_at + 1) % @pairs.size
   }
 
@@ -124,16 +129,33 @@ fn side_fork(board: Board, pair: Size) -> Fork {
 
 // Settles the color that's in the most pairs, and near its given shade if it can. The colors that
 // it's paired with then follow by narrowing.
-fn span_fork(board: Board, pair: Size) -> Fork {
-  open = board.colors_of[pair].filter(color => board.spans[color].low < board.spans[color].high)
-  color = open.max_by(each => board.pairs_of[each].size)
-    else panic("narrowing kept a failing pair whose colors were all settled")
-
+fn near_fork(board: Board, pair: Size) -> Fork {
+  color = open_colors(board, pair).max_by(each => board.pairs_of[each].size) else all_settled()
   Span { low, high } = board.spans[color]
-  middle = (low + high) / 2
-  darker = Choice.span(color, Span { low, high: middle })
-  lighter = Choice.span(color, Span { low: middle + 1, high })
-  if board.nearest_shade(color) <= middle {
+  halves(color, board.spans[color], board.nearest_shade(color) <= (low + high) / 2)
+}
+
+// Translucent text shifts with its background, so the bounds on its contrast are loose, and shades
+// that only just fail take long to rule out. This heads for the most contrast instead.
+fn bold_fork(board: Board, pair: Size) -> Fork {
+  color = open_colors(board, pair).first() else all_settled()
+  is_text = color == board.pairs[pair].text
+  halves(color, board.spans[color], is_text == (board.sides[pair] == :darker))
+}
+
+fn open_colors(board: Board, pair: Size) -> List<Size> {
+  board.colors_of[pair].filter(color => board.spans[color].low < board.spans[color].high)
+}
+
+fn all_settled() -> never {
+  panic("narrowing kept a failing pair whose colors were all settled")
+}
+
+fn halves(color: Size, span: Span, is_darker_first: Bool) -> Fork {
+  middle = (span.low + span.high) / 2
+  darker = Choice.span(color, Span { ..span, high: middle })
+  lighter = Choice.span(color, Span { ..span, low: middle + 1 })
+  if is_darker_first {
     Fork { first: darker, second: lighter }
   } else {
     Fork { first: lighter, second: darker }

@@ -184,6 +184,18 @@ fn the_faults_in_a_large_theme_are_found_without_giving_up() {
     assert!(!unmet.is_empty() && unmet.iter().all(|each| each.reason == Reason::Impossible));
 }
 
+/// Nearly black text at this opacity has 7 to 1 on nearly white, so each of these has a repair.
+#[test]
+fn translucent_text_on_many_translucent_layers_is_repaired() {
+    for seed in 0..20 {
+        let mut random = Random(seed);
+        let alphas = [190, 40, 90, 20, 60, 100, 30, 255];
+        let palette = alphas.map(|alpha| Color { alpha, ..random.color(0, 255) });
+        let pairs = [Pair { text: 0, backgrounds: (1..8).collect(), min_ratio: 7.0 }];
+        assert_eq!(checked_repair(&palette, &pairs, &WCAG_WEIGHTS), [], "seed {seed}");
+    }
+}
+
 #[test]
 fn a_tangle_of_pairs_is_decided() {
     let (palette, pairs) = tangle(&mut Random(1), 300, 900, 4.5);
