@@ -3,6 +3,9 @@
 import ./color { Color, Weights }
 import ./pair { Pair }
 import ./plan { Unmet, are_failing, plan }
+import ./rules {
+  are_shares_of_one, has_known_colors, has_opaque_background, has_usable_ratio, is_well_formed,
+}
 import ./shades { is_shade_of, shades_of }
 
 // Why a palette was left as it was. Pairs and colors are named by their positions, from 0.
@@ -43,13 +46,14 @@ export fn repair(
   spec given = old palette
   spec is_sound = is_well_formed(given, pairs, weights)
 
-  // Success means that every pair passes, and that the result names just the colors that changed.
+  // Success means that every pair passes, and that the result names just the colors that changed,
+  // each once and in order.
   claim if succeeds {
     is_sound and every pair in pairs { pair.passes(palette, weights) }
   }
 
   claim if succeeds {
-    every at in 0..palette.size { result.has(at) == (palette[at] != given[at]) }
+    result == range_list(0, palette.size).filter(at => palette[at] != given[at])
   }
 
   // A color keeps its hue and its opacity, and a locked one keeps everything.
@@ -69,6 +73,9 @@ export fn repair(
   claim if fails { is_sound == fails :unsatisfied(_) }
   claim if fails :unsatisfied(unmet) { are_failing(unmet, given, pairs, weights) }
 
+  // Any other refusal names the first mistake.
+  claim if fails refusal and not is_sound { is_first_mistake(refusal, given, pairs, weights) }
+
   if find_mistake(palette, pairs, weights) is some(mistake) { fail mistake }
   if all_pass(palette, pairs, weights) { return [] }
 
@@ -84,19 +91,35 @@ export fn repair(
   changed
 }
 
-spec fn is_well_formed(palette: [Color], pairs: [Pair], weights: Weights) -> Bool {
-  weights.is_valid() and every pair in pairs {
-    pair.min_ratio.is_finite()
-      and pair.min_ratio >= 1.0
-      and pair.text < palette.size
-      and (every layer in pair.backgrounds { layer < palette.size })
-      and (any layer in pair.backgrounds { palette[layer].alpha == 255 })
+// The weights come first, and then each pair in turn: its ratio, its positions and its backgrounds.
+spec fn is_first_mistake(
+  refusal: Refusal,
+  palette: [Color],
+  pairs: [Pair],
+  weights: Weights,
+) -> Bool {
+  match refusal {
+    :unsatisfied(_) => false
+    :bad_weights => not are_shares_of_one(weights)
+    :bad_ratio(at) => is_reached(at, palette, pairs, weights) and not has_usable_ratio(pairs[at])
+    :unknown_color(at) => is_reached(at, palette, pairs, weights)
+      and has_usable_ratio(pairs[at])
+      and not has_known_colors(pairs[at], palette.size)
+    :no_opaque_background(at) => is_reached(at, palette, pairs, weights)
+      and has_usable_ratio(pairs[at])
+      and has_known_colors(pairs[at], palette.size)
+      and not has_opaque_background(pairs[at], palette)
   }
+}
+
+// There's a pair at this position, and no mistake before it.
+spec fn is_reached(at: Size, palette: [Color], pairs: [Pair], weights: Weights) -> Bool {
+  at < pairs.size and is_well_formed(palette, pairs[..at], weights)
 }
 
 fn find_mistake(palette: [Color], pairs: [Pair], weights: Weights) -> Refusal? {
   claim (result is none) == is_well_formed(palette, pairs, weights)
-  claim result is not some(:unsatisfied(_))
+  claim if result is some(mistake) { is_first_mistake(mistake, palette, pairs, weights) }
 
   if not weights.is_valid() { return :bad_weights }
 

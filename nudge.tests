@@ -104,6 +104,19 @@ test "mistakes in the arguments are refused" {
   ) fails :no_opaque_background(0)
 }
 
+test "of several mistakes, the first is named" {
+  var palette = [rgb(0x000000), rgb(0xffffff), rgb(0xffffff, 254)]
+  pairs = [on(0, 1), on(3, 2, 0.5), on(0, 2)]
+  expect repair(edit palette, pairs, Weights { ..wcag_weights, red: 1.0 }) fails :bad_weights
+  expect repair(edit palette, pairs, wcag_weights) fails :bad_ratio(1)
+  expect repair(edit palette, [on(0, 1), on(3, 2)], wcag_weights) fails :unknown_color(1)
+  expect repair(
+    edit palette,
+    [on(0, 1), on(0, 2), on(0, 1, 0.5)],
+    wcag_weights,
+  ) fails :no_opaque_background(1)
+}
+
 test "text and background share the shift when both are free" {
   given = [rgb(0x707070), rgb(0xc0c0c0)]
   palette = repaired(given, [on(0, 1)])

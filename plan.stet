@@ -24,9 +24,20 @@ pub type Reason =
 // Either the position of the shade to use for each color, or the pairs that stand in the way.
 pub type Plan = use_shades(List<Size>) | unmet(List<Unmet>)
 
+// Some pairs are listed, each once and in order, and each with the contrast by which it fails.
 pub spec fn are_failing(unmet: [Unmet], palette: [Color], pairs: [Pair], weights: Weights) -> Bool {
-  unmet.size > 0 and every each in unmet {
-    each.pair < pairs.size and not pairs[each.pair].passes(palette, weights)
+  unmet.size > 0
+    and (every at in 1..unmet.size { unmet[at - 1].pair < unmet[at].pair })
+    and every each in unmet {
+      each.pair < pairs.size
+        and not pairs[each.pair].passes(palette, weights)
+        and identical(each.contrast, pairs[each.pair].contrast(palette, weights))
+    }
+}
+
+spec fn is_rising(positions: [Size]) -> Bool {
+  every later in 0..positions.size {
+    every earlier in 0..later { positions[earlier] < positions[later] }
   }
 }
 
@@ -41,16 +52,24 @@ pub fn plan(
 
   var board = Board.new(palette, shades, pairs, weights), failing = List<Size>()
   for at, pair in pairs {
+    invariant is_rising(failing)
+      and every each in failing { each < at and not pairs[each].passes(palette, weights) }
+
     if pair.passes(palette, weights) { board.enforce(at) } else { failing.push(at) }
   }
 
   if satisfy(edit board, failing, max_steps) != :found {
     // Taking the pairs one at a time shows which are at fault. The easy ones go first, so that they
     // aren't listed just because the hard ones used up the steps.
-    failing.retain(pair => not satisfy_simply(edit board, pair, max_steps))
+    hard = satisfy_easy(edit board, failing, max_steps)
 
     var unmet = List<Unmet>()
-    for pair in failing {
+    for at, pair in hard {
+      invariant unmet.is_empty()
+        or (are_failing(unmet, palette, pairs, weights)
+          and at > 0
+          and unmet[unmet.size - 1].pair <= hard[at - 1])
+
       reason: Reason = match satisfy(edit board, [pair], max_steps) {
         :found => continue
         :impossible => :impossible
@@ -81,6 +100,21 @@ fn satisfy(edit board: Board, pairs: [Size], max_steps: Size) -> Outcome {
   }
 
   outcome
+}
+
+// Enforces each pair that a shift of one color repairs, and returns the others.
+fn satisfy_easy(edit board: Board, pairs: [Size], max_steps: Size) -> List<Size> {
+  proved require is_rising(pairs)
+  claim is_rising(result) and every pair in result { pairs.has(pair) }
+
+  var hard = List<Size>()
+  for at, pair in pairs {
+    invariant is_rising(hard) and every each in hard { pairs[..at].has(each) }
+
+    if not satisfy_simply(edit board, pair, max_steps) { hard.push(pair) }
+  }
+
+  hard
 }
 
 // Enforces a pair if that takes a shift of just one of its colors.
