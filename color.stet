@@ -1,6 +1,7 @@
 // Colors, and how bright they look. The formulas are WCAG 2's, with the caller's weights.
 
 import colors
+import ./rules { are_shares_of_one, luminance, mixed }
 
 // An sRGB color, as a stylesheet has it. An alpha of 255 is opaque, and the other channels aren't
 // premultiplied by it. A locked color is never changed.
@@ -36,6 +37,7 @@ pub fn Color.over(self, below: Pixel) -> Pixel {
 fn blend(top: u8, below: u8, alpha: u8) -> u8 {
   // The result is the whole number that's nearest to the exact mix.
   claim (255 * Int(result) - Int(top) * alpha - Int(below) * (255 - alpha)).abs() <= 127
+  claim result == mixed(top, below, alpha)
 
   u8((Int(top) * alpha + Int(below) * (255 - alpha) + 127) / 255)
 }
@@ -56,6 +58,9 @@ pub fn Weights.is_valid(self) -> Bool {
 const light: List<F64> = List.filled_by(256, value => colors.srgb_to_linear(F64(value) / 255.0))
 
 pub fn Weights.brightness(self, pixel: Pixel) -> F64 {
+  claim identical(result, luminance(pixel, self))
+  claim if are_shares_of_one(self) { 0.0 <= result <= 4.0 }
+
   @red * light[pixel.red] + @green * light[pixel.green] + @blue * light[pixel.blue]
 }
 

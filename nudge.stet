@@ -4,7 +4,8 @@ import ./color { Color, Weights }
 import ./pair { Pair }
 import ./plan { Unmet, are_failing, plan }
 import ./rules {
-  are_shares_of_one, has_known_colors, has_opaque_background, has_usable_ratio, is_well_formed,
+  are_shares_of_one, has_known_colors, has_opaque_background, has_usable_ratio, is_readable,
+  is_well_formed,
 }
 import ./shades { is_shade_of, shades_of }
 
@@ -49,7 +50,7 @@ export fn repair(
   // Success means that every pair passes, and that the result names just the colors that changed,
   // each once and in order.
   claim if succeeds {
-    is_sound and every pair in pairs { pair.passes(palette, weights) }
+    is_sound and every pair in pairs { is_readable(pair, palette, weights) }
   }
 
   claim if succeeds {
@@ -63,7 +64,7 @@ export fn repair(
   }
 
   // A palette that passes is accepted as it is, and one that's refused is left as it is.
-  claim if is_sound and every pair in pairs { pair.passes(given, weights) } {
+  claim if is_sound and every pair in pairs { is_readable(pair, given, weights) } {
     succeeds and palette == given
   }
 
@@ -137,12 +138,17 @@ fn find_mistake(palette: [Color], pairs: [Pair], weights: Weights) -> Refusal? {
 }
 
 fn all_pass(palette: [Color], pairs: [Pair], weights: Weights) -> Bool {
+  claim if are_shares_of_one(weights) {
+    result == every pair in pairs { is_readable(pair, palette, weights) }
+  }
+
   pairs.all(pair => pair.passes(palette, weights))
 }
 
 // The search only picks from each color's shades, so no fault in it can change a hue or a lock.
 fn find_repair(palette: [Color], pairs: [Pair], weights: Weights, max_steps: Size) -> List<Color>
     fails Refusal {
+  proved require is_well_formed(palette, pairs, weights)
   claim if succeeds { result.size == palette.size }
   claim if succeeds {
     every at in 0..palette.size { is_shade_of(result[at], palette[at]) }

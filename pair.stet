@@ -1,6 +1,7 @@
 // The pairs that appear together, and what it means for one to pass.
 
 import ./color { Color, Weights, black, ratio }
+import ./rules { are_shares_of_one, contrast_of, flattened, is_readable, luminance }
 
 // Text on a background. Colors are named by their positions in the palette.
 pub data Pair {
@@ -19,8 +20,15 @@ pub fn Pair.is_within(self, palette: [Color]) -> Bool {
 
 // How bright the text and its background are, with both flattened to eight bits.
 pub fn Pair.brightness(self, palette: [Color], weights: Weights) -> Brightness {
+  claim identical(result.text, luminance(flattened([@text] + @backgrounds, palette), weights))
+  claim identical(result.background, luminance(flattened(@backgrounds, palette), weights))
+
   var background = black  // The opaque layer covers this.
-  for layer in reverse @backgrounds { background = palette[layer].over(background) }
+  for at, layer in reverse @backgrounds {
+    invariant background == flattened(@backgrounds[at..], palette)
+
+    background = palette[layer].over(background)
+  }
 
   Brightness {
     text: weights.brightness(palette[@text].over(background)),
@@ -29,11 +37,15 @@ pub fn Pair.brightness(self, palette: [Color], weights: Weights) -> Brightness {
 }
 
 pub fn Pair.contrast(self, palette: [Color], weights: Weights) -> F64 {
+  claim if are_shares_of_one(weights) { identical(result, contrast_of(self, palette, weights)) }
+
   Brightness { text, background } = @brightness(palette, weights)
   if text >= background { ratio(text, background) } else { ratio(background, text) }
 }
 
 pub fn Pair.passes(self, palette: [Color], weights: Weights) -> Bool {
+  claim if are_shares_of_one(weights) { result == is_readable(self, palette, weights) }
+
   @contrast(palette, weights) >= @min_ratio
 }
 

@@ -4,6 +4,7 @@ import ./board { Board }
 import ./color { Color, Weights }
 import ./pair { Pair }
 import ./refine { refine }
+import ./rules { contrast_of, is_readable, is_well_formed }
 import ./search { Outcome, search }
 
 // A pair that fails in the given palette, and that couldn't be repaired.
@@ -30,8 +31,8 @@ pub spec fn are_failing(unmet: [Unmet], palette: [Color], pairs: [Pair], weights
     and (every at in 1..unmet.size { unmet[at - 1].pair < unmet[at].pair })
     and every each in unmet {
       each.pair < pairs.size
-        and not pairs[each.pair].passes(palette, weights)
-        and identical(each.contrast, pairs[each.pair].contrast(palette, weights))
+        and not is_readable(pairs[each.pair], palette, weights)
+        and identical(each.contrast, contrast_of(pairs[each.pair], palette, weights))
     }
 }
 
@@ -48,12 +49,13 @@ pub fn plan(
   weights: Weights,
   max_steps: Size,
 ) -> Plan {
+  proved require is_well_formed(palette, pairs, weights)
   claim if result is :unmet(unmet) { are_failing(unmet, palette, pairs, weights) }
 
   var board = Board.new(palette, shades, pairs, weights), failing = List<Size>()
   for at, pair in pairs {
     invariant is_rising(failing)
-      and every each in failing { each < at and not pairs[each].passes(palette, weights) }
+      and every each in failing { each < at and not is_readable(pairs[each], palette, weights) }
 
     if pair.passes(palette, weights) { board.enforce(at) } else { failing.push(at) }
   }
