@@ -20,6 +20,11 @@ pub const black = Pixel { red: 0, green: 0, blue: 0 }
 
 pub fn Color.is_opaque(self) -> Bool { @alpha == 255 }
 
+// No channel is lower, and the opacity is the same.
+pub spec fn Color.is_as_light_as(self, other: Color) -> Bool {
+  @red >= other.red and @green >= other.green and @blue >= other.blue and @alpha == other.alpha
+}
+
 pub fn Color.squared_distance(self, other: Color) -> Int {
   (red, green, blue) = (Int(@red) - other.red, Int(@green) - other.green, Int(@blue) - other.blue)
   red * red + green * green + blue * blue

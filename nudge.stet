@@ -5,9 +5,9 @@ import ./pair { Pair }
 import ./plan { Unmet, are_failing, plan }
 import ./rules {
   are_shares_of_one, has_known_colors, has_opaque_background, has_usable_ratio, is_readable,
-  is_well_formed,
+  is_shade_of, is_well_formed,
 }
-import ./shades { is_shade_of, shades_of }
+import ./shades { shades_of }
 
 // Why a palette was left as it was. Pairs and colors are named by their positions, from 0.
 pub type Refusal =
@@ -57,7 +57,7 @@ export fn repair(
     result == range_list(0, palette.size).filter(at => palette[at] != given[at])
   }
 
-  // A color keeps its hue and its opacity, and a locked one keeps everything.
+  // Only a color's lightness shifts, and a locked one keeps everything.
   claim every at in 0..palette.size { is_shade_of(palette[at], given[at]) }
   claim every at in 0..palette.size {
     if given[at].is_locked { palette[at] == given[at] }

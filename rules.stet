@@ -78,3 +78,67 @@ pub const linear: List<F64> = List.filled_by(256, value => {
   encoded = F64(value) / 255.0
   if encoded <= 0.04045 { encoded / 12.92 } else { ((encoded + 0.055) / 1.055).pow(2.4) }
 })
+
+// All that a repair may do to a color.
+pub spec fn is_shade_of(shade: Color, color: Color) -> Bool {
+  opaque
+  shade == color
+    or (not color.is_locked
+      and not shade.is_locked
+      and shade.alpha == color.alpha
+      and is_shift_of(shade, color)
+      and keeps_hue(shade, color))
+}
+
+// Red may get darker or lighter, but not duller.
+const pure_red = Color { red: 0xff, green: 0, blue: 0 }
+claim is_shade_of(Color { red: 0x80, green: 0, blue: 0 }, pure_red)
+claim is_shade_of(Color { red: 0xff, green: 0x80, blue: 0x80 }, pure_red)
+claim not is_shade_of(Color { red: 0x81, green: 0x7f, blue: 0x7f }, pure_red)
+
+// The channels are as far apart as they were, so the color is as vivid. They're only closer where
+// it has run into black or white, and then they keep their proportions.
+pub spec fn is_shift_of(shade: Color, color: Color) -> Bool {
+  opaque
+  has_no_room = bottom(shade) == 0 or top(shade) == 255
+  (spread(shade) == spread(color) or (spread(shade) < spread(color) and has_no_room))
+    and is_in_proportion(shade.red, shade, color.red, color)
+    and is_in_proportion(shade.green, shade, color.green, color)
+    and is_in_proportion(shade.blue, shade, color.blue, color)
+}
+
+// A channel is within half a unit of its place between the other two. A tie goes up.
+pub spec fn is_in_proportion(now: u8, shade: Color, was: u8, color: Color) -> Bool {
+  error = (now - bottom(shade)) * spread(color) - (was - bottom(color)) * spread(shade)
+  spread(color) == 0 or -spread(color) < 2 * error <= spread(color)
+}
+
+// Both are gray, or neither is and their hues are within 2 degrees around the circle.
+pub spec fn keeps_hue(shade: Color, color: Color) -> Bool {
+  opaque
+  if spread(shade) == 0 { return spread(color) == 0 }
+  if spread(color) == 0 { return false }
+
+  degree = spread(shade) * spread(color)
+  turn = 60 * (sixths(shade) * spread(color) - sixths(color) * spread(shade))
+  -2 * degree <= turn <= 2 * degree or turn >= 358 * degree or turn <= -358 * degree
+}
+
+// How many sixths of the circle a hue is from red, times the color's spread.
+pub spec fn sixths(color: Color) -> Int {
+  opaque
+
+  claim 0 <= result <= 6 * spread(color)
+
+  (red, green, blue) = (Int(color.red), Int(color.green), Int(color.blue))
+  if red >= green >= blue { return green - blue }
+  if green >= red >= blue { return spread(color) + green - red }
+  if green >= blue >= red { return 2 * spread(color) + blue - red }
+  if blue >= green >= red { return 3 * spread(color) + blue - green }
+  if blue >= red >= green { return 4 * spread(color) + red - green }
+  5 * spread(color) + red - blue
+}
+
+pub spec fn spread(color: Color) -> Int { top(color) - bottom(color) }
+pub spec fn top(color: Color) -> Int { max(max(color.red, color.green), color.blue) }
+pub spec fn bottom(color: Color) -> Int { min(min(color.red, color.green), color.blue) }

@@ -1,6 +1,11 @@
 // The lighter and darker shades that a color may become.
 
 import ./color { Color }
+import ./rules {
+  bottom, is_in_proportion, is_shade_of, is_shift_of, keeps_hue, sixths, spread, top,
+}
+
+part proofs/shades
 
 // The most that a hue may drift by rounding to eight bits, in degrees.
 const max_hue_drift = 2
@@ -10,30 +15,67 @@ const max_hue_drift = 2
 // bright as an earlier one. The search depends on that.
 pub fn shades_of(color: Color) -> List<Color> {
   claim every shade in result { is_shade_of(shade, color) }
+  claim every shade: Color {
+    if is_shade_of(shade, color) { result.has(shade) }
+  }
+
+  claim never_darkens(result)
 
   if color.is_locked { return [color] }
 
+  prove every shade: Color {
+    if is_shade_of(shade, color) {
+      -highest(color) <= amount_of(shade, color) < 256 - lowest(color)
+    }
+  } by {
+    unfold is_shade_of(shade, color)
+    unfold is_shift_of(shade, color)
+  }
+
   var shades = List<Color>()
   for amount in -highest(color)..256 - lowest(color) {
+    invariant every each in shades { is_shade_of(each, color) and amount_of(each, color) < amount }
+    invariant every each: Color {
+      if is_shade_of(each, color) and amount_of(each, color) < amount { shades.has(each) }
+    }
+
+    invariant never_darkens(shades)
+
     shade = if amount == 0 { color } else { shifted(color, amount) }
+    prove amount_of(shade, color) == amount
+    prove is_shift_of(shade, color) by { shifts_to_itself(color) }
+    prove every each: Color {
+      if is_shade_of(each, color) and amount_of(each, color) <= amount {
+        shade.is_as_light_as(each) and (amount_of(each, color) < amount or each == shade)
+      }
+    } by {
+      shifts_to_itself(color)
+      larger_shift_is_lighter(shade, each, color)
+      if amount_of(each, color) == amount { larger_shift_is_lighter(each, shade, color) }
+    }
+
     if amount == 0 or has_same_hue(shade, color) { shades.push(shade) }
   }
 
   shades
 }
 
-// What a repair may do to a color.
-pub spec fn is_shade_of(shade: Color, color: Color) -> Bool {
-  shade == color
-    or (not color.is_locked
-      and not shade.is_locked
-      and shade.alpha == color.alpha
-      and has_same_hue(shade, color))
+pub spec fn never_darkens(shades: [Color]) -> Bool {
+  opaque
+  every later in 0..shades.size {
+    every earlier in 0..later { shades[later].is_as_light_as(shades[earlier]) }
+  }
 }
 
 // Adds the same amount to each channel, which keeps the color as vivid as it was. Once one channel
 // has no more room, the others close in on it and keep their proportions.
 fn shifted(color: Color, amount: Int) -> Color {
+  require -highest(color) <= amount < 256 - lowest(color)
+  claim bottom(result) == max(bottom(color) + amount, 0)
+    and top(result) == min(top(color) + amount, 255)
+  claim is_shift_of(result, color)
+  claim result.alpha == color.alpha and result.is_locked == color.is_locked
+
   low = (lowest(color) + amount).clamp(0, 255)
   high = (highest(color) + amount).clamp(0, 255)
   Color {
@@ -46,6 +88,13 @@ fn shifted(color: Color, amount: Int) -> Color {
 
 // Returns the value that lies between `low` and `high` as `channel` does among the color's own.
 fn rescaled(channel: u8, color: Color, low: Int, high: Int) -> u8 {
+  require lowest(color) <= channel <= highest(color), 0 <= low <= high <= 255
+  spec error = (result - low) * spread(color) - (channel - bottom(color)) * (high - low)
+  claim spread(color) == 0 or -spread(color) < 2 * error <= spread(color)
+  claim low <= result <= high
+  claim if channel == bottom(color) { result == low }
+  claim if channel == top(color) and spread(color) > 0 { result == high }
+
   range = chroma(color)
   if range == 0 { return u8(low) }
   u8(low + ((channel - lowest(color)) * (high - low) + range / 2) / range)
@@ -53,16 +102,22 @@ fn rescaled(channel: u8, color: Color, low: Int, high: Int) -> u8 {
 
 // A gray has no hue, so it only matches another gray.
 fn has_same_hue(a: Color, b: Color) -> Bool {
+  claim result == keeps_hue(a, b)
+
   if chroma(a) == 0 or chroma(b) == 0 { return chroma(a) == chroma(b) }
 
   // Both hues are brought to a common denominator, so that this is exact.
   degree = chroma(a) * chroma(b)
   drift = (hue_times_chroma(a) * chroma(b) - hue_times_chroma(b) * chroma(a)).abs()
+  proof drift_is_turn(a, b, hue_times_chroma(a), hue_times_chroma(b))
   min(drift, 360 * degree - drift) <= max_hue_drift * degree
 }
 
 // HSL's hue in degrees, from -60 to 300, before it's divided by the chroma.
 fn hue_times_chroma(color: Color) -> Int {
+  claim result == 60 * sixths(color) or result == 60 * sixths(color) - 360 * spread(color)
+  claim -60 * spread(color) <= result <= 300 * spread(color)
+
   (red, green, blue) = (Int(color.red), Int(color.green), Int(color.blue))
   if red == highest(color) { return 60 * (green - blue) }
   if green == highest(color) { return 60 * (blue - red) + 120 * chroma(color) }

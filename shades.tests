@@ -79,3 +79,13 @@ test "the same holds at the edges of the color cube" {
     }
   }
 }
+
+test "a shade is as vivid as its color, unless it has run into black or white" (color: Color) {
+  for shade in shades_of(color) {
+    expect chroma(shade) <= chroma(color)
+    if lowest(shade) > 0 and highest(shade) < 255 {
+      amount = Int(shade.red) - color.red
+      expect Int(shade.green) - color.green == amount and Int(shade.blue) - color.blue == amount
+    }
+  }
+}
