@@ -4,14 +4,11 @@
 // A later shade is never darker, so the first and last shades that are left bound every brightness
 // that a pair can have. Those bounds are exact when each of its colors has one shade left.
 
-import ./color { Color, Weights, ratio }
-import ./pair { Pair }
+import ./color { Color, Weights }
+import ./pair { Pair, Side }
 
 // Positions in a color's list of shades. Both ends are included.
 pub data Span { low: Size, high: Size } where low <= high
-
-// Whether a pair's text is to be lighter or darker than its background.
-pub type Side = either | lighter | darker
 
 // One thing that a search may suppose.
 pub type Choice = span(color: Size, span: Span) | side(pair: Size, side: Side)
@@ -231,12 +228,7 @@ fn Board.could_pass_within(edit self, pair: Size, color: Size, span: Span) -> Bo
 // If this is false, no choice within the spans passes.
 fn Board.could_pass(edit self, pair: Size) -> Bool {
   @steps += 2 * @pairs[pair].backgrounds.size
-
-  least = @pairs[pair].brightness(@darkest, @weights)
-  most = @pairs[pair].brightness(@lightest, @weights)
-  needed = @pairs[pair].min_ratio
-  (@sides[pair] != :darker and ratio(most.text, least.background) >= needed)
-    or (@sides[pair] != :lighter and ratio(most.background, least.text) >= needed)
+  @pairs[pair].could_pass(@sides[pair], @darkest, @lightest, @weights)
 }
 
 fn Board.set_span(edit self, color: Size, span: Span) {

@@ -1,7 +1,11 @@
 // The pairs that appear together, and what it means for one to pass.
 
-import ./color { Color, Weights, black, ratio }
-import ./rules { are_shares_of_one, contrast_of, flattened, is_readable, luminance }
+import ./color { Color, Pixel, Weights, black, ratio }
+import ./rules {
+  are_shares_of_one, contrast_of, flattened, is_readable, luminance, seen_layers, mixed, linear,
+}
+
+part proofs/pair
 
 // Text on a background. Colors are named by their positions in the palette.
 pub data Pair {
@@ -11,6 +15,9 @@ pub data Pair {
   // The least contrast that passes, such as 4.5.
   min_ratio: F64,
 }
+
+// Whether a pair's text is to be lighter or darker than its background.
+pub type Side = either | lighter | darker
 
 pub data Brightness { text: F64, background: F64 }
 
@@ -49,9 +56,59 @@ pub fn Pair.passes(self, palette: [Color], weights: Weights) -> Bool {
   @contrast(palette, weights) >= @min_ratio
 }
 
+// The pair would pass on this side if its lighter part came from one palette, and its darker part
+// from another.
+pub spec fn Pair.passes_between(
+  self,
+  side: Side,
+  dark: [Color],
+  light: [Color],
+  weights: Weights,
+) -> Bool {
+  opaque
+  text = [@text] + @backgrounds
+  (side != :darker
+      and ratio(brightness_of(text, light, weights), brightness_of(@backgrounds, dark, weights))
+        >= @min_ratio)
+    or (side != :lighter
+      and ratio(brightness_of(@backgrounds, light, weights), brightness_of(text, dark, weights))
+        >= @min_ratio)
+}
+
+spec fn brightness_of(layers: [Size], palette: [Color], weights: Weights) -> F64 {
+  luminance(flattened(layers, palette), weights)
+}
+
+// Judges a pair on all the palettes between two, by the most contrast that those allow. By
+// `wider_bounds_pass`, it never rules out one that passes.
+pub fn Pair.could_pass(
+  self,
+  side: Side,
+  darkest: [Color],
+  lightest: [Color],
+  weights: Weights,
+) -> Bool {
+  claim result == @passes_between(side, darkest, lightest, weights)
+
+  least = @brightness(darkest, weights)
+  most = @brightness(lightest, weights)
+  (side != :darker and ratio(most.text, least.background) >= @min_ratio)
+    or (side != :lighter and ratio(most.background, least.text) >= @min_ratio)
+}
+
 // Returns the same pair without the backgrounds that can't be seen.
 pub fn Pair.visible(self, palette: [Color]) -> Pair {
-  opaque = @backgrounds.find_where(layer => palette[layer].is_opaque())
-    else panic("a pair with no opaque background was let in")
-  Pair { ..self, backgrounds: @backgrounds[..opaque + 1].filter(layer => palette[layer].alpha > 0) }
+  claim result.text == @text and identical(result.min_ratio, @min_ratio)
+  claim result.backgrounds == seen_layers(@backgrounds, palette)
+
+  var backgrounds = List<Size>()
+  for at, layer in @backgrounds {
+    invariant backgrounds + seen_layers(@backgrounds[at..], palette)
+      == seen_layers(@backgrounds, palette)
+
+    if palette[layer].alpha > 0 { backgrounds.push(layer) }
+    if palette[layer].is_opaque() { break }
+  }
+
+  Pair { ..self, backgrounds }
 }

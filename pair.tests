@@ -35,6 +35,14 @@ test "layers are flattened from the nearest opaque one upward" {
   expect layered.contrast(palette, wcag_weights) == flat
 }
 
+test "bounds rule a pair out only if their extremes fail" {
+  darkest = [rgb(0x767676), rgb(0xeeeeee)]
+  lightest = [rgb(0x999999), rgb(0xffffff)]
+  expect on(0, 1).could_pass(each(Side.either, Side.darker), darkest, lightest, wcag_weights)
+  expect not on(0, 1).could_pass(:lighter, darkest, lightest, wcag_weights)
+  expect not on(0, 1, 4.6).could_pass(:either, darkest, lightest, wcag_weights)
+}
+
 test "clear and covered backgrounds aren't visible" {
   palette = [rgb(0x000000), rgb(0x111111, 0), rgb(0x222222, 1), rgb(0x333333), rgb(0x444444)]
   layered = Pair { text: 0, backgrounds: [1, 2, 3, 4], min_ratio: 4.5 }

@@ -59,6 +59,18 @@ pub spec fn flattened(layers: [Size], palette: [Color]) -> Pixel {
   }
 }
 
+// The layers that are neither clear nor covered.
+pub spec fn seen_layers(layers: [Size], palette: [Color]) -> [Size] {
+  claim every layer in result { layer < palette.size }
+
+  if layers.size == 0 or layers[0] >= palette.size { return [] }
+  match palette[layers[0]].alpha {
+    0 => seen_layers(layers[1..], palette)
+    255 => [layers[0]]
+    else => [layers[0]] + seen_layers(layers[1..], palette)
+  }
+}
+
 // Goes `alpha` 255ths of the way from `below` to `top`, and rounds to the nearest.
 pub spec fn mixed(top: u8, below: u8, alpha: u8) -> u8 {
   opaque
