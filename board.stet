@@ -4,8 +4,9 @@
 // A later shade is never darker, so the first and last shades that are left bound every brightness
 // that a pair can have. Those bounds are exact when each of its colors has one shade left.
 
-import ./color { Color, Weights }
-import ./pair { Pair, Side }
+import ./color { Color }
+import ./pair { Side }
+import ./problem { Problem }
 
 // Positions in a color's list of shades. Both ends are included.
 pub data Span { low: Size, high: Size } where low <= high
@@ -14,13 +15,7 @@ pub data Span { low: Size, high: Size } where low <= high
 pub type Choice = span(color: Size, span: Span) | side(pair: Size, side: Side)
 
 pub type Board {
-  weights: Weights,
-  shades: [List<Color>],
-  // Where each color as it was given is among its shades.
-  homes: List<Size>,
-  pub readonly pairs: List<Pair>,
-  // For each pair, the colors in it that can change.
-  pub readonly colors_of: List<List<Size>>,
+  pub readonly problem: Problem,
   // For each color that can change, the pairs with it that are enforced.
   pub readonly pairs_of: List<List<Size>>,
 
@@ -44,47 +39,26 @@ pub type Board {
 }
 
 // Starts with each color held to the shade that it has, and with no pair enforced.
-pub fn Board.new(
-  palette: [Color],
-  shades: [List<Color>],
-  pairs: [Pair],
-  weights: Weights,
-) -> Board {
-  homes = List.filled_by(palette.size, color => {
-    Size(shades[color].find(palette[color]) else panic("a color is one of its own shades"))
-  })
-
-  // An unseen layer would be searched for nothing.
-  visible = pairs.map(pair => pair.visible(palette))
+pub fn Board.new(take problem: Problem) -> Board {
   Board {
-    weights,
-    shades,
-    spans: homes.map(home => Span { low: home, high: home }),
-    homes,
-    colors_of: visible.map(pair => changeable_colors(pair, shades)),
-    pairs: visible,
-    pairs_of: List.filled(palette.size, List<Size>()),
-    sides: List.filled(pairs.size, Side.either),
-    darkest: palette,
-    lightest: palette,
-    nearest: palette,
-    is_pending: List.filled(pairs.size, false),
+    spans: problem.homes.map(home => Span { low: home, high: home }),
+    pairs_of: List.filled(problem.given.size, List<Size>()),
+    sides: List.filled(problem.pairs.size, Side.either),
+    darkest: problem.given,
+    lightest: problem.given,
+    nearest: problem.given,
+    is_pending: List.filled(problem.pairs.size, false),
+    problem,
   }
 }
 
-fn changeable_colors(pair: Pair, shades: [List<Color>]) -> List<Size> {
-  var colors = Set.of([pair.text])
-  colors.extend(pair.backgrounds)
-  colors.keys().filter(color => shades[color].size > 1)
-}
-
 pub fn Board.enforce(edit self, pair: Size) {
-  for color in @colors_of[pair] { @pairs_of[color].push(pair) }
+  for color in @problem.colors_of[pair] { @pairs_of[color].push(pair) }
 }
 
 // Undoes the latest `enforce`.
 pub fn Board.waive(edit self, pair: Size) {
-  for color in @colors_of[pair] {
+  for color in @problem.colors_of[pair] {
     if @pairs_of[color].pop() != pair { panic("pairs are waived newest first") }
   }
 }
@@ -96,7 +70,7 @@ pub fn Board.linked_colors(self, colors: [Size]) -> List<Size> {
   while at < linked.size {
     for pair in @pairs_of[linked[at]] {
       if not seen_pairs.add(pair) { continue }
-      for color in @colors_of[pair] {
+      for color in @problem.colors_of[pair] {
         if seen.add(color) { linked.push(color) }
       }
     }
@@ -107,27 +81,27 @@ pub fn Board.linked_colors(self, colors: [Size]) -> List<Size> {
   linked
 }
 
-pub fn Board.has_moved(self, color: Size) -> Bool { @nearest_shade(color) != @homes[color] }
+pub fn Board.has_moved(self, color: Size) -> Bool { @nearest_shade(color) != @problem.homes[color] }
 
 // Returns the position of the shade that's nearest to the given color, of those that are left.
 pub fn Board.nearest_shade(self, color: Size) -> Size {
-  @homes[color].clamp(@spans[color].low, @spans[color].high)
+  @problem.homes[color].clamp(@spans[color].low, @spans[color].high)
 }
 
 // Tests a pair on the nearest shades.
 pub fn Board.passes(edit self, pair: Size) -> Bool {
-  @steps += @pairs[pair].backgrounds.size
-  @pairs[pair].passes(@nearest, @weights)
+  @steps += @problem.pairs[pair].backgrounds.size
+  @problem.pairs[pair].passes(@nearest, @problem.weights)
 }
 
 pub fn Board.has_lighter_text(self, pair: Size) -> Bool {
-  brightness = @pairs[pair].brightness(@nearest, @weights)
+  brightness = @problem.pairs[pair].brightness(@nearest, @problem.weights)
   brightness.text > brightness.background
 }
 
 // Lets a color be any of its shades. This and `hold` are for use between searches.
 pub fn Board.release(edit self, color: Size) {
-  @set_span(color, Span { low: 0, high: @shades[color].size - 1 })
+  @set_span(color, Span { low: 0, high: @problem.shades[color].size - 1 })
 }
 
 pub fn Board.hold(edit self, color: Size, shade: Size) {
@@ -184,8 +158,8 @@ pub fn Board.narrow(edit self, last_step: Int) -> Bool {
 fn Board.narrow_pair(edit self, pair: Size, last_step: Int) -> Bool {
   if not @could_pass(pair) { return false }
 
-  for at in 0..@colors_of[pair].size {
-    color = @colors_of[pair][at]
+  for at in 0..@problem.colors_of[pair].size {
+    color = @problem.colors_of[pair][at]
     span = @spans[color]
     if span.low == span.high { continue }
     if @steps > last_step { return false }
@@ -227,20 +201,20 @@ fn Board.could_pass_within(edit self, pair: Size, color: Size, span: Span) -> Bo
 
 // If this is false, no choice within the spans passes.
 fn Board.could_pass(edit self, pair: Size) -> Bool {
-  @steps += 2 * @pairs[pair].backgrounds.size
-  @pairs[pair].could_pass(@sides[pair], @darkest, @lightest, @weights)
+  @steps += 2 * @problem.pairs[pair].backgrounds.size
+  @problem.pairs[pair].could_pass(@sides[pair], @darkest, @lightest, @problem.weights)
 }
 
 fn Board.set_span(edit self, color: Size, span: Span) {
-  given = @shades[color][@homes[color]]
+  given = @problem.given[color]
   @distance -= given.squared_distance(@nearest[color])
   @spans[color] = span
   @set_bounds(color, span)
-  @nearest[color] = @shades[color][@nearest_shade(color)]
+  @nearest[color] = @problem.shades[color][@nearest_shade(color)]
   @distance += given.squared_distance(@nearest[color])
 }
 
 fn Board.set_bounds(edit self, color: Size, span: Span) {
-  @darkest[color] = @shades[color][span.low]
-  @lightest[color] = @shades[color][span.high]
+  @darkest[color] = @problem.shades[color][span.low]
+  @lightest[color] = @problem.shades[color][span.high]
 }

@@ -98,8 +98,7 @@ pub fn Pair.could_pass(
 
 // Returns the same pair without the backgrounds that can't be seen.
 pub fn Pair.visible(self, palette: [Color]) -> Pair {
-  claim result.text == @text and identical(result.min_ratio, @min_ratio)
-  claim result.backgrounds == seen_layers(@backgrounds, palette)
+  claim result.is_visible_part_of(self, palette)
 
   var backgrounds = List<Size>()
   for at, layer in @backgrounds {
@@ -111,4 +110,10 @@ pub fn Pair.visible(self, palette: [Color]) -> Pair {
   }
 
   Pair { ..self, backgrounds }
+}
+
+pub spec fn Pair.is_visible_part_of(self, pair: Pair, palette: [Color]) -> Bool {
+  @text == pair.text
+    and identical(@min_ratio, pair.min_ratio)
+    and @backgrounds == seen_layers(pair.backgrounds, palette)
 }

@@ -3,6 +3,7 @@
 import ./board { Board }
 import ./color { Color, Weights }
 import ./pair { Pair }
+import ./problem { Problem, are_shades_for }
 import ./refine { refine }
 import ./rules { contrast_of, is_readable, is_well_formed }
 import ./search { Outcome, search }
@@ -49,10 +50,10 @@ pub fn plan(
   weights: Weights,
   max_steps: Size,
 ) -> Plan {
-  proved require is_well_formed(palette, pairs, weights)
+  proved require is_well_formed(palette, pairs, weights), are_shades_for(shades, palette)
   claim if result is :unmet(unmet) { are_failing(unmet, palette, pairs, weights) }
 
-  var board = Board.new(palette, shades, pairs, weights), failing = List<Size>()
+  var board = Board.new(Problem.new(palette, shades, pairs, weights)), failing = List<Size>()
   for at, pair in pairs {
     invariant is_rising(failing)
       and every each in failing { each < at and not is_readable(pairs[each], palette, weights) }
@@ -91,11 +92,11 @@ pub fn plan(
 // Enforces pairs that fail as given, if they can pass along with those that are enforced already.
 fn satisfy(edit board: Board, pairs: [Size], max_steps: Size) -> Outcome {
   // No search would look at a pair whose colors are all locked.
-  if pairs.any(pair => board.colors_of[pair].is_empty()) { return :impossible }
+  if pairs.any(pair => board.problem.colors_of[pair].is_empty()) { return :impossible }
   if board.steps >= max_steps { return :out_of_steps }
 
   for pair in pairs { board.enforce(pair) }
-  free = board.linked_colors(pairs.flat_map(pair => board.colors_of[pair]))
+  free = board.linked_colors(pairs.flat_map(pair => board.problem.colors_of[pair]))
   outcome = search(edit board, free, :any_repair, allowance(board, max_steps))
   if outcome != :found {
     for pair in reverse pairs { board.waive(pair) }
@@ -122,7 +123,7 @@ fn satisfy_easy(edit board: Board, pairs: [Size], max_steps: Size) -> List<Size>
 // Enforces a pair if that takes a shift of just one of its colors.
 fn satisfy_simply(edit board: Board, pair: Size, max_steps: Size) -> Bool {
   board.enforce(pair)
-  for color in board.colors_of[pair].sorted_by(each => board.pairs_of[each].size) {
+  for color in board.problem.colors_of[pair].sorted_by(each => board.pairs_of[each].size) {
     if board.steps >= max_steps { break }
     if search(edit board, [color], :any_repair, allowance(board, max_steps)) == :found {
       return true

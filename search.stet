@@ -93,7 +93,8 @@ fn Search.next_fork(edit self, edit board: Board) -> Fork? {
   for _ in 0..@pairs.size {
     pair = @pairs[@failing_at]
     if not board.passes(pair) {
-      is_bold = @goal == :any_repair and not board.nearest[board.pairs[pair].text].is_opaque()
+      is_bold =
+        @goal == :any_repair and not board.nearest[board.problem.pairs[pair].text].is_opaque()
       return if is_bold { bold_fork(board, pair) } else { near_fork(board, pair) }
     }
 
@@ -139,12 +140,12 @@ fn near_fork(board: Board, pair: Size) -> Fork {
 // that only just fail take long to rule out. This heads for the most contrast instead.
 fn bold_fork(board: Board, pair: Size) -> Fork {
   color = open_colors(board, pair).first() else all_settled()
-  is_text = color == board.pairs[pair].text
+  is_text = color == board.problem.pairs[pair].text
   halves(color, board.spans[color], is_text == (board.sides[pair] == :darker))
 }
 
 fn open_colors(board: Board, pair: Size) -> List<Size> {
-  board.colors_of[pair].filter(color => board.spans[color].low < board.spans[color].high)
+  board.problem.colors_of[pair].filter(color => board.spans[color].low < board.spans[color].high)
 }
 
 fn all_settled() -> never {

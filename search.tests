@@ -1,5 +1,6 @@
 import ./color { Color, wcag_weights }
 import ./pair { Pair }
+import ./problem { Problem }
 import ./samples { locked, on, rgb }
 import ./shades { shades_of }
 
@@ -10,7 +11,7 @@ fn search_all(
   max_steps: Int = 1_000_000,
 ) -> (Outcome, List<Color>) {
   shades = palette.map(color => shades_of(color))
-  var board = Board.new(palette, shades, pairs, wcag_weights)
+  var board = Board.new(Problem.new(palette, shades, pairs, wcag_weights))
   for pair in 0..pairs.size { board.enforce(pair) }
 
   outcome =

@@ -19,7 +19,7 @@ pub fn shades_of(color: Color) -> List<Color> {
     if is_shade_of(shade, color) { result.has(shade) }
   }
 
-  claim never_darkens(result)
+  claim result.has(color) and are_ever_lighter(result)
 
   if color.is_locked { return [color] }
 
@@ -39,7 +39,7 @@ pub fn shades_of(color: Color) -> List<Color> {
       if is_shade_of(each, color) and amount_of(each, color) < amount { shades.has(each) }
     }
 
-    invariant never_darkens(shades)
+    invariant are_ever_lighter(shades)
 
     shade = if amount == 0 { color } else { shifted(color, amount) }
     prove amount_of(shade, color) == amount
@@ -60,10 +60,12 @@ pub fn shades_of(color: Color) -> List<Color> {
   shades
 }
 
-pub spec fn never_darkens(shades: [Color]) -> Bool {
+pub spec fn are_ever_lighter(shades: [Color]) -> Bool {
   opaque
   every later in 0..shades.size {
-    every earlier in 0..later { shades[later].is_as_light_as(shades[earlier]) }
+    every earlier in 0..later {
+      shades[later] != shades[earlier] and shades[later].is_as_light_as(shades[earlier])
+    }
   }
 }
 

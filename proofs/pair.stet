@@ -67,7 +67,6 @@ pub proof fn passing_has_a_side(pair: Pair, palette: [Color], weights: Weights) 
   }
 }
 
-// `seen` is a pair without the layers that can't be seen in the given palette.
 pub proof fn unseen_layers_are_ignored(
   seen: Pair,
   pair: Pair,
@@ -75,9 +74,7 @@ pub proof fn unseen_layers_are_ignored(
   palette: [Color],
   weights: Weights,
 ) {
-  require seen.text == pair.text,
-    identical(seen.min_ratio, pair.min_ratio),
-    seen.backgrounds == seen_layers(pair.backgrounds, given)
+  require seen.is_visible_part_of(pair, given)
   require palette.size == given.size,
     every at in 0..given.size { palette[at].alpha == given[at].alpha }
   claim is_readable(seen, palette, weights) == is_readable(pair, palette, weights)

@@ -1,0 +1,130 @@
+// What a search is given, and never changes: each color's shades, and the pairs.
+
+import ./color { Color, Weights }
+import ./pair { Pair, passing_has_a_side, unseen_layers_are_ignored, wider_bounds_pass }
+import ./rules { are_shares_of_one, has_known_colors, is_readable, is_well_formed, seen_layers }
+import ./shades { are_ever_lighter }
+
+part proofs/problem
+
+pub type Problem {
+  pub readonly weights: Weights,
+  pub readonly given: [Color],
+  pub readonly shades: [List<Color>],
+  // Where each color as it was given is among its shades.
+  pub readonly homes: List<Size>,
+  pub readonly pairs: List<Pair>,
+  // For each pair, the colors in it that can change.
+  pub readonly colors_of: List<List<Size>>,
+}
+  claim are_shares_of_one(@weights)
+  claim @shades.size == @given.size
+    and @homes.size == @given.size
+    and @colors_of.size == @pairs.size
+  claim every color in 0..@given.size {
+    are_ever_lighter(@shades[color])
+      and @homes[color] < @shades[color].size
+      and @shades[color][@homes[color]] == @given[color]
+  }
+  claim every pair in @pairs { has_known_colors(pair, @given.size) }
+  claim every colors in @colors_of {
+    every color in colors { color < @given.size }
+  }
+  claim every pair in 0..@pairs.size {
+    are_changeable_colors(@colors_of[pair], @pairs[pair], @shades)
+  }
+
+// Each color is among its shades, and they're in order.
+pub spec fn are_shades_for(shades: [List<Color>], palette: [Color]) -> Bool {
+  shades.size == palette.size and every color in 0..palette.size {
+    shades[color].has(palette[color]) and are_ever_lighter(shades[color])
+  }
+}
+
+pub fn Problem.new(
+  palette: [Color],
+  shades: [List<Color>],
+  pairs: [Pair],
+  weights: Weights,
+) -> Problem {
+  proved require is_well_formed(palette, pairs, weights), are_shades_for(shades, palette)
+  claim result.stands_for(palette, shades, pairs, weights)
+
+  homes = List.filled_by(palette.size, color => {
+    Size(shades[color].find(palette[color]) else panic("a color is one of its own shades"))
+  })
+
+  // An unseen layer would be searched for nothing.
+  visible = pairs.map(pair => pair.visible(palette))
+  Problem {
+    weights,
+    given: palette,
+    shades,
+    homes,
+    colors_of: visible.map(pair => changeable_colors(pair, shades)),
+    pairs: visible,
+  }
+}
+
+pub spec fn Problem.stands_for(
+  self,
+  palette: [Color],
+  shades: [List<Color>],
+  pairs: [Pair],
+  weights: Weights,
+) -> Bool {
+  @given == palette
+    and @shades == shades
+    and identical(@weights, weights)
+    and @pairs.size == pairs.size
+    and every at in 0..pairs.size { @pairs[at].is_visible_part_of(pairs[at], palette) }
+}
+
+fn changeable_colors(pair: Pair, shades: [List<Color>]) -> List<Size> {
+  proved require has_known_colors(pair, shades.size)
+  claim are_changeable_colors(result, pair, shades)
+  claim every color in result { color < shades.size }
+
+  var colors = Set.of([pair.text])
+  colors.extend(pair.backgrounds)
+  colors.keys().filter(color => shades[color].size > 1)
+}
+
+spec fn are_changeable_colors(colors: [Size], pair: Pair, shades: [List<Color>]) -> Bool {
+  opaque
+  has_no_repeats(colors) and every color: Size {
+    if color < shades.size {
+      colors.has(color)
+        == ((color == pair.text or pair.backgrounds.has(color)) and shades[color].size > 1)
+    }
+  }
+}
+
+pub spec fn has_no_repeats(colors: [Size]) -> Bool {
+  every later in 0..colors.size {
+    every earlier in 0..later { colors[earlier] != colors[later] }
+  }
+}
+
+// Each color of a palette is one of the given color's shades.
+pub spec fn Problem.can_become(self, palette: [Color]) -> Bool {
+  opaque
+
+  claim if result { palette.size == @given.size }
+
+  palette.size == @given.size
+    and every color in 0..palette.size { @shades[color].has(palette[color]) }
+}
+
+pub spec fn Problem.passes(self, pair: Int, palette: [Color]) -> Bool {
+  0 <= pair < @pairs.size and is_readable(@pairs[pair], palette, @weights)
+}
+
+pub spec fn Problem.is_repair(self, pairs: [Size], palette: [Color]) -> Bool {
+  @can_become(palette) and every pair in pairs { @passes(pair, palette) }
+}
+
+// A color is in a pair, and can change.
+pub spec fn Problem.depends_on(self, pair: Int, color: Int) -> Bool {
+  0 <= pair < @colors_of.size and 0 <= color < @given.size and @colors_of[pair].has(color)
+}
