@@ -6,16 +6,22 @@
 
 import ./color { Color }
 import ./pair { Side }
-import ./problem { Problem }
+import ./problem { Problem, has_no_repeats }
+
+part proofs/board
 
 // Positions in a color's list of shades. Both ends are included.
 pub data Span { low: Size, high: Size } where low <= high
+
+pub fn Span.nearest_to(self, shade: Size) -> Size { shade.clamp(@low, @high) }
 
 // One thing that a search may suppose.
 pub type Choice = span(color: Size, span: Span) | side(pair: Size, side: Side)
 
 pub type Board {
   pub readonly problem: Problem,
+  // The pairs that have to pass, oldest first.
+  pub readonly enforced: ProofOnly<List<Size>> = proof_only([]),
   // For each color that can change, the pairs with it that are enforced.
   pub readonly pairs_of: List<List<Size>>,
 
@@ -35,11 +41,32 @@ pub type Board {
   is_pending: List<Bool>,
 
   // How much work has been done. A step is about as much as flattening one pair of opaque colors.
-  pub steps: Int = 0,
+  pub readonly steps: Int = 0,
 }
+  claim @spans.size == @problem.given.size and @sides.size == @problem.pairs.size
+  claim every color, span in @spans { span.high < @problem.shades[color].size }
+  claim @darkest.size == @spans.size
+    and @lightest.size == @spans.size
+    and @nearest.size == @spans.size
+  claim every color, span in @spans {
+    @darkest[color] == @problem.shades[color][span.low]
+      and @lightest[color] == @problem.shades[color][span.high]
+      and @nearest[color] == @problem.shades[color][span.nearest_to(@problem.homes[color])]
+  }
+  claim every pair in @enforced { pair < @problem.pairs.size }
+  claim @pairs_of.size == @spans.size
+  claim every color in 0..@spans.size {
+    @pairs_of[color] == pairs_with_color(@problem, @enforced, color)
+  }
+  claim every choice in @trail { choice.fits(@problem) }
+  claim @is_pending.size == @problem.pairs.size
+  claim every pair in @pending.items() { @enforced.has(pair) }
 
 // Starts with each color held to the shade that it has, and with no pair enforced.
 pub fn Board.new(take problem: Problem) -> Board {
+  claim identical(result.problem, problem) and result.enforced.is_empty()
+  claim result.is_at_rest() and result.nearest == problem.given
+
   Board {
     spans: problem.homes.map(home => Span { low: home, high: home }),
     pairs_of: List.filled(problem.given.size, List<Size>()),
@@ -52,22 +79,67 @@ pub fn Board.new(take problem: Problem) -> Board {
   }
 }
 
+pub fn Board.spend(edit self, steps: Int) { @steps += steps }
+
 pub fn Board.enforce(edit self, pair: Size) {
-  for color in @problem.colors_of[pair] { @pairs_of[color].push(pair) }
+  proved require pair < @problem.pairs.size
+  claim @enforced == old @enforced + [pair]
+
+  proof one_more_pair(@problem, @enforced, pair)
+  spec before = @pairs_of
+  for at, color in @problem.colors_of[pair] {
+    invariant @pairs_of.size == before.size and every each in 0..before.size {
+      @pairs_of[each]
+        == if @problem.colors_of[pair][..at].has(each) {
+          before[each] + [pair]
+        } else {
+          before[each]
+        }
+    }
+
+    @pairs_of[color].push(pair)
+  }
+
+  @enforced = proof_only(@enforced + [pair])
 }
 
 // Undoes the latest `enforce`.
 pub fn Board.waive(edit self, pair: Size) {
-  for color in @problem.colors_of[pair] {
+  proved require @is_narrowed(), @enforced.last() == pair
+  claim @enforced == (old @enforced)[..old @enforced.size - 1]
+
+  spec earlier = @enforced[..@enforced.size - 1]
+  prove @enforced == earlier + [pair]
+  proof one_more_pair(@problem, earlier, pair)
+  spec before = @pairs_of
+  for at, color in @problem.colors_of[pair] {
+    invariant @pairs_of.size == before.size and every each in 0..before.size {
+      @pairs_of[each]
+        == if @problem.colors_of[pair][..at].has(each) {
+          pairs_with_color(@problem, earlier, each)
+        } else {
+          before[each]
+        }
+    }
+
     if @pairs_of[color].pop() != pair { panic("pairs are waived newest first") }
   }
+
+  @enforced = proof_only(earlier)
 }
 
 // Returns some colors, and all that a shift of theirs could force to shift as well.
 pub fn Board.linked_colors(self, colors: [Size]) -> List<Size> {
+  proved require every color in colors { color < @spans.size }
+  claim every color in result { color < @spans.size }
+  claim every color in colors { result.has(color) }
+
   var seen = Set.of(colors), seen_pairs = Set<Size>()
   var linked = seen.keys(), at = 0
   while at < linked.size {
+    invariant every color in linked { color < @spans.size }
+    invariant every color in colors { linked.has(color) }
+
     for pair in @pairs_of[linked[at]] {
       if not seen_pairs.add(pair) { continue }
       for color in @problem.colors_of[pair] {
@@ -85,12 +157,15 @@ pub fn Board.has_moved(self, color: Size) -> Bool { @nearest_shade(color) != @pr
 
 // Returns the position of the shade that's nearest to the given color, of those that are left.
 pub fn Board.nearest_shade(self, color: Size) -> Size {
-  @problem.homes[color].clamp(@spans[color].low, @spans[color].high)
+  @spans[color].nearest_to(@problem.homes[color])
 }
 
 // Tests a pair on the nearest shades.
 pub fn Board.passes(edit self, pair: Size) -> Bool {
-  @steps += @problem.pairs[pair].backgrounds.size
+  proved require pair < @problem.pairs.size
+  claim result == @problem.passes(pair, @nearest)
+
+  @spend(@problem.pairs[pair].backgrounds.size)
   @problem.pairs[pair].passes(@nearest, @problem.weights)
 }
 
@@ -101,10 +176,17 @@ pub fn Board.has_lighter_text(self, pair: Size) -> Bool {
 
 // Lets a color be any of its shades. This and `hold` are for use between searches.
 pub fn Board.release(edit self, color: Size) {
+  proved require color < @spans.size
+  claim @spans
+    == (old @spans).with_item_at(color, Span { low: 0, high: @problem.shades[color].size - 1 })
+
   @set_span(color, Span { low: 0, high: @problem.shades[color].size - 1 })
 }
 
 pub fn Board.hold(edit self, color: Size, shade: Size) {
+  proved require color < @spans.size, shade < @problem.shades[color].size
+  claim @spans == (old @spans).with_item_at(color, Span { low: shade, high: shade })
+
   @set_span(color, Span { low: shade, high: shade })
 }
 
@@ -112,7 +194,14 @@ pub fn Board.hold(edit self, color: Size, shade: Size) {
 pub fn Board.mark(self) -> Size { @trail.size }
 
 pub fn Board.undo(edit self, mark: Size) {
+  proved require mark <= @mark()
+  claim @mark() == mark and @limits() == (old self).limits_at(mark)
+  claim every at in 0..mark + 1 { @limits_at(at) == (old self).limits_at(at) }
+
   while @trail.size > mark and @trail.pop() is some(choice) {
+    invariant mark <= @trail.size
+    invariant every at in 0..mark + 1 { @limits_at(at) == (old self).limits_at(at) }
+
     match choice {
       :span(color, span) => @set_span(color, span)
       :side(pair, side) => @sides[pair] = side
@@ -122,11 +211,14 @@ pub fn Board.undo(edit self, mark: Size) {
 
 // Makes a choice, which the next `narrow` draws the consequences of.
 pub fn Board.suppose(edit self, choice: Choice) {
+  proved require choice.fits(@problem), if choice is :side(pair, _) { @enforced.has(pair) }
+  claim @limits() == (old self).limits().after(choice) and @remembers(old self)
+
   match choice {
     :span(color, span) => {
       @trail.push(:span(color, @spans[color]))
       @set_span(color, span)
-      @steps += @pairs_of[color].size
+      @spend(@pairs_of[color].size)
       for at in 0..@pairs_of[color].size { @review(@pairs_of[color][at]) }
     }
     :side(pair, side) => {
@@ -139,6 +231,8 @@ pub fn Board.suppose(edit self, choice: Choice) {
 
 // Has the next `narrow` look at a pair.
 pub fn Board.review(edit self, pair: Size) {
+  proved require @enforced.has(pair)
+
   if not @is_pending[pair] { @pending.push_back(pair) }
   @is_pending[pair] = true
 }
@@ -146,8 +240,12 @@ pub fn Board.review(edit self, pair: Size) {
 // Rules out shades until every pair could pass at both ends of each of its spans. Returns false if
 // some pair can't pass, and also if `steps` goes past `last_step`.
 pub fn Board.narrow(edit self, last_step: Int) -> Bool {
+  claim @is_narrowed() and @follows(old self)
+
   var is_possible = true
   while @pending.pop_front() is some(pair) {
+    invariant @follows(old self)
+
     @is_pending[pair] = false
     is_possible = is_possible and @steps <= last_step and @narrow_pair(pair, last_step)
   }
@@ -156,9 +254,14 @@ pub fn Board.narrow(edit self, last_step: Int) -> Bool {
 }
 
 fn Board.narrow_pair(edit self, pair: Size, last_step: Int) -> Bool {
+  proved require @enforced.has(pair)
+  claim @follows(old self)
+
   if not @could_pass(pair) { return false }
 
   for at in 0..@problem.colors_of[pair].size {
+    invariant @follows(old self)
+
     color = @problem.colors_of[pair][at]
     span = @spans[color]
     if span.low == span.high { continue }
@@ -175,9 +278,16 @@ fn Board.narrow_pair(edit self, pair: Size, last_step: Int) -> Bool {
 // Returns the first of a color's shades with which the pair could pass, going up or down from
 // `from` to `to`. It skips ever longer runs of shades that fail as a whole.
 fn Board.first_possible(edit self, pair: Size, color: Size, from: Size, to: Size) -> Size? {
+  proved require pair < @problem.pairs.size, color < @spans.size
+  proved require from < @problem.shades[color].size, to < @problem.shades[color].size
+  claim if result is some(shade) { min(from, to) <= shade <= max(from, to) }
+
   direction = if from <= to { 1 } else { -1 }
   var start: Int = from, left = (to - from).abs() + 1, run = 1
   while left > 0 {
+    invariant run >= 1 and 0 <= left <= (to - from).abs() + 1
+    invariant start == if from <= to { to + 1 - left } else { to - 1 + left }
+
     run = min(run, left)
     end = start + direction * (run - 1)
     if not @could_pass_within(pair, color, Span { low: min(start, end), high: max(start, end) }) {
@@ -193,28 +303,31 @@ fn Board.first_possible(edit self, pair: Size, color: Size, from: Size, to: Size
 }
 
 fn Board.could_pass_within(edit self, pair: Size, color: Size, span: Span) -> Bool {
-  @set_bounds(color, span)
-  could_pass = @could_pass(pair)
-  @set_bounds(color, @spans[color])
+  @spend(2 * @problem.pairs[pair].backgrounds.size)
+
+  (darkest, lightest) = (@darkest[color], @lightest[color])
+  @darkest[color] = @problem.shades[color][span.low]
+  @lightest[color] = @problem.shades[color][span.high]
+  could_pass = @problem.pairs[pair].could_pass(@sides[pair], @darkest, @lightest, @problem.weights)
+  (@darkest[color], @lightest[color]) = (darkest, lightest)
   could_pass
 }
 
 // If this is false, no choice within the spans passes.
 fn Board.could_pass(edit self, pair: Size) -> Bool {
-  @steps += 2 * @problem.pairs[pair].backgrounds.size
+  @spend(2 * @problem.pairs[pair].backgrounds.size)
   @problem.pairs[pair].could_pass(@sides[pair], @darkest, @lightest, @problem.weights)
 }
 
 fn Board.set_span(edit self, color: Size, span: Span) {
-  given = @problem.given[color]
-  @distance -= given.squared_distance(@nearest[color])
-  @spans[color] = span
-  @set_bounds(color, span)
-  @nearest[color] = @problem.shades[color][@nearest_shade(color)]
-  @distance += given.squared_distance(@nearest[color])
-}
+  proved require color < @spans.size, span.high < @problem.shades[color].size
+  claim @spans == (old @spans).with_item_at(color, span)
 
-fn Board.set_bounds(edit self, color: Size, span: Span) {
+  given = @problem.given[color]
+  nearest = @problem.shades[color][span.nearest_to(@problem.homes[color])]
+  @distance += given.squared_distance(nearest) - given.squared_distance(@nearest[color])
+  @spans[color] = span
   @darkest[color] = @problem.shades[color][span.low]
   @lightest[color] = @problem.shades[color][span.high]
+  @nearest[color] = nearest
 }

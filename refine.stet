@@ -57,7 +57,7 @@ fn settle_circles(edit board: Board, group: [Size], last_step: Int) {
 
 // Returns a color, and those that it's paired with which are in no more pairs than it is.
 fn circle_of(edit board: Board, center: Size) -> List<Size> {
-  board.steps += board.pairs_of[center].sum(pair => board.problem.colors_of[pair].size)
+  board.spend(board.pairs_of[center].sum(pair => board.problem.colors_of[pair].size))
 
   var circle = Set.of([center])
   for pair in board.pairs_of[center] {

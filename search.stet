@@ -36,7 +36,7 @@ pub fn search(edit board: Board, free: [Size], goal: Goal, max_steps: Int) -> Ou
   var best = free.map(color => board.nearest_shade(color)), outcome = Outcome.impossible
   var to_beat = if goal == :nearer_repair { board.distance } else { Int.max_value() }
   var state = Search { goal, pairs: pairs_with(board, free) }
-  board.steps += free.sum(color => 1 + board.pairs_of[color].size)
+  board.spend(free.sum(color => 1 + board.pairs_of[color].size))
 
   for color in free { board.release(color) }
   for pair in state.pairs { board.review(pair) }
@@ -62,7 +62,7 @@ pub fn search(edit board: Board, free: [Size], goal: Goal, max_steps: Int) -> Ou
     } else {
       best = free.map(color => board.nearest_shade(color))
       (outcome, to_beat) = (:found, board.distance)
-      board.steps += free.size
+      board.spend(free.size)
       if goal == :any_repair { break }
     }
   }
@@ -86,7 +86,7 @@ fn Search.next_fork(edit self, edit board: Board) -> Fork? {
   while @decided < @pairs.size {
     pair = @pairs[@decided]
     @decided += 1
-    board.steps += 1
+    board.spend(1)
     if board.sides[pair] == :either { return side_fork(board, pair) }
   }
 
@@ -109,7 +109,7 @@ fn Search.next_fork(edit self, edit board: Board) -> Fork? {
 // combination of those in between.
 fn Search.reconsider_sides(edit self, edit board: Board, pair: Size, is_stuck: Bool) {
   at = @pairs.find(pair) else panic("a side was chosen for a pair outside the search")
-  board.steps += at
+  board.spend(at)
   if is_stuck {
     @pairs.remove(at)
     @pairs.insert(0, pair)

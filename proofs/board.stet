@@ -1,0 +1,90 @@
+// The words for what a board has ruled out, now and at each earlier mark.
+
+part of board
+
+pub spec data Limits { spans: List<Span>, sides: List<Side> }
+
+pub spec fn Board.limits(self) -> Limits { Limits { spans: @spans, sides: @sides } }
+
+// The limits that `undo` would go back to.
+pub spec fn Board.limits_at(self, mark: Int) -> Limits { @limits().rewound(@trail, mark) }
+
+spec fn Limits.rewound(self, trail: [Choice], mark: Int) -> Limits {
+  decreases trail.size
+
+  if trail.size <= max(mark, 0) { return self }
+  @after(trail[trail.size - 1]).rewound(trail[..trail.size - 1], mark)
+}
+
+pub spec fn Limits.after(self, choice: Choice) -> Limits {
+  match choice {
+    :span(color, span) if color < @spans.size => Limits {
+      ..self,
+      spans: @spans.with_item_at(color, span),
+    }
+    :side(pair, side) if pair < @sides.size => Limits {
+      ..self,
+      sides: @sides.with_item_at(pair, side),
+    }
+    else => self
+  }
+}
+
+pub spec fn Choice.fits(self, problem: Problem) -> Bool {
+  match self {
+    :span(color, span) => color < problem.shades.size and span.high < problem.shades[color].size
+    :side(pair, _) => pair < problem.pairs.size
+  }
+}
+
+pub spec fn Span.is_settled(self) -> Bool { @low == @high }
+
+// The colors that had one shade left still have it.
+pub spec fn Limits.keeps_settled(self, earlier: Limits) -> Bool {
+  @spans.size == earlier.spans.size and every color in 0..@spans.size {
+    if earlier.spans[color].is_settled() { @spans[color] == earlier.spans[color] }
+  }
+}
+
+// It can go back to wherever the earlier board could.
+pub spec fn Board.remembers(self, earlier: Board) -> Bool {
+  @trail.size >= earlier.trail.size
+    and every mark in 0..earlier.trail.size + 1 { @limits_at(mark) == earlier.limits_at(mark) }
+}
+
+pub spec fn Board.follows(self, earlier: Board) -> Bool {
+  @remembers(earlier) and @limits().keeps_settled(earlier.limits())
+}
+
+pub spec fn Board.is_narrowed(self) -> Bool { @pending.size == 0 }
+
+// Between searches, each color is held to one shade and nothing is supposed.
+pub spec fn Board.is_at_rest(self) -> Bool {
+  @is_narrowed()
+    and (every span in @spans { span.is_settled() })
+    and every side in @sides { side == :either }
+}
+
+spec fn pairs_with_color(problem: Problem, pairs: [Size], color: Int) -> [Size] {
+  opaque
+
+  claim every pair in result { pairs.has(pair) and problem.depends_on(pair, color) }
+  claim every pair in pairs {
+    if problem.depends_on(pair, color) { result.has(pair) }
+  }
+
+  pairs.filter(pair => problem.depends_on(pair, color))
+}
+
+proof fn one_more_pair(problem: Problem, pairs: [Size], pair: Size) {
+  require pair < problem.pairs.size
+  claim has_no_repeats(problem.colors_of[pair])
+  claim every color in 0..problem.given.size {
+    pairs_with_color(problem, pairs + [pair], color)
+      == if problem.colors_of[pair].has(color) {
+        pairs_with_color(problem, pairs, color) + [pair]
+      } else {
+        pairs_with_color(problem, pairs, color)
+      }
+  }
+}
