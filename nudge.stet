@@ -81,7 +81,6 @@ export fn repair(
   if all_pass(palette, pairs, weights) { return [] }
 
   repaired = find_repair(palette, pairs, weights, max_steps)
-  if not all_pass(repaired, pairs, weights) { panic("the search left a pair that fails") }
 
   var changed = List<Size>()
   for at, color in repaired {
@@ -145,11 +144,14 @@ fn all_pass(palette: [Color], pairs: [Pair], weights: Weights) -> Bool {
   pairs.all(pair => pair.passes(palette, weights))
 }
 
-// The search only picks from each color's shades, so no fault in it can change a hue or a lock.
 fn find_repair(palette: [Color], pairs: [Pair], weights: Weights, max_steps: Size) -> List<Color>
     fails Refusal {
   proved require is_well_formed(palette, pairs, weights)
   claim if succeeds { result.size == palette.size }
+  claim if succeeds {
+    every pair in pairs { is_readable(pair, result, weights) }
+  }
+
   claim if succeeds {
     every at in 0..palette.size { is_shade_of(result[at], palette[at]) }
   }
@@ -160,7 +162,7 @@ fn find_repair(palette: [Color], pairs: [Pair], weights: Weights, max_steps: Siz
 
   shades = palette.map(color => shades_of(color))
   match plan(palette, shades, pairs, weights, max_steps) {
-    :use_shades(picks) => List.filled_by(palette.size, at => shades[at][picks[at]])
+    :use_shades(repaired) => repaired
     :unmet(unmet) => fail :unsatisfied(unmet)
   }
 }

@@ -6,6 +6,7 @@ fn repaired(given: [Color], pairs: [Pair], weights: Weights = wcag_weights) -> L
   var palette = copy given
   changed = repair(edit palette, pairs, weights)
   for at, color in palette { expect changed.has(at) == (color != given[at]) }
+  expect pairs.all(pair => pair.passes(palette, weights))
   palette
 }
 

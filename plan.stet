@@ -1,9 +1,9 @@
 // Decides which searches to run, and shares the caller's steps among them.
 
-import ./board { Board }
+import ./board { Board, nearest_is_made_of_shades }
 import ./color { Color, Weights }
 import ./pair { Pair }
-import ./problem { Problem, are_shades_for }
+import ./problem { Problem, are_shades_for, is_made_of, judges_as_the_caller_does }
 import ./refine { refine }
 import ./rules { contrast_of, is_readable, is_well_formed }
 import ./search { Outcome, search }
@@ -23,8 +23,8 @@ pub type Reason =
   // The search stopped before it knew. A larger `max_steps` may find a repair.
   | out_of_steps
 
-// Either the position of the shade to use for each color, or the pairs that stand in the way.
-pub type Plan = use_shades(List<Size>) | unmet(List<Unmet>)
+// Either the shade to use for each color, or the pairs that stand in the way.
+pub type Plan = use_shades(List<Color>) | unmet(List<Unmet>)
 
 // Some pairs are listed, each once and in order, and each with the contrast by which it fails.
 pub spec fn are_failing(unmet: [Unmet], palette: [Color], pairs: [Pair], weights: Weights) -> Bool {
@@ -35,6 +35,10 @@ pub spec fn are_failing(unmet: [Unmet], palette: [Color], pairs: [Pair], weights
         and not is_readable(pairs[each.pair], palette, weights)
         and identical(each.contrast, contrast_of(pairs[each.pair], palette, weights))
     }
+}
+
+pub spec fn is_listed(pair: Int, unmet: [Unmet]) -> Bool {
+  any each in unmet { each.pair == pair }
 }
 
 spec fn is_rising(positions: [Size]) -> Bool {
@@ -52,9 +56,17 @@ pub fn plan(
 ) -> Plan {
   proved require is_well_formed(palette, pairs, weights), are_shades_for(shades, palette)
   claim if result is :unmet(unmet) { are_failing(unmet, palette, pairs, weights) }
+  claim if result is :use_shades(repaired) {
+    is_made_of(repaired, shades) and every pair in pairs { is_readable(pair, repaired, weights) }
+  }
 
   var board = Board.new(Problem.new(palette, shades, pairs, weights)), failing = List<Size>()
+  proof nearest_is_made_of_shades(board)
+  proof judges_as_the_caller_does(board.problem, pairs, palette)
   for at, pair in pairs {
+    invariant board.is_repaired()
+    invariant every each in 0..at { board.enforced.has(each) != failing.has(each) }
+    invariant every each in board.enforced { each < at }
     invariant is_rising(failing)
       and every each in failing { each < at and not is_readable(pairs[each], palette, weights) }
 
@@ -68,6 +80,11 @@ pub fn plan(
 
     var unmet = List<Unmet>()
     for at, pair in hard {
+      invariant board.is_repaired()
+      invariant every each in 0..pairs.size {
+        board.enforced.has(each) == not (hard[at..].has(each) or is_listed(each, unmet))
+      }
+
       invariant unmet.is_empty()
         or (are_failing(unmet, palette, pairs, weights)
           and at > 0
@@ -86,20 +103,36 @@ pub fn plan(
   }
 
   refine(edit board, max_steps)
-  :use_shades(List.filled_by(palette.size, color => board.nearest_shade(color)))
+  proof judges_as_the_caller_does(board.problem, pairs, board.nearest)
+  :use_shades(board.nearest)
 }
 
 // Enforces pairs that fail as given, if they can pass along with those that are enforced already.
 fn satisfy(edit board: Board, pairs: [Size], max_steps: Size) -> Outcome {
+  proved require board.is_repaired(), every pair in pairs { pair < board.problem.pairs.size }
+  claim board.is_repaired()
+  claim board.enforced
+    == if result == :found { old board.enforced + pairs } else { old board.enforced }
+
   // No search would look at a pair whose colors are all locked.
   if pairs.any(pair => board.problem.colors_of[pair].is_empty()) { return :impossible }
   if board.steps >= max_steps { return :out_of_steps }
 
-  for pair in pairs { board.enforce(pair) }
+  for at, pair in pairs {
+    invariant board.enforced == old board.enforced + pairs[..at]
+
+    board.enforce(pair)
+  }
+
   free = board.linked_colors(pairs.flat_map(pair => board.problem.colors_of[pair]))
+  prove every pair in pairs { free.has(board.problem.colors_of[pair][0]) }
   outcome = search(edit board, free, :any_repair, allowance(board, max_steps))
   if outcome != :found {
-    for pair in reverse pairs { board.waive(pair) }
+    for at, pair in reverse pairs {
+      invariant board.enforced == old board.enforced + pairs[..at]
+
+      board.waive(pair)
+    }
   }
 
   outcome
@@ -108,10 +141,23 @@ fn satisfy(edit board: Board, pairs: [Size], max_steps: Size) -> Outcome {
 // Enforces each pair that a shift of one color repairs, and returns the others.
 fn satisfy_easy(edit board: Board, pairs: [Size], max_steps: Size) -> List<Size> {
   proved require is_rising(pairs)
+  proved require board.is_repaired(), every pair in pairs { pair < board.problem.pairs.size }
+  claim board.is_repaired()
+  claim every pair: Size {
+    board.enforced.has(pair)
+      == ((old board.enforced).has(pair) or (pairs.has(pair) and not result.has(pair)))
+  }
+
   claim is_rising(result) and every pair in result { pairs.has(pair) }
 
   var hard = List<Size>()
   for at, pair in pairs {
+    invariant board.is_repaired()
+    invariant every each: Size {
+      board.enforced.has(each)
+        == ((old board.enforced).has(each) or (pairs[..at].has(each) and not hard.has(each)))
+    }
+
     invariant is_rising(hard) and every each in hard { pairs[..at].has(each) }
 
     if not satisfy_simply(edit board, pair, max_steps) { hard.push(pair) }
@@ -122,6 +168,10 @@ fn satisfy_easy(edit board: Board, pairs: [Size], max_steps: Size) -> List<Size>
 
 // Enforces a pair if that takes a shift of just one of its colors.
 fn satisfy_simply(edit board: Board, pair: Size, max_steps: Size) -> Bool {
+  proved require board.is_repaired(), pair < board.problem.pairs.size
+  claim board.is_repaired()
+  claim board.enforced == if result { old board.enforced + [pair] } else { old board.enforced }
+
   board.enforce(pair)
   for color in board.problem.colors_of[pair].sorted_by(each => board.pairs_of[each].size) {
     if board.steps >= max_steps { break }

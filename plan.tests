@@ -77,7 +77,10 @@ fn Puzzle.plan(self, max_steps: Size) -> Plan {
 // Checks that a repair passes, or else that what's listed is true of the pairs.
 fn Puzzle.check(self, answer: Plan) {
   match answer {
-    :use_shades(picks) => expect @pairs.all(pair => pair.passes(@picked(picks), @weights))
+    :use_shades(repaired) => {
+      expect @pairs.all(pair => pair.passes(repaired, @weights))
+      for at, shades in @shades { expect shades.has(repaired[at]) }
+    }
     :unmet(unmet) => {
       var kept = List<Pair>()
       for at, pair in @pairs {
@@ -93,18 +96,14 @@ fn Puzzle.check(self, answer: Plan) {
   }
 }
 
-fn Puzzle.picked(self, picks: [Size]) -> List<Color> {
-  List.filled_by(4, at => @shades[at][picks[at]])
-}
-
 test "a small palette gets the nearest repair, or the pairs that rule one out" (seed: u64) {
   set_time_limit(120s)
   puzzle = random_puzzle(seed)
   answer = puzzle.plan(1_000_000)
   puzzle.check(answer)
   match answer {
-    :use_shades(picks) =>
-      expect puzzle.least_distance(puzzle.pairs) == puzzle.distance_to(puzzle.picked(picks))
+    :use_shades(repaired) =>
+      expect puzzle.least_distance(puzzle.pairs) == puzzle.distance_to(repaired)
     :unmet(unmet) => expect unmet.all(each => each.reason == :impossible)
   }
 }

@@ -106,15 +106,16 @@ pub spec fn has_no_repeats(colors: [Size]) -> Bool {
   }
 }
 
-// Each color of a palette is one of the given color's shades.
-pub spec fn Problem.can_become(self, palette: [Color]) -> Bool {
+pub spec fn is_made_of(palette: [Color], shades: [List<Color>]) -> Bool {
   opaque
 
-  claim if result { palette.size == @given.size }
+  claim if result { palette.size == shades.size }
 
-  palette.size == @given.size
-    and every color in 0..palette.size { @shades[color].has(palette[color]) }
+  palette.size == shades.size
+    and every color in 0..palette.size { shades[color].has(palette[color]) }
 }
+
+pub spec fn Problem.can_become(self, palette: [Color]) -> Bool { is_made_of(palette, @shades) }
 
 pub spec fn Problem.passes(self, pair: Int, palette: [Color]) -> Bool {
   0 <= pair < @pairs.size and is_readable(@pairs[pair], palette, @weights)

@@ -10,6 +10,9 @@ const steps_per_pair = 2000
 const steps_per_search = 200_000
 
 pub fn refine(edit board: Board, max_steps: Size) {
+  proved require board.is_repaired()
+  claim board.is_repaired()
+
   var is_done = List.filled(board.spans.size, false), groups = List<List<Size>>()
   for color in 0..board.spans.size {
     if is_done[color] or not board.has_moved(color) { continue }
@@ -32,6 +35,9 @@ pub fn refine(edit board: Board, max_steps: Size) {
 
 // Goes on until no color could be nearer by itself.
 fn settle_each(edit board: Board, group: [Size], last_step: Int) {
+  proved require board.is_repaired(), every color in group { color < board.spans.size }
+  claim board.is_repaired()
+
   var has_gained = true
   while has_gained {
     has_gained = false
@@ -43,6 +49,9 @@ fn settle_each(edit board: Board, group: [Size], last_step: Int) {
 
 // A small shift of a background can spare all the text on it a large one.
 fn settle_circles(edit board: Board, group: [Size], last_step: Int) {
+  proved require board.is_repaired(), every color in group { color < board.spans.size }
+  claim board.is_repaired()
+
   var has_gained = true
   while has_gained {
     has_gained = false
@@ -57,6 +66,9 @@ fn settle_circles(edit board: Board, group: [Size], last_step: Int) {
 
 // Returns a color, and those that it's paired with which are in no more pairs than it is.
 fn circle_of(edit board: Board, center: Size) -> List<Size> {
+  proved require center < board.spans.size
+  claim every color in result { color < board.spans.size }
+
   board.spend(board.pairs_of[center].sum(pair => board.problem.colors_of[pair].size))
 
   var circle = Set.of([center])
@@ -71,6 +83,9 @@ fn circle_of(edit board: Board, center: Size) -> List<Size> {
 
 // Returns whether it found nearer shades for these colors.
 fn bring_nearer(edit board: Board, free: [Size], last_step: Int) -> Bool {
+  proved require board.is_repaired(), every color in free { color < board.spans.size }
+  claim board.is_repaired()
+
   if board.steps >= last_step or not free.any(color => board.has_moved(color)) { return false }
 
   worthwhile = steps_per_search + steps_per_pair * free.sum(color => board.pairs_of[color].size)

@@ -4,7 +4,11 @@
 // decided, narrowing alone shows whether opaque pairs can pass. Then, while some pair fails on the
 // nearest shades, it halves the span of one of that pair's colors.
 
-import ./board { Board, Choice, Span }
+import ./board { Board, Choice, Limits, Span, nearest_is_made_of_shades }
+import ./color { Color }
+import ./problem { Problem, only_its_colors_matter }
+
+part proofs/search
 
 pub type Goal =
   // Stop at the first shades that pass.
@@ -32,18 +36,49 @@ type Search {
 // Looks for shades of the `free` colors that pass all of their enforced pairs, while the other
 // colors stay as they are. If it finds none, the free colors stay as they are too.
 pub fn search(edit board: Board, free: [Size], goal: Goal, max_steps: Int) -> Outcome {
+  proved require board.is_at_rest(), every color in free { color < board.spans.size }
+  proved require every pair in board.enforced {
+    board.problem.passes(pair, board.nearest) or has_any_of(board.problem, pair, free)
+  }
+
+  claim board.is_at_rest()
+  claim if result == :found { board.is_repaired() } else { board.nearest == old board.nearest }
+  claim every color in 0..board.spans.size {
+    free.has(color) or board.nearest[color] == (old board.nearest)[color]
+  }
+
   last_step = board.steps + max_steps
   var best = free.map(color => board.nearest_shade(color)), outcome = Outcome.impossible
   var to_beat = if goal == :nearer_repair { board.distance } else { Int.max_value() }
   var state = Search { goal, pairs: pairs_with(board, free) }
   board.spend(free.sum(color => 1 + board.pairs_of[color].size))
 
-  for color in free { board.release(color) }
+  for at, color in free {
+    invariant has_released(board, old board, free[..at])
+
+    board.release(color)
+  }
+
   for pair in state.pairs { board.review(pair) }
   start = board.mark()
+  spec widest = board.limits()
+  spec var best_palette = old board.nearest
+  proof nearest_is_made_of_shades(old board)
 
   var is_possible = board.narrow(last_step)
   loop {
+    invariant board.is_narrowed() and board.limits().keeps_settled(widest)
+    invariant start <= board.mark() and board.limits_at(start) == widest
+    invariant state.is_in_range()
+      and are_pairs_with(state.pairs, board.problem, board.enforced, free)
+    invariant state.can_go_back(board, start, widest)
+    invariant is_pick(best_palette, best, free, old board)
+    invariant if outcome == :found {
+      board.problem.is_repair(board.enforced, best_palette)
+    } else {
+      best_palette == old board.nearest
+    }
+
     if board.steps > last_step {
       if outcome != :found { outcome = :out_of_steps }
       break
@@ -61,6 +96,8 @@ pub fn search(edit board: Board, free: [Size], goal: Goal, max_steps: Int) -> Ou
       is_possible = board.narrow(last_step)
     } else {
       best = free.map(color => board.nearest_shade(color))
+      spec best_palette = board.nearest
+      proof other_pairs_still_pass(board, old board, free, state.pairs)
       (outcome, to_beat) = (:found, board.distance)
       board.spend(free.size)
       if goal == :any_repair { break }
@@ -68,14 +105,32 @@ pub fn search(edit board: Board, free: [Size], goal: Goal, max_steps: Int) -> Ou
   }
 
   board.undo(start)
-  for at, color in free { board.hold(color, best[at]) }
+  for at, color in free {
+    invariant every each in 0..board.spans.size {
+      if free[..at].has(each) or not free.has(each) {
+        board.spans[each].is_settled() and board.nearest[each] == best_palette[each]
+      }
+    }
+
+    board.hold(color, best[at])
+  }
+
+  prove board.nearest == best_palette
   outcome
 }
 
 // Returns the enforced pairs that have any of the colors, in the caller's order.
 fn pairs_with(board: Board, colors: [Size]) -> List<Size> {
+  proved require every color in colors { color < board.spans.size }
+  claim are_pairs_with(result, board.problem, board.enforced, colors)
+
   var pairs = List<Size>()
-  for color in colors { pairs.extend(board.pairs_of[color]) }
+  for at, color in colors {
+    invariant are_pairs_with(pairs, board.problem, board.enforced, colors[..at])
+
+    pairs.extend(board.pairs_of[color])
+  }
+
   pairs.sort()
   pairs.dedup()
   pairs
@@ -83,6 +138,14 @@ fn pairs_with(board: Board, colors: [Size]) -> List<Size> {
 
 // Returns none if every pair passes on the nearest shades.
 fn Search.next_fork(edit self, edit board: Board) -> Fork? {
+  proved require @is_in_range(), every pair in @pairs { board.enforced.has(pair) }
+  claim @is_in_range()
+  claim match result {
+    some(fork) => @may_suppose(fork.first, board.problem, board.limits())
+      and @may_suppose(fork.second, board.problem, board.limits())
+    none => every pair in @pairs { board.problem.passes(pair, board.nearest) }
+  }
+
   while @decided < @pairs.size {
     pair = @pairs[@decided]
     @decided += 1
@@ -90,7 +153,17 @@ fn Search.next_fork(edit self, edit board: Board) -> Fork? {
     if board.sides[pair] == :either { return side_fork(board, pair) }
   }
 
-  for _ in 0..@pairs.size {
+  spec first = @failing_at
+  for done in 0..@pairs.size {
+    invariant @pairs.is_empty()
+      or @failing_at
+        == if first + done < @pairs.size { first + done } else { first + done - @pairs.size }
+    invariant every at, each in @pairs {
+      if first <= at < first + done or at < first + done - @pairs.size {
+        board.problem.passes(each, board.nearest)
+      }
+    }
+
     pair = @pairs[@failing_at]
     if not board.passes(pair) {
       is_bold =
@@ -108,6 +181,9 @@ fn Search.next_fork(edit self, edit board: Board) -> Fork? {
 // an earlier choice, and taking this pair first from now on finds that choice without trying every
 // combination of those in between.
 fn Search.reconsider_sides(edit self, edit board: Board, pair: Size, is_stuck: Bool) {
+  proved require @pairs.has(pair)
+  claim is_permutation(@pairs, old @pairs) and @decided == 0
+
   at = @pairs.find(pair) else panic("a side was chosen for a pair outside the search")
   board.spend(at)
   if is_stuck {

@@ -65,6 +65,11 @@ pub spec fn Board.is_at_rest(self) -> Bool {
     and every side in @sides { side == :either }
 }
 
+// Between searches, the nearest shades also pass every enforced pair.
+pub spec fn Board.is_repaired(self) -> Bool {
+  @is_at_rest() and @problem.is_repair(@enforced, @nearest)
+}
+
 spec fn pairs_with_color(problem: Problem, pairs: [Size], color: Int) -> [Size] {
   opaque
 
@@ -87,4 +92,8 @@ proof fn one_more_pair(problem: Problem, pairs: [Size], pair: Size) {
         pairs_with_color(problem, pairs, color)
       }
   }
+}
+
+pub proof fn nearest_is_made_of_shades(board: Board) {
+  claim board.problem.can_become(board.nearest)
 }
