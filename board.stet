@@ -5,8 +5,9 @@
 // that a pair can have. Those bounds are exact when each of its colors has one shade left.
 
 import ./color { Color }
-import ./pair { Side }
+import ./pair { Side, passing_has_a_side, wider_bounds_pass }
 import ./problem { Problem, has_no_repeats }
+import ./shades { are_ever_lighter }
 
 part proofs/board
 
@@ -79,7 +80,7 @@ pub fn Board.new(take problem: Problem) -> Board {
   }
 }
 
-pub fn Board.spend(edit self, steps: Int) { @steps += steps }
+pub fn Board.spend(edit self, steps: Size) { @steps += steps }
 
 pub fn Board.enforce(edit self, pair: Size) {
   proved require pair < @problem.pairs.size
@@ -213,6 +214,9 @@ pub fn Board.undo(edit self, mark: Size) {
 pub fn Board.suppose(edit self, choice: Choice) {
   proved require choice.fits(@problem), if choice is :side(pair, _) { @enforced.has(pair) }
   claim @limits() == (old self).limits().after(choice) and @remembers(old self)
+  claim every palette: List<Color> {
+    if (old self).admits(palette) and choice.admits(@problem, palette) { @admits(palette) }
+  }
 
   match choice {
     :span(color, span) => {
@@ -242,9 +246,18 @@ pub fn Board.review(edit self, pair: Size) {
 pub fn Board.narrow(edit self, last_step: Int) -> Bool {
   claim @is_narrowed() and @follows(old self)
 
+  // It rules out no repair, unless it runs out of steps.
+  claim @steps >= old @steps
+  claim every palette: List<Color> {
+    if (old self).admits(palette) { @admits(palette) and (result or @steps > last_step) }
+  }
+
   var is_possible = true
   while @pending.pop_front() is some(pair) {
-    invariant @follows(old self)
+    invariant @follows(old self) and @steps >= old @steps
+    invariant every palette: List<Color> {
+      if (old self).admits(palette) { @admits(palette) and (is_possible or @steps > last_step) }
+    }
 
     @is_pending[pair] = false
     is_possible = is_possible and @steps <= last_step and @narrow_pair(pair, last_step)
@@ -256,11 +269,18 @@ pub fn Board.narrow(edit self, last_step: Int) -> Bool {
 fn Board.narrow_pair(edit self, pair: Size, last_step: Int) -> Bool {
   proved require @enforced.has(pair)
   claim @follows(old self)
+  claim @steps >= old @steps
+  claim every palette: List<Color> {
+    if (old self).admits(palette) { @admits(palette) and (result or @steps > last_step) }
+  }
 
   if not @could_pass(pair) { return false }
 
   for at in 0..@problem.colors_of[pair].size {
-    invariant @follows(old self)
+    invariant @follows(old self) and @steps >= old @steps
+    invariant every palette: List<Color> {
+      if (old self).admits(palette) { @admits(palette) }
+    }
 
     color = @problem.colors_of[pair][at]
     span = @spans[color]
@@ -278,15 +298,29 @@ fn Board.narrow_pair(edit self, pair: Size, last_step: Int) -> Bool {
 // Returns the first of a color's shades with which the pair could pass, going up or down from
 // `from` to `to`. It skips ever longer runs of shades that fail as a whole.
 fn Board.first_possible(edit self, pair: Size, color: Size, from: Size, to: Size) -> Size? {
-  proved require pair < @problem.pairs.size, color < @spans.size
+  proved require @enforced.has(pair), color < @spans.size
   proved require from < @problem.shades[color].size, to < @problem.shades[color].size
-  claim if result is some(shade) { min(from, to) <= shade <= max(from, to) }
+  claim if result is some(shade) { is_between(shade, from, to) }
+  claim @steps >= old @steps
+  claim every palette: List<Color> {
+    rank = @problem.rank(color, palette)
+    if @admits(palette) and is_between(rank, from, to) {
+      result is some(shade) and is_between(rank, shade, to)
+    }
+  }
 
   direction = if from <= to { 1 } else { -1 }
   var start: Int = from, left = (to - from).abs() + 1, run = 1
   while left > 0 {
     invariant run >= 1 and 0 <= left <= (to - from).abs() + 1
     invariant start == if from <= to { to + 1 - left } else { to - 1 + left }
+    invariant @steps >= old @steps
+    invariant every palette: List<Color> {
+      rank = @problem.rank(color, palette)
+      if @admits(palette) and is_between(rank, from, to) {
+        left > 0 and is_between(rank, start, to)
+      }
+    }
 
     run = min(run, left)
     end = start + direction * (run - 1)
@@ -303,19 +337,63 @@ fn Board.first_possible(edit self, pair: Size, color: Size, from: Size, to: Size
 }
 
 fn Board.could_pass_within(edit self, pair: Size, color: Size, span: Span) -> Bool {
+  proved require @enforced.has(pair), Choice.span(color, span).fits(@problem)
+  claim @steps >= old @steps
+  claim every palette: List<Color> {
+    if @admits(palette) and span.has(@problem.rank(color, palette)) { result }
+  }
+
   @spend(2 * @problem.pairs[pair].backgrounds.size)
 
   (darkest, lightest) = (@darkest[color], @lightest[color])
   @darkest[color] = @problem.shades[color][span.low]
   @lightest[color] = @problem.shades[color][span.high]
   could_pass = @problem.pairs[pair].could_pass(@sides[pair], @darkest, @lightest, @problem.weights)
+  prove every palette: List<Color> {
+    if (old self).admits(palette) and span.has(@problem.rank(color, palette)) { could_pass }
+  } by {
+    spans_bound_a_repair(old self, pair, palette)
+    span_bounds_a_shade(@problem, color, span, palette)
+    wider_bounds_pass(
+      @problem.pairs[pair],
+      @sides[pair],
+      @darkest,
+      palette,
+      palette,
+      @lightest,
+      @problem.weights,
+    )
+  }
+
   (@darkest[color], @lightest[color]) = (darkest, lightest)
   could_pass
 }
 
 // If this is false, no choice within the spans passes.
 fn Board.could_pass(edit self, pair: Size) -> Bool {
+  proved require @enforced.has(pair)
+  claim every palette: List<Color> {
+    if @admits(palette) { result }
+  }
+
   @spend(2 * @problem.pairs[pair].backgrounds.size)
+  prove every palette: List<Color> {
+    if @admits(palette) {
+      @problem.pairs[pair].passes_between(@sides[pair], @darkest, @lightest, @problem.weights)
+    }
+  } by {
+    spans_bound_a_repair(self, pair, palette)
+    wider_bounds_pass(
+      @problem.pairs[pair],
+      @sides[pair],
+      @darkest,
+      palette,
+      palette,
+      @lightest,
+      @problem.weights,
+    )
+  }
+
   @problem.pairs[pair].could_pass(@sides[pair], @darkest, @lightest, @problem.weights)
 }
 

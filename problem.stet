@@ -129,3 +129,15 @@ pub spec fn Problem.is_repair(self, pairs: [Size], palette: [Color]) -> Bool {
 pub spec fn Problem.depends_on(self, pair: Int, color: Int) -> Bool {
   0 <= pair < @colors_of.size and 0 <= color < @given.size and @colors_of[pair].has(color)
 }
+
+// Where a palette's color is among the given color's shades.
+pub spec fn Problem.rank(self, color: Int, palette: [Color]) -> Int {
+  opaque
+
+  claim if @can_become(palette) and 0 <= color < palette.size {
+    0 <= result < @shades[color].size and @shades[color][result] == palette[color]
+  }
+
+  if not (0 <= color < min(palette.size, @shades.size)) { return -1 }
+  @shades[color].find(palette[color]) else -1
+}

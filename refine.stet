@@ -69,7 +69,9 @@ fn circle_of(edit board: Board, center: Size) -> List<Size> {
   proved require center < board.spans.size
   claim every color in result { color < board.spans.size }
 
-  board.spend(board.pairs_of[center].sum(pair => board.problem.colors_of[pair].size))
+  for at in 0..board.pairs_of[center].size {
+    board.spend(board.problem.colors_of[board.pairs_of[center][at]].size)
+  }
 
   var circle = Set.of([center])
   for pair in board.pairs_of[center] {

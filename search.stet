@@ -51,7 +51,7 @@ pub fn search(edit board: Board, free: [Size], goal: Goal, max_steps: Int) -> Ou
   var best = free.map(color => board.nearest_shade(color)), outcome = Outcome.impossible
   var to_beat = if goal == :nearer_repair { board.distance } else { Int.max_value() }
   var state = Search { goal, pairs: pairs_with(board, free) }
-  board.spend(free.sum(color => 1 + board.pairs_of[color].size))
+  for color in free { board.spend(1 + board.pairs_of[color].size) }
 
   for at, color in free {
     invariant has_released(board, old board, free[..at])

@@ -97,3 +97,66 @@ proof fn one_more_pair(problem: Problem, pairs: [Size], pair: Size) {
 pub proof fn nearest_is_made_of_shades(board: Board) {
   claim board.problem.can_become(board.nearest)
 }
+
+// A palette passes every enforced pair, and hasn't been ruled out.
+pub spec fn Board.admits(self, palette: [Color]) -> Bool {
+  @limits().admit(@problem, @enforced, palette)
+}
+
+pub spec fn Limits.admit(self, problem: Problem, enforced: [Size], palette: [Color]) -> Bool {
+  opaque
+
+  claim if result { problem.is_repair(enforced, palette) }
+
+  problem.is_repair(enforced, palette)
+    and (every color, span in @spans { span.has(problem.rank(color, palette)) })
+    and every pair, side in @sides { is_on_side(problem, pair, side, palette) }
+}
+
+pub spec fn Choice.admits(self, problem: Problem, palette: [Color]) -> Bool {
+  match self {
+    :span(color, span) => span.has(problem.rank(color, palette))
+    :side(pair, side) => is_on_side(problem, pair, side, palette)
+  }
+}
+
+spec fn is_on_side(problem: Problem, pair: Int, side: Side, palette: [Color]) -> Bool {
+  side == :either
+    or (0 <= pair < problem.pairs.size
+      and problem.pairs[pair].passes_between(side, palette, palette, problem.weights))
+}
+
+spec fn Span.has(self, shade: Int) -> Bool { @low <= shade <= @high }
+
+spec fn is_between(shade: Int, from: Int, to: Int) -> Bool {
+  min(from, to) <= shade <= max(from, to)
+}
+
+proof fn span_bounds_a_shade(problem: Problem, color: Size, span: Span, palette: [Color]) {
+  require Choice.span(color, span).fits(problem),
+    problem.can_become(palette),
+    span.has(problem.rank(color, palette))
+  claim palette[color].is_as_light_as(problem.shades[color][span.low])
+  claim problem.shades[color][span.high].is_as_light_as(palette[color])
+
+  unfold are_ever_lighter(problem.shades[color])
+}
+
+proof fn spans_bound_a_repair(board: Board, pair: Size, palette: [Color]) {
+  require board.admits(palette), board.enforced.has(pair)
+  claim board.problem.pairs[pair].passes_between(
+    board.sides[pair],
+    palette,
+    palette,
+    board.problem.weights,
+  ) by {
+    passing_has_a_side(board.problem.pairs[pair], palette, board.problem.weights)
+  }
+
+  claim every color in 0..board.spans.size {
+    palette[color].is_as_light_as(board.darkest[color])
+      and board.lightest[color].is_as_light_as(palette[color])
+  } by {
+    span_bounds_a_shade(board.problem, color, board.spans[color], palette)
+  }
+}
