@@ -213,7 +213,9 @@ pub fn Board.undo(edit self, mark: Size) {
 // Makes a choice, which the next `narrow` draws the consequences of.
 pub fn Board.suppose(edit self, choice: Choice) {
   proved require choice.fits(@problem), if choice is :side(pair, _) { @enforced.has(pair) }
-  claim @limits() == (old self).limits().after(choice) and @remembers(old self)
+  claim @limits() == (old self).limits().after(choice)
+    and @remembers(old self)
+    and @steps >= old @steps
   claim every palette: List<Color> {
     if (old self).admits(palette) and choice.admits(@problem, palette) { @admits(palette) }
   }

@@ -138,6 +138,14 @@ pub spec fn Problem.rank(self, color: Int, palette: [Color]) -> Int {
     0 <= result < @shades[color].size and @shades[color][result] == palette[color]
   }
 
+  claim if 0 <= color < min(palette.size, @shades.size) {
+    every at, shade in @shades[color] {
+      if shade == palette[color] { at == result }
+    }
+  } by {
+    unfold are_ever_lighter(@shades[color])
+  }
+
   if not (0 <= color < min(palette.size, @shades.size)) { return -1 }
   @shades[color].find(palette[color]) else -1
 }

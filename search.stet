@@ -6,6 +6,7 @@
 
 import ./board { Board, Choice, Limits, Span, nearest_is_made_of_shades }
 import ./color { Color }
+import ./pair { passing_has_a_side }
 import ./problem { Problem, only_its_colors_matter }
 
 part proofs/search
@@ -31,6 +32,8 @@ type Search {
   failing_at: Size = 0,
   // The choices that are still to be tried, each with the mark to go back to.
   untried: List<(Size, Choice)> = [],
+  // The mark from before the first choice.
+  start: Size,
 }
 
 // Looks for shades of the `free` colors that pass all of their enforced pairs, while the other
@@ -43,35 +46,30 @@ pub fn search(edit board: Board, free: [Size], goal: Goal, max_steps: Int) -> Ou
 
   claim board.is_at_rest()
   claim if result == :found { board.is_repaired() } else { board.nearest == old board.nearest }
-  claim every color in 0..board.spans.size {
-    free.has(color) or board.nearest[color] == (old board.nearest)[color]
+  claim differs_only_in(free, board.nearest, old board.nearest)
+
+  // It only says that there's no repair when there's none.
+  claim if goal == :any_repair and result == :impossible {
+    every palette: List<Color> {
+      if board.problem.is_repair(board.enforced, palette) {
+        not differs_only_in(free, palette, board.nearest)
+      }
+    }
   }
 
   last_step = board.steps + max_steps
   var best = free.map(color => board.nearest_shade(color)), outcome = Outcome.impossible
-  var to_beat = if goal == :nearer_repair { board.distance } else { Int.max_value() }
-  var state = Search { goal, pairs: pairs_with(board, free) }
-  for color in free { board.spend(1 + board.pairs_of[color].size) }
-
-  for at, color in free {
-    invariant has_released(board, old board, free[..at])
-
-    board.release(color)
-  }
-
-  for pair in state.pairs { board.review(pair) }
-  start = board.mark()
-  spec widest = board.limits()
+  var to_beat = board.distance
+  var state = Search { goal, pairs: pairs_with(board, free), start: board.mark() }
   spec var best_palette = old board.nearest
-  proof nearest_is_made_of_shades(old board)
+  proof nearest_is_made_of_shades(board)
 
-  var is_possible = board.narrow(last_step)
+  release_all(edit board, free)
+  spec widest = board.limits()
+  var is_possible = state.begin(edit board, last_step)
   loop {
-    invariant board.is_narrowed() and board.limits().keeps_settled(widest)
-    invariant start <= board.mark() and board.limits_at(start) == widest
-    invariant state.is_in_range()
-      and are_pairs_with(state.pairs, board.problem, board.enforced, free)
-    invariant state.can_go_back(board, start, widest)
+    invariant state.is_on_track(board) and board.limits_at(state.start) == widest
+    invariant are_pairs_with(state.pairs, board.problem, board.enforced, free)
     invariant is_pick(best_palette, best, free, old board)
     invariant if outcome == :found {
       board.problem.is_repair(board.enforced, best_palette)
@@ -79,21 +77,25 @@ pub fn search(edit board: Board, free: [Size], goal: Goal, max_steps: Int) -> Ou
       best_palette == old board.nearest
     }
 
+    // Every repair is still ahead, either on this branch or on one that's yet to be tried.
+    invariant every palette: List<Color> {
+      if goal == :any_repair
+          and board.steps <= last_step
+          and widest.admit(board.problem, board.enforced, palette) {
+        (is_possible and board.admits(palette)) or state.has_yet_to_try(board, palette)
+      }
+    }
+
     if board.steps > last_step {
       if outcome != :found { outcome = :out_of_steps }
       break
     }
 
-    if not is_possible or board.distance >= to_beat {
-      (mark, choice) = state.untried.pop() else break
-      board.undo(mark)
-      board.suppose(choice)
-      is_possible = board.narrow(last_step)
-      if choice is :side(pair, _) { state.reconsider_sides(edit board, pair, not is_possible) }
+    if not is_possible or (goal == :nearer_repair and board.distance >= to_beat) {
+      if state.untried.is_empty() { break }
+      is_possible = state.go_back(edit board, last_step)
     } else if state.next_fork(edit board) is some(fork) {
-      state.untried.push((board.mark(), fork.second))
-      board.suppose(fork.first)
-      is_possible = board.narrow(last_step)
+      is_possible = state.go_down(edit board, fork, last_step)
     } else {
       best = free.map(color => board.nearest_shade(color))
       spec best_palette = board.nearest
@@ -104,19 +106,102 @@ pub fn search(edit board: Board, free: [Size], goal: Goal, max_steps: Int) -> Ou
     }
   }
 
-  board.undo(start)
+  board.undo(state.start)
+  hold_all(edit board, free, best, proof_only(best_palette))
+  outcome
+}
+
+fn release_all(edit board: Board, free: [Size]) {
+  proved require board.is_at_rest(), every color in free { color < board.spans.size }
+  claim has_released(board, old board, free)
+  claim every palette: List<Color> {
+    if board.problem.is_repair(board.enforced, palette)
+        and differs_only_in(free, palette, old board.nearest) {
+      board.admits(palette)
+    }
+  }
+
   for at, color in free {
-    invariant every each in 0..board.spans.size {
+    invariant has_released(board, old board, free[..at])
+
+    board.spend(1 + board.pairs_of[color].size)
+    board.release(color)
+  }
+}
+
+fn hold_all(edit board: Board, free: [Size], picks: [Size], palette: ProofOnly<List<Color>>) {
+  proved require is_pick(palette, picks, free, board)
+  proved require every color, span in board.spans { free.has(color) or span.is_settled() }
+  claim board.nearest == palette and every span in board.spans { span.is_settled() }
+
+  for at, color in free {
+    invariant every each, span in board.spans {
       if free[..at].has(each) or not free.has(each) {
-        board.spans[each].is_settled() and board.nearest[each] == best_palette[each]
+        span.is_settled() and board.nearest[each] == palette[each]
       }
     }
 
-    board.hold(color, best[at])
+    board.hold(color, picks[at])
+  }
+}
+
+// This and the next two return whether the shades that are left could pass.
+fn Search.begin(self, edit board: Board, last_step: Int) -> Bool {
+  proved require @start == board.mark(), @untried.is_empty(), @is_in_range()
+  proved require every pair in @pairs { board.enforced.has(pair) }
+  claim @is_on_track(board) and board.limits_at(@start) == (old board).limits()
+  claim every palette: List<Color> {
+    if (old board).admits(palette) and board.steps <= last_step { result and board.admits(palette) }
   }
 
-  prove board.nearest == best_palette
-  outcome
+  for pair in @pairs { board.review(pair) }
+  board.narrow(last_step)
+}
+
+// Takes a fork's first choice, and keeps its second for later.
+fn Search.go_down(edit self, edit board: Board, fork: Fork, last_step: Int) -> Bool {
+  proved require @is_on_track(board), @may_take(fork, board)
+  claim @follows(board, old self, old board)
+  claim every palette: List<Color> {
+    if board.steps <= last_step
+        and ((old board).admits(palette) or (old self).has_yet_to_try(old board, palette)) {
+      (result and board.admits(palette)) or @has_yet_to_try(board, palette)
+    }
+  }
+
+  @untried.push((board.mark(), fork.second))
+  board.suppose(fork.first)
+  is_possible = board.narrow(last_step)
+  prove board.limits_at(@untried[@untried.size - 1].0) == (old board).limits()
+  prove every at, each in old @untried {
+    @untried[at] == each and board.limits_at(each.0) == (old board).limits_at(each.0)
+  }
+
+  is_possible
+}
+
+// Takes the latest choice that was kept for later.
+fn Search.go_back(edit self, edit board: Board, last_step: Int) -> Bool {
+  proved require @is_on_track(board), not @untried.is_empty()
+  claim @follows(board, old self, old board)
+  claim every palette: List<Color> {
+    if board.steps <= last_step and (old self).has_yet_to_try(old board, palette) {
+      (result and board.admits(palette)) or @has_yet_to_try(board, palette)
+    }
+  }
+
+  (mark, choice) = @untried.remove(@untried.size - 1)
+  board.undo(mark)
+  board.suppose(choice)
+  is_possible = board.narrow(last_step)
+  if choice is :side(pair, _) { @reconsider_sides(edit board, pair, not is_possible) }
+  prove every at, each in old @untried {
+    if at < @untried.size {
+      @untried[at] == each and board.limits_at(each.0) == (old board).limits_at(each.0)
+    }
+  }
+
+  is_possible
 }
 
 // Returns the enforced pairs that have any of the colors, in the caller's order.
@@ -141,8 +226,7 @@ fn Search.next_fork(edit self, edit board: Board) -> Fork? {
   proved require @is_in_range(), every pair in @pairs { board.enforced.has(pair) }
   claim @is_in_range()
   claim match result {
-    some(fork) => @may_suppose(fork.first, board.problem, board.limits())
-      and @may_suppose(fork.second, board.problem, board.limits())
+    some(fork) => @may_take(fork, board)
     none => every pair in @pairs { board.problem.passes(pair, board.nearest) }
   }
 
@@ -182,7 +266,7 @@ fn Search.next_fork(edit self, edit board: Board) -> Fork? {
 // combination of those in between.
 fn Search.reconsider_sides(edit self, edit board: Board, pair: Size, is_stuck: Bool) {
   proved require @pairs.has(pair)
-  claim is_permutation(@pairs, old @pairs) and @decided == 0
+  claim is_permutation(@pairs, old @pairs) and @decided == 0 and board.steps >= old board.steps
 
   at = @pairs.find(pair) else panic("a side was chosen for a pair outside the search")
   board.spend(at)
@@ -196,6 +280,17 @@ fn Search.reconsider_sides(edit self, edit board: Board, pair: Size, is_stuck: B
 
 // Dark text stays dark if it can.
 fn side_fork(board: Board, pair: Size) -> Fork {
+  proved require pair < board.problem.pairs.size
+  claim result.first is :side(first, _)
+    and first == pair
+    and result.second is :side(second, _)
+    and second == pair
+  claim every palette: List<Color> {
+    if board.problem.passes(pair, palette) { result.admits(board.problem, palette) }
+  } by {
+    passing_has_a_side(board.problem.pairs[pair], palette, board.problem.weights)
+  }
+
   (lighter, darker) = (Choice.side(pair, :lighter), Choice.side(pair, :darker))
   if board.has_lighter_text(pair) {
     Fork { first: lighter, second: darker }

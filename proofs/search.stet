@@ -32,7 +32,12 @@ spec fn is_pick(palette: [Color], picks: [Size], free: [Size], board: Board) -> 
         and picks[at] < shades[color].size
         and palette[color] == shades[color][picks[at]]
     })
-    and every color in 0..palette.size { free.has(color) or palette[color] == board.nearest[color] }
+    and differs_only_in(free, palette, board.nearest)
+}
+
+pub spec fn differs_only_in(colors: [Size], palette: [Color], other: [Color]) -> Bool {
+  palette.size == other.size
+    and every color in 0..palette.size { colors.has(color) or palette[color] == other[color] }
 }
 
 spec fn Search.is_in_range(self) -> Bool { @pairs.is_empty() or @failing_at < @pairs.size }
@@ -45,15 +50,50 @@ spec fn Search.may_suppose(self, choice: Choice, problem: Problem, limits: Limit
   }
 }
 
-spec fn Search.can_go_back(self, board: Board, start: Size, widest: Limits) -> Bool {
-  (every later in 0..@untried.size {
-    every earlier in 0..later { @untried[earlier].0 <= @untried[later].0 }
-  })
+// No repair is lost between a fork's two choices.
+spec fn Search.may_take(self, fork: Fork, board: Board) -> Bool {
+  @may_suppose(fork.first, board.problem, board.limits())
+    and @may_suppose(fork.second, board.problem, board.limits())
+    and every palette: List<Color> {
+      if board.admits(palette) { fork.admits(board.problem, palette) }
+    }
+}
+
+spec fn Fork.admits(self, problem: Problem, palette: [Color]) -> Bool {
+  @first.admits(problem, palette) or @second.admits(problem, palette)
+}
+
+// Only the free colors have moved, both now and at each mark that the search may go back to.
+spec fn Search.is_on_track(self, board: Board) -> Bool {
+  widest = board.limits_at(@start)
+  board.is_narrowed()
+    and board.limits().keeps_settled(widest)
+    and @start <= board.mark()
+    and @is_in_range()
+    and (every pair in @pairs { board.enforced.has(pair) })
+    and (every later in 0..@untried.size {
+      every earlier in 0..later { @untried[earlier].0 <= @untried[later].0 }
+    })
     and every (mark, choice) in @untried {
-      start <= mark <= board.mark()
+      @start <= mark <= board.mark()
         and board.limits_at(mark).keeps_settled(widest)
         and @may_suppose(choice, board.problem, widest)
     }
+}
+
+// It's the same search, further on.
+spec fn Search.follows(self, board: Board, earlier: Search, earlier_board: Board) -> Bool {
+  @is_on_track(board)
+    and board.limits_at(@start) == earlier_board.limits_at(@start)
+    and board.steps >= earlier_board.steps
+    and every pair in earlier.pairs { @pairs.has(pair) }
+}
+
+spec fn Search.has_yet_to_try(self, board: Board, palette: [Color]) -> Bool {
+  any (mark, choice) in @untried {
+    board.limits_at(mark).admit(board.problem, board.enforced, palette)
+      and choice.admits(board.problem, palette)
+  }
 }
 
 proof fn other_pairs_still_pass(board: Board, earlier: Board, free: [Size], pairs: [Size]) {
