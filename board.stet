@@ -134,24 +134,48 @@ pub fn Board.linked_colors(self, colors: [Size]) -> List<Size> {
   proved require every color in colors { color < @spans.size }
   claim every color in result { color < @spans.size }
   claim every color in colors { result.has(color) }
+  claim @problem.is_closed(result, @enforced)
 
-  var seen = Set.of(colors), seen_pairs = Set<Size>()
-  var linked = seen.keys(), at = 0
+  var linked = Set.of(colors), seen_pairs = Set<Size>(), at = 0
   while at < linked.size {
-    invariant every color in linked { color < @spans.size }
+    invariant 0 <= at <= linked.size and @has_followed(seen_pairs, linked)
     invariant every color in colors { linked.has(color) }
-
-    for pair in @pairs_of[linked[at]] {
-      if not seen_pairs.add(pair) { continue }
-      for color in @problem.colors_of[pair] {
-        if seen.add(color) { linked.push(color) }
-      }
+    invariant every done in 0..at {
+      every pair in @pairs_of[linked.key_at(done)] { seen_pairs.has(pair) }
     }
 
+    @follow(@pairs_of[linked.key_at(at)], edit seen_pairs, edit linked)
     at += 1
   }
 
-  linked
+  prove every color in linked.keys() {
+    every pair in @pairs_of[color] { seen_pairs.has(pair) }
+  }
+
+  prove every pair in @enforced {
+    if @problem.depends_on_any(pair, linked.keys()) { seen_pairs.has(pair) }
+  }
+
+  linked.keys()
+}
+
+// Adds the colors of each pair that hasn't been seen yet.
+fn Board.follow(self, pairs: [Size], edit seen_pairs: Set<Size>, edit linked: Set<Size>) {
+  proved require @has_followed(seen_pairs, linked),
+    every pair in pairs { pair < @problem.pairs.size }
+  claim @has_followed(seen_pairs, linked) and has_grown(linked, old linked)
+  claim every pair: Size {
+    if pairs.has(pair) or (old seen_pairs).has(pair) { seen_pairs.has(pair) }
+  }
+
+  for at, pair in pairs {
+    invariant @has_followed(seen_pairs, linked) and has_grown(linked, old linked)
+    invariant every each: Size {
+      if pairs[..at].has(each) or (old seen_pairs).has(each) { seen_pairs.has(each) }
+    }
+
+    if seen_pairs.add(pair) { linked.extend(@problem.colors_of[pair]) }
+  }
 }
 
 pub fn Board.has_moved(self, color: Size) -> Bool { @nearest_shade(color) != @problem.homes[color] }

@@ -2,10 +2,11 @@
 
 import ./color { Color, Weights }
 import ./pair { Pair }
-import ./plan { Unmet, are_failing, plan }
+import ./plan { Unmet, are_failing, fails_impossible, passes_unlisted, plan }
+import ./problem { is_made_of }
 import ./rules {
-  are_shares_of_one, has_known_colors, has_opaque_background, has_usable_ratio, is_readable,
-  is_shade_of, is_well_formed,
+  are_shades_of, are_shares_of_one, has_known_colors, has_opaque_background, has_usable_ratio,
+  is_readable, is_shade_of, is_well_formed,
 }
 import ./shades { shades_of }
 
@@ -58,7 +59,7 @@ export fn repair(
   }
 
   // Only a color's lightness shifts, and a locked one keeps everything.
-  claim every at in 0..palette.size { is_shade_of(palette[at], given[at]) }
+  claim are_shades_of(palette, given)
   claim every at in 0..palette.size {
     if given[at].is_locked { palette[at] == given[at] }
   }
@@ -73,6 +74,22 @@ export fn repair(
   // Sound arguments are only refused with a list of pairs that really fail.
   claim if fails { is_sound == fails :unsatisfied(_) }
   claim if fails :unsatisfied(unmet) { are_failing(unmet, given, pairs, weights) }
+
+  // The pairs that aren't listed can all pass together, but not along with one that's called
+  // impossible.
+  claim if fails :unsatisfied(unmet) {
+    any other: List<Color> {
+      are_shades_of(other, given) and passes_unlisted(other, unmet, pairs, weights)
+    }
+  }
+
+  claim if fails :unsatisfied(unmet) {
+    every other: List<Color> {
+      if are_shades_of(other, given) and passes_unlisted(other, unmet, pairs, weights) {
+        fails_impossible(other, unmet, pairs, weights)
+      }
+    }
+  }
 
   // Any other refusal names the first mistake.
   claim if fails refusal and not is_sound { is_first_mistake(refusal, given, pairs, weights) }
@@ -147,20 +164,32 @@ fn all_pass(palette: [Color], pairs: [Pair], weights: Weights) -> Bool {
 fn find_repair(palette: [Color], pairs: [Pair], weights: Weights, max_steps: Size) -> List<Color>
     fails Refusal {
   proved require is_well_formed(palette, pairs, weights)
-  claim if succeeds { result.size == palette.size }
   claim if succeeds {
     every pair in pairs { is_readable(pair, result, weights) }
   }
 
-  claim if succeeds {
-    every at in 0..palette.size { is_shade_of(result[at], palette[at]) }
-  }
+  claim if succeeds { are_shades_of(result, palette) }
 
   claim if fails {
     fails :unsatisfied(unmet) and are_failing(unmet, palette, pairs, weights)
   }
 
+  claim if fails :unsatisfied(unmet) {
+    any other: List<Color> {
+      are_shades_of(other, palette) and passes_unlisted(other, unmet, pairs, weights)
+    }
+  }
+
+  claim if fails :unsatisfied(unmet) {
+    every other: List<Color> {
+      if are_shades_of(other, palette) and passes_unlisted(other, unmet, pairs, weights) {
+        fails_impossible(other, unmet, pairs, weights)
+      }
+    }
+  }
+
   shades = palette.map(color => shades_of(color))
+  prove every other: List<Color> { is_made_of(other, shades) == are_shades_of(other, palette) }
   match plan(palette, shades, pairs, weights, max_steps) {
     :use_shades(repaired) => repaired
     :unmet(unmet) => fail :unsatisfied(unmet)

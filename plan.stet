@@ -3,10 +3,14 @@
 import ./board { Board, nearest_is_made_of_shades }
 import ./color { Color, Weights }
 import ./pair { Pair }
-import ./problem { Problem, are_shades_for, is_made_of, judges_as_the_caller_does }
+import ./problem {
+  Problem, are_shades_for, is_made_of, judges_as_the_caller_does, only_its_colors_matter,
+}
 import ./refine { refine }
 import ./rules { contrast_of, is_readable, is_well_formed }
-import ./search { Outcome, search }
+import ./search { Outcome, differs_only_in, search }
+
+part proofs/plan
 
 // A pair that fails in the given palette, and that couldn't be repaired.
 pub data Unmet {
@@ -41,6 +45,29 @@ pub spec fn is_listed(pair: Int, unmet: [Unmet]) -> Bool {
   any each in unmet { each.pair == pair }
 }
 
+pub spec fn passes_unlisted(
+  palette: [Color],
+  unmet: [Unmet],
+  pairs: [Pair],
+  weights: Weights,
+) -> Bool {
+  every at, pair in pairs { is_listed(at, unmet) or is_readable(pair, palette, weights) }
+}
+
+// A palette fails each pair that's listed as impossible.
+pub spec fn fails_impossible(
+  palette: [Color],
+  unmet: [Unmet],
+  pairs: [Pair],
+  weights: Weights,
+) -> Bool {
+  every each in unmet {
+    if each.reason == :impossible {
+      each.pair < pairs.size and not is_readable(pairs[each.pair], palette, weights)
+    }
+  }
+}
+
 spec fn is_rising(positions: [Size]) -> Bool {
   every later in 0..positions.size {
     every earlier in 0..later { positions[earlier] < positions[later] }
@@ -58,6 +85,20 @@ pub fn plan(
   claim if result is :unmet(unmet) { are_failing(unmet, palette, pairs, weights) }
   claim if result is :use_shades(repaired) {
     is_made_of(repaired, shades) and every pair in pairs { is_readable(pair, repaired, weights) }
+  }
+
+  claim if result is :unmet(unmet) {
+    any other: List<Color> {
+      is_made_of(other, shades) and passes_unlisted(other, unmet, pairs, weights)
+    }
+  }
+
+  claim if result is :unmet(unmet) {
+    every other: List<Color> {
+      if is_made_of(other, shades) and passes_unlisted(other, unmet, pairs, weights) {
+        fails_impossible(other, unmet, pairs, weights)
+      }
+    }
   }
 
   var board = Board.new(Problem.new(palette, shades, pairs, weights)), failing = List<Size>()
@@ -89,6 +130,13 @@ pub fn plan(
         or (are_failing(unmet, palette, pairs, weights)
           and at > 0
           and unmet[unmet.size - 1].pair <= hard[at - 1])
+      invariant every other: List<Color> {
+        if board.problem.is_repair(board.enforced, other) {
+          every each in unmet {
+            each.reason != :impossible or not board.problem.passes(each.pair, other)
+          }
+        }
+      }
 
       reason: Reason = match satisfy(edit board, [pair], max_steps) {
         :found => continue
@@ -99,6 +147,7 @@ pub fn plan(
       unmet.push(Unmet { pair, contrast: pairs[pair].contrast(palette, weights), reason })
     }
 
+    proof listing_is_true(board, unmet, pairs)
     if not unmet.is_empty() { return :unmet(unmet) }
   }
 
@@ -110,12 +159,20 @@ pub fn plan(
 // Enforces pairs that fail as given, if they can pass along with those that are enforced already.
 fn satisfy(edit board: Board, pairs: [Size], max_steps: Size) -> Outcome {
   proved require board.is_repaired(), every pair in pairs { pair < board.problem.pairs.size }
+  proved require every pair in pairs { not board.problem.passes(pair, board.problem.given) }
   claim board.is_repaired()
   claim board.enforced
     == if result == :found { old board.enforced + pairs } else { old board.enforced }
+  claim if result == :impossible {
+    every palette: List<Color> { not board.problem.is_repair(board.enforced + pairs, palette) }
+  }
 
   // No search would look at a pair whose colors are all locked.
-  if pairs.any(pair => board.problem.colors_of[pair].is_empty()) { return :impossible }
+  if pairs.any(pair => board.problem.colors_of[pair].is_empty()) {
+    proof fixed_pair_has_no_repair(board.problem, board.enforced + pairs)
+    return :impossible
+  }
+
   if board.steps >= max_steps { return :out_of_steps }
 
   for at, pair in pairs {
@@ -126,6 +183,7 @@ fn satisfy(edit board: Board, pairs: [Size], max_steps: Size) -> Outcome {
 
   free = board.linked_colors(pairs.flat_map(pair => board.problem.colors_of[pair]))
   prove every pair in pairs { free.has(board.problem.colors_of[pair][0]) }
+  proof linked_colors_are_enough(board, free)
   outcome = search(edit board, free, :any_repair, allowance(board, max_steps))
   if outcome != :found {
     for at, pair in reverse pairs {

@@ -149,3 +149,18 @@ pub spec fn Problem.rank(self, color: Int, palette: [Color]) -> Int {
   if not (0 <= color < min(palette.size, @shades.size)) { return -1 }
   @shades[color].find(palette[color]) else -1
 }
+
+pub spec fn Problem.depends_on_any(self, pair: Size, colors: [Size]) -> Bool {
+  any color in colors { @depends_on(pair, color) }
+}
+
+pub spec fn Problem.depends_only_on(self, pair: Size, colors: [Size]) -> Bool {
+  pair < @colors_of.size and every color in @colors_of[pair] { colors.has(color) }
+}
+
+// None of these pairs links one of these colors to any other color.
+pub spec fn Problem.is_closed(self, colors: [Size], pairs: [Size]) -> Bool {
+  every pair in pairs {
+    if @depends_on_any(pair, colors) { @depends_only_on(pair, colors) }
+  }
+}

@@ -91,6 +91,10 @@ pub const linear: List<F64> = List.filled_by(256, value => {
   if encoded <= 0.04045 { encoded / 12.92 } else { ((encoded + 0.055) / 1.055).pow(2.4) }
 })
 
+pub spec fn are_shades_of(palette: [Color], given: [Color]) -> Bool {
+  palette.size == given.size and every at in 0..given.size { is_shade_of(palette[at], given[at]) }
+}
+
 // All that a repair may do to a color.
 pub spec fn is_shade_of(shade: Color, color: Color) -> Bool {
   opaque

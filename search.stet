@@ -41,7 +41,7 @@ type Search {
 pub fn search(edit board: Board, free: [Size], goal: Goal, max_steps: Int) -> Outcome {
   proved require board.is_at_rest(), every color in free { color < board.spans.size }
   proved require every pair in board.enforced {
-    board.problem.passes(pair, board.nearest) or has_any_of(board.problem, pair, free)
+    board.problem.passes(pair, board.nearest) or board.problem.depends_on_any(pair, free)
   }
 
   claim board.is_at_rest()

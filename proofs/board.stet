@@ -160,3 +160,16 @@ proof fn spans_bound_a_repair(board: Board, pair: Size, palette: [Color]) {
     span_bounds_a_shade(board.problem, color, board.spans[color], palette)
   }
 }
+
+// Every color of these pairs is among the linked ones.
+spec fn Board.has_followed(self, pairs: Set<Size>, linked: Set<Size>) -> Bool {
+  (every color in linked { color < @spans.size }) and every pair in pairs {
+    pair < @problem.pairs.size and every color in @problem.colors_of[pair] { linked.has(color) }
+  }
+}
+
+spec fn has_grown(set: Set<Size>, earlier: Set<Size>) -> Bool {
+  set.size >= earlier.size
+    and (every key in earlier { set.has(key) })
+    and every at in 0..earlier.size { set.key_at(at) == earlier.key_at(at) }
+}

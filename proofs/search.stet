@@ -2,13 +2,9 @@
 
 part of search
 
-pub spec fn has_any_of(problem: Problem, pair: Size, colors: [Size]) -> Bool {
-  any color in colors { problem.depends_on(pair, color) }
-}
-
 spec fn are_pairs_with(pairs: [Size], problem: Problem, enforced: [Size], colors: [Size]) -> Bool {
   (every pair in pairs { enforced.has(pair) }) and every pair in enforced {
-    if has_any_of(problem, pair, colors) { pairs.has(pair) }
+    if problem.depends_on_any(pair, colors) { pairs.has(pair) }
   }
 }
 
@@ -101,7 +97,7 @@ proof fn other_pairs_still_pass(board: Board, earlier: Board, free: [Size], pair
 
   require identical(problem, earlier.problem), are_pairs_with(pairs, problem, board.enforced, free)
   require every pair in board.enforced {
-    problem.passes(pair, earlier.nearest) or has_any_of(problem, pair, free)
+    problem.passes(pair, earlier.nearest) or problem.depends_on_any(pair, free)
   }
 
   require every pair in pairs { problem.passes(pair, board.nearest) }

@@ -1,0 +1,88 @@
+// Why what a search says of some colors is true of the whole palette.
+
+part of plan
+
+proof fn fixed_pair_has_no_repair(problem: Problem, pairs: [Size]) {
+  require any pair in pairs { is_fixed_and_failing(problem, pair) }
+  claim every palette: List<Color> { not problem.is_repair(pairs, palette) }
+
+  prove problem.can_become(problem.given)
+
+  if pairs.first_where(pair => is_fixed_and_failing(problem, pair)) is some(pair) {
+    prove every palette: List<Color> {
+      if problem.can_become(palette) { not problem.passes(pair, palette) }
+    } by {
+      only_its_colors_matter(problem, pair, palette, problem.given)
+    }
+  }
+}
+
+spec fn is_fixed_and_failing(problem: Problem, pair: Size) -> Bool {
+  pair < problem.pairs.size
+    and problem.colors_of[pair].is_empty()
+    and not problem.passes(pair, problem.given)
+}
+
+// Any repair is still one with the other colors put back as they are now.
+proof fn linked_colors_are_enough(board: Board, free: [Size]) {
+  spec problem = board.problem
+
+  require problem.is_closed(free, board.enforced)
+  require every pair in board.enforced {
+    problem.passes(pair, board.nearest) or problem.depends_on_any(pair, free)
+  }
+
+  claim every palette: List<Color> {
+    if problem.is_repair(board.enforced, palette) {
+      problem.is_repair(board.enforced, merged(free, palette, board.nearest))
+        and differs_only_in(free, merged(free, palette, board.nearest), board.nearest)
+    }
+  } by {
+    both = merged(free, palette, board.nearest)
+    nearest_is_made_of_shades(board)
+    prove problem.can_become(both)
+    prove every pair in board.enforced { problem.passes(pair, both) } by {
+      only_its_colors_matter(
+        problem,
+        pair,
+        if problem.depends_on_any(pair, free) { palette } else { board.nearest },
+        both,
+      )
+    }
+  }
+}
+
+// Takes some colors from one palette, and the rest from another.
+spec fn merged(colors: [Size], palette: [Color], rest: [Color]) -> [Color] {
+  opaque
+
+  require palette.size == rest.size
+  claim result.size == rest.size
+  claim every at, color in result {
+    color == if colors.has(at) { palette[at] } else { rest[at] }
+  }
+
+  range_list(0, rest.size).map(at => if colors.has(at) { palette[at] } else { rest[at] })
+}
+
+proof fn listing_is_true(board: Board, unmet: [Unmet], pairs: [Pair]) {
+  spec problem = board.problem
+
+  require problem.stands_for(problem.given, problem.shades, pairs, problem.weights),
+    board.is_repaired()
+  require every pair in 0..pairs.size { board.enforced.has(pair) != is_listed(pair, unmet) }
+
+  claim passes_unlisted(board.nearest, unmet, pairs, problem.weights) by {
+    judges_as_the_caller_does(problem, pairs, board.nearest)
+  }
+
+  claim every palette: List<Color> {
+    if problem.can_become(palette) and passes_unlisted(palette, unmet, pairs, problem.weights) {
+      problem.is_repair(board.enforced, palette) and every at, pair in pairs {
+        problem.passes(at, palette) == is_readable(pair, palette, problem.weights)
+      }
+    }
+  } by {
+    judges_as_the_caller_does(problem, pairs, palette)
+  }
+}
