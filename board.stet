@@ -6,7 +6,7 @@
 
 import ./color { Color }
 import ./pair { Side, passing_has_a_side, wider_bounds_pass }
-import ./problem { Problem, has_no_repeats }
+import ./problem { Problem, has_no_repeats, paired_colors_may_move }
 import ./shades { are_ever_lighter }
 
 part proofs/board
@@ -131,8 +131,8 @@ pub fn Board.waive(edit self, pair: Size) {
 
 // Returns some colors, and all that a shift of theirs could force to shift as well.
 pub fn Board.linked_colors(self, colors: [Size]) -> List<Size> {
-  proved require every color in colors { color < @spans.size }
-  claim every color in result { color < @spans.size }
+  proved require @problem.may_move_all(colors)
+  claim @problem.may_move_all(result)
   claim every color in colors { result.has(color) }
   claim @problem.is_closed(result, @enforced)
 
@@ -144,6 +144,7 @@ pub fn Board.linked_colors(self, colors: [Size]) -> List<Size> {
       every pair in @pairs_of[linked.key_at(done)] { seen_pairs.has(pair) }
     }
 
+    proof paired_colors_may_move(@problem, linked.key_at(at))
     @follow(@pairs_of[linked.key_at(at)], edit seen_pairs, edit linked)
     at += 1
   }
@@ -162,7 +163,10 @@ pub fn Board.linked_colors(self, colors: [Size]) -> List<Size> {
 // Adds the colors of each pair that hasn't been seen yet.
 fn Board.follow(self, pairs: [Size], edit seen_pairs: Set<Size>, edit linked: Set<Size>) {
   proved require @has_followed(seen_pairs, linked),
-    every pair in pairs { pair < @problem.pairs.size }
+    every pair in pairs {
+      pair < @problem.pairs.size and @problem.may_move_all(@problem.colors_of[pair])
+    }
+
   claim @has_followed(seen_pairs, linked) and has_grown(linked, old linked)
   claim every pair: Size {
     if pairs.has(pair) or (old seen_pairs).has(pair) { seen_pairs.has(pair) }
@@ -178,7 +182,14 @@ fn Board.follow(self, pairs: [Size], edit seen_pairs: Set<Size>, edit linked: Se
   }
 }
 
-pub fn Board.has_moved(self, color: Size) -> Bool { @nearest_shade(color) != @problem.homes[color] }
+pub fn Board.has_moved(self, color: Size) -> Bool {
+  proved require color < @spans.size
+  claim result == (@nearest[color] != @problem.given[color]) by {
+    unfold are_ever_lighter(@problem.shades[color])
+  }
+
+  @nearest_shade(color) != @problem.homes[color]
+}
 
 // Returns the position of the shade that's nearest to the given color, of those that are left.
 pub fn Board.nearest_shade(self, color: Size) -> Size {

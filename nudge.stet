@@ -5,8 +5,8 @@ import ./pair { Pair }
 import ./plan { Unmet, are_failing, fails_impossible, passes_unlisted, plan }
 import ./problem { is_made_of }
 import ./rules {
-  are_shades_of, are_shares_of_one, has_known_colors, has_opaque_background, has_usable_ratio,
-  is_readable, is_shade_of, is_well_formed,
+  are_shades_of, are_shares_of_one, could_affect, has_known_colors, has_opaque_background,
+  has_usable_ratio, is_apart, is_readable, is_shade_of, is_well_formed, leaves_unlinked_colors,
 }
 import ./shades { shades_of }
 
@@ -62,6 +62,17 @@ export fn repair(
   claim are_shades_of(palette, given)
   claim every at in 0..palette.size {
     if given[at].is_locked { palette[at] == given[at] }
+  }
+
+  // A color stays as it was unless a chain of pairs links it to a failing pair. In particular, so
+  // does one that's in no pair, or is only ever a clear or covered background.
+  claim leaves_unlinked_colors(palette, given, pairs, weights)
+  claim every at: Size {
+    if every pair in pairs { not could_affect(at, pair, given) } {
+      palette.get(at) == given.get(at)
+    }
+  } by {
+    prove is_apart([at], given, pairs, weights)
   }
 
   // A palette that passes is accepted as it is, and one that's refused is left as it is.
@@ -168,7 +179,9 @@ fn find_repair(palette: [Color], pairs: [Pair], weights: Weights, max_steps: Siz
     every pair in pairs { is_readable(pair, result, weights) }
   }
 
-  claim if succeeds { are_shades_of(result, palette) }
+  claim if succeeds {
+    are_shades_of(result, palette) and leaves_unlinked_colors(result, palette, pairs, weights)
+  }
 
   claim if fails {
     fails :unsatisfied(unmet) and are_failing(unmet, palette, pairs, weights)

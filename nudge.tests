@@ -49,6 +49,12 @@ test "a repair carries through a pair that passed" {
   expect palette[0].blue < 0xff and palette[2].red > 0x80
 }
 
+test "a locked color and an unseen layer link nothing to a failing pair" {
+  given = [rgb(0x999999), locked(0xffffff), rgb(0x333333), rgb(0x808080, 0), rgb(0x808080)]
+  palette = repaired(given, [Pair { ..on(0, 1), backgrounds: [3, 1, 4] }, on(2, 1)])
+  expect palette[0] == rgb(0x767676) and palette[1..] == given[1..]
+}
+
 test "translucent text is judged as it's seen" {
   // At 60%, #1b1b1b on white shows as #767676.
   expect repaired([rgb(0x444444, 153), locked(0xffffff)], [on(0, 1)])[0] == rgb(0x1b1b1b, 153)

@@ -4,10 +4,11 @@ import ./board { Board, nearest_is_made_of_shades }
 import ./color { Color, Weights }
 import ./pair { Pair }
 import ./problem {
-  Problem, are_shades_for, is_made_of, judges_as_the_caller_does, only_its_colors_matter,
+  Problem, are_shades_for, failing_colors_may_move, is_made_of, judges_as_the_caller_does,
+  links_as_the_caller_does, only_its_colors_matter,
 }
 import ./refine { refine }
-import ./rules { contrast_of, is_readable, is_well_formed }
+import ./rules { contrast_of, is_readable, is_well_formed, leaves_unlinked_colors }
 import ./search { Outcome, differs_only_in, search }
 
 part proofs/plan
@@ -87,6 +88,10 @@ pub fn plan(
     is_made_of(repaired, shades) and every pair in pairs { is_readable(pair, repaired, weights) }
   }
 
+  claim if result is :use_shades(repaired) {
+    leaves_unlinked_colors(repaired, palette, pairs, weights)
+  }
+
   claim if result is :unmet(unmet) {
     any other: List<Color> {
       is_made_of(other, shades) and passes_unlisted(other, unmet, pairs, weights)
@@ -153,6 +158,7 @@ pub fn plan(
 
   refine(edit board, max_steps)
   proof judges_as_the_caller_does(board.problem, pairs, board.nearest)
+  proof links_as_the_caller_does(board.problem, pairs, board.nearest)
   :use_shades(board.nearest)
 }
 
@@ -181,6 +187,10 @@ fn satisfy(edit board: Board, pairs: [Size], max_steps: Size) -> Outcome {
     board.enforce(pair)
   }
 
+  prove every pair in pairs { board.problem.may_move_all(board.problem.colors_of[pair]) } by {
+    failing_colors_may_move(board.problem, pair)
+  }
+
   free = board.linked_colors(pairs.flat_map(pair => board.problem.colors_of[pair]))
   prove every pair in pairs { free.has(board.problem.colors_of[pair][0]) }
   proof linked_colors_are_enough(board, free)
@@ -200,6 +210,7 @@ fn satisfy(edit board: Board, pairs: [Size], max_steps: Size) -> Outcome {
 fn satisfy_easy(edit board: Board, pairs: [Size], max_steps: Size) -> List<Size> {
   proved require is_rising(pairs)
   proved require board.is_repaired(), every pair in pairs { pair < board.problem.pairs.size }
+  proved require every pair in pairs { not board.problem.passes(pair, board.problem.given) }
   claim board.is_repaired()
   claim every pair: Size {
     board.enforced.has(pair)
@@ -227,10 +238,12 @@ fn satisfy_easy(edit board: Board, pairs: [Size], max_steps: Size) -> List<Size>
 // Enforces a pair if that takes a shift of just one of its colors.
 fn satisfy_simply(edit board: Board, pair: Size, max_steps: Size) -> Bool {
   proved require board.is_repaired(), pair < board.problem.pairs.size
+  proved require not board.problem.passes(pair, board.problem.given)
   claim board.is_repaired()
   claim board.enforced == if result { old board.enforced + [pair] } else { old board.enforced }
 
   board.enforce(pair)
+  proof failing_colors_may_move(board.problem, pair)
   for color in board.problem.colors_of[pair].sorted_by(each => board.pairs_of[each].size) {
     if board.steps >= max_steps { break }
     if search(edit board, [color], :any_repair, allowance(board, max_steps)) == :found {

@@ -2,7 +2,10 @@
 
 import ./color { Color, Weights }
 import ./pair { Pair, passing_has_a_side, unseen_layers_are_ignored, wider_bounds_pass }
-import ./rules { are_shares_of_one, has_known_colors, is_readable, is_well_formed, seen_layers }
+import ./rules {
+  are_shares_of_one, could_affect, has_known_colors, is_apart, is_readable, is_well_formed,
+  leaves_unlinked_colors, seen_layers,
+}
 import ./shades { are_ever_lighter }
 
 part proofs/problem
@@ -34,10 +37,12 @@ pub type Problem {
     are_changeable_colors(@colors_of[pair], @pairs[pair], @shades)
   }
 
-// Each color is among its shades, and they're in order.
+// Each color is among its shades, they're in order, and a locked color has no others.
 pub spec fn are_shades_for(shades: [List<Color>], palette: [Color]) -> Bool {
   shades.size == palette.size and every color in 0..palette.size {
-    shades[color].has(palette[color]) and are_ever_lighter(shades[color])
+    shades[color].has(palette[color])
+      and are_ever_lighter(shades[color])
+      and (shades[color].size == 1 or not palette[color].is_locked)
   }
 }
 
@@ -163,4 +168,26 @@ pub spec fn Problem.is_closed(self, colors: [Size], pairs: [Size]) -> Bool {
   every pair in pairs {
     if @depends_on_any(pair, colors) { @depends_only_on(pair, colors) }
   }
+}
+
+// A chain of pairs links this color to one that fails as given.
+pub spec fn Problem.may_move(self, color: Int) -> Bool {
+  opaque
+
+  claim if result { 0 <= color < @given.size }
+
+  0 <= color < @given.size and every group: List<Size> {
+    if @is_apart(group) { not group.has(color) }
+  }
+}
+
+spec fn Problem.is_apart(self, group: [Size]) -> Bool {
+  opaque
+  every pair in 0..@pairs.size {
+    if @depends_on_any(pair, group) { @passes(pair, @given) and @depends_only_on(pair, group) }
+  }
+}
+
+pub spec fn Problem.may_move_all(self, colors: [Size]) -> Bool {
+  every color in colors { @may_move(color) }
 }

@@ -2,6 +2,7 @@
 // and only keeps what's nearer, so the pairs pass wherever it stops.
 
 import ./board { Board }
+import ./problem { paired_colors_may_move }
 import ./search { search }
 
 // How long to search some colors, for each pair that they're in. The rest of the caller's steps
@@ -35,7 +36,7 @@ pub fn refine(edit board: Board, max_steps: Size) {
 
 // Goes on until no color could be nearer by itself.
 fn settle_each(edit board: Board, group: [Size], last_step: Int) {
-  proved require board.is_repaired(), every color in group { color < board.spans.size }
+  proved require board.is_repaired(), board.problem.may_move_all(group)
   claim board.is_repaired()
 
   var has_gained = true
@@ -49,7 +50,7 @@ fn settle_each(edit board: Board, group: [Size], last_step: Int) {
 
 // A small shift of a background can spare all the text on it a large one.
 fn settle_circles(edit board: Board, group: [Size], last_step: Int) {
-  proved require board.is_repaired(), every color in group { color < board.spans.size }
+  proved require board.is_repaired(), board.problem.may_move_all(group)
   claim board.is_repaired()
 
   var has_gained = true
@@ -66,13 +67,14 @@ fn settle_circles(edit board: Board, group: [Size], last_step: Int) {
 
 // Returns a color, and those that it's paired with which are in no more pairs than it is.
 fn circle_of(edit board: Board, center: Size) -> List<Size> {
-  proved require center < board.spans.size
-  claim every color in result { color < board.spans.size }
+  proved require board.problem.may_move(center)
+  claim board.problem.may_move_all(result)
 
   for at in 0..board.pairs_of[center].size {
     board.spend(board.problem.colors_of[board.pairs_of[center][at]].size)
   }
 
+  proof paired_colors_may_move(board.problem, center)
   var circle = Set.of([center])
   for pair in board.pairs_of[center] {
     for color in board.problem.colors_of[pair] {
@@ -85,7 +87,7 @@ fn circle_of(edit board: Board, center: Size) -> List<Size> {
 
 // Returns whether it found nearer shades for these colors.
 fn bring_nearer(edit board: Board, free: [Size], last_step: Int) -> Bool {
-  proved require board.is_repaired(), every color in free { color < board.spans.size }
+  proved require board.is_repaired(), board.problem.may_move_all(free)
   claim board.is_repaired()
 
   if board.steps >= last_step or not free.any(color => board.has_moved(color)) { return false }

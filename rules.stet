@@ -158,3 +158,35 @@ pub spec fn sixths(color: Color) -> Int {
 pub spec fn spread(color: Color) -> Int { top(color) - bottom(color) }
 pub spec fn top(color: Color) -> Int { max(max(color.red, color.green), color.blue) }
 pub spec fn bottom(color: Color) -> Int { min(min(color.red, color.green), color.blue) }
+
+// No chain of pairs links any of these colors to a failing pair: each pair that one of them could
+// affect passes, and no color outside the group could affect it.
+pub spec fn is_apart(group: [Size], palette: [Color], pairs: [Pair], weights: Weights) -> Bool {
+  opaque
+  every pair in pairs {
+    if (any color in group { could_affect(color, pair, palette) }) {
+      is_readable(pair, palette, weights) and every color: Size {
+        if could_affect(color, pair, palette) { group.has(color) }
+      }
+    }
+  }
+}
+
+pub spec fn could_affect(color: Size, pair: Pair, palette: [Color]) -> Bool {
+  color < palette.size
+    and not palette[color].is_locked
+    and (color == pair.text or seen_layers(pair.backgrounds, palette).has(color))
+}
+
+pub spec fn leaves_unlinked_colors(
+  palette: [Color],
+  given: [Color],
+  pairs: [Pair],
+  weights: Weights,
+) -> Bool {
+  every group: List<Size> {
+    if is_apart(group, given, pairs, weights) {
+      every color in group { palette.get(color) == given.get(color) }
+    }
+  }
+}

@@ -39,7 +39,7 @@ type Search {
 // Looks for shades of the `free` colors that pass all of their enforced pairs, while the other
 // colors stay as they are. If it finds none, the free colors stay as they are too.
 pub fn search(edit board: Board, free: [Size], goal: Goal, max_steps: Int) -> Outcome {
-  proved require board.is_at_rest(), every color in free { color < board.spans.size }
+  proved require board.is_at_rest(), board.problem.may_move_all(free)
   proved require every pair in board.enforced {
     board.problem.passes(pair, board.nearest) or board.problem.depends_on_any(pair, free)
   }

@@ -58,14 +58,16 @@ pub spec fn Board.follows(self, earlier: Board) -> Bool {
 
 pub spec fn Board.is_narrowed(self) -> Bool { @pending.size == 0 }
 
-// Between searches, each color is held to one shade and nothing is supposed.
+// Between searches, each color is held to one shade, nothing is supposed, and no color has moved
+// without a reason.
 pub spec fn Board.is_at_rest(self) -> Bool {
   @is_narrowed()
     and (every span in @spans { span.is_settled() })
     and every side in @sides { side == :either }
+    and every at, color in @nearest { @problem.may_move(at) or color == @problem.given[at] }
 }
 
-// Between searches, the nearest shades also pass every enforced pair.
+// The nearest shades also pass every enforced pair.
 pub spec fn Board.is_repaired(self) -> Bool {
   @is_at_rest() and @problem.is_repair(@enforced, @nearest)
 }
@@ -163,7 +165,7 @@ proof fn spans_bound_a_repair(board: Board, pair: Size, palette: [Color]) {
 
 // Every color of these pairs is among the linked ones.
 spec fn Board.has_followed(self, pairs: Set<Size>, linked: Set<Size>) -> Bool {
-  (every color in linked { color < @spans.size }) and every pair in pairs {
+  (every color in linked { @problem.may_move(color) }) and every pair in pairs {
     pair < @problem.pairs.size and every color in @problem.colors_of[pair] { linked.has(color) }
   }
 }

@@ -1,4 +1,4 @@
-// Why a problem's pairs can stand in for the caller's.
+// Why a problem's pairs can stand in for the caller's, and which colors they link.
 
 part of problem
 
@@ -34,4 +34,45 @@ pub proof fn only_its_colors_matter(problem: Problem, pair: Size, a: [Color], b:
   passing_has_a_side(seen, a, problem.weights)
   passing_has_a_side(seen, b, problem.weights)
   wider_bounds_pass(seen, :either, b, a, a, b, problem.weights)
+}
+
+pub proof fn failing_colors_may_move(problem: Problem, pair: Size) {
+  require pair < problem.pairs.size, not problem.passes(pair, problem.given)
+  claim problem.may_move_all(problem.colors_of[pair])
+
+  prove every color in problem.colors_of[pair] {
+    every group: List<Size> {
+      if problem.is_apart(group) { not group.has(color) }
+    }
+  }
+}
+
+pub proof fn paired_colors_may_move(problem: Problem, color: Size) {
+  require problem.may_move(color)
+  claim every pair in 0..problem.pairs.size {
+    if problem.depends_on(pair, color) { problem.may_move_all(problem.colors_of[pair]) }
+  } by {
+    prove every group: List<Size> {
+      if problem.is_apart(group) { not problem.depends_on_any(pair, group) }
+    }
+  }
+}
+
+pub proof fn links_as_the_caller_does(problem: Problem, pairs: [Pair], palette: [Color]) {
+  require problem.stands_for(problem.given, problem.shades, pairs, problem.weights),
+    are_shades_for(problem.shades, problem.given)
+  require palette.size == problem.given.size,
+    every at, color in palette { problem.may_move(at) or color == problem.given[at] }
+  claim leaves_unlinked_colors(palette, problem.given, pairs, problem.weights)
+
+  judges_as_the_caller_does(problem, pairs, problem.given)
+  prove every at, pair in pairs {
+    every color in problem.colors_of[at] { could_affect(color, pair, problem.given) }
+  } by {
+    unfold are_changeable_colors(problem.colors_of[at], problem.pairs[at], problem.shades)
+  }
+
+  prove every group: List<Size> {
+    if is_apart(group, problem.given, pairs, problem.weights) { problem.is_apart(group) }
+  }
 }
