@@ -6,7 +6,9 @@
 
 import ./color { Color }
 import ./pair { Side, passing_has_a_side, wider_bounds_pass }
-import ./problem { Problem, has_no_repeats, paired_colors_may_move }
+import ./problem {
+  Problem, has_no_repeats, only_its_colors_matter, paired_colors_may_move, same_colors_are_as_light,
+}
 import ./shades { are_ever_lighter }
 
 part proofs/board
@@ -62,6 +64,9 @@ pub type Board {
   claim every choice in @trail { choice.fits(@problem) }
   claim @is_pending.size == @problem.pairs.size
   claim every pair in @pending.items() { @enforced.has(pair) }
+  claim every pair, is_pending in @is_pending {
+    if is_pending { @pending.items().has(pair) }
+  }
 
 // Starts with each color held to the shade that it has, and with no pair enforced.
 pub fn Board.new(take problem: Problem) -> Board {
@@ -255,12 +260,26 @@ pub fn Board.suppose(edit self, choice: Choice) {
     if (old self).admits(palette) and choice.admits(@problem, palette) { @admits(palette) }
   }
 
+  claim @keeps_watch(old self)
+
   match choice {
     :span(color, span) => {
       @trail.push(:span(color, @spans[color]))
       @set_span(color, span)
       @spend(@pairs_of[color].size)
-      for at in 0..@pairs_of[color].size { @review(@pairs_of[color][at]) }
+      prove every pair in @enforced {
+        if (old self).is_watched(pair) and not @problem.depends_on(pair, color) {
+          @is_watched(pair)
+        }
+      }
+
+      for at in 0..@pairs_of[color].size {
+        invariant every pair in @enforced {
+          if (old self).is_watched(pair) { @is_watched(pair) or @pairs_of[color][at..].has(pair) }
+        }
+
+        @review(@pairs_of[color][at])
+      }
     }
     :side(pair, side) => {
       @trail.push(:side(pair, @sides[pair]))
@@ -273,6 +292,7 @@ pub fn Board.suppose(edit self, choice: Choice) {
 // Has the next `narrow` look at a pair.
 pub fn Board.review(edit self, pair: Size) {
   proved require @enforced.has(pair)
+  claim @keeps_watch(old self) and @is_watched(pair)
 
   if not @is_pending[pair] { @pending.push_back(pair) }
   @is_pending[pair] = true
@@ -282,6 +302,11 @@ pub fn Board.review(edit self, pair: Size) {
 // some pair can't pass, and also if `steps` goes past `last_step`.
 pub fn Board.narrow(edit self, last_step: Int) -> Bool {
   claim @is_narrowed() and @follows(old self)
+  claim if result {
+    every pair in @enforced {
+      if (old self).is_watched(pair) { @limits().is_live(@problem, pair) }
+    }
+  }
 
   // It rules out no repair, unless it runs out of steps.
   claim @steps >= old @steps
@@ -295,6 +320,8 @@ pub fn Board.narrow(edit self, last_step: Int) -> Bool {
     invariant every palette: List<Color> {
       if (old self).admits(palette) { @admits(palette) and (is_possible or @steps > last_step) }
     }
+
+    invariant if is_possible { @keeps_watch(old self) }
 
     @is_pending[pair] = false
     is_possible = is_possible and @steps <= last_step and @narrow_pair(pair, last_step)
@@ -311,6 +338,8 @@ fn Board.narrow_pair(edit self, pair: Size, last_step: Int) -> Bool {
     if (old self).admits(palette) { @admits(palette) and (result or @steps > last_step) }
   }
 
+  claim if result { @keeps_watch(old self) and @is_watched(pair) }
+
   if not @could_pass(pair) { return false }
 
   for at in 0..@problem.colors_of[pair].size {
@@ -318,6 +347,8 @@ fn Board.narrow_pair(edit self, pair: Size, last_step: Int) -> Bool {
     invariant every palette: List<Color> {
       if (old self).admits(palette) { @admits(palette) }
     }
+
+    invariant @keeps_watch(old self) and @is_watched(pair)
 
     color = @problem.colors_of[pair][at]
     span = @spans[color]
@@ -413,6 +444,8 @@ fn Board.could_pass(edit self, pair: Size) -> Bool {
     if @admits(palette) { result }
   }
 
+  claim if result { @limits().is_live(@problem, pair) }
+
   @spend(2 * @problem.pairs[pair].backgrounds.size)
   prove every palette: List<Color> {
     if @admits(palette) {
@@ -431,7 +464,9 @@ fn Board.could_pass(edit self, pair: Size) -> Bool {
     )
   }
 
-  @problem.pairs[pair].could_pass(@sides[pair], @darkest, @lightest, @problem.weights)
+  could_pass = @problem.pairs[pair].could_pass(@sides[pair], @darkest, @lightest, @problem.weights)
+  proof if could_pass { settled_bounds_are_exact(self, pair) }
+  could_pass
 }
 
 fn Board.set_span(edit self, color: Size, span: Span) {

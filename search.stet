@@ -4,7 +4,10 @@
 // decided, narrowing alone shows whether opaque pairs can pass. Then, while some pair fails on the
 // nearest shades, it halves the span of one of that pair's colors.
 
-import ./board { Board, Choice, Limits, Span, nearest_is_made_of_shades }
+import ./board {
+  Board, Choice, Limits, Span, failing_live_pair_is_open, nearest_is_made_of_shades,
+  passing_pair_is_live,
+}
 import ./color { Color }
 import ./pair { passing_has_a_side }
 import ./problem { Problem, only_its_colors_matter }
@@ -70,6 +73,7 @@ pub fn search(edit board: Board, free: [Size], goal: Goal, max_steps: Int) -> Ou
   loop {
     invariant state.is_on_track(board) and board.limits_at(state.start) == widest
     invariant are_pairs_with(state.pairs, board.problem, board.enforced, free)
+    invariant if is_possible { board.limits().are_live(board.problem, board.enforced) }
     invariant is_pick(best_palette, best, free, old board)
     invariant if outcome == :found {
       board.problem.is_repair(board.enforced, best_palette)
@@ -121,6 +125,18 @@ fn release_all(edit board: Board, free: [Size]) {
     }
   }
 
+  claim every pair in board.enforced {
+    if board.problem.passes(pair, old board.nearest)
+        and not board.problem.depends_on_any(pair, free) {
+      board.limits().is_live(board.problem, pair)
+    }
+  } by {
+    nearest_is_made_of_shades(board)
+    nearest_is_made_of_shades(old board)
+    only_its_colors_matter(board.problem, pair, old board.nearest, board.nearest)
+    passing_pair_is_live(board, pair)
+  }
+
   for at, color in free {
     invariant has_released(board, old board, free[..at])
 
@@ -149,18 +165,30 @@ fn hold_all(edit board: Board, free: [Size], picks: [Size], palette: ProofOnly<L
 fn Search.begin(self, edit board: Board, last_step: Int) -> Bool {
   proved require @start == board.mark(), @untried.is_empty(), @is_in_range()
   proved require every pair in @pairs { board.enforced.has(pair) }
+  proved require every pair in board.enforced {
+    @pairs.has(pair) or board.limits().is_live(board.problem, pair)
+  }
+
   claim @is_on_track(board) and board.limits_at(@start) == (old board).limits()
   claim every palette: List<Color> {
     if (old board).admits(palette) and board.steps <= last_step { result and board.admits(palette) }
   }
 
-  for pair in @pairs { board.review(pair) }
+  claim if result { board.limits().are_live(board.problem, board.enforced) }
+
+  for at, pair in @pairs {
+    invariant every each in board.enforced { board.is_watched(each) or @pairs[at..].has(each) }
+
+    board.review(pair)
+  }
+
   board.narrow(last_step)
 }
 
 // Takes a fork's first choice, and keeps its second for later.
 fn Search.go_down(edit self, edit board: Board, fork: Fork, last_step: Int) -> Bool {
   proved require @is_on_track(board), @may_take(fork, board)
+  proved require board.limits().are_live(board.problem, board.enforced)
   claim @follows(board, old self, old board)
   claim every palette: List<Color> {
     if board.steps <= last_step
@@ -168,6 +196,8 @@ fn Search.go_down(edit self, edit board: Board, fork: Fork, last_step: Int) -> B
       (result and board.admits(palette)) or @has_yet_to_try(board, palette)
     }
   }
+
+  claim if result { board.limits().are_live(board.problem, board.enforced) }
 
   @untried.push((board.mark(), fork.second))
   board.suppose(fork.first)
@@ -189,6 +219,8 @@ fn Search.go_back(edit self, edit board: Board, last_step: Int) -> Bool {
       (result and board.admits(palette)) or @has_yet_to_try(board, palette)
     }
   }
+
+  claim if result { board.limits().are_live(board.problem, board.enforced) }
 
   (mark, choice) = @untried.remove(@untried.size - 1)
   board.undo(mark)
@@ -224,6 +256,7 @@ fn pairs_with(board: Board, colors: [Size]) -> List<Size> {
 // Returns none if every pair passes on the nearest shades.
 fn Search.next_fork(edit self, edit board: Board) -> Fork? {
   proved require @is_in_range(), every pair in @pairs { board.enforced.has(pair) }
+  proved require board.limits().are_live(board.problem, board.enforced)
   claim @is_in_range()
   claim match result {
     some(fork) => @may_take(fork, board)
@@ -250,6 +283,7 @@ fn Search.next_fork(edit self, edit board: Board) -> Fork? {
 
     pair = @pairs[@failing_at]
     if not board.passes(pair) {
+      proof failing_live_pair_is_open(board, pair)
       is_bold =
         @goal == :any_repair and not board.nearest[board.problem.pairs[pair].text].is_opaque()
       return if is_bold { bold_fork(board, pair) } else { near_fork(board, pair) }
@@ -302,6 +336,8 @@ fn side_fork(board: Board, pair: Size) -> Fork {
 // Settles the color that's in the most pairs, and near its given shade if it can. The colors that
 // it's paired with then follow by narrowing.
 fn near_fork(board: Board, pair: Size) -> Fork {
+  proved require board.has_open_color(pair)
+
   color = open_colors(board, pair).max_by(each => board.pairs_of[each].size) else all_settled()
   Span { low, high } = board.spans[color]
   halves(color, board.spans[color], board.nearest_shade(color) <= (low + high) / 2)
@@ -310,6 +346,8 @@ fn near_fork(board: Board, pair: Size) -> Fork {
 // Translucent text shifts with its background, so the bounds on its contrast are loose, and shades
 // that only just fail take long to rule out. This heads for the most contrast instead.
 fn bold_fork(board: Board, pair: Size) -> Fork {
+  proved require board.has_open_color(pair)
+
   color = open_colors(board, pair).first() else all_settled()
   is_text = color == board.problem.pairs[pair].text
   halves(color, board.spans[color], is_text == (board.sides[pair] == :darker))

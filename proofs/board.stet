@@ -175,3 +175,93 @@ spec fn has_grown(set: Set<Size>, earlier: Set<Size>) -> Bool {
     and (every key in earlier { set.has(key) })
     and every at in 0..earlier.size { set.key_at(at) == earlier.key_at(at) }
 }
+
+// If each of a pair's colors has just one shade left, the pair passes with those.
+pub spec fn Limits.is_live(self, problem: Problem, pair: Size) -> Bool {
+  opaque
+  every palette: List<Color> {
+    if @force(problem, pair, palette) { problem.passes(pair, palette) }
+  }
+}
+
+pub spec fn Limits.force(self, problem: Problem, pair: Size, palette: [Color]) -> Bool {
+  problem.can_become(palette) and every color, span in @spans {
+    if problem.depends_on(pair, color) {
+      span.is_settled() and problem.rank(color, palette) == span.low
+    }
+  }
+}
+
+pub spec fn Limits.are_live(self, problem: Problem, pairs: [Size]) -> Bool {
+  every pair in pairs { @is_live(problem, pair) }
+}
+
+// A pair is live, or else the next `narrow` will look at it.
+pub spec fn Board.is_watched(self, pair: Size) -> Bool {
+  (pair < @is_pending.size and @is_pending[pair]) or @limits().is_live(@problem, pair)
+}
+
+pub spec fn Board.keeps_watch(self, earlier: Board) -> Bool {
+  every pair in @enforced {
+    if earlier.is_watched(pair) { @is_watched(pair) }
+  }
+}
+
+proof fn settled_bounds_are_exact(board: Board, pair: Size) {
+  spec problem = board.problem
+
+  require pair < problem.pairs.size
+  require problem.pairs[pair].passes_between(
+    board.sides[pair],
+    board.darkest,
+    board.lightest,
+    problem.weights,
+  )
+
+  claim board.limits().is_live(problem, pair)
+
+  prove problem.can_become(board.darkest) and problem.can_become(board.lightest)
+  prove every palette: List<Color> {
+    if board.limits().force(problem, pair, palette) { problem.passes(pair, palette) }
+  } by {
+    same_colors_are_as_light(problem, pair, board.darkest, palette)
+    same_colors_are_as_light(problem, pair, palette, board.lightest)
+    wider_bounds_pass(
+      problem.pairs[pair],
+      board.sides[pair],
+      palette,
+      board.darkest,
+      board.lightest,
+      palette,
+      problem.weights,
+    )
+    passing_has_a_side(problem.pairs[pair], palette, problem.weights)
+  }
+}
+
+pub proof fn passing_pair_is_live(board: Board, pair: Size) {
+  require board.problem.passes(pair, board.nearest)
+  claim board.limits().is_live(board.problem, pair)
+
+  nearest_is_made_of_shades(board)
+  prove every palette: List<Color> {
+    if board.limits().force(board.problem, pair, palette) { board.problem.passes(pair, palette) }
+  } by {
+    only_its_colors_matter(board.problem, pair, board.nearest, palette)
+  }
+}
+
+pub spec fn Board.has_open_color(self, pair: Size) -> Bool {
+  pair < @problem.pairs.size
+    and any color in @problem.colors_of[pair] { not @spans[color].is_settled() }
+}
+
+pub proof fn failing_live_pair_is_open(board: Board, pair: Size) {
+  require pair < board.problem.pairs.size,
+    board.limits().is_live(board.problem, pair),
+    not board.problem.passes(pair, board.nearest)
+  claim board.has_open_color(pair)
+
+  nearest_is_made_of_shades(board)
+  prove not board.limits().force(board.problem, pair, board.nearest)
+}

@@ -25,15 +25,22 @@ pub proof fn only_its_colors_matter(problem: Problem, pair: Size, a: [Color], b:
   require every color in problem.colors_of[pair] { a[color] == b[color] }
   claim problem.passes(pair, b)
 
+  same_colors_are_as_light(problem, pair, a, b)
+  same_colors_are_as_light(problem, pair, b, a)
+  passing_has_a_side(problem.pairs[pair], a, problem.weights)
+  passing_has_a_side(problem.pairs[pair], b, problem.weights)
+  wider_bounds_pass(problem.pairs[pair], :either, b, a, a, b, problem.weights)
+}
+
+pub proof fn same_colors_are_as_light(problem: Problem, pair: Size, a: [Color], b: [Color]) {
+  require problem.can_become(a), problem.can_become(b), pair < problem.pairs.size
+  require every color in problem.colors_of[pair] { a[color] == b[color] }
+  claim problem.pairs[pair].is_as_light_in(a, b)
+
   seen = problem.pairs[pair]
   unfold are_changeable_colors(problem.colors_of[pair], seen, problem.shades)
-  unfold problem.can_become(a)
-  unfold problem.can_become(b)
   prove a[seen.text] == b[seen.text]
   prove every layer in seen.backgrounds { a[layer] == b[layer] }
-  passing_has_a_side(seen, a, problem.weights)
-  passing_has_a_side(seen, b, problem.weights)
-  wider_bounds_pass(seen, :either, b, a, a, b, problem.weights)
 }
 
 pub proof fn failing_colors_may_move(problem: Problem, pair: Size) {

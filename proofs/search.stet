@@ -59,7 +59,8 @@ spec fn Fork.admits(self, problem: Problem, palette: [Color]) -> Bool {
   @first.admits(problem, palette) or @second.admits(problem, palette)
 }
 
-// Only the free colors have moved, both now and at each mark that the search may go back to.
+// Only the free colors have moved, both now and at each mark that the search may go back to, and
+// every pair was live at those marks.
 spec fn Search.is_on_track(self, board: Board) -> Bool {
   widest = board.limits_at(@start)
   board.is_narrowed()
@@ -73,6 +74,7 @@ spec fn Search.is_on_track(self, board: Board) -> Bool {
     and every (mark, choice) in @untried {
       @start <= mark <= board.mark()
         and board.limits_at(mark).keeps_settled(widest)
+        and board.limits_at(mark).are_live(board.problem, board.enforced)
         and @may_suppose(choice, board.problem, widest)
     }
 }
