@@ -21,6 +21,10 @@ pub fn Span.nearest_to(self, shade: Size) -> Size { shade.clamp(@low, @high) }
 // One thing that a search may suppose.
 pub type Choice = span(color: Size, span: Span) | side(pair: Size, side: Side)
 
+// The count of steps stops here, which is far past any limit that a caller can set.
+const most_steps = 1 << 60
+type Steps = Int where 0 <= it <= most_steps
+
 pub type Board {
   pub readonly problem: Problem,
   // The pairs that have to pass, oldest first.
@@ -35,7 +39,7 @@ pub type Board {
   lightest: List<Color>,
   pub readonly nearest: List<Color>,
   // The squared distance from `nearest` to the given palette. No repair within the spans is nearer.
-  pub readonly distance: Int = 0,
+  pub readonly distance: i128 = 0,
 
   // The choices that would undo what has been supposed and inferred, oldest first.
   trail: List<Choice> = [],
@@ -44,7 +48,7 @@ pub type Board {
   is_pending: List<Bool>,
 
   // How much work has been done. A step is about as much as flattening one pair of opaque colors.
-  pub readonly steps: Int = 0,
+  pub readonly steps: Steps = 0,
 }
   claim @spans.size == @problem.given.size and @sides.size == @problem.pairs.size
   claim every color, span in @spans { span.high < @problem.shades[color].size }
@@ -57,6 +61,7 @@ pub type Board {
       and @nearest[color] == @problem.shades[color][span.nearest_to(@problem.homes[color])]
   }
   claim every pair in @enforced { pair < @problem.pairs.size }
+  claim @distance == distance_between(@problem.given, @nearest)
   claim @pairs_of.size == @spans.size
   claim every color in 0..@spans.size {
     @pairs_of[color] == pairs_with_color(@problem, @enforced, color)
@@ -70,9 +75,11 @@ pub type Board {
 
 // Starts with each color held to the shade that it has, and with no pair enforced.
 pub fn Board.new(take problem: Problem) -> Board {
+  claim never panics
   claim identical(result.problem, problem) and result.enforced.is_empty()
   claim result.is_at_rest() and result.nearest == problem.given
 
+  proof no_distance_to_itself(problem.given)
   Board {
     spans: problem.homes.map(home => Span { low: home, high: home }),
     pairs_of: List.filled(problem.given.size, List<Size>()),
@@ -85,10 +92,11 @@ pub fn Board.new(take problem: Problem) -> Board {
   }
 }
 
-pub fn Board.spend(edit self, steps: Size) { @steps += steps }
+pub fn Board.spend(edit self, steps: Size) { @steps = min(@steps + steps, most_steps) }
 
 pub fn Board.enforce(edit self, pair: Size) {
   proved require pair < @problem.pairs.size
+  claim never panics
   claim @enforced == old @enforced + [pair]
 
   proof one_more_pair(@problem, @enforced, pair)
@@ -112,6 +120,7 @@ pub fn Board.enforce(edit self, pair: Size) {
 // Undoes the latest `enforce`.
 pub fn Board.waive(edit self, pair: Size) {
   proved require @is_narrowed(), @enforced.last() == pair
+  claim never panics
   claim @enforced == (old @enforced)[..old @enforced.size - 1]
 
   spec earlier = @enforced[..@enforced.size - 1]
@@ -137,6 +146,7 @@ pub fn Board.waive(edit self, pair: Size) {
 // Returns some colors, and all that a shift of theirs could force to shift as well.
 pub fn Board.linked_colors(self, colors: [Size]) -> List<Size> {
   proved require @problem.may_move_all(colors)
+  claim never panics
   claim @problem.may_move_all(result)
   claim every color in colors { result.has(color) }
   claim @problem.is_closed(result, @enforced)
@@ -171,6 +181,8 @@ fn Board.follow(self, pairs: [Size], edit seen_pairs: Set<Size>, edit linked: Se
     every pair in pairs {
       pair < @problem.pairs.size and @problem.may_move_all(@problem.colors_of[pair])
     }
+
+  claim never panics
 
   claim @has_followed(seen_pairs, linked) and has_grown(linked, old linked)
   claim every pair: Size {
@@ -211,6 +223,8 @@ pub fn Board.passes(edit self, pair: Size) -> Bool {
 }
 
 pub fn Board.has_lighter_text(self, pair: Size) -> Bool {
+  proved require pair < @problem.pairs.size
+
   brightness = @problem.pairs[pair].brightness(@nearest, @problem.weights)
   brightness.text > brightness.background
 }
@@ -236,6 +250,7 @@ pub fn Board.mark(self) -> Size { @trail.size }
 
 pub fn Board.undo(edit self, mark: Size) {
   proved require mark <= @mark()
+  claim never panics
   claim @mark() == mark and @limits() == (old self).limits_at(mark)
   claim every at in 0..mark + 1 { @limits_at(at) == (old self).limits_at(at) }
 
@@ -253,6 +268,7 @@ pub fn Board.undo(edit self, mark: Size) {
 // Makes a choice, which the next `narrow` draws the consequences of.
 pub fn Board.suppose(edit self, choice: Choice) {
   proved require choice.fits(@problem), if choice is :side(pair, _) { @enforced.has(pair) }
+  claim never panics
   claim @limits() == (old self).limits().after(choice)
     and @remembers(old self)
     and @steps >= old @steps
@@ -301,6 +317,7 @@ pub fn Board.review(edit self, pair: Size) {
 // Rules out shades until every pair could pass at both ends of each of its spans. Returns false if
 // some pair can't pass, and also if `steps` goes past `last_step`.
 pub fn Board.narrow(edit self, last_step: Int) -> Bool {
+  claim never panics
   claim @is_narrowed() and @follows(old self)
   claim if result {
     every pair in @enforced {
@@ -332,6 +349,7 @@ pub fn Board.narrow(edit self, last_step: Int) -> Bool {
 
 fn Board.narrow_pair(edit self, pair: Size, last_step: Int) -> Bool {
   proved require @enforced.has(pair)
+  claim never panics
   claim @follows(old self)
   claim @steps >= old @steps
   claim every palette: List<Color> {
@@ -368,6 +386,7 @@ fn Board.narrow_pair(edit self, pair: Size, last_step: Int) -> Bool {
 fn Board.first_possible(edit self, pair: Size, color: Size, from: Size, to: Size) -> Size? {
   proved require @enforced.has(pair), color < @spans.size
   proved require from < @problem.shades[color].size, to < @problem.shades[color].size
+  claim never panics
   claim if result is some(shade) { is_between(shade, from, to) }
   claim @steps >= old @steps
   claim every palette: List<Color> {
@@ -380,7 +399,7 @@ fn Board.first_possible(edit self, pair: Size, color: Size, from: Size, to: Size
   direction = if from <= to { 1 } else { -1 }
   var start: Int = from, left = (to - from).abs() + 1, run = 1
   while left > 0 {
-    invariant run >= 1 and 0 <= left <= (to - from).abs() + 1
+    invariant 1 <= run and 0 <= left <= (to - from).abs() + 1
     invariant start == if from <= to { to + 1 - left } else { to - 1 + left }
     invariant @steps >= old @steps
     invariant every palette: List<Color> {
@@ -406,6 +425,7 @@ fn Board.first_possible(edit self, pair: Size, color: Size, from: Size, to: Size
 
 fn Board.could_pass_within(edit self, pair: Size, color: Size, span: Span) -> Bool {
   proved require @enforced.has(pair), Choice.span(color, span).fits(@problem)
+  claim never panics
   claim @steps >= old @steps
   claim every palette: List<Color> {
     if @admits(palette) and span.has(@problem.rank(color, palette)) { result }
@@ -440,6 +460,7 @@ fn Board.could_pass_within(edit self, pair: Size, color: Size, span: Span) -> Bo
 // If this is false, no choice within the spans passes.
 fn Board.could_pass(edit self, pair: Size) -> Bool {
   proved require @enforced.has(pair)
+  claim never panics
   claim every palette: List<Color> {
     if @admits(palette) { result }
   }
@@ -471,10 +492,12 @@ fn Board.could_pass(edit self, pair: Size) -> Bool {
 
 fn Board.set_span(edit self, color: Size, span: Span) {
   proved require color < @spans.size, span.high < @problem.shades[color].size
+  claim never panics
   claim @spans == (old @spans).with_item_at(color, span)
 
   given = @problem.given[color]
   nearest = @problem.shades[color][span.nearest_to(@problem.homes[color])]
+  proof one_color_moves(@problem.given, @nearest, color, nearest)
   @distance += given.squared_distance(nearest) - given.squared_distance(@nearest[color])
   @spans[color] = span
   @darkest[color] = @problem.shades[color][span.low]

@@ -26,6 +26,8 @@ pub spec fn Color.is_as_light_as(self, other: Color) -> Bool {
 }
 
 pub fn Color.squared_distance(self, other: Color) -> Int {
+  claim 0 <= result <= 3 * 255 * 255
+
   (red, green, blue) = (Int(@red) - other.red, Int(@green) - other.green, Int(@blue) - other.blue)
   red * red + green * green + blue * blue
 }

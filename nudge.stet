@@ -105,6 +105,9 @@ export fn repair(
   // Any other refusal names the first mistake.
   claim if fails refusal and not is_sound { is_first_mistake(refusal, given, pairs, weights) }
 
+  // No arguments can abort a call in the review service.
+  claim never panics
+
   if find_mistake(palette, pairs, weights) is some(mistake) { fail mistake }
   if all_pass(palette, pairs, weights) { return [] }
 
@@ -165,9 +168,8 @@ fn find_mistake(palette: [Color], pairs: [Pair], weights: Weights) -> Refusal? {
 }
 
 fn all_pass(palette: [Color], pairs: [Pair], weights: Weights) -> Bool {
-  claim if are_shares_of_one(weights) {
-    result == every pair in pairs { is_readable(pair, palette, weights) }
-  }
+  proved require is_well_formed(palette, pairs, weights)
+  claim result == every pair in pairs { is_readable(pair, palette, weights) }
 
   pairs.all(pair => pair.passes(palette, weights))
 }
@@ -175,6 +177,7 @@ fn all_pass(palette: [Color], pairs: [Pair], weights: Weights) -> Bool {
 fn find_repair(palette: [Color], pairs: [Pair], weights: Weights, max_steps: Size) -> List<Color>
     fails Refusal {
   proved require is_well_formed(palette, pairs, weights)
+  claim never panics
   claim if succeeds {
     every pair in pairs { is_readable(pair, result, weights) }
   }

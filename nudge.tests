@@ -89,6 +89,10 @@ test "a search that's cut short says so" {
   expect unmet([rgb(0x999999), rgb(0xffffff)], [on(0, 1)], each(0, 5)) == [(0, :out_of_steps)]
 }
 
+test "the largest limit on steps works like any other" {
+  expect unmet([rgb(0x999999), rgb(0xffffff)], [on(0, 1)], 1 << 56).is_empty()
+}
+
 test "mistakes in the arguments are refused" {
   var palette = [rgb(0x000000), rgb(0xffffff), rgb(0xffffff, 254)]
   expect repair(edit palette, [], Weights {

@@ -2,7 +2,8 @@
 
 import ./color { Color, Pixel, Weights, black, ratio }
 import ./rules {
-  are_shares_of_one, contrast_of, flattened, is_readable, luminance, seen_layers, mixed, linear,
+  are_shares_of_one, contrast_of, flattened, has_known_colors, is_readable, luminance, seen_layers,
+  mixed, linear,
 }
 
 part proofs/pair
@@ -27,6 +28,8 @@ pub fn Pair.is_within(self, palette: [Color]) -> Bool {
 
 // How bright the text and its background are, with both flattened to eight bits.
 pub fn Pair.brightness(self, palette: [Color], weights: Weights) -> Brightness {
+  proved require has_known_colors(self, palette.size)
+  claim never panics
   claim identical(result.text, luminance(flattened([@text] + @backgrounds, palette), weights))
   claim identical(result.background, luminance(flattened(@backgrounds, palette), weights))
 
@@ -44,6 +47,7 @@ pub fn Pair.brightness(self, palette: [Color], weights: Weights) -> Brightness {
 }
 
 pub fn Pair.contrast(self, palette: [Color], weights: Weights) -> F64 {
+  proved require has_known_colors(self, palette.size)
   claim if are_shares_of_one(weights) { identical(result, contrast_of(self, palette, weights)) }
 
   Brightness { text, background } = @brightness(palette, weights)
@@ -51,6 +55,7 @@ pub fn Pair.contrast(self, palette: [Color], weights: Weights) -> F64 {
 }
 
 pub fn Pair.passes(self, palette: [Color], weights: Weights) -> Bool {
+  proved require has_known_colors(self, palette.size)
   claim if are_shares_of_one(weights) { result == is_readable(self, palette, weights) }
 
   @contrast(palette, weights) >= @min_ratio
@@ -88,6 +93,7 @@ pub fn Pair.could_pass(
   lightest: [Color],
   weights: Weights,
 ) -> Bool {
+  proved require has_known_colors(self, darkest.size), lightest.size == darkest.size
   claim result == @passes_between(side, darkest, lightest, weights)
 
   least = @brightness(darkest, weights)
@@ -98,6 +104,8 @@ pub fn Pair.could_pass(
 
 // Returns the same pair without the backgrounds that can't be seen.
 pub fn Pair.visible(self, palette: [Color]) -> Pair {
+  proved require has_known_colors(self, palette.size)
+  claim never panics
   claim result.is_visible_part_of(self, palette)
 
   var backgrounds = List<Size>()

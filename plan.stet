@@ -83,6 +83,7 @@ pub fn plan(
   max_steps: Size,
 ) -> Plan {
   proved require is_well_formed(palette, pairs, weights), are_shades_for(shades, palette)
+  claim never panics
   claim if result is :unmet(unmet) { are_failing(unmet, palette, pairs, weights) }
   claim if result is :use_shades(repaired) {
     is_made_of(repaired, shades) and every pair in pairs { is_readable(pair, repaired, weights) }
@@ -166,6 +167,7 @@ pub fn plan(
 fn satisfy(edit board: Board, pairs: [Size], max_steps: Size) -> Outcome {
   proved require board.is_repaired(), every pair in pairs { pair < board.problem.pairs.size }
   proved require every pair in pairs { not board.problem.passes(pair, board.problem.given) }
+  claim never panics
   claim board.is_repaired()
   claim board.enforced
     == if result == :found { old board.enforced + pairs } else { old board.enforced }
@@ -211,6 +213,7 @@ fn satisfy_easy(edit board: Board, pairs: [Size], max_steps: Size) -> List<Size>
   proved require is_rising(pairs)
   proved require board.is_repaired(), every pair in pairs { pair < board.problem.pairs.size }
   proved require every pair in pairs { not board.problem.passes(pair, board.problem.given) }
+  claim never panics
   claim board.is_repaired()
   claim every pair: Size {
     board.enforced.has(pair)
@@ -239,6 +242,7 @@ fn satisfy_easy(edit board: Board, pairs: [Size], max_steps: Size) -> List<Size>
 fn satisfy_simply(edit board: Board, pair: Size, max_steps: Size) -> Bool {
   proved require board.is_repaired(), pair < board.problem.pairs.size
   proved require not board.problem.passes(pair, board.problem.given)
+  claim never panics
   claim board.is_repaired()
   claim board.enforced == if result { old board.enforced + [pair] } else { old board.enforced }
 
@@ -256,4 +260,8 @@ fn satisfy_simply(edit board: Board, pair: Size, max_steps: Size) -> Bool {
 }
 
 // A search gets half of the steps that are left, so that a hard one doesn't starve the rest.
-fn allowance(board: Board, max_steps: Size) -> Int { (max_steps - board.steps) / 2 }
+fn allowance(board: Board, max_steps: Size) -> Size {
+  proved require board.steps <= max_steps
+
+  (max_steps - board.steps) / 2
+}

@@ -53,6 +53,7 @@ pub fn Problem.new(
   weights: Weights,
 ) -> Problem {
   proved require is_well_formed(palette, pairs, weights), are_shades_for(shades, palette)
+  claim never panics
   claim result.stands_for(palette, shades, pairs, weights)
 
   homes = List.filled_by(palette.size, color => {
@@ -87,6 +88,7 @@ pub spec fn Problem.stands_for(
 
 fn changeable_colors(pair: Pair, shades: [List<Color>]) -> List<Size> {
   proved require has_known_colors(pair, shades.size)
+  claim never panics
   claim are_changeable_colors(result, pair, shades)
   claim every color in result { color < shades.size }
 

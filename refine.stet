@@ -12,6 +12,7 @@ const steps_per_search = 200_000
 
 pub fn refine(edit board: Board, max_steps: Size) {
   proved require board.is_repaired()
+  claim never panics
   claim board.is_repaired()
 
   var is_done = List.filled(board.spans.size, false), groups = List<List<Size>>()
@@ -26,7 +27,7 @@ pub fn refine(edit board: Board, max_steps: Size) {
   for group in groups { settle_each(edit board, group, max_steps) }
 
   // Shifting several colors at once takes longer, and mustn't use up the steps for the last pass.
-  last_step = (board.steps + max_steps) / 2
+  last_step = (min(board.steps, max_steps) + max_steps) / 2
   for group in groups {
     settle_circles(edit board, group, last_step)
     _ = bring_nearer(edit board, group, last_step)
@@ -35,8 +36,9 @@ pub fn refine(edit board: Board, max_steps: Size) {
 }
 
 // Goes on until no color could be nearer by itself.
-fn settle_each(edit board: Board, group: [Size], last_step: Int) {
+fn settle_each(edit board: Board, group: [Size], last_step: Size) {
   proved require board.is_repaired(), board.problem.may_move_all(group)
+  claim never panics
   claim board.is_repaired()
 
   var has_gained = true
@@ -49,8 +51,9 @@ fn settle_each(edit board: Board, group: [Size], last_step: Int) {
 }
 
 // A small shift of a background can spare all the text on it a large one.
-fn settle_circles(edit board: Board, group: [Size], last_step: Int) {
+fn settle_circles(edit board: Board, group: [Size], last_step: Size) {
   proved require board.is_repaired(), board.problem.may_move_all(group)
+  claim never panics
   claim board.is_repaired()
 
   var has_gained = true
@@ -68,6 +71,7 @@ fn settle_circles(edit board: Board, group: [Size], last_step: Int) {
 // Returns a color, and those that it's paired with which are in no more pairs than it is.
 fn circle_of(edit board: Board, center: Size) -> List<Size> {
   proved require board.problem.may_move(center)
+  claim never panics
   claim board.problem.may_move_all(result)
 
   for at in 0..board.pairs_of[center].size {
@@ -86,12 +90,17 @@ fn circle_of(edit board: Board, center: Size) -> List<Size> {
 }
 
 // Returns whether it found nearer shades for these colors.
-fn bring_nearer(edit board: Board, free: [Size], last_step: Int) -> Bool {
+fn bring_nearer(edit board: Board, free: [Size], last_step: Size) -> Bool {
   proved require board.is_repaired(), board.problem.may_move_all(free)
+  claim never panics
   claim board.is_repaired()
 
   if board.steps >= last_step or not free.any(color => board.has_moved(color)) { return false }
 
-  worthwhile = steps_per_search + steps_per_pair * free.sum(color => board.pairs_of[color].size)
-  search(edit board, free, :nearer_repair, min(worthwhile, last_step - board.steps)) == :found
+  var allowed = min(steps_per_search, last_step - board.steps)
+  for color in free {
+    allowed = min(allowed + steps_per_pair * board.pairs_of[color].size, last_step - board.steps)
+  }
+
+  search(edit board, free, :nearer_repair, allowed) == :found
 }

@@ -41,11 +41,13 @@ type Search {
 
 // Looks for shades of the `free` colors that pass all of their enforced pairs, while the other
 // colors stay as they are. If it finds none, the free colors stay as they are too.
-pub fn search(edit board: Board, free: [Size], goal: Goal, max_steps: Int) -> Outcome {
+pub fn search(edit board: Board, free: [Size], goal: Goal, max_steps: Size) -> Outcome {
   proved require board.is_at_rest(), board.problem.may_move_all(free)
   proved require every pair in board.enforced {
     board.problem.passes(pair, board.nearest) or board.problem.depends_on_any(pair, free)
   }
+
+  claim never panics
 
   claim board.is_at_rest()
   claim if result == :found { board.is_repaired() } else { board.nearest == old board.nearest }
@@ -117,6 +119,7 @@ pub fn search(edit board: Board, free: [Size], goal: Goal, max_steps: Int) -> Ou
 
 fn release_all(edit board: Board, free: [Size]) {
   proved require board.is_at_rest(), every color in free { color < board.spans.size }
+  claim never panics
   claim has_released(board, old board, free)
   claim every palette: List<Color> {
     if board.problem.is_repair(board.enforced, palette)
@@ -148,6 +151,7 @@ fn release_all(edit board: Board, free: [Size]) {
 fn hold_all(edit board: Board, free: [Size], picks: [Size], palette: ProofOnly<List<Color>>) {
   proved require is_pick(palette, picks, free, board)
   proved require every color, span in board.spans { free.has(color) or span.is_settled() }
+  claim never panics
   claim board.nearest == palette and every span in board.spans { span.is_settled() }
 
   for at, color in free {
@@ -169,6 +173,8 @@ fn Search.begin(self, edit board: Board, last_step: Int) -> Bool {
     @pairs.has(pair) or board.limits().is_live(board.problem, pair)
   }
 
+  claim never panics
+
   claim @is_on_track(board) and board.limits_at(@start) == (old board).limits()
   claim every palette: List<Color> {
     if (old board).admits(palette) and board.steps <= last_step { result and board.admits(palette) }
@@ -189,6 +195,7 @@ fn Search.begin(self, edit board: Board, last_step: Int) -> Bool {
 fn Search.go_down(edit self, edit board: Board, fork: Fork, last_step: Int) -> Bool {
   proved require @is_on_track(board), @may_take(fork, board)
   proved require board.limits().are_live(board.problem, board.enforced)
+  claim never panics
   claim @follows(board, old self, old board)
   claim every palette: List<Color> {
     if board.steps <= last_step
@@ -213,6 +220,7 @@ fn Search.go_down(edit self, edit board: Board, fork: Fork, last_step: Int) -> B
 // Takes the latest choice that was kept for later.
 fn Search.go_back(edit self, edit board: Board, last_step: Int) -> Bool {
   proved require @is_on_track(board), not @untried.is_empty()
+  claim never panics
   claim @follows(board, old self, old board)
   claim every palette: List<Color> {
     if board.steps <= last_step and (old self).has_yet_to_try(old board, palette) {
@@ -239,6 +247,7 @@ fn Search.go_back(edit self, edit board: Board, last_step: Int) -> Bool {
 // Returns the enforced pairs that have any of the colors, in the caller's order.
 fn pairs_with(board: Board, colors: [Size]) -> List<Size> {
   proved require every color in colors { color < board.spans.size }
+  claim never panics
   claim are_pairs_with(result, board.problem, board.enforced, colors)
 
   var pairs = List<Size>()
@@ -257,6 +266,7 @@ fn pairs_with(board: Board, colors: [Size]) -> List<Size> {
 fn Search.next_fork(edit self, edit board: Board) -> Fork? {
   proved require @is_in_range(), every pair in @pairs { board.enforced.has(pair) }
   proved require board.limits().are_live(board.problem, board.enforced)
+  claim never panics
   claim @is_in_range()
   claim match result {
     some(fork) => @may_take(fork, board)
@@ -300,6 +310,7 @@ fn Search.next_fork(edit self, edit board: Board) -> Fork? {
 // combination of those in between.
 fn Search.reconsider_sides(edit self, edit board: Board, pair: Size, is_stuck: Bool) {
   proved require @pairs.has(pair)
+  claim never panics
   claim is_permutation(@pairs, old @pairs) and @decided == 0 and board.steps >= old board.steps
 
   at = @pairs.find(pair) else panic("a side was chosen for a pair outside the search")
@@ -337,6 +348,7 @@ fn side_fork(board: Board, pair: Size) -> Fork {
 // it's paired with then follow by narrowing.
 fn near_fork(board: Board, pair: Size) -> Fork {
   proved require board.has_open_color(pair)
+  claim never panics
 
   color = open_colors(board, pair).max_by(each => board.pairs_of[each].size) else all_settled()
   Span { low, high } = board.spans[color]
@@ -347,6 +359,7 @@ fn near_fork(board: Board, pair: Size) -> Fork {
 // that only just fail take long to rule out. This heads for the most contrast instead.
 fn bold_fork(board: Board, pair: Size) -> Fork {
   proved require board.has_open_color(pair)
+  claim never panics
 
   color = open_colors(board, pair).first() else all_settled()
   is_text = color == board.problem.pairs[pair].text

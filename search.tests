@@ -8,7 +8,7 @@ import ./shades { shades_of }
 fn search_all(
   palette: [Color],
   pairs: [Pair],
-  max_steps: Int = 1_000_000,
+  max_steps: Size = 1_000_000,
 ) -> (Outcome, List<Color>) {
   shades = palette.map(color => shades_of(color))
   var board = Board.new(Problem.new(palette, shades, pairs, wcag_weights))

@@ -14,6 +14,7 @@ const max_hue_drift = 2
 // ever falls along the list, so with any weights and under any layers, a later shade is at least as
 // bright as an earlier one. The search depends on that.
 pub fn shades_of(color: Color) -> List<Color> {
+  claim never panics
   claim every shade in result { is_shade_of(shade, color) }
   claim every shade: Color {
     if is_shade_of(shade, color) { result.has(shade) }

@@ -265,3 +265,22 @@ pub proof fn failing_live_pair_is_open(board: Board, pair: Size) {
   nearest_is_made_of_shades(board)
   prove not board.limits().force(board.problem, pair, board.nearest)
 }
+
+spec fn distance_between(given: [Color], palette: [Color]) -> Int {
+  claim 0 <= result <= 3 * 255 * 255 * given.size
+
+  if given.size == 0 or palette.size == 0 { return 0 }
+  given[0].squared_distance(palette[0]) + distance_between(given[1..], palette[1..])
+}
+
+proof fn no_distance_to_itself(given: [Color]) { claim distance_between(given, given) == 0 }
+
+proof fn one_color_moves(given: [Color], palette: [Color], at: Size, color: Color) {
+  require at < given.size, given.size == palette.size
+  claim distance_between(given, palette.with_item_at(at, color))
+    == distance_between(given, palette)
+      + given[at].squared_distance(color)
+      - given[at].squared_distance(palette[at])
+
+  if at > 0 { one_color_moves(given[1..], palette[1..], at - 1, color) }
+}
