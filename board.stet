@@ -22,7 +22,7 @@ pub fn Span.nearest_to(self, shade: Size) -> Size { shade.clamp(@low, @high) }
 pub type Choice = span(color: Size, span: Span) | side(pair: Size, side: Side)
 
 // The count of steps stops here, which is far past any limit that a caller can set.
-const most_steps = 1 << 60
+pub const most_steps = 1 << 60
 type Steps = Int where 0 <= it <= most_steps
 
 pub type Board {
@@ -147,18 +147,21 @@ pub fn Board.waive(edit self, pair: Size) {
 pub fn Board.linked_colors(self, colors: [Size]) -> List<Size> {
   proved require @problem.may_move_all(colors)
   claim never panics
+  claim terminates
   claim @problem.may_move_all(result)
   claim every color in colors { result.has(color) }
   claim @problem.is_closed(result, @enforced)
 
   var linked = Set.of(colors), seen_pairs = Set<Size>(), at = 0
   while at < linked.size {
+    decreases @spans.size - at
     invariant 0 <= at <= linked.size and @has_followed(seen_pairs, linked)
     invariant every color in colors { linked.has(color) }
     invariant every done in 0..at {
       every pair in @pairs_of[linked.key_at(done)] { seen_pairs.has(pair) }
     }
 
+    proof pigeonhole_in_range(linked.keys(), color => color, 0, @spans.size)
     proof paired_colors_may_move(@problem, linked.key_at(at))
     @follow(@pairs_of[linked.key_at(at)], edit seen_pairs, edit linked)
     at += 1
@@ -276,6 +279,11 @@ pub fn Board.suppose(edit self, choice: Choice) {
     if (old self).admits(palette) and choice.admits(@problem, palette) { @admits(palette) }
   }
 
+  claim match choice {
+    :span(color, _) => @pairs_of[color].is_empty() or @has_worked_since(old self)
+    :side(_, _) => not @is_narrowed()
+  }
+
   claim @keeps_watch(old self)
 
   match choice {
@@ -309,6 +317,7 @@ pub fn Board.suppose(edit self, choice: Choice) {
 pub fn Board.review(edit self, pair: Size) {
   proved require @enforced.has(pair)
   claim @keeps_watch(old self) and @is_watched(pair)
+  claim not @is_narrowed()
 
   if not @is_pending[pair] { @pending.push_back(pair) }
   @is_pending[pair] = true
@@ -317,13 +326,17 @@ pub fn Board.review(edit self, pair: Size) {
 // Rules out shades until every pair could pass at both ends of each of its spans. Returns false if
 // some pair can't pass, and also if `steps` goes past `last_step`.
 pub fn Board.narrow(edit self, last_step: Int) -> Bool {
+  proved require last_step < most_steps
   claim never panics
+  claim terminates
   claim @is_narrowed() and @follows(old self)
   claim if result {
     every pair in @enforced {
       if (old self).is_watched(pair) { @limits().is_live(@problem, pair) }
     }
   }
+
+  claim (old self).is_narrowed() or @has_worked_since(old self) or @steps > last_step
 
   // It rules out no repair, unless it runs out of steps.
   claim @steps >= old @steps
@@ -333,11 +346,15 @@ pub fn Board.narrow(edit self, last_step: Int) -> Bool {
 
   var is_possible = true
   while @pending.pop_front() is some(pair) {
+    decreases (@steps_left(last_step), @pending.size)
     invariant @follows(old self) and @steps >= old @steps
     invariant every palette: List<Color> {
       if (old self).admits(palette) { @admits(palette) and (is_possible or @steps > last_step) }
     }
 
+    invariant @has_worked_since(old self)
+      or @steps > last_step
+      or (is_possible and @pending.size == old @pending.size)
     invariant if is_possible { @keeps_watch(old self) }
 
     @is_pending[pair] = false
@@ -356,6 +373,8 @@ fn Board.narrow_pair(edit self, pair: Size, last_step: Int) -> Bool {
     if (old self).admits(palette) { @admits(palette) and (result or @steps > last_step) }
   }
 
+  claim @has_worked_since(old self)
+
   claim if result { @keeps_watch(old self) and @is_watched(pair) }
 
   if not @could_pass(pair) { return false }
@@ -366,7 +385,7 @@ fn Board.narrow_pair(edit self, pair: Size, last_step: Int) -> Bool {
       if (old self).admits(palette) { @admits(palette) }
     }
 
-    invariant @keeps_watch(old self) and @is_watched(pair)
+    invariant @keeps_watch(old self) and @is_watched(pair) and @has_worked_since(old self)
 
     color = @problem.colors_of[pair][at]
     span = @spans[color]
@@ -387,6 +406,7 @@ fn Board.first_possible(edit self, pair: Size, color: Size, from: Size, to: Size
   proved require @enforced.has(pair), color < @spans.size
   proved require from < @problem.shades[color].size, to < @problem.shades[color].size
   claim never panics
+  claim terminates
   claim if result is some(shade) { is_between(shade, from, to) }
   claim @steps >= old @steps
   claim every palette: List<Color> {
@@ -399,6 +419,7 @@ fn Board.first_possible(edit self, pair: Size, color: Size, from: Size, to: Size
   direction = if from <= to { 1 } else { -1 }
   var start: Int = from, left = (to - from).abs() + 1, run = 1
   while left > 0 {
+    decreases (left, run)
     invariant 1 <= run and 0 <= left <= (to - from).abs() + 1
     invariant start == if from <= to { to + 1 - left } else { to - 1 + left }
     invariant @steps >= old @steps
@@ -464,6 +485,8 @@ fn Board.could_pass(edit self, pair: Size) -> Bool {
   claim every palette: List<Color> {
     if @admits(palette) { result }
   }
+
+  claim @has_worked_since(old self)
 
   claim if result { @limits().is_live(@problem, pair) }
 

@@ -3,7 +3,7 @@ import ./pair { Pair }
 import ./samples { locked, on, rgb }
 import ./shades { shades_of }
 
-const forever = Int.max_value()
+const forever = most_steps - 1
 
 // Enforces every pair, releases every color, and narrows the spans.
 fn Board.narrow_all(edit self) -> Bool {

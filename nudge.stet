@@ -105,8 +105,9 @@ export fn repair(
   // Any other refusal names the first mistake.
   claim if fails refusal and not is_sound { is_first_mistake(refusal, given, pairs, weights) }
 
-  // No arguments can abort a call in the review service.
+  // No arguments can abort a call in the review service, or keep it going forever.
   claim never panics
+  claim terminates
 
   if find_mistake(palette, pairs, weights) is some(mistake) { fail mistake }
   if all_pass(palette, pairs, weights) { return [] }

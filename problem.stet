@@ -29,7 +29,9 @@ pub type Problem {
       and @homes[color] < @shades[color].size
       and @shades[color][@homes[color]] == @given[color]
   }
-  claim every pair in @pairs { has_known_colors(pair, @given.size) }
+  claim every pair in @pairs {
+    has_known_colors(pair, @given.size) and not pair.backgrounds.is_empty()
+  }
   claim every colors in @colors_of {
     every color in colors { color < @given.size }
   }

@@ -39,12 +39,18 @@ pub fn refine(edit board: Board, max_steps: Size) {
 fn settle_each(edit board: Board, group: [Size], last_step: Size) {
   proved require board.is_repaired(), board.problem.may_move_all(group)
   claim never panics
+  claim terminates
   claim board.is_repaired()
 
   var has_gained = true
   while has_gained {
+    decreases (board.steps_left(last_step), Int(has_gained))
+
+    spec steps_left = board.steps_left(last_step)
     has_gained = false
     for color in group {
+      invariant board.steps_left(last_step) <= steps_left - Int(has_gained)
+
       if bring_nearer(edit board, [color], last_step) { has_gained = true }
     }
   }
@@ -54,12 +60,18 @@ fn settle_each(edit board: Board, group: [Size], last_step: Size) {
 fn settle_circles(edit board: Board, group: [Size], last_step: Size) {
   proved require board.is_repaired(), board.problem.may_move_all(group)
   claim never panics
+  claim terminates
   claim board.is_repaired()
 
   var has_gained = true
   while has_gained {
+    decreases (board.steps_left(last_step), Int(has_gained))
+
+    spec steps_left = board.steps_left(last_step)
     has_gained = false
     for color in group {
+      invariant board.steps_left(last_step) <= steps_left - Int(has_gained)
+
       if board.steps >= last_step { return }
 
       circle = circle_of(edit board, color)
@@ -94,6 +106,10 @@ fn bring_nearer(edit board: Board, free: [Size], last_step: Size) -> Bool {
   proved require board.is_repaired(), board.problem.may_move_all(free)
   claim never panics
   claim board.is_repaired()
+  claim board.steps >= old board.steps
+  claim if result {
+    board.steps_left(last_step) < (old board).steps_left(last_step)
+  }
 
   if board.steps >= last_step or not free.any(color => board.has_moved(color)) { return false }
 

@@ -62,6 +62,10 @@ pub spec fn flattened(layers: [Size], palette: [Color]) -> Pixel {
 // The layers that are neither clear nor covered.
 pub spec fn seen_layers(layers: [Size], palette: [Color]) -> [Size] {
   claim every layer in result { layer < palette.size }
+  claim if (every layer in layers { layer < palette.size })
+      and (any layer in layers { palette[layer].alpha == 255 }) {
+    result.size > 0
+  }
 
   if layers.size == 0 or layers[0] >= palette.size { return [] }
   match palette[layers[0]].alpha {

@@ -5,7 +5,7 @@
 // nearest shades, it halves the span of one of that pair's colors.
 
 import ./board {
-  Board, Choice, Limits, Span, failing_live_pair_is_open, nearest_is_made_of_shades,
+  Board, Choice, Limits, Span, failing_live_pair_is_open, most_steps, nearest_is_made_of_shades,
   passing_pair_is_live,
 }
 import ./color { Color }
@@ -47,7 +47,11 @@ pub fn search(edit board: Board, free: [Size], goal: Goal, max_steps: Size) -> O
     board.problem.passes(pair, board.nearest) or board.problem.depends_on_any(pair, free)
   }
 
+  proved require board.steps + max_steps < most_steps
+  claim free.is_empty() or board.steps > old board.steps
+
   claim never panics
+  claim terminates
 
   claim board.is_at_rest()
   claim if result == :found { board.is_repaired() } else { board.nearest == old board.nearest }
@@ -73,6 +77,9 @@ pub fn search(edit board: Board, free: [Size], goal: Goal, max_steps: Size) -> O
   spec widest = board.limits()
   var is_possible = state.begin(edit board, last_step)
   loop {
+    decreases (board.steps_left(last_step), to_beat)
+    invariant free.is_empty() or board.steps > old board.steps
+    invariant board.steps >= old board.steps and to_beat >= 0
     invariant state.is_on_track(board) and board.limits_at(state.start) == widest
     invariant are_pairs_with(state.pairs, board.problem, board.enforced, free)
     invariant if is_possible { board.limits().are_live(board.problem, board.enforced) }
@@ -128,6 +135,8 @@ fn release_all(edit board: Board, free: [Size]) {
     }
   }
 
+  claim board.steps >= old board.steps and (free.is_empty() or board.has_worked_since(old board))
+
   claim every pair in board.enforced {
     if board.problem.passes(pair, old board.nearest)
         and not board.problem.depends_on_any(pair, free) {
@@ -142,6 +151,7 @@ fn release_all(edit board: Board, free: [Size]) {
 
   for at, color in free {
     invariant has_released(board, old board, free[..at])
+    invariant board.steps >= old board.steps and (at == 0 or board.has_worked_since(old board))
 
     board.spend(1 + board.pairs_of[color].size)
     board.release(color)
@@ -173,6 +183,9 @@ fn Search.begin(self, edit board: Board, last_step: Int) -> Bool {
     @pairs.has(pair) or board.limits().is_live(board.problem, pair)
   }
 
+  proved require last_step < most_steps
+  claim board.steps >= old board.steps
+
   claim never panics
 
   claim @is_on_track(board) and board.limits_at(@start) == (old board).limits()
@@ -195,6 +208,7 @@ fn Search.begin(self, edit board: Board, last_step: Int) -> Bool {
 fn Search.go_down(edit self, edit board: Board, fork: Fork, last_step: Int) -> Bool {
   proved require @is_on_track(board), @may_take(fork, board)
   proved require board.limits().are_live(board.problem, board.enforced)
+  proved require last_step < most_steps
   claim never panics
   claim @follows(board, old self, old board)
   claim every palette: List<Color> {
@@ -203,6 +217,8 @@ fn Search.go_down(edit self, edit board: Board, fork: Fork, last_step: Int) -> B
       (result and board.admits(palette)) or @has_yet_to_try(board, palette)
     }
   }
+
+  claim board.steps > min(old board.steps, last_step)
 
   claim if result { board.limits().are_live(board.problem, board.enforced) }
 
@@ -220,6 +236,7 @@ fn Search.go_down(edit self, edit board: Board, fork: Fork, last_step: Int) -> B
 // Takes the latest choice that was kept for later.
 fn Search.go_back(edit self, edit board: Board, last_step: Int) -> Bool {
   proved require @is_on_track(board), not @untried.is_empty()
+  proved require last_step < most_steps
   claim never panics
   claim @follows(board, old self, old board)
   claim every palette: List<Color> {
@@ -227,6 +244,8 @@ fn Search.go_back(edit self, edit board: Board, last_step: Int) -> Bool {
       (result and board.admits(palette)) or @has_yet_to_try(board, palette)
     }
   }
+
+  claim board.steps > min(old board.steps, last_step)
 
   claim if result { board.limits().are_live(board.problem, board.enforced) }
 
@@ -272,6 +291,8 @@ fn Search.next_fork(edit self, edit board: Board) -> Fork? {
     some(fork) => @may_take(fork, board)
     none => every pair in @pairs { board.problem.passes(pair, board.nearest) }
   }
+
+  claim board.steps >= old board.steps
 
   while @decided < @pairs.size {
     pair = @pairs[@decided]

@@ -284,3 +284,9 @@ proof fn one_color_moves(given: [Color], palette: [Color], at: Size, color: Colo
 
   if at > 0 { one_color_moves(given[1..], palette[1..], at - 1, color) }
 }
+
+pub spec fn Board.has_worked_since(self, earlier: Board) -> Bool {
+  @steps > earlier.steps or @steps == most_steps
+}
+
+pub spec fn Board.steps_left(self, last_step: Int) -> Int { max(last_step + 1 - @steps, 0) }

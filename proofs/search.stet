@@ -39,17 +39,19 @@ pub spec fn differs_only_in(colors: [Size], palette: [Color], other: [Color]) ->
 spec fn Search.is_in_range(self) -> Bool { @pairs.is_empty() or @failing_at < @pairs.size }
 
 // A choice is about an open color, or one of this search's pairs.
-spec fn Search.may_suppose(self, choice: Choice, problem: Problem, limits: Limits) -> Bool {
-  choice.fits(problem) and match choice {
-    :span(color, _) => color < limits.spans.size and not limits.spans[color].is_settled()
+spec fn Search.may_suppose(self, choice: Choice, board: Board, limits: Limits) -> Bool {
+  choice.fits(board.problem) and match choice {
+    :span(color, _) => color < limits.spans.size
+      and not limits.spans[color].is_settled()
+      and not board.pairs_of[color].is_empty()
     :side(pair, _) => @pairs.has(pair)
   }
 }
 
 // No repair is lost between a fork's two choices.
 spec fn Search.may_take(self, fork: Fork, board: Board) -> Bool {
-  @may_suppose(fork.first, board.problem, board.limits())
-    and @may_suppose(fork.second, board.problem, board.limits())
+  @may_suppose(fork.first, board, board.limits())
+    and @may_suppose(fork.second, board, board.limits())
     and every palette: List<Color> {
       if board.admits(palette) { fork.admits(board.problem, palette) }
     }
@@ -75,7 +77,7 @@ spec fn Search.is_on_track(self, board: Board) -> Bool {
       @start <= mark <= board.mark()
         and board.limits_at(mark).keeps_settled(widest)
         and board.limits_at(mark).are_live(board.problem, board.enforced)
-        and @may_suppose(choice, board.problem, widest)
+        and @may_suppose(choice, board, widest)
     }
 }
 
