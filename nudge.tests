@@ -55,6 +55,12 @@ test "a locked color and an unseen layer link nothing to a failing pair" {
   expect palette[0] == rgb(0x767676) and palette[1..] == given[1..]
 }
 
+test "clear text stays as it is when its background shifts" {
+  given = [rgb(0x999999), rgb(0xcccccc), rgb(0x808080, 0)]
+  palette = repaired(given, [on(0, 1), on(2, 1, 1.0)])
+  expect palette[1] != given[1] and palette[2] == given[2]
+}
+
 test "translucent text is judged as it's seen" {
   // At 60%, #1b1b1b on white shows as #767676.
   expect repaired([rgb(0x444444, 153), locked(0xffffff)], [on(0, 1)])[0] == rgb(0x1b1b1b, 153)
@@ -77,6 +83,13 @@ test "of two pairs that conflict, the one that passes as given is kept, or else 
   pairs = [on(0, 1, 7.0), on(0, 2, 7.0)]
   expect unmet([rgb(0xcccccc), white, black], pairs) == [(0, :impossible)]
   expect unmet([rgb(0x777777), white, black], pairs) == [(1, :impossible)]
+}
+
+test "a pair that one shift repairs is kept before an earlier one that takes two" {
+  // The first pair needs color 0 dark and color 1 light, and the second needs color 0 light.
+  palette = [rgb(0x666666), rgb(0x777777), locked(0x000000)]
+  expect unmet(palette, [on(0, 1, 10.0), on(1, 2)]).is_empty()
+  expect unmet(palette, [on(0, 1, 10.0), on(0, 2), on(1, 2)]) == [(0, :impossible)]
 }
 
 test "a hue isn't given up to reach a ratio" {
@@ -140,6 +153,24 @@ test "text and background share the shift when both are free" {
       if (text - 0x70).pow(2) + (background - 0xc0).pow(2) >= distance { continue }
       grays = [rgb(u32(text) * 0x010101), rgb(u32(background) * 0x010101)]
       expect not on(0, 1).passes(grays, wcag_weights)
+    }
+  }
+}
+
+// The other comparison, in plan.tests, gives each color only a few shades.
+test "with all of their shades, two colors get the nearest repair" {
+  given = [
+    each(rgb(0x4dabf7), rgb(0xff0000), rgb(0x805040, 200)),
+    each(rgb(0xf0e8d8), rgb(0x306050)),
+  ]
+  palette = repaired(given, [on(0, 1)])
+  distance = palette[0].squared_distance(given[0]) + palette[1].squared_distance(given[1])
+  backgrounds = shades_of(given[1])
+  for text in shades_of(given[0]) {
+    for background in backgrounds {
+      if text.squared_distance(given[0]) + background.squared_distance(given[1]) < distance {
+        expect not on(0, 1).passes([text, background], wcag_weights)
+      }
     }
   }
 }

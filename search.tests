@@ -75,3 +75,16 @@ test "running out of steps isn't taken for a conflict" {
 
   expect search_all(grays, all_pairs(0, 4, 2.7), 10).0 == :out_of_steps
 }
+
+test "a hopeless search uses its steps, and few more" {
+  palette = List.filled(16, rgb(0x808080))
+  shades = palette.map(color => shades_of(color))
+  pairs = all_pairs(0, 16, 1.25)
+  var board = Board.new(Problem.new(palette, shades, pairs, wcag_weights))
+  for pair in 0..pairs.size { board.enforce(pair) }
+
+  max_steps: Size = each(1000, 10_000, 100_000)
+  free = List.filled_by(palette.size, color => Size(color))
+  expect search(edit board, free, :any_repair, max_steps) == :out_of_steps
+  expect max_steps < board.steps < max_steps + 300
+}

@@ -39,6 +39,12 @@ fn hue(color: &Color) -> Option<f64> {
     Some(60.0 * sixths)
 }
 
+/// The same amount was added to each channel, unless the color has run into black or white.
+fn is_shift(old: &Color, new: &Color) -> bool {
+    let [red, green, blue] = [0, 1, 2].map(|at| channels(new)[at] - channels(old)[at]);
+    (red == green && green == blue) || channels(new).iter().any(|&it| it == 0.0 || it == 255.0)
+}
+
 /// Repairs a copy of the palette, checks every promise, and returns the pairs that were listed.
 fn checked_repair(given: &[Color], pairs: &[Pair], weights: &Weights) -> Vec<Unmet> {
     let passes =
@@ -54,6 +60,7 @@ fn checked_repair(given: &[Color], pairs: &[Pair], weights: &Weights) -> Vec<Unm
             for (old, new) in given.iter().zip(&palette) {
                 assert!(!old.is_locked || old == new);
                 assert_eq!((old.alpha, old.is_locked), (new.alpha, new.is_locked));
+                assert!(is_shift(old, new));
                 match (hue(old), hue(new)) {
                     (Some(a), Some(b)) => {
                         assert!(((a - b + 540.0) % 360.0 - 180.0).abs() < 2.000001)
@@ -68,6 +75,10 @@ fn checked_repair(given: &[Color], pairs: &[Pair], weights: &Weights) -> Vec<Unm
             assert!(
                 !unmet.is_empty() && unmet.iter().all(|each| !passes(given, &pairs[each.pair]))
             );
+            assert!(unmet.windows(2).all(|two| two[0].pair < two[1].pair));
+            for each in &unmet {
+                assert!((each.contrast - contrast(given, &pairs[each.pair], weights)).abs() < 1e-9);
+            }
             unmet
         }
         Err(other) => panic!("{other}"),
