@@ -17,7 +17,7 @@ SPEC.md is a short brief. These are the readings that were chosen where it's sil
 6. I'm never told that a pair is impossible when the search merely gave up.
 
 ## Other rules
-- Malformed arguments are refused even if the pairs would pass, and only the first mistake is reported.
+- Malformed arguments are refused even if the pairs would pass, and only the first mistake is reported. The weights come first, and then each pair in turn: its ratio, its positions and its backgrounds.
 - A ratio has to be finite and at least 1. One that no colors could reach, such as 22, is listed as impossible and isn't a mistake.
 - A position or a `max_steps` above 2^56, such as `usize::MAX`, is rejected as an invalid argument before the call begins.
 - A shift adds the same amount to each channel. When a channel has no more room, the color fades toward black or white.

@@ -40,15 +40,22 @@ hosts/rust is a small caller, which reviews a sample theme. Name some of its col
     cargo run --manifest-path hosts/rust/Cargo.toml -- link page
 
 ## What's proved
-These hold for every call that returns.
-- Locked colors never change. Any other color keeps its opacity and passes the hue test against the color that was given.
-- A palette that already passes is accepted, and comes back byte for byte.
-- A call that fails alters no color. Unless the arguments are malformed, it lists at least one pair, and each listed pair fails in the given palette.
-- On success, the result names just the colors that changed.
+These hold for every call of `repair`, whatever its arguments. The claims are at its top, in nudge.stet. They take contrast, hue and shift from rules.stet, which calls none of the library's code.
+- A call ends, and never panics.
+- On success, every pair passes using the final eight-bit values. The result names just the colors that changed, each once and in order.
+- Locked colors never change.
+- Any other color keeps its opacity, and its hue to within 2 degrees. Its channels all move by the same amount, unless it runs into black or white, where they keep their proportions. So #ff0000 can become #800000 or #ff8080, but never #817f7f.
+- A color stays as it was unless a chain of pairs links it to a failing pair. Locked colors, and backgrounds that are clear or covered, link nothing.
+- A palette that already passes is accepted and comes back byte for byte, unless the arguments are malformed.
+- A call that fails alters no color. Malformed arguments are always refused, and the refusal names the first mistake and its pair.
+- Any other refusal lists at least one pair, each once and in order. Each fails in the given palette, and `contrast` is what it has there.
+- Some shifts pass all of the pairs that aren't listed. No shifts pass those along with a pair that's called `Impossible`.
 
-**Checked on every call:** on success, every pair passes using the final eight-bit values. The check comes before anything is written, and if it failed the call would abort.
+**Where the proofs stop.** They assume that memory doesn't run out, and that Stet's standard library does what it says. They don't cover the crate's Rust wrapper. They don't say how soon a call ends, or that the search tries hard: calling every failing pair `OutOfSteps` would satisfy them. No rule above rests on a check at run time.
 
 **Only tested:**
-- The formulas for contrast and hue that those rules rest on, against published ratios and against separate versions in Rust.
-- That a repair is found when there is one, that it's the nearest, and that what's said of a listed pair is true. These are compared with trying every palette, for four colors with a few shades each.
-- That a call doesn't panic, and that `max_steps` bounds its time.
+- That the formulas are really WCAG's and HSL's, against published ratios and against separate versions in Rust.
+- That a repair is found, or ruled out, before the steps run out. Generated themes of up to 10,000 colors try that through the built crate.
+- That a repair is the nearest. It's compared with trying every palette, for four colors with a few shades each, and for some pairs of colors with all of theirs.
+- Which of several conflicting pairs is listed, and that text which is wholly clear never changes.
+- That `max_steps` bounds a call's time.
