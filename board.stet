@@ -6,10 +6,7 @@
 
 import ./color { Color }
 import ./pair { Side, passing_has_a_side, wider_bounds_pass }
-import ./problem {
-  Problem, has_no_repeats, only_its_colors_matter, paired_colors_may_move, same_colors_are_as_light,
-}
-import ./shades { are_ever_lighter }
+import ./problem { Problem, has_no_repeats, only_its_colors_matter, paired_colors_may_move }
 
 part proofs/board
 
@@ -79,7 +76,6 @@ pub fn Board.new(take problem: Problem) -> Board {
   claim identical(result.problem, problem) and result.enforced.is_empty()
   claim result.is_at_rest() and result.nearest == problem.given
 
-  proof no_distance_to_itself(problem.given)
   Board {
     spans: problem.homes.map(home => Span { low: home, high: home }),
     pairs_of: List.filled(problem.given.size, List<Size>()),
@@ -192,21 +188,14 @@ fn Board.follow(self, pairs: [Size], edit seen_pairs: Set<Size>, edit linked: Se
     if pairs.has(pair) or (old seen_pairs).has(pair) { seen_pairs.has(pair) }
   }
 
-  for at, pair in pairs {
-    invariant @has_followed(seen_pairs, linked) and has_grown(linked, old linked)
-    invariant every each: Size {
-      if pairs[..at].has(each) or (old seen_pairs).has(each) { seen_pairs.has(each) }
-    }
-
+  for pair in pairs {
     if seen_pairs.add(pair) { linked.extend(@problem.colors_of[pair]) }
   }
 }
 
 pub fn Board.has_moved(self, color: Size) -> Bool {
   proved require color < @spans.size
-  claim result == (@nearest[color] != @problem.given[color]) by {
-    unfold are_ever_lighter(@problem.shades[color])
-  }
+  claim result == (@nearest[color] != @problem.given[color])
 
   @nearest_shade(color) != @problem.homes[color]
 }
@@ -258,7 +247,6 @@ pub fn Board.undo(edit self, mark: Size) {
   claim every at in 0..mark + 1 { @limits_at(at) == (old self).limits_at(at) }
 
   while @trail.size > mark and @trail.pop() is some(choice) {
-    invariant mark <= @trail.size
     invariant every at in 0..mark + 1 { @limits_at(at) == (old self).limits_at(at) }
 
     match choice {
@@ -348,6 +336,8 @@ pub fn Board.narrow(edit self, last_step: Int) -> Bool {
   while @pending.pop_front() is some(pair) {
     decreases (@steps_left(last_step), @pending.size)
     invariant @follows(old self) and @steps >= old @steps
+
+    // No repair is lost, so a pair is only found impossible if there was none.
     invariant every palette: List<Color> {
       if (old self).admits(palette) { @admits(palette) and (is_possible or @steps > last_step) }
     }
@@ -380,12 +370,9 @@ fn Board.narrow_pair(edit self, pair: Size, last_step: Int) -> Bool {
   if not @could_pass(pair) { return false }
 
   for at in 0..@problem.colors_of[pair].size {
-    invariant @follows(old self) and @steps >= old @steps
     invariant every palette: List<Color> {
       if (old self).admits(palette) { @admits(palette) }
     }
-
-    invariant @keeps_watch(old self) and @is_watched(pair) and @has_worked_since(old self)
 
     color = @problem.colors_of[pair][at]
     span = @spans[color]
@@ -422,7 +409,6 @@ fn Board.first_possible(edit self, pair: Size, color: Size, from: Size, to: Size
     decreases (left, run)
     invariant 1 <= run and 0 <= left <= (to - from).abs() + 1
     invariant start == if from <= to { to + 1 - left } else { to - 1 + left }
-    invariant @steps >= old @steps
     invariant every palette: List<Color> {
       rank = @problem.rank(color, palette)
       if @admits(palette) and is_between(rank, from, to) {

@@ -6,7 +6,7 @@ import ./plan { Unmet, are_failing, fails_impossible, passes_unlisted, plan }
 import ./problem { is_made_of }
 import ./rules {
   are_shades_of, are_shares_of_one, could_affect, has_known_colors, has_opaque_background,
-  has_usable_ratio, is_apart, is_readable, is_shade_of, is_well_formed, leaves_unlinked_colors,
+  has_usable_ratio, is_apart, is_readable, is_well_formed, leaves_unlinked_colors,
 }
 import ./shades { shades_of }
 

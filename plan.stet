@@ -1,6 +1,6 @@
 // Decides which searches to run, and shares the caller's steps among them.
 
-import ./board { Board, nearest_is_made_of_shades }
+import ./board { Board }
 import ./color { Color, Weights }
 import ./pair { Pair }
 import ./problem {
@@ -108,10 +108,8 @@ pub fn plan(
   }
 
   var board = Board.new(Problem.new(palette, shades, pairs, weights)), failing = List<Size>()
-  proof nearest_is_made_of_shades(board)
   proof judges_as_the_caller_does(board.problem, pairs, palette)
   for at, pair in pairs {
-    invariant board.is_repaired()
     invariant every each in 0..at { board.enforced.has(each) != failing.has(each) }
     invariant every each in board.enforced { each < at }
     invariant is_rising(failing)
@@ -127,7 +125,6 @@ pub fn plan(
 
     var unmet = List<Unmet>()
     for at, pair in hard {
-      invariant board.is_repaired()
       invariant every each in 0..pairs.size {
         board.enforced.has(each) == not (hard[at..].has(each) or is_listed(each, unmet))
       }
@@ -224,7 +221,6 @@ fn satisfy_easy(edit board: Board, pairs: [Size], max_steps: Size) -> List<Size>
 
   var hard = List<Size>()
   for at, pair in pairs {
-    invariant board.is_repaired()
     invariant every each: Size {
       board.enforced.has(each)
         == ((old board.enforced).has(each) or (pairs[..at].has(each) and not hard.has(each)))

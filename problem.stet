@@ -4,7 +4,7 @@ import ./color { Color, Weights }
 import ./pair { Pair, passing_has_a_side, unseen_layers_are_ignored, wider_bounds_pass }
 import ./rules {
   are_shares_of_one, could_affect, has_known_colors, is_apart, is_readable, is_well_formed,
-  leaves_unlinked_colors, seen_layers,
+  leaves_unlinked_colors,
 }
 import ./shades { are_ever_lighter }
 

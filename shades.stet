@@ -24,15 +24,6 @@ pub fn shades_of(color: Color) -> List<Color> {
 
   if color.is_locked { return [color] }
 
-  prove every shade: Color {
-    if is_shade_of(shade, color) {
-      -highest(color) <= amount_of(shade, color) < 256 - lowest(color)
-    }
-  } by {
-    unfold is_shade_of(shade, color)
-    unfold is_shift_of(shade, color)
-  }
-
   var shades = List<Color>()
   for amount in -highest(color)..256 - lowest(color) {
     invariant every each in shades { is_shade_of(each, color) and amount_of(each, color) < amount }
@@ -40,17 +31,14 @@ pub fn shades_of(color: Color) -> List<Color> {
       if is_shade_of(each, color) and amount_of(each, color) < amount { shades.has(each) }
     }
 
-    invariant are_ever_lighter(shades)
-
     shade = if amount == 0 { color } else { shifted(color, amount) }
-    prove amount_of(shade, color) == amount
     prove is_shift_of(shade, color) by { shifts_to_itself(color) }
     prove every each: Color {
       if is_shade_of(each, color) and amount_of(each, color) <= amount {
         shade.is_as_light_as(each) and (amount_of(each, color) < amount or each == shade)
       }
     } by {
-      shifts_to_itself(color)
+      // Each earlier shade is darker, and two with the same amount are each as light as the other.
       larger_shift_is_lighter(shade, each, color)
       if amount_of(each, color) == amount { larger_shift_is_lighter(each, shade, color) }
     }

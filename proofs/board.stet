@@ -140,8 +140,6 @@ proof fn span_bounds_a_shade(problem: Problem, color: Size, span: Span, palette:
     span.has(problem.rank(color, palette))
   claim palette[color].is_as_light_as(problem.shades[color][span.low])
   claim problem.shades[color][span.high].is_as_light_as(palette[color])
-
-  unfold are_ever_lighter(problem.shades[color])
 }
 
 proof fn spans_bound_a_repair(board: Board, pair: Size, palette: [Color]) {
@@ -158,8 +156,6 @@ proof fn spans_bound_a_repair(board: Board, pair: Size, palette: [Color]) {
   claim every color in 0..board.spans.size {
     palette[color].is_as_light_as(board.darkest[color])
       and board.lightest[color].is_as_light_as(palette[color])
-  } by {
-    span_bounds_a_shade(board.problem, color, board.spans[color], palette)
   }
 }
 
@@ -220,12 +216,9 @@ proof fn settled_bounds_are_exact(board: Board, pair: Size) {
 
   claim board.limits().is_live(problem, pair)
 
-  prove problem.can_become(board.darkest) and problem.can_become(board.lightest)
   prove every palette: List<Color> {
     if board.limits().force(problem, pair, palette) { problem.passes(pair, palette) }
   } by {
-    same_colors_are_as_light(problem, pair, board.darkest, palette)
-    same_colors_are_as_light(problem, pair, palette, board.lightest)
     wider_bounds_pass(
       problem.pairs[pair],
       board.sides[pair],
@@ -243,7 +236,6 @@ pub proof fn passing_pair_is_live(board: Board, pair: Size) {
   require board.problem.passes(pair, board.nearest)
   claim board.limits().is_live(board.problem, pair)
 
-  nearest_is_made_of_shades(board)
   prove every palette: List<Color> {
     if board.limits().force(board.problem, pair, palette) { board.problem.passes(pair, palette) }
   } by {
@@ -261,9 +253,6 @@ pub proof fn failing_live_pair_is_open(board: Board, pair: Size) {
     board.limits().is_live(board.problem, pair),
     not board.problem.passes(pair, board.nearest)
   claim board.has_open_color(pair)
-
-  nearest_is_made_of_shades(board)
-  prove not board.limits().force(board.problem, pair, board.nearest)
 }
 
 spec fn distance_between(given: [Color], palette: [Color]) -> Int {
@@ -272,8 +261,6 @@ spec fn distance_between(given: [Color], palette: [Color]) -> Int {
   if given.size == 0 or palette.size == 0 { return 0 }
   given[0].squared_distance(palette[0]) + distance_between(given[1..], palette[1..])
 }
-
-proof fn no_distance_to_itself(given: [Color]) { claim distance_between(given, given) == 0 }
 
 proof fn one_color_moves(given: [Color], palette: [Color], at: Size, color: Color) {
   require at < given.size, given.size == palette.size

@@ -142,8 +142,6 @@ proof fn curve_rises(high: u8, low: u8) {
   decreases high
   claim 0.0 <= linear[low] <= linear[high] <= 1.0
 
-  prove 0.0 <= linear[high] <= 1.0
-
   if high > low {
     curve_rises(high - 1, low)
     prove linear[high - 1] <= linear[high]

@@ -6,8 +6,6 @@ proof fn fixed_pair_has_no_repair(problem: Problem, pairs: [Size]) {
   require any pair in pairs { is_fixed_and_failing(problem, pair) }
   claim every palette: List<Color> { not problem.is_repair(pairs, palette) }
 
-  prove problem.can_become(problem.given)
-
   if pairs.first_where(pair => is_fixed_and_failing(problem, pair)) is some(pair) {
     prove every palette: List<Color> {
       if problem.can_become(palette) { not problem.passes(pair, palette) }
@@ -39,8 +37,6 @@ proof fn linked_colors_are_enough(board: Board, free: [Size]) {
     }
   } by {
     both = merged(free, palette, board.nearest)
-    nearest_is_made_of_shades(board)
-    prove problem.can_become(both)
     prove every pair in board.enforced { problem.passes(pair, both) } by {
       only_its_colors_matter(
         problem,

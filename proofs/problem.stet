@@ -9,10 +9,6 @@ pub proof fn judges_as_the_caller_does(problem: Problem, pairs: [Pair], palette:
     problem.passes(at, palette) == is_readable(pairs[at], palette, problem.weights)
   }
 
-  prove every color in 0..palette.size { palette[color].alpha == problem.given[color].alpha } by {
-    unfold are_ever_lighter(problem.shades[color])
-  }
-
   prove every at in 0..pairs.size {
     problem.passes(at, palette) == is_readable(pairs[at], palette, problem.weights)
   } by {
@@ -25,43 +21,20 @@ pub proof fn only_its_colors_matter(problem: Problem, pair: Size, a: [Color], b:
   require every color in problem.colors_of[pair] { a[color] == b[color] }
   claim problem.passes(pair, b)
 
-  same_colors_are_as_light(problem, pair, a, b)
-  same_colors_are_as_light(problem, pair, b, a)
   passing_has_a_side(problem.pairs[pair], a, problem.weights)
   passing_has_a_side(problem.pairs[pair], b, problem.weights)
   wider_bounds_pass(problem.pairs[pair], :either, b, a, a, b, problem.weights)
 }
 
-pub proof fn same_colors_are_as_light(problem: Problem, pair: Size, a: [Color], b: [Color]) {
-  require problem.can_become(a), problem.can_become(b), pair < problem.pairs.size
-  require every color in problem.colors_of[pair] { a[color] == b[color] }
-  claim problem.pairs[pair].is_as_light_in(a, b)
-
-  seen = problem.pairs[pair]
-  unfold are_changeable_colors(problem.colors_of[pair], seen, problem.shades)
-  prove a[seen.text] == b[seen.text]
-  prove every layer in seen.backgrounds { a[layer] == b[layer] }
-}
-
 pub proof fn failing_colors_may_move(problem: Problem, pair: Size) {
   require pair < problem.pairs.size, not problem.passes(pair, problem.given)
   claim problem.may_move_all(problem.colors_of[pair])
-
-  prove every color in problem.colors_of[pair] {
-    every group: List<Size> {
-      if problem.is_apart(group) { not group.has(color) }
-    }
-  }
 }
 
 pub proof fn paired_colors_may_move(problem: Problem, color: Size) {
   require problem.may_move(color)
   claim every pair in 0..problem.pairs.size {
     if problem.depends_on(pair, color) { problem.may_move_all(problem.colors_of[pair]) }
-  } by {
-    prove every group: List<Size> {
-      if problem.is_apart(group) { not problem.depends_on_any(pair, group) }
-    }
   }
 }
 
@@ -75,11 +48,5 @@ pub proof fn links_as_the_caller_does(problem: Problem, pairs: [Pair], palette: 
   judges_as_the_caller_does(problem, pairs, problem.given)
   prove every at, pair in pairs {
     every color in problem.colors_of[at] { could_affect(color, pair, problem.given) }
-  } by {
-    unfold are_changeable_colors(problem.colors_of[at], problem.pairs[at], problem.shades)
-  }
-
-  prove every group: List<Size> {
-    if is_apart(group, problem.given, pairs, problem.weights) { problem.is_apart(group) }
   }
 }

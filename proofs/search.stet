@@ -111,8 +111,6 @@ proof fn other_pairs_still_pass(board: Board, earlier: Board, free: [Size], pair
 
   claim problem.is_repair(board.enforced, board.nearest)
 
-  nearest_is_made_of_shades(board)
-  nearest_is_made_of_shades(earlier)
   prove every pair in board.enforced {
     if not pairs.has(pair) { problem.passes(pair, board.nearest) }
   } by {

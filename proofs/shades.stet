@@ -14,9 +14,6 @@ proof fn larger_shift_is_lighter(light: Color, dark: Color, color: Color) {
   require amount_of(light, color) >= amount_of(dark, color)
   claim light.is_as_light_as(dark)
 
-  unfold is_shift_of(light, color)
-  unfold is_shift_of(dark, color)
-  prove bottom(light) >= bottom(dark) and top(light) >= top(dark)
   if spread(color) > 0 {
     channel_follows_ends(light.red, light, dark.red, dark, color.red, color)
     channel_follows_ends(light.green, light, dark.green, dark, color.green, color)
@@ -30,9 +27,9 @@ proof fn channel_follows_ends(high: u8, light: Color, low: u8, dark: Color, was:
   require spread(color) > 0, bottom(color) <= was <= top(color)
   claim high >= low
 
+  // Before rounding, a channel is a weighted mean of the two ends, and neither end falls.
   prove (top(color) - was) * (bottom(light) - bottom(dark)) >= 0
-  prove (was - bottom(color)) * (top(light) - top(dark)) >= 0
-  prove (Int(high) - low + 1) * spread(color) > 0
+    and (was - bottom(color)) * (top(light) - top(dark)) >= 0
 }
 
 // The code cuts the circle of hues at magenta, and the rule cuts it at red.
