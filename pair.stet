@@ -27,7 +27,7 @@ pub fn Pair.is_within(self, palette: [Color]) -> Bool {
 }
 
 // How bright the text and its background are, with both flattened to eight bits.
-pub fn Pair.brightness(self, palette: [Color], weights: Weights) -> Brightness {
+pub inline fn Pair.brightness(self, palette: [Color], weights: Weights) -> Brightness {
   proved require has_known_colors(self, palette.size)
   claim never panics
   claim identical(result.text, luminance(flattened([@text] + @backgrounds, palette), weights))
@@ -86,7 +86,7 @@ spec fn brightness_of(layers: [Size], palette: [Color], weights: Weights) -> F64
 
 // Judges a pair on all the palettes between two, by the most contrast that those allow. By
 // `wider_bounds_pass`, it never rules out one that passes.
-pub fn Pair.could_pass(
+pub inline fn Pair.could_pass(
   self,
   side: Side,
   darkest: [Color],
