@@ -32,7 +32,7 @@ fn main() -> Result<(), Box<dyn std::error::Error>> {
 - **A color that changes** keeps its opacity, and its HSL hue to within 2 degrees. A gray stays gray.
 - **Nearby** means a small sum of squared changes to the channels. You get the nearest repair that the search finds, which for a few colors is usually the nearest that shifting allows.
 - **A listed pair** is `Impossible` if no shifts pass it along with the pairs that aren't listed, or `OutOfSteps` if the search stopped before it knew. The pairs that aren't listed can all pass together.
-- **`max_steps`** limits the search, since a hostile theme could keep it busy for years. In our runs the default stopped every search within about 7 s. A theme of 50 colors took 70 ms, one of 1,000 took 1.2 s, and one of 100,000 took 6 s.
+- **`max_steps`** limits the search, since a hostile theme could keep it busy for years. In our runs the default stopped every search within about 7 s, or 16 s on a busy machine. A theme of 50 colors took 70 ms, one of 1,000 took 1.2 s, and one of 100,000 took 6 s.
 
 hosts/rust is a small caller, which reviews a sample theme. Name some of its colors to lock them.
 
