@@ -186,6 +186,29 @@ test "text crosses its background when that's the nearer repair" {
   expect repaired([rgb(0x818181), locked(0x808080)], [on(0, 1, 3.0)])[0] == rgb(0x373737)
 }
 
+test "one dark badge doesn't turn a light theme dark" {
+  (page, card, tint, link, badge, body, byline) = (0, 1, 2, 3, 4, 5, 6)
+  given = [
+    rgb(0xffffff),
+    rgb(0xf1f3f5),
+    rgb(0x1c7ed6, 30),
+    rgb(0x12407a),
+    rgb(0x0b2545),
+    rgb(0x222222),
+    rgb(0x4a4038),
+  ]
+
+  // Only the first of these fails.
+  var pairs: List<Pair> = [on(link, badge), on(link, page, 7.0), on(link, card, 7.0)]
+  for text in [body, byline] {
+    pairs.extend([on(text, page), Pair { ..on(text, page), backgrounds: [tint, page] }])
+  }
+
+  palette = repaired(given, pairs)
+  expect (palette[link], palette[badge]) == (rgb(0x001632), rgb(0x6781a1))
+  expect palette[..link] == given[..link] and palette[body..] == given[body..]
+}
+
 test "a refusal names the pairs in its message" {
   unmet = [1, 4].map(pair => Unmet { pair, contrast: 1.0, reason: :impossible })
   expect "{Refusal.unsatisfied(unmet)}" == "couldn't satisfy these pairs: [1, 4]"
