@@ -45,6 +45,19 @@ fn is_shift(old: &Color, new: &Color) -> bool {
     (red == green && green == blue) || channels(new).iter().any(|&it| it == 0.0 || it == 255.0)
 }
 
+fn distance(a: &[Color], b: &[Color]) -> f64 {
+    let squares = |(a, b)| [0, 1, 2].map(|at| (channels(a)[at] - channels(b)[at]).powi(2));
+    a.iter().zip(b).flat_map(squares).sum()
+}
+
+/// Adds as much of `amount` to each channel as they all have room for.
+fn shifted(color: &Color, amount: i32) -> Color {
+    let old = [color.red, color.green, color.blue].map(i32::from);
+    let amount = old.iter().fold(amount, |amount, &it| amount.clamp(-it, 255 - it));
+    let [red, green, blue] = old.map(|it| (it + amount) as u8);
+    Color { red, green, blue, ..*color }
+}
+
 /// Repairs a copy of the palette, checks every promise, and returns the pairs that were listed.
 fn checked_repair(given: &[Color], pairs: &[Pair], weights: &Weights) -> Vec<Unmet> {
     let passes =
@@ -140,6 +153,40 @@ fn theme(random: &mut Random, size: usize, locked_percent: usize) -> (Vec<Color>
     (palette, pairs)
 }
 
+/// A light or a dark theme in which every pair passes. A sixth of its colors are surfaces, a sixth
+/// are tints, and the rest are text. Some surfaces and text are the other way around, as on a button.
+fn readable_theme(random: &mut Random, size: usize) -> (Vec<Color>, Vec<Pair>) {
+    let surfaces = size / 6;
+    let (paper, ink) = [((225, 255), (0, 110)), ((0, 30), (145, 255))][random.below(2)];
+    let palette: Vec<Color> = (0..size)
+        .map(|at| {
+            let is_reversed = at > 0 && random.below(5) == 0;
+            let (low, high) = if (at < surfaces) != is_reversed { paper } else { ink };
+            let alpha = match at / surfaces {
+                0 => 255,
+                1 => 10 + random.below(90) as u8,
+                _ => [153, 204, 255, 255, 255, 255][random.below(6)],
+            };
+            Color { alpha, ..random.color(low, high) }
+        })
+        .collect();
+
+    let mut pairs = Vec::new();
+    for _ in 0..4 * size {
+        let mut backgrounds = vec![random.below(surfaces)];
+        if random.below(5) == 0 {
+            backgrounds.insert(0, random.below(size));
+        }
+        while random.below(3) == 0 {
+            backgrounds.insert(0, surfaces + random.below(surfaces));
+        }
+        let min_ratio = [3.0, 4.5, 4.5, 7.0][random.below(4)];
+        pairs.push(Pair { text: random.below(size), backgrounds, min_ratio });
+    }
+    pairs.retain(|pair| contrast(&palette, pair, &WCAG_WEIGHTS) >= pair.min_ratio);
+    (palette, pairs)
+}
+
 /// Colors that meet at random, with none of a real theme's order.
 fn tangle(
     random: &mut Random,
@@ -180,6 +227,30 @@ fn dropping_the_listed_pairs_leaves_a_theme_that_can_be_repaired() {
         listed += unmet.len();
     }
     assert!(listed > 0);
+}
+
+/// Putting the spoiled colors back is a repair. The search isn't sure to find the nearest one, but
+/// it mustn't be far behind that.
+#[test]
+fn a_spoiled_theme_gets_a_repair_about_as_near_as_putting_it_back() {
+    let mut too_far = Vec::new();
+    for seed in 0..1000 {
+        let mut random = Random(seed);
+        let size = 8 + random.below(40);
+        let (readable, pairs) = readable_theme(&mut random, size);
+        let mut spoiled = readable.clone();
+        for _ in 0..=random.below(size / 4) {
+            let at = random.below(size);
+            spoiled[at] = shifted(&readable[at], random.below(511) as i32 - 255);
+        }
+
+        let mut palette = spoiled.clone();
+        repair(&mut palette, &pairs, &WCAG_WEIGHTS, DEFAULT_MAX_STEPS).unwrap();
+        if distance(&palette, &spoiled) > 2.0 * distance(&readable, &spoiled) {
+            too_far.push(seed);
+        }
+    }
+    assert!(too_far.is_empty(), "seeds {too_far:?}");
 }
 
 #[test]
