@@ -200,6 +200,22 @@ pub fn Board.has_moved(self, color: Size) -> Bool {
   @nearest_shade(color) != @problem.homes[color]
 }
 
+// Returns these colors' share of `distance`.
+pub fn Board.distance_of(self, colors: [Size]) -> i128 {
+  proved require every color in colors { color < @spans.size }
+  claim never panics
+  claim result >= 0
+
+  var distance: i128 = 0
+  for at, color in colors {
+    invariant 0 <= distance <= 3 * 255 * 255 * at
+
+    distance += @problem.given[color].squared_distance(@nearest[color])
+  }
+
+  distance
+}
+
 // Returns the position of the shade that's nearest to the given color, of those that are left.
 pub fn Board.nearest_shade(self, color: Size) -> Size {
   @spans[color].nearest_to(@problem.homes[color])

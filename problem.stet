@@ -19,11 +19,14 @@ pub type Problem {
   pub readonly pairs: List<Pair>,
   // For each pair, the colors in it that can change.
   pub readonly colors_of: List<List<Size>>,
+  // The contrast that each pair has as given.
+  pub readonly contrasts: List<F64>,
 }
   claim are_shares_of_one(@weights)
   claim @shades.size == @given.size
     and @homes.size == @given.size
     and @colors_of.size == @pairs.size
+    and @contrasts.size == @pairs.size
   claim every color in 0..@given.size {
     are_ever_lighter(@shades[color])
       and @homes[color] < @shades[color].size
@@ -70,6 +73,7 @@ pub fn Problem.new(
     shades,
     homes,
     colors_of: visible.map(pair => changeable_colors(pair, shades)),
+    contrasts: pairs.map(pair => pair.contrast(palette, weights)),
     pairs: visible,
   }
 }

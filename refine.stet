@@ -3,7 +3,7 @@
 
 import ./board { Board }
 import ./problem { paired_colors_may_move }
-import ./search { search }
+import ./search { Goal, search }
 
 // How long to search some colors, for each pair that they're in. The rest of the caller's steps
 // would be spent on gains too small to see.
@@ -29,6 +29,9 @@ pub fn refine(edit board: Board, max_steps: Size) {
   // Shifting several colors at once takes longer, and mustn't use up the steps for the last pass.
   last_step = (min(board.steps, max_steps) + max_steps) / 2
   for group in groups {
+    // This undoes a needless flip of the whole theme, before steps are spent on polishing it.
+    halfway = (min(board.steps, last_step) + last_step) / 2
+    _ = bring_nearer(edit board, group, halfway, :much_nearer_repair)
     settle_circles(edit board, group, last_step)
     _ = bring_nearer(edit board, group, last_step)
     settle_each(edit board, group, max_steps)
@@ -75,6 +78,13 @@ fn settle_circles(edit board: Board, group: [Size], last_step: Size) {
       if board.steps >= last_step { return }
 
       circle = circle_of(edit board, color)
+
+      // While translucent colors are free, a search seldom gets as far as a large shift.
+      solid = circle.filter(each => each == color or board.nearest[each].is_opaque())
+      if solid.size < circle.size and bring_nearer(edit board, solid, last_step) {
+        has_gained = true
+      }
+
       if bring_nearer(edit board, circle, last_step) { has_gained = true }
     }
   }
@@ -102,7 +112,12 @@ fn circle_of(edit board: Board, center: Size) -> List<Size> {
 }
 
 // Returns whether it found nearer shades for these colors.
-fn bring_nearer(edit board: Board, free: [Size], last_step: Size) -> Bool {
+fn bring_nearer(
+  edit board: Board,
+  free: [Size],
+  last_step: Size,
+  goal: Goal = :nearer_repair,
+) -> Bool {
   proved require board.is_repaired(), board.problem.may_move_all(free)
   claim never panics
   claim board.is_repaired()
@@ -118,5 +133,5 @@ fn bring_nearer(edit board: Board, free: [Size], last_step: Size) -> Bool {
     allowed = min(allowed + steps_per_pair * board.pairs_of[color].size, last_step - board.steps)
   }
 
-  search(edit board, free, :nearer_repair, allowed) == :found
+  search(edit board, free, goal, allowed) == :found
 }

@@ -19,6 +19,9 @@ pub type Goal =
   | any_repair
   // The free colors pass as they are. Find the nearest shades that do, or the best in the time.
   | nearer_repair
+  // The same, but they have to be less than half as far. That rules most branches out at once, so
+  // the search can get back to its first choices.
+  | much_nearer_repair
 
 pub type Outcome = found | impossible | out_of_steps
 
@@ -69,7 +72,9 @@ pub fn search(edit board: Board, free: [Size], goal: Goal, max_steps: Size) -> O
   last_step = board.steps + max_steps
   var best = free.map(color => board.nearest_shade(color)), outcome = Outcome.impossible
   var to_beat = board.distance
-  var state = Search { goal, pairs: pairs_with(board, free), start: board.mark() }
+  if goal == :much_nearer_repair { to_beat = max(to_beat - board.distance_of(free) / 2, 0) }
+
+  var state = Search { goal, pairs: pairs_with(board, free, goal), start: board.mark() }
   spec var best_palette = old board.nearest
   proof nearest_is_made_of_shades(board)
 
@@ -104,7 +109,7 @@ pub fn search(edit board: Board, free: [Size], goal: Goal, max_steps: Size) -> O
       break
     }
 
-    if not is_possible or (goal == :nearer_repair and board.distance >= to_beat) {
+    if not is_possible or (goal != :any_repair and board.distance >= to_beat) {
       if state.untried.is_empty() { break }
       is_possible = state.go_back(edit board, last_step)
     } else if state.next_fork(edit board) is some(fork) {
@@ -263,8 +268,8 @@ fn Search.go_back(edit self, edit board: Board, last_step: Int) -> Bool {
   is_possible
 }
 
-// Returns the enforced pairs that have any of the colors, in the caller's order.
-fn pairs_with(board: Board, colors: [Size]) -> List<Size> {
+// Returns the enforced pairs that have any of the colors, in the order to choose their sides.
+fn pairs_with(board: Board, colors: [Size], goal: Goal) -> List<Size> {
   proved require every color in colors { color < board.spans.size }
   claim never panics
   claim are_pairs_with(result, board.problem, board.enforced, colors)
@@ -278,6 +283,12 @@ fn pairs_with(board: Board, colors: [Size]) -> List<Size> {
 
   pairs.sort()
   pairs.dedup()
+
+  // A search seldom gets back to its first choices. The side of a pair with little contrast is an
+  // accident, and keeping it can turn a whole theme dark, so the clearest pairs choose first. For
+  // just finding a repair, the caller's order gave up on fewer themes.
+  if goal != :any_repair { pairs.sort_by(pair => -board.problem.contrasts[pair]) }
+
   pairs
 }
 
