@@ -209,6 +209,18 @@ test "one dark badge doesn't turn a light theme dark" {
   expect palette[..link] == given[..link] and palette[body..] == given[body..]
 }
 
+test "text that's too faint to be dark becomes light, even on several tints" {
+  // At half opacity, black on white only has 4 to 1, but white on black has 5.3.
+  palette = [
+    rgb(0x000000, 128),
+    rgb(0x3366cc, 30),
+    rgb(0x808080, 60),
+    rgb(0x805080, 100),
+    rgb(0xffffff),
+  ]
+  expect unmet(palette, [Pair { ..on(0, 4), backgrounds: [1, 2, 3, 4] }]) == []
+}
+
 test "a refusal names the pairs in its message" {
   unmet = [1, 4].map(pair => Unmet { pair, contrast: 1.0, reason: :impossible })
   expect "{Refusal.unsatisfied(unmet)}" == "couldn't satisfy these pairs: [1, 4]"
