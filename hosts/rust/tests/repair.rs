@@ -278,6 +278,41 @@ fn translucent_text_on_many_translucent_layers_is_repaired() {
     }
 }
 
+/// Each pair asks for nearly the contrast that it has, and then every color is shifted at random.
+#[test]
+fn text_on_a_stack_of_tints_is_repaired_if_it_was_once_readable() {
+    let mut refused = Vec::new();
+    for seed in 0..200 {
+        let mut random = Random(seed);
+        let (texts, tints) = (1 + random.below(3), random.below(7));
+        let (paper, ink) = [((225, 255), (0, 30)), ((0, 30), (225, 255))][random.below(2)];
+        let readable: Vec<Color> = (0..=texts + tints)
+            .map(|at| {
+                let ((low, high), alpha) = match at {
+                    _ if at < texts => (ink, [110, 128, 153, 190, 255][random.below(5)]),
+                    _ if at < texts + tints => (paper, 10 + random.below(100) as u8),
+                    _ => (paper, 255),
+                };
+                Color { alpha, ..random.color(low, high) }
+            })
+            .collect();
+        let pairs: Vec<Pair> = (0..texts)
+            .map(|text| {
+                let backgrounds = (texts..readable.len()).collect();
+                let pair = Pair { text, backgrounds, min_ratio: 1.0 };
+                Pair { min_ratio: 0.95 * contrast(&readable, &pair, &WCAG_WEIGHTS), ..pair }
+            })
+            .collect();
+
+        let spoiled: Vec<Color> =
+            readable.iter().map(|color| shifted(color, random.below(511) as i32 - 255)).collect();
+        if !checked_repair(&spoiled, &pairs, &WCAG_WEIGHTS).is_empty() {
+            refused.push(seed);
+        }
+    }
+    assert!(refused.is_empty(), "seeds {refused:?}");
+}
+
 #[test]
 fn a_tangle_of_pairs_is_decided() {
     let (palette, pairs) = tangle(&mut Random(1), 300, 900, 4.5);
