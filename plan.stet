@@ -2,14 +2,14 @@
 
 import ./board { Board }
 import ./color { Color, Weights }
-import ./pair { Pair }
+import ./pair { Pair, Side }
 import ./problem {
   Problem, are_shades_for, failing_colors_may_move, is_made_of, judges_as_the_caller_does,
   links_as_the_caller_does, only_its_colors_matter,
 }
 import ./refine { refine }
 import ./rules { contrast_of, is_readable, is_well_formed, leaves_unlinked_colors }
-import ./search { Outcome, differs_only_in, search }
+import ./search { Outcome, brief_steps, differs_only_in, search }
 
 part proofs/plan
 
@@ -193,7 +193,7 @@ fn satisfy(edit board: Board, pairs: [Size], max_steps: Size) -> Outcome {
   free = board.linked_colors(pairs.flat_map(pair => board.problem.colors_of[pair]))
   prove every pair in pairs { free.has(board.problem.colors_of[pair][0]) }
   proof linked_colors_are_enough(board, free)
-  outcome = search(edit board, free, :any_repair, allowance(board, max_steps))
+  outcome = search_each_way(edit board, free, max_steps)
   if outcome != :found {
     for at, pair in reverse pairs {
       invariant board.enforced == old board.enforced + pairs[..at]
@@ -203,6 +203,39 @@ fn satisfy(edit board: Board, pairs: [Size], max_steps: Size) -> Outcome {
   }
 
   outcome
+}
+
+// On several tints, ruling out one side of a pair can take all of the steps, though the other side
+// passes at once. So if they're cheap enough, brief searches first try the text as it is, all light
+// and all dark.
+fn search_each_way(edit board: Board, free: [Size], max_steps: Size) -> Outcome {
+  proved require board.is_at_rest(), board.problem.may_move_all(free), board.steps <= max_steps
+  proved require every pair in board.enforced {
+    board.problem.passes(pair, board.nearest) or board.problem.depends_on_any(pair, free)
+  }
+
+  claim never panics
+  claim board.is_at_rest()
+  claim if result == :found { board.is_repaired() } else { board.nearest == old board.nearest }
+  claim if result == :impossible {
+    every palette: List<Color> {
+      if board.problem.is_repair(board.enforced, palette) {
+        not differs_only_in(free, palette, board.nearest)
+      }
+    }
+  }
+
+  allowed = allowance(board, max_steps)
+  brief = brief_steps(board, free, allowed)
+  if 8 * brief > allowed { return search(edit board, free, :any_repair, allowed) }
+
+  for lean in Side.all {
+    outcome = search(edit board, free, :any_repair, brief, lean)
+    if outcome != :out_of_steps { return outcome }
+    if board.steps >= max_steps { return :out_of_steps }
+  }
+
+  search(edit board, free, :any_repair, allowance(board, max_steps))
 }
 
 // Enforces each pair that a shift of one color repairs, and returns the others.

@@ -3,12 +3,7 @@
 
 import ./board { Board }
 import ./problem { paired_colors_may_move }
-import ./search { Goal, search }
-
-// How long to search some colors, for each pair that they're in. The rest of the caller's steps
-// would be spent on gains too small to see.
-const steps_per_pair = 2000
-const steps_per_search = 200_000
+import ./search { Goal, brief_steps, search }
 
 pub fn refine(edit board: Board, max_steps: Size) {
   proved require board.is_repaired()
@@ -128,10 +123,6 @@ fn bring_nearer(
 
   if board.steps >= last_step or not free.any(color => board.has_moved(color)) { return false }
 
-  var allowed = min(steps_per_search, last_step - board.steps)
-  for color in free {
-    allowed = min(allowed + steps_per_pair * board.pairs_of[color].size, last_step - board.steps)
-  }
-
-  search(edit board, free, goal, allowed) == :found
+  // A longer search would be spent on gains too small to see.
+  search(edit board, free, goal, brief_steps(board, free, last_step - board.steps)) == :found
 }

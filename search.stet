@@ -9,7 +9,7 @@ import ./board {
   passing_pair_is_live,
 }
 import ./color { Color }
-import ./pair { passing_has_a_side }
+import ./pair { Side, passing_has_a_side }
 import ./problem { Problem, only_its_colors_matter }
 
 part proofs/search
@@ -30,6 +30,7 @@ data Fork { first: Choice, second: Choice }
 
 type Search {
   goal: Goal,
+  lean: Side,
   // The pairs that the free colors are in. Those that were hard to settle move to the front.
   pairs: List<Size>,
   // The pairs before this position have their sides.
@@ -44,7 +45,15 @@ type Search {
 
 // Looks for shades of the `free` colors that pass all of their enforced pairs, while the other
 // colors stay as they are. If it finds none, the free colors stay as they are too.
-pub fn search(edit board: Board, free: [Size], goal: Goal, max_steps: Size) -> Outcome {
+//
+// Each pair first tries the side that `lean` names, or for `either`, the one that it's on.
+pub fn search(
+  edit board: Board,
+  free: [Size],
+  goal: Goal,
+  max_steps: Size,
+  lean: Side = :either,
+) -> Outcome {
   proved require board.is_at_rest(), board.problem.may_move_all(free)
   proved require every pair in board.enforced {
     board.problem.passes(pair, board.nearest) or board.problem.depends_on_any(pair, free)
@@ -74,7 +83,7 @@ pub fn search(edit board: Board, free: [Size], goal: Goal, max_steps: Size) -> O
   var to_beat = board.distance
   if goal == :much_nearer_repair { to_beat = max(to_beat - board.distance_of(free) / 2, 0) }
 
-  var state = Search { goal, pairs: pairs_with(board, free, goal), start: board.mark() }
+  var state = Search { goal, lean, pairs: pairs_with(board, free, goal), start: board.mark() }
   spec var best_palette = old board.nearest
   proof nearest_is_made_of_shades(board)
 
@@ -127,6 +136,23 @@ pub fn search(edit board: Board, free: [Size], goal: Goal, max_steps: Size) -> O
   board.undo(state.start)
   hold_all(edit board, free, best, proof_only(best_palette))
   outcome
+}
+
+const steps_per_search = 200_000
+const steps_per_pair = 2000
+
+// Returns how many steps a brief search of these colors gets, up to `most`.
+pub fn brief_steps(board: Board, free: [Size], most: Size) -> Size {
+  proved require every color in free { color < board.spans.size }
+  claim never panics
+  claim result <= most
+
+  var steps = min(steps_per_search, most)
+  for color in free {
+    steps = min(steps + steps_per_pair * board.pairs_of[color].size, most)
+  }
+
+  steps
 }
 
 fn release_all(edit board: Board, free: [Size]) {
@@ -309,7 +335,7 @@ fn Search.next_fork(edit self, edit board: Board) -> Fork? {
     pair = @pairs[@decided]
     @decided += 1
     board.spend(1)
-    if board.sides[pair] == :either { return side_fork(board, pair) }
+    if board.sides[pair] == :either { return side_fork(board, pair, @lean) }
   }
 
   spec first = @failing_at
@@ -355,8 +381,8 @@ fn Search.reconsider_sides(edit self, edit board: Board, pair: Size, is_stuck: B
   @decided = 0
 }
 
-// Dark text stays dark if it can.
-fn side_fork(board: Board, pair: Size) -> Fork {
+// With no lean, dark text stays dark if it can.
+fn side_fork(board: Board, pair: Size, lean: Side) -> Fork {
   proved require pair < board.problem.pairs.size
   claim result.first is :side(first, _)
     and first == pair
@@ -369,7 +395,7 @@ fn side_fork(board: Board, pair: Size) -> Fork {
   }
 
   (lighter, darker) = (Choice.side(pair, :lighter), Choice.side(pair, :darker))
-  if board.has_lighter_text(pair) {
+  if lean == :lighter or (lean == :either and board.has_lighter_text(pair)) {
     Fork { first: lighter, second: darker }
   } else {
     Fork { first: darker, second: lighter }
