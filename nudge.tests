@@ -73,6 +73,15 @@ test "other weights call for another repair" {
     == rgb(0x000076)
 }
 
+test "weights that were rounded to two places are accepted" {
+  weights = each(
+    Weights { red: 0.21, green: 0.71, blue: 0.07 },
+    Weights { red: 0.33, green: 0.33, blue: 0.33 },
+  )
+  given = [rgb(0x000000), rgb(0xffffff)]
+  expect repaired(given, [on(0, 1)], weights) == given
+}
+
 test "a pair of locked colors is listed, and the pair that could be repaired isn't touched" {
   palette = [rgb(0x999999), locked(0xffffff), locked(0xeeeeee)]
   expect unmet(palette, [on(0, 1), on(2, 1)]) == [(1, :impossible)]
