@@ -21,3 +21,14 @@ test "weights have to be shares of one" {
   expect not Weights { red: -0.5, green: 1.0, blue: 0.5 }.is_valid()
   expect not Weights { ..wcag_weights, blue: each(F64.nan(), F64.infinity()) }.is_valid()
 }
+
+test "weights with three places are judged by their sum as it's written" {
+  for sum in [989, 990, 1010, 1011] {
+    for red in 0..=sum by 5 {
+      for green in 0..=sum - red by 2 {
+        (r, g, b) = (F64(red) / 1000.0, F64(green) / 1000.0, F64(sum - red - green) / 1000.0)
+        expect Weights { red: r, green: g, blue: b }.is_valid() == (990 <= sum <= 1010)
+      }
+    }
+  }
+}
