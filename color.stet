@@ -49,8 +49,9 @@ fn blend(top: u8, below: u8, alpha: u8) -> u8 {
   u8((Int(top) * alpha + Int(below) * (255 - alpha) + 127) / 255)
 }
 
-// Published weights are rounded, so their sum may miss 1 by a little.
-const weight_tolerance = 0.01
+// Published weights are rounded, so their sum may miss 1 by 0.01. As floats, it may miss by a hair
+// more.
+const weight_tolerance = 0.01 + 1e-12
 
 // Weights on another scale, such as percentages, would inflate every ratio and approve unreadable
 // text.

@@ -12,9 +12,10 @@ pub spec fn is_well_formed(palette: [Color], pairs: [Pair], weights: Weights) ->
   }
 }
 
+// The sum may miss 1 by 0.01, and by what rounding decimals to floats adds to that.
 pub spec fn are_shares_of_one(weights: Weights) -> Bool {
   Weights { red, green, blue } = weights
-  red >= 0.0 and green >= 0.0 and blue >= 0.0 and (red + green + blue - 1.0).abs() <= 0.01
+  red >= 0.0 and green >= 0.0 and blue >= 0.0 and (red + green + blue - 1.0).abs() <= 0.01 + 1e-12
 }
 
 pub spec fn has_usable_ratio(pair: Pair) -> Bool {
