@@ -30,9 +30,9 @@ fn main() -> Result<(), Box<dyn std::error::Error>> {
 - **A pair** names its colors by their positions. Its backgrounds go from the nearest to the farthest, and one has to be opaque. Layers are blended in sRGB and rounded to eight bits each, and the contrast is WCAG 2's ratio, unrounded.
 - **The weights** apply to linear red, green and blue. None may be negative, and they add up to 1, give or take 0.01.
 - **A color that changes** keeps its opacity, and its HSL hue to within 2 degrees. A gray stays gray.
-- **Nearby** means a small sum of squared changes to the channels. You get the nearest repair that the search finds, which for a few colors is usually the nearest that shifting allows.
-- **A listed pair** is `Impossible` if no shifts pass it along with the pairs that aren't listed, or `OutOfSteps` if the search stopped before it knew. The pairs that aren't listed can all pass together.
-- **`max_steps`** limits the search, since a hostile theme could keep it busy for years. In our runs the default stopped every search within about 7 s, or 16 s on a busy machine. A theme of 50 colors took 70 ms, one of 1,000 took 1.2 s, and one of 100,000 took 6 s.
+- **Nearby** means a small sum of squared changes to the channels. You get the nearest repair that the search finds, which for a few colors is usually the nearest that shifting allows. It can be much farther: in our runs on themes of up to 47 colors, about 1 repair in 4,000 was more than twice as far as one that we knew of, and the worst was 15 times as far.
+- **A listed pair** is `Impossible` if no shifts pass it along with the pairs that aren't listed, or `OutOfSteps` if the search stopped before it knew. The pairs that aren't listed can all pass together. An `OutOfSteps` pair may be hopeless, or may be blameless if others used up the steps.
+- **`max_steps`** limits the search, since a hostile theme could keep it busy for years. In our runs the default stopped every search within about 17 s. Repairing a theme of 50 colors took 35 ms, one of 1,000 took 0.6 s, and one of 100,000 took 7 s. It doesn't limit the setup, which takes about 2.7 KB for each unlocked color, used or not, so limit the size of a theme yourself.
 
 hosts/rust is a small caller, which reviews a sample theme. Name some of its colors to lock them.
 
@@ -51,11 +51,11 @@ These hold for every call of `repair`, whatever its arguments. The claims are at
 - Any other refusal lists at least one pair, each once and in order. Each fails in the given palette, and `contrast` is what it has there.
 - Some shifts pass all of the pairs that aren't listed. No shifts pass those along with a pair that's called `Impossible`.
 
-**Where the proofs stop.** They assume that memory doesn't run out, and that Stet's standard library does what it says. They don't cover the crate's Rust wrapper. They don't say how soon a call ends, or that the search tries hard: calling every failing pair `OutOfSteps` would satisfy them. No rule above rests on a check at run time.
+**Where the proofs stop.** They assume that memory doesn't run out, and that Stet's standard library does what it says. They don't cover the crate's Rust wrapper. They don't say how soon a call ends, that a repair is found when there is one, or that it's nearby. Calling every failing pair `OutOfSteps` would satisfy them, and so would turning a light theme dark for no reason. No rule above rests on a check at run time.
 
 **Only tested:**
 - That the formulas are really WCAG's and HSL's, against published ratios and against separate versions in Rust.
-- That a repair is found, or ruled out, before the steps run out. Generated themes of up to 10,000 colors try that through the built crate.
-- That a repair is the nearest. It's compared with trying every palette, for four colors with a few shades each, and for some pairs of colors with all of theirs.
+- That a repair is found before the steps run out, on generated themes of up to 10,000 colors and on text over as many as six tints. That hopeless pairs are called `Impossible`, on themes of up to 500 colors with one tint to a pair.
+- That a repair is nearby. It has to be the nearest for four colors with a few shades each, and for some pairs of colors with all of theirs. On 1,000 larger themes, it has to be at most twice as far as a known repair.
 - Which of several conflicting pairs is listed, and that text which is wholly clear never changes.
-- That `max_steps` bounds a call's time.
+- That a search stops when its steps are used up. How long they take is only measured by hand.
