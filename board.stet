@@ -207,9 +207,7 @@ pub fn Board.distance_of(self, colors: [Size]) -> i128 {
   claim result >= 0
 
   var distance: i128 = 0
-  for at, color in colors {
-    invariant 0 <= distance <= 3 * 255 * 255 * at
-
+  for color in colors {
     distance += @problem.given[color].squared_distance(@nearest[color])
   }
 

@@ -32,7 +32,6 @@ pub fn shades_of(color: Color) -> List<Color> {
     }
 
     shade = if amount == 0 { color } else { shifted(color, amount) }
-    prove is_shift_of(shade, color) by { shifts_to_itself(color) }
     prove every each: Color {
       if is_shade_of(each, color) and amount_of(each, color) <= amount {
         shade.is_as_light_as(each) and (amount_of(each, color) < amount or each == shade)

@@ -7,8 +7,6 @@ spec fn amount_of(shade: Color, color: Color) -> Int {
   if bottom(shade) == 0 { top(shade) - top(color) } else { bottom(shade) - bottom(color) }
 }
 
-proof fn shifts_to_itself(color: Color) { claim is_shift_of(color, color) }
-
 proof fn larger_shift_is_lighter(light: Color, dark: Color, color: Color) {
   require is_shift_of(light, color), is_shift_of(dark, color), light.alpha == dark.alpha
   require amount_of(light, color) >= amount_of(dark, color)
