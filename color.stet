@@ -32,6 +32,11 @@ pub fn Color.squared_distance(self, other: Color) -> Int {
   red * red + green * green + blue * blue
 }
 
+pub fn Color.largest_change(self, other: Color) -> Int {
+  (red, green, blue) = (Int(@red) - other.red, Int(@green) - other.green, Int(@blue) - other.blue)
+  max(red.abs(), max(green.abs(), blue.abs()))
+}
+
 // Paints this color on a pixel. Like a browser, it blends the encoded values and rounds each layer.
 pub fn Color.over(self, below: Pixel) -> Pixel {
   Pixel {

@@ -1,6 +1,7 @@
 // Adjusts a palette in place until every listed pair of text and background has enough contrast.
 
 import ./color { Color, Weights }
+import ./design { Design, DesignMistake }
 import ./pair { Pair }
 import ./plan { Unmet, are_failing, fails_impossible, passes_unlisted, plan }
 import ./problem { is_made_of }
@@ -8,7 +9,6 @@ import ./rules {
   are_shades_of, are_shares_of_one, could_affect, has_known_colors, has_opaque_background,
   has_usable_ratio, is_apart, is_readable, is_well_formed, leaves_unlinked_colors,
 }
-import ./shades { shades_of }
 
 // Why a palette was left as it was. Pairs and colors are named by their positions, from 0.
 pub type Refusal =
@@ -110,9 +110,35 @@ export fn repair(
   claim terminates
 
   if find_mistake(palette, pairs, weights) is some(mistake) { fail mistake }
+  repair_in_place(edit palette, pairs, Design {}, weights, max_steps)
+}
+
+// Does what `repair` does, among the palettes that keep a design. The design never gives way, so a
+// pair that can't pass within it is listed.
+export fn repair_with_design(
+  edit palette: [Color],
+  pairs: [Pair],
+  design: Design,
+  weights: Weights,
+  max_steps: Size = default_max_steps,
+) -> List<Size> fails Refusal | DesignMistake {
+  if find_mistake(palette, pairs, weights) is some(mistake) { fail mistake }
+  if design.find_mistake(palette) is some(mistake) { fail mistake }
+  repair_in_place(edit palette, pairs, design, weights, max_steps)
+}
+
+fn repair_in_place(
+  edit palette: [Color],
+  pairs: [Pair],
+  design: Design,
+  weights: Weights,
+  max_steps: Size,
+) -> List<Size> fails Refusal {
+  proved require is_well_formed(palette, pairs, weights)
+
   if all_pass(palette, pairs, weights) { return [] }
 
-  repaired = find_repair(palette, pairs, weights, max_steps)
+  repaired = find_repair(palette, pairs, design, weights, max_steps)
 
   var changed = List<Size>()
   for at, color in repaired {
@@ -175,8 +201,13 @@ fn all_pass(palette: [Color], pairs: [Pair], weights: Weights) -> Bool {
   pairs.all(pair => pair.passes(palette, weights))
 }
 
-fn find_repair(palette: [Color], pairs: [Pair], weights: Weights, max_steps: Size) -> List<Color>
-    fails Refusal {
+fn find_repair(
+  palette: [Color],
+  pairs: [Pair],
+  design: Design,
+  weights: Weights,
+  max_steps: Size,
+) -> List<Color> fails Refusal {
   proved require is_well_formed(palette, pairs, weights)
   claim never panics
   claim if succeeds {
@@ -205,7 +236,7 @@ fn find_repair(palette: [Color], pairs: [Pair], weights: Weights, max_steps: Siz
     }
   }
 
-  shades = palette.map(color => shades_of(color))
+  shades = design.allowed_shades(palette)
   prove every other: List<Color> { is_made_of(other, shades) == are_shades_of(other, palette) }
   match plan(palette, shades, pairs, weights, max_steps) {
     :use_shades(repaired) => repaired

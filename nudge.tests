@@ -1,6 +1,7 @@
 import ./color { wcag_weights }
 import ./plan { Reason }
 import ./samples { locked, on, rgb }
+import ./shades { shades_of }
 
 fn repaired(given: [Color], pairs: [Pair], weights: Weights = wcag_weights) -> List<Color> {
   var palette = copy given
