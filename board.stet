@@ -2,10 +2,11 @@
 // can't be part of any repair, and can undo what it has done.
 //
 // A later shade is never darker, so the first and last shades that are left bound every brightness
-// that a pair can have. Those bounds are exact when each of its colors has one shade left.
+// that a constraint can have. Those bounds are exact when each of its colors has one shade left.
 
 import ./color { Color }
-import ./pair { Side, passing_has_a_side, wider_bounds_pass }
+import ./constraint { holding_has_a_side, wider_bounds_hold }
+import ./pair { Side }
 import ./problem { Problem, has_no_repeats, only_its_colors_matter, paired_colors_may_move }
 
 part proofs/board
@@ -16,7 +17,7 @@ pub data Span { low: Size, high: Size } where low <= high
 pub fn Span.nearest_to(self, shade: Size) -> Size { shade.clamp(@low, @high) }
 
 // One thing that a search may suppose.
-pub type Choice = span(color: Size, span: Span) | side(pair: Size, side: Side)
+pub type Choice = span(color: Size, span: Span) | side(constraint: Size, side: Side)
 
 // The count of steps stops here, which is far past any limit that a caller can set.
 pub const most_steps = 1 << 60
@@ -24,10 +25,10 @@ type Steps = Int where 0 <= it <= most_steps
 
 pub type Board {
   pub readonly problem: Problem,
-  // The pairs that have to pass, oldest first.
+  // The constraints that have to pass, oldest first.
   pub readonly enforced: ProofOnly<List<Size>> = proof_only([]),
-  // For each color that can change, the pairs with it that are enforced.
-  pub readonly pairs_of: List<List<Size>>,
+  // For each color that can change, the constraints with it that are enforced.
+  pub readonly constraints_of: List<List<Size>>,
 
   pub readonly spans: List<Span>,
   pub readonly sides: List<Side>,
@@ -40,14 +41,14 @@ pub type Board {
 
   // The choices that would undo what has been supposed and inferred, oldest first.
   trail: List<Choice> = [],
-  // The pairs to look at again, because one of their colors has lost shades.
+  // The constraints to look at again, because one of their colors has lost shades.
   pending: Deque<Size> = Deque(),
   is_pending: List<Bool>,
 
   // How much work has been done. A step is about as much as flattening one pair of opaque colors.
   pub readonly steps: Steps = 0,
 }
-  claim @spans.size == @problem.given.size and @sides.size == @problem.pairs.size
+  claim @spans.size == @problem.given.size and @sides.size == @problem.constraints.size
   claim every color, span in @spans { span.high < @problem.shades[color].size }
   claim @darkest.size == @spans.size
     and @lightest.size == @spans.size
@@ -57,20 +58,20 @@ pub type Board {
       and @lightest[color] == @problem.shades[color][span.high]
       and @nearest[color] == @problem.shades[color][span.nearest_to(@problem.homes[color])]
   }
-  claim every pair in @enforced { pair < @problem.pairs.size }
+  claim every constraint in @enforced { constraint < @problem.constraints.size }
   claim @distance == distance_between(@problem.given, @nearest)
-  claim @pairs_of.size == @spans.size
+  claim @constraints_of.size == @spans.size
   claim every color in 0..@spans.size {
-    @pairs_of[color] == pairs_with_color(@problem, @enforced, color)
+    @constraints_of[color] == constraints_with_color(@problem, @enforced, color)
   }
   claim every choice in @trail { choice.fits(@problem) }
-  claim @is_pending.size == @problem.pairs.size
-  claim every pair in @pending.items() { @enforced.has(pair) }
-  claim every pair, is_pending in @is_pending {
-    if is_pending { @pending.items().has(pair) }
+  claim @is_pending.size == @problem.constraints.size
+  claim every constraint in @pending.items() { @enforced.has(constraint) }
+  claim every constraint, is_pending in @is_pending {
+    if is_pending { @pending.items().has(constraint) }
   }
 
-// Starts with each color held to the shade that it has, and with no pair enforced.
+// Starts with each color held to the shade that it has, and with no constraint enforced.
 pub fn Board.new(take problem: Problem) -> Board {
   claim never panics
   claim identical(result.problem, problem) and result.enforced.is_empty()
@@ -78,62 +79,62 @@ pub fn Board.new(take problem: Problem) -> Board {
 
   Board {
     spans: problem.homes.map(home => Span { low: home, high: home }),
-    pairs_of: List.filled(problem.given.size, List<Size>()),
-    sides: List.filled(problem.pairs.size, Side.either),
+    constraints_of: List.filled(problem.given.size, List<Size>()),
+    sides: List.filled(problem.constraints.size, Side.either),
     darkest: problem.given,
     lightest: problem.given,
     nearest: problem.given,
-    is_pending: List.filled(problem.pairs.size, false),
+    is_pending: List.filled(problem.constraints.size, false),
     problem,
   }
 }
 
 pub fn Board.spend(edit self, steps: Size) { @steps = min(@steps + steps, most_steps) }
 
-pub fn Board.enforce(edit self, pair: Size) {
-  proved require pair < @problem.pairs.size
+pub fn Board.enforce(edit self, constraint: Size) {
+  proved require constraint < @problem.constraints.size
   claim never panics
-  claim @enforced == old @enforced + [pair]
+  claim @enforced == old @enforced + [constraint]
 
-  proof one_more_pair(@problem, @enforced, pair)
-  spec before = @pairs_of
-  for at, color in @problem.colors_of[pair] {
-    invariant @pairs_of.size == before.size and every each in 0..before.size {
-      @pairs_of[each]
-        == if @problem.colors_of[pair][..at].has(each) {
-          before[each] + [pair]
+  proof one_more_constraint(@problem, @enforced, constraint)
+  spec before = @constraints_of
+  for at, color in @problem.colors_of[constraint] {
+    invariant @constraints_of.size == before.size and every each in 0..before.size {
+      @constraints_of[each]
+        == if @problem.colors_of[constraint][..at].has(each) {
+          before[each] + [constraint]
         } else {
           before[each]
         }
     }
 
-    @pairs_of[color].push(pair)
+    @constraints_of[color].push(constraint)
   }
 
-  @enforced = proof_only(@enforced + [pair])
+  @enforced = proof_only(@enforced + [constraint])
 }
 
 // Undoes the latest `enforce`.
-pub fn Board.waive(edit self, pair: Size) {
-  proved require @is_narrowed(), @enforced.last() == pair
+pub fn Board.waive(edit self, constraint: Size) {
+  proved require @is_narrowed(), @enforced.last() == constraint
   claim never panics
   claim @enforced == (old @enforced)[..old @enforced.size - 1]
 
   spec earlier = @enforced[..@enforced.size - 1]
-  prove @enforced == earlier + [pair]
-  proof one_more_pair(@problem, earlier, pair)
-  spec before = @pairs_of
-  for at, color in @problem.colors_of[pair] {
-    invariant @pairs_of.size == before.size and every each in 0..before.size {
-      @pairs_of[each]
-        == if @problem.colors_of[pair][..at].has(each) {
-          pairs_with_color(@problem, earlier, each)
+  prove @enforced == earlier + [constraint]
+  proof one_more_constraint(@problem, earlier, constraint)
+  spec before = @constraints_of
+  for at, color in @problem.colors_of[constraint] {
+    invariant @constraints_of.size == before.size and every each in 0..before.size {
+      @constraints_of[each]
+        == if @problem.colors_of[constraint][..at].has(each) {
+          constraints_with_color(@problem, earlier, each)
         } else {
           before[each]
         }
     }
 
-    if @pairs_of[color].pop() != pair { panic("pairs are waived newest first") }
+    if @constraints_of[color].pop() != constraint { panic("constraints are waived newest first") }
   }
 
   @enforced = proof_only(earlier)
@@ -148,48 +149,49 @@ pub fn Board.linked_colors(self, colors: [Size]) -> List<Size> {
   claim every color in colors { result.has(color) }
   claim @problem.is_closed(result, @enforced)
 
-  var linked = Set.of(colors), seen_pairs = Set<Size>(), at = 0
+  var linked = Set.of(colors), seen = Set<Size>(), at = 0
   while at < linked.size {
     decreases @spans.size - at
-    invariant 0 <= at <= linked.size and @has_followed(seen_pairs, linked)
+    invariant 0 <= at <= linked.size and @has_followed(seen, linked)
     invariant every color in colors { linked.has(color) }
     invariant every done in 0..at {
-      every pair in @pairs_of[linked.key_at(done)] { seen_pairs.has(pair) }
+      every constraint in @constraints_of[linked.key_at(done)] { seen.has(constraint) }
     }
 
     proof pigeonhole_in_range(linked.keys(), color => color, 0, @spans.size)
     proof paired_colors_may_move(@problem, linked.key_at(at))
-    @follow(@pairs_of[linked.key_at(at)], edit seen_pairs, edit linked)
+    @follow(@constraints_of[linked.key_at(at)], edit seen, edit linked)
     at += 1
   }
 
   prove every color in linked.keys() {
-    every pair in @pairs_of[color] { seen_pairs.has(pair) }
+    every constraint in @constraints_of[color] { seen.has(constraint) }
   }
 
-  prove every pair in @enforced {
-    if @problem.depends_on_any(pair, linked.keys()) { seen_pairs.has(pair) }
+  prove every constraint in @enforced {
+    if @problem.depends_on_any(constraint, linked.keys()) { seen.has(constraint) }
   }
 
   linked.keys()
 }
 
-// Adds the colors of each pair that hasn't been seen yet.
-fn Board.follow(self, pairs: [Size], edit seen_pairs: Set<Size>, edit linked: Set<Size>) {
-  proved require @has_followed(seen_pairs, linked),
-    every pair in pairs {
-      pair < @problem.pairs.size and @problem.may_move_all(@problem.colors_of[pair])
+// Adds the colors of each constraint that hasn't been seen yet.
+fn Board.follow(self, constraints: [Size], edit seen: Set<Size>, edit linked: Set<Size>) {
+  proved require @has_followed(seen, linked),
+    every constraint in constraints {
+      constraint < @problem.constraints.size
+        and @problem.may_move_all(@problem.colors_of[constraint])
     }
 
   claim never panics
 
-  claim @has_followed(seen_pairs, linked) and has_grown(linked, old linked)
-  claim every pair: Size {
-    if pairs.has(pair) or (old seen_pairs).has(pair) { seen_pairs.has(pair) }
+  claim @has_followed(seen, linked) and has_grown(linked, old linked)
+  claim every constraint: Size {
+    if constraints.has(constraint) or (old seen).has(constraint) { seen.has(constraint) }
   }
 
-  for pair in pairs {
-    if seen_pairs.add(pair) { linked.extend(@problem.colors_of[pair]) }
+  for constraint in constraints {
+    if seen.add(constraint) { linked.extend(@problem.colors_of[constraint]) }
   }
 }
 
@@ -219,20 +221,13 @@ pub fn Board.nearest_shade(self, color: Size) -> Size {
   @spans[color].nearest_to(@problem.homes[color])
 }
 
-// Tests a pair on the nearest shades.
-pub fn Board.passes(edit self, pair: Size) -> Bool {
-  proved require pair < @problem.pairs.size
-  claim result == @problem.passes(pair, @nearest)
+// Tests a constraint on the nearest shades.
+pub fn Board.passes(edit self, constraint: Size) -> Bool {
+  proved require constraint < @problem.constraints.size
+  claim result == @problem.passes(constraint, @nearest)
 
-  @spend(@problem.pairs[pair].backgrounds.size)
-  @problem.pairs[pair].passes(@nearest, @problem.weights)
-}
-
-pub fn Board.has_lighter_text(self, pair: Size) -> Bool {
-  proved require pair < @problem.pairs.size
-
-  brightness = @problem.pairs[pair].brightness(@nearest, @problem.weights)
-  brightness.text > brightness.background
+  @spend(@problem.constraints[constraint].cost())
+  @problem.constraints[constraint].passes(@nearest, @problem.weights)
 }
 
 // Lets a color be any of its shades. This and `hold` are for use between searches.
@@ -265,14 +260,15 @@ pub fn Board.undo(edit self, mark: Size) {
 
     match choice {
       :span(color, span) => @set_span(color, span)
-      :side(pair, side) => @sides[pair] = side
+      :side(constraint, side) => @sides[constraint] = side
     }
   }
 }
 
 // Makes a choice, which the next `narrow` draws the consequences of.
 pub fn Board.suppose(edit self, choice: Choice) {
-  proved require choice.fits(@problem), if choice is :side(pair, _) { @enforced.has(pair) }
+  proved require choice.fits(@problem),
+    if choice is :side(constraint, _) { @enforced.has(constraint) }
   claim never panics
   claim @limits() == (old self).limits().after(choice)
     and @remembers(old self)
@@ -282,7 +278,7 @@ pub fn Board.suppose(edit self, choice: Choice) {
   }
 
   claim match choice {
-    :span(color, _) => @pairs_of[color].is_empty() or @has_worked_since(old self)
+    :span(color, _) => @constraints_of[color].is_empty() or @has_worked_since(old self)
     :side(_, _) => not @is_narrowed()
   }
 
@@ -292,49 +288,51 @@ pub fn Board.suppose(edit self, choice: Choice) {
     :span(color, span) => {
       @trail.push(:span(color, @spans[color]))
       @set_span(color, span)
-      @spend(@pairs_of[color].size)
-      prove every pair in @enforced {
-        if (old self).is_watched(pair) and not @problem.depends_on(pair, color) {
-          @is_watched(pair)
+      @spend(@constraints_of[color].size)
+      prove every constraint in @enforced {
+        if (old self).is_watched(constraint) and not @problem.depends_on(constraint, color) {
+          @is_watched(constraint)
         }
       }
 
-      for at in 0..@pairs_of[color].size {
-        invariant every pair in @enforced {
-          if (old self).is_watched(pair) { @is_watched(pair) or @pairs_of[color][at..].has(pair) }
+      for at in 0..@constraints_of[color].size {
+        invariant every constraint in @enforced {
+          if (old self).is_watched(constraint) {
+            @is_watched(constraint) or @constraints_of[color][at..].has(constraint)
+          }
         }
 
-        @review(@pairs_of[color][at])
+        @review(@constraints_of[color][at])
       }
     }
-    :side(pair, side) => {
-      @trail.push(:side(pair, @sides[pair]))
-      @sides[pair] = side
-      @review(pair)
+    :side(constraint, side) => {
+      @trail.push(:side(constraint, @sides[constraint]))
+      @sides[constraint] = side
+      @review(constraint)
     }
   }
 }
 
-// Has the next `narrow` look at a pair.
-pub fn Board.review(edit self, pair: Size) {
-  proved require @enforced.has(pair)
-  claim @keeps_watch(old self) and @is_watched(pair)
+// Has the next `narrow` look at a constraint.
+pub fn Board.review(edit self, constraint: Size) {
+  proved require @enforced.has(constraint)
+  claim @keeps_watch(old self) and @is_watched(constraint)
   claim not @is_narrowed()
 
-  if not @is_pending[pair] { @pending.push_back(pair) }
-  @is_pending[pair] = true
+  if not @is_pending[constraint] { @pending.push_back(constraint) }
+  @is_pending[constraint] = true
 }
 
-// Rules out shades until every pair could pass at both ends of each of its spans. Returns false if
-// some pair can't pass, and also if `steps` goes past `last_step`.
+// Rules out shades until every constraint could pass at both ends of each of its spans. Returns
+// false if some constraint can't pass, and also if `steps` goes past `last_step`.
 pub fn Board.narrow(edit self, last_step: Int) -> Bool {
   proved require last_step < most_steps
   claim never panics
   claim terminates
   claim @is_narrowed() and @follows(old self)
   claim if result {
-    every pair in @enforced {
-      if (old self).is_watched(pair) { @limits().is_live(@problem, pair) }
+    every constraint in @enforced {
+      if (old self).is_watched(constraint) { @limits().is_live(@problem, constraint) }
     }
   }
 
@@ -347,11 +345,11 @@ pub fn Board.narrow(edit self, last_step: Int) -> Bool {
   }
 
   var is_possible = true
-  while @pending.pop_front() is some(pair) {
+  while @pending.pop_front() is some(constraint) {
     decreases (@steps_left(last_step), @pending.size)
     invariant @follows(old self) and @steps >= old @steps
 
-    // No repair is lost, so a pair is only found impossible if there was none.
+    // No repair is lost, so a constraint is only found impossible if there was none.
     invariant every palette: List<Color> {
       if (old self).admits(palette) { @admits(palette) and (is_possible or @steps > last_step) }
     }
@@ -361,15 +359,15 @@ pub fn Board.narrow(edit self, last_step: Int) -> Bool {
       or (is_possible and @pending.size == old @pending.size)
     invariant if is_possible { @keeps_watch(old self) }
 
-    @is_pending[pair] = false
-    is_possible = is_possible and @steps <= last_step and @narrow_pair(pair, last_step)
+    @is_pending[constraint] = false
+    is_possible = is_possible and @steps <= last_step and @narrow_constraint(constraint, last_step)
   }
 
   is_possible
 }
 
-fn Board.narrow_pair(edit self, pair: Size, last_step: Int) -> Bool {
-  proved require @enforced.has(pair)
+fn Board.narrow_constraint(edit self, constraint: Size, last_step: Int) -> Bool {
+  proved require @enforced.has(constraint)
   claim never panics
   claim @follows(old self)
   claim @steps >= old @steps
@@ -379,32 +377,32 @@ fn Board.narrow_pair(edit self, pair: Size, last_step: Int) -> Bool {
 
   claim @has_worked_since(old self)
 
-  claim if result { @keeps_watch(old self) and @is_watched(pair) }
+  claim if result { @keeps_watch(old self) and @is_watched(constraint) }
 
-  if not @could_pass(pair) { return false }
+  if not @could_pass(constraint) { return false }
 
-  for at in 0..@problem.colors_of[pair].size {
+  for at in 0..@problem.colors_of[constraint].size {
     invariant every palette: List<Color> {
       if (old self).admits(palette) { @admits(palette) }
     }
 
-    color = @problem.colors_of[pair][at]
+    color = @problem.colors_of[constraint][at]
     span = @spans[color]
     if span.low == span.high { continue }
     if @steps > last_step { return false }
 
-    low = @first_possible(pair, color, span.low, span.high) else return false
-    high = @first_possible(pair, color, span.high, low) else return false
+    low = @first_possible(constraint, color, span.low, span.high) else return false
+    high = @first_possible(constraint, color, span.high, low) else return false
     if low != span.low or high != span.high { @suppose(:span(color, Span { low, high })) }
   }
 
   true
 }
 
-// Returns the first of a color's shades with which the pair could pass, going up or down from
+// Returns the first of a color's shades with which the constraint could pass, going up or down from
 // `from` to `to`. It skips ever longer runs of shades that fail as a whole.
-fn Board.first_possible(edit self, pair: Size, color: Size, from: Size, to: Size) -> Size? {
-  proved require @enforced.has(pair), color < @spans.size
+fn Board.first_possible(edit self, constraint: Size, color: Size, from: Size, to: Size) -> Size? {
+  proved require @enforced.has(constraint), color < @spans.size
   proved require from < @problem.shades[color].size, to < @problem.shades[color].size
   claim never panics
   claim terminates
@@ -432,7 +430,10 @@ fn Board.first_possible(edit self, pair: Size, color: Size, from: Size, to: Size
 
     run = min(run, left)
     end = start + direction * (run - 1)
-    if not @could_pass_within(pair, color, Span { low: min(start, end), high: max(start, end) }) {
+    if not @could_pass_within(constraint, color, Span {
+      low: min(start, end),
+      high: max(start, end),
+    }) {
       (start, left, run) = (end + direction, left - run, run * 2)
     } else if run > 1 {
       run /= 2
@@ -444,28 +445,33 @@ fn Board.first_possible(edit self, pair: Size, color: Size, from: Size, to: Size
   none
 }
 
-fn Board.could_pass_within(edit self, pair: Size, color: Size, span: Span) -> Bool {
-  proved require @enforced.has(pair), Choice.span(color, span).fits(@problem)
+fn Board.could_pass_within(edit self, constraint: Size, color: Size, span: Span) -> Bool {
+  proved require @enforced.has(constraint), Choice.span(color, span).fits(@problem)
   claim never panics
   claim @steps >= old @steps
   claim every palette: List<Color> {
     if @admits(palette) and span.has(@problem.rank(color, palette)) { result }
   }
 
-  @spend(2 * @problem.pairs[pair].backgrounds.size)
+  @spend(2 * @problem.constraints[constraint].cost())
 
   (darkest, lightest) = (@darkest[color], @lightest[color])
   @darkest[color] = @problem.shades[color][span.low]
   @lightest[color] = @problem.shades[color][span.high]
-  could_pass = @problem.pairs[pair].could_pass(@sides[pair], @darkest, @lightest, @problem.weights)
+  could_pass = @problem.constraints[constraint].could_pass(
+    @sides[constraint],
+    @darkest,
+    @lightest,
+    @problem.weights,
+  )
   prove every palette: List<Color> {
     if (old self).admits(palette) and span.has(@problem.rank(color, palette)) { could_pass }
   } by {
-    spans_bound_a_repair(old self, pair, palette)
+    spans_bound_a_repair(old self, constraint, palette)
     span_bounds_a_shade(@problem, color, span, palette)
-    wider_bounds_pass(
-      @problem.pairs[pair],
-      @sides[pair],
+    wider_bounds_hold(
+      @problem.constraints[constraint],
+      @sides[constraint],
       @darkest,
       palette,
       palette,
@@ -479,8 +485,8 @@ fn Board.could_pass_within(edit self, pair: Size, color: Size, span: Span) -> Bo
 }
 
 // If this is false, no choice within the spans passes.
-fn Board.could_pass(edit self, pair: Size) -> Bool {
-  proved require @enforced.has(pair)
+fn Board.could_pass(edit self, constraint: Size) -> Bool {
+  proved require @enforced.has(constraint)
   claim never panics
   claim every palette: List<Color> {
     if @admits(palette) { result }
@@ -488,18 +494,23 @@ fn Board.could_pass(edit self, pair: Size) -> Bool {
 
   claim @has_worked_since(old self)
 
-  claim if result { @limits().is_live(@problem, pair) }
+  claim if result { @limits().is_live(@problem, constraint) }
 
-  @spend(2 * @problem.pairs[pair].backgrounds.size)
+  @spend(2 * @problem.constraints[constraint].cost())
   prove every palette: List<Color> {
     if @admits(palette) {
-      @problem.pairs[pair].passes_between(@sides[pair], @darkest, @lightest, @problem.weights)
+      @problem.constraints[constraint].passes_between(
+        @sides[constraint],
+        @darkest,
+        @lightest,
+        @problem.weights,
+      )
     }
   } by {
-    spans_bound_a_repair(self, pair, palette)
-    wider_bounds_pass(
-      @problem.pairs[pair],
-      @sides[pair],
+    spans_bound_a_repair(self, constraint, palette)
+    wider_bounds_hold(
+      @problem.constraints[constraint],
+      @sides[constraint],
       @darkest,
       palette,
       palette,
@@ -508,8 +519,13 @@ fn Board.could_pass(edit self, pair: Size) -> Bool {
     )
   }
 
-  could_pass = @problem.pairs[pair].could_pass(@sides[pair], @darkest, @lightest, @problem.weights)
-  proof if could_pass { settled_bounds_are_exact(self, pair) }
+  could_pass = @problem.constraints[constraint].could_pass(
+    @sides[constraint],
+    @darkest,
+    @lightest,
+    @problem.weights,
+  )
+  proof if could_pass { settled_bounds_are_exact(self, constraint) }
   could_pass
 }
 

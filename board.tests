@@ -8,7 +8,7 @@ const forever = most_steps - 1
 // Enforces every pair, releases every color, and narrows the spans.
 fn Board.narrow_all(edit self) -> Bool {
   for color in 0..@spans.size { @release(color) }
-  for pair in 0..@problem.pairs.size {
+  for pair in 0..@problem.constraints.size {
     @enforce(pair)
     @review(pair)
   }

@@ -162,7 +162,7 @@ pub fn plan(
 
 // Enforces pairs that fail as given, if they can pass along with those that are enforced already.
 fn satisfy(edit board: Board, pairs: [Size], max_steps: Size) -> Outcome {
-  proved require board.is_repaired(), every pair in pairs { pair < board.problem.pairs.size }
+  proved require board.is_repaired(), every pair in pairs { pair < board.problem.constraints.size }
   proved require every pair in pairs { not board.problem.passes(pair, board.problem.given) }
   claim never panics
   claim board.is_repaired()
@@ -241,7 +241,7 @@ fn search_each_way(edit board: Board, free: [Size], max_steps: Size) -> Outcome 
 // Enforces each pair that a shift of one color repairs, and returns the others.
 fn satisfy_easy(edit board: Board, pairs: [Size], max_steps: Size) -> List<Size> {
   proved require is_rising(pairs)
-  proved require board.is_repaired(), every pair in pairs { pair < board.problem.pairs.size }
+  proved require board.is_repaired(), every pair in pairs { pair < board.problem.constraints.size }
   proved require every pair in pairs { not board.problem.passes(pair, board.problem.given) }
   claim never panics
   claim board.is_repaired()
@@ -269,7 +269,7 @@ fn satisfy_easy(edit board: Board, pairs: [Size], max_steps: Size) -> List<Size>
 
 // Enforces a pair if that takes a shift of just one of its colors.
 fn satisfy_simply(edit board: Board, pair: Size, max_steps: Size) -> Bool {
-  proved require board.is_repaired(), pair < board.problem.pairs.size
+  proved require board.is_repaired(), pair < board.problem.constraints.size
   proved require not board.problem.passes(pair, board.problem.given)
   claim never panics
   claim board.is_repaired()
@@ -277,7 +277,7 @@ fn satisfy_simply(edit board: Board, pair: Size, max_steps: Size) -> Bool {
 
   board.enforce(pair)
   proof failing_colors_may_move(board.problem, pair)
-  for color in board.problem.colors_of[pair].sorted_by(each => board.pairs_of[each].size) {
+  for color in board.problem.colors_of[pair].sorted_by(each => board.constraints_of[each].size) {
     if board.steps >= max_steps { break }
     if search(edit board, [color], :any_repair, allowance(board, max_steps)) == :found {
       return true

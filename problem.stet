@@ -1,7 +1,8 @@
-// What a search is given, and never changes: each color's shades, and the pairs.
+// What a search is given, and never changes: each color's shades, and the constraints.
 
 import ./color { Color, Weights }
-import ./pair { Pair, passing_has_a_side, unseen_layers_are_ignored, wider_bounds_pass }
+import ./constraint { Constraint, holding_has_a_side, wider_bounds_hold }
+import ./pair { Pair, unseen_layers_are_ignored }
 import ./rules {
   are_shares_of_one, could_affect, has_known_colors, is_apart, is_readable, is_well_formed,
   leaves_unlinked_colors,
@@ -16,30 +17,29 @@ pub type Problem {
   pub readonly shades: [List<Color>],
   // Where each color as it was given is among its shades.
   pub readonly homes: List<Size>,
-  pub readonly pairs: List<Pair>,
-  // For each pair, the colors in it that can change.
+  // Each pair has the position that the caller gave it.
+  pub readonly constraints: List<Constraint>,
+  // For each constraint, the colors in it that can change.
   pub readonly colors_of: List<List<Size>>,
-  // The contrast that each pair has as given.
+  // The contrast that each constraint has as given.
   pub readonly contrasts: List<F64>,
 }
   claim are_shares_of_one(@weights)
   claim @shades.size == @given.size
     and @homes.size == @given.size
-    and @colors_of.size == @pairs.size
-    and @contrasts.size == @pairs.size
+    and @colors_of.size == @constraints.size
+    and @contrasts.size == @constraints.size
   claim every color in 0..@given.size {
     are_ever_lighter(@shades[color])
       and @homes[color] < @shades[color].size
       and @shades[color][@homes[color]] == @given[color]
   }
-  claim every pair in @pairs {
-    has_known_colors(pair, @given.size) and not pair.backgrounds.is_empty()
-  }
+  claim every constraint in @constraints { constraint.fits(@given.size) and constraint.cost() > 0 }
   claim every colors in @colors_of {
     every color in colors { color < @given.size }
   }
-  claim every pair in 0..@pairs.size {
-    are_changeable_colors(@colors_of[pair], @pairs[pair], @shades)
+  claim every constraint in 0..@constraints.size {
+    are_changeable_colors(@colors_of[constraint], @constraints[constraint], @shades)
   }
 
 // Each color is among its shades, they're in order, and a locked color has no others.
@@ -66,15 +66,15 @@ pub fn Problem.new(
   })
 
   // An unseen layer would be searched for nothing.
-  visible = pairs.map(pair => pair.visible(palette))
+  constraints = pairs.map(pair => Constraint.pair(pair.visible(palette)))
   Problem {
     weights,
     given: palette,
     shades,
     homes,
-    colors_of: visible.map(pair => changeable_colors(pair, shades)),
+    colors_of: constraints.map(constraint => changeable_colors(constraint, shades)),
     contrasts: pairs.map(pair => pair.contrast(palette, weights)),
-    pairs: visible,
+    constraints,
   }
 }
 
@@ -88,27 +88,30 @@ pub spec fn Problem.stands_for(
   @given == palette
     and @shades == shades
     and identical(@weights, weights)
-    and @pairs.size == pairs.size
-    and every at in 0..pairs.size { @pairs[at].is_visible_part_of(pairs[at], palette) }
+    and @constraints.size == pairs.size
+    and every at in 0..pairs.size {
+      @constraints[at] is :pair(seen) and seen.is_visible_part_of(pairs[at], palette)
+    }
 }
 
-fn changeable_colors(pair: Pair, shades: [List<Color>]) -> List<Size> {
-  proved require has_known_colors(pair, shades.size)
+fn changeable_colors(constraint: Constraint, shades: [List<Color>]) -> List<Size> {
+  proved require constraint.fits(shades.size)
   claim never panics
-  claim are_changeable_colors(result, pair, shades)
+  claim are_changeable_colors(result, constraint, shades)
   claim every color in result { color < shades.size }
 
-  var colors = Set.of([pair.text])
-  colors.extend(pair.backgrounds)
-  colors.keys().filter(color => shades[color].size > 1)
+  Set.of(constraint.layers()).keys().filter(color => shades[color].size > 1)
 }
 
-spec fn are_changeable_colors(colors: [Size], pair: Pair, shades: [List<Color>]) -> Bool {
+spec fn are_changeable_colors(
+  colors: [Size],
+  constraint: Constraint,
+  shades: [List<Color>],
+) -> Bool {
   opaque
   has_no_repeats(colors) and every color: Size {
     if color < shades.size {
-      colors.has(color)
-        == ((color == pair.text or pair.backgrounds.has(color)) and shades[color].size > 1)
+      colors.has(color) == (constraint.has(color) and shades[color].size > 1)
     }
   }
 }
@@ -130,17 +133,19 @@ pub spec fn is_made_of(palette: [Color], shades: [List<Color>]) -> Bool {
 
 pub spec fn Problem.can_become(self, palette: [Color]) -> Bool { is_made_of(palette, @shades) }
 
-pub spec fn Problem.passes(self, pair: Int, palette: [Color]) -> Bool {
-  0 <= pair < @pairs.size and is_readable(@pairs[pair], palette, @weights)
+pub spec fn Problem.passes(self, constraint: Int, palette: [Color]) -> Bool {
+  0 <= constraint < @constraints.size and @constraints[constraint].holds(palette, @weights)
 }
 
-pub spec fn Problem.is_repair(self, pairs: [Size], palette: [Color]) -> Bool {
-  @can_become(palette) and every pair in pairs { @passes(pair, palette) }
+pub spec fn Problem.is_repair(self, constraints: [Size], palette: [Color]) -> Bool {
+  @can_become(palette) and every constraint in constraints { @passes(constraint, palette) }
 }
 
-// A color is in a pair, and can change.
-pub spec fn Problem.depends_on(self, pair: Int, color: Int) -> Bool {
-  0 <= pair < @colors_of.size and 0 <= color < @given.size and @colors_of[pair].has(color)
+// A color is in a constraint, and can change.
+pub spec fn Problem.depends_on(self, constraint: Int, color: Int) -> Bool {
+  0 <= constraint < @colors_of.size
+    and 0 <= color < @given.size
+    and @colors_of[constraint].has(color)
 }
 
 // Where a palette's color is among the given color's shades.
@@ -163,22 +168,22 @@ pub spec fn Problem.rank(self, color: Int, palette: [Color]) -> Int {
   @shades[color].find(palette[color]) else -1
 }
 
-pub spec fn Problem.depends_on_any(self, pair: Size, colors: [Size]) -> Bool {
-  any color in colors { @depends_on(pair, color) }
+pub spec fn Problem.depends_on_any(self, constraint: Size, colors: [Size]) -> Bool {
+  any color in colors { @depends_on(constraint, color) }
 }
 
-pub spec fn Problem.depends_only_on(self, pair: Size, colors: [Size]) -> Bool {
-  pair < @colors_of.size and every color in @colors_of[pair] { colors.has(color) }
+pub spec fn Problem.depends_only_on(self, constraint: Size, colors: [Size]) -> Bool {
+  constraint < @colors_of.size and every color in @colors_of[constraint] { colors.has(color) }
 }
 
-// None of these pairs links one of these colors to any other color.
-pub spec fn Problem.is_closed(self, colors: [Size], pairs: [Size]) -> Bool {
-  every pair in pairs {
-    if @depends_on_any(pair, colors) { @depends_only_on(pair, colors) }
+// None of these constraints links one of these colors to any other color.
+pub spec fn Problem.is_closed(self, colors: [Size], constraints: [Size]) -> Bool {
+  every constraint in constraints {
+    if @depends_on_any(constraint, colors) { @depends_only_on(constraint, colors) }
   }
 }
 
-// A chain of pairs links this color to one that fails as given.
+// A chain of constraints links this color to one that fails as given.
 pub spec fn Problem.may_move(self, color: Int) -> Bool {
   opaque
 
@@ -191,8 +196,10 @@ pub spec fn Problem.may_move(self, color: Int) -> Bool {
 
 spec fn Problem.is_apart(self, group: [Size]) -> Bool {
   opaque
-  every pair in 0..@pairs.size {
-    if @depends_on_any(pair, group) { @passes(pair, @given) and @depends_only_on(pair, group) }
+  every constraint in 0..@constraints.size {
+    if @depends_on_any(constraint, group) {
+      @passes(constraint, @given) and @depends_only_on(constraint, group)
+    }
   }
 }
 

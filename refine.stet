@@ -1,5 +1,5 @@
 // Brings a repair nearer to the given palette. Each search here frees a few colors, holds the rest,
-// and only keeps what's nearer, so the pairs pass wherever it stops.
+// and only keeps what's nearer, so the constraints pass wherever it stops.
 
 import ./board { Board }
 import ./problem { paired_colors_may_move }
@@ -85,21 +85,21 @@ fn settle_circles(edit board: Board, group: [Size], last_step: Size) {
   }
 }
 
-// Returns a color, and those that it's paired with which are in no more pairs than it is.
+// Returns a color, and those that it's paired with which are in no more constraints than it is.
 fn circle_of(edit board: Board, center: Size) -> List<Size> {
   proved require board.problem.may_move(center)
   claim never panics
   claim board.problem.may_move_all(result)
 
-  for at in 0..board.pairs_of[center].size {
-    board.spend(board.problem.colors_of[board.pairs_of[center][at]].size)
+  for at in 0..board.constraints_of[center].size {
+    board.spend(board.problem.colors_of[board.constraints_of[center][at]].size)
   }
 
   proof paired_colors_may_move(board.problem, center)
   var circle = Set.of([center])
-  for pair in board.pairs_of[center] {
-    for color in board.problem.colors_of[pair] {
-      if board.pairs_of[color].size <= board.pairs_of[center].size { circle.add(color) }
+  for constraint in board.constraints_of[center] {
+    for color in board.problem.colors_of[constraint] {
+      if board.constraints_of[color].size <= board.constraints_of[center].size { circle.add(color) }
     }
   }
 

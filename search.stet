@@ -1,15 +1,16 @@
-// A branch and bound search for shades that pass every enforced pair.
+// A branch and bound search for shades that pass every enforced constraint.
 //
 // It first decides which side of each pair is the lighter one. That's the hard part: once it's
-// decided, narrowing alone shows whether opaque pairs can pass. Then, while some pair fails on the
-// nearest shades, it halves the span of one of that pair's colors.
+// decided, narrowing alone shows whether opaque pairs can pass. Then, while some constraint fails
+// on the nearest shades, it halves the span of one of its colors.
 
 import ./board {
-  Board, Choice, Limits, Span, failing_live_pair_is_open, most_steps, nearest_is_made_of_shades,
-  passing_pair_is_live,
+  Board, Choice, Limits, Span, failing_live_constraint_is_open, most_steps,
+  nearest_is_made_of_shades, passing_constraint_is_live,
 }
 import ./color { Color }
-import ./pair { Side, passing_has_a_side }
+import ./constraint { holding_has_a_side }
+import ./pair { Side }
 import ./problem { Problem, only_its_colors_matter }
 
 part proofs/search
@@ -31,11 +32,11 @@ data Fork { first: Choice, second: Choice }
 type Search {
   goal: Goal,
   lean: Side,
-  // The pairs that the free colors are in. Those that were hard to settle move to the front.
-  pairs: List<Size>,
-  // The pairs before this position have their sides.
+  // The constraints that the free colors are in. Those that were hard to settle move to the front.
+  constraints: List<Size>,
+  // The constraints before this position have their sides.
   decided: Size = 0,
-  // Where a failing pair was last seen, and so where to look first for the next.
+  // Where a failing constraint was last seen, and so where to look first for the next.
   failing_at: Size = 0,
   // The choices that are still to be tried, each with the mark to go back to.
   untried: List<(Size, Choice)> = [],
@@ -43,8 +44,8 @@ type Search {
   start: Size,
 }
 
-// Looks for shades of the `free` colors that pass all of their enforced pairs, while the other
-// colors stay as they are. If it finds none, the free colors stay as they are too.
+// Looks for shades of the `free` colors that pass all of their enforced constraints, while the
+// other colors stay as they are. If it finds none, the free colors stay as they are too.
 //
 // Each pair first tries the side that `lean` names, or for `either`, the one that it's on.
 pub fn search(
@@ -55,8 +56,9 @@ pub fn search(
   lean: Side = :either,
 ) -> Outcome {
   proved require board.is_at_rest(), board.problem.may_move_all(free)
-  proved require every pair in board.enforced {
-    board.problem.passes(pair, board.nearest) or board.problem.depends_on_any(pair, free)
+  proved require every constraint in board.enforced {
+    board.problem.passes(constraint, board.nearest)
+      or board.problem.depends_on_any(constraint, free)
   }
 
   proved require board.steps + max_steps < most_steps
@@ -83,7 +85,13 @@ pub fn search(
   var to_beat = board.distance
   if goal == :much_nearer_repair { to_beat = max(to_beat - board.distance_of(free) / 2, 0) }
 
-  var state = Search { goal, lean, pairs: pairs_with(board, free, goal), start: board.mark() }
+  var state = Search {
+    goal,
+    lean,
+    constraints: constraints_with(board, free, goal),
+    start: board.mark(),
+  }
+
   spec var best_palette = old board.nearest
   proof nearest_is_made_of_shades(board)
 
@@ -95,7 +103,7 @@ pub fn search(
     invariant free.is_empty() or board.steps > old board.steps
     invariant board.steps >= old board.steps and to_beat >= 0
     invariant state.is_on_track(board) and board.limits_at(state.start) == widest
-    invariant are_pairs_with(state.pairs, board.problem, board.enforced, free)
+    invariant are_constraints_with(state.constraints, board.problem, board.enforced, free)
     invariant if is_possible { board.limits().are_live(board.problem, board.enforced) }
     invariant is_pick(best_palette, best, free, old board)
     invariant if outcome == :found {
@@ -126,7 +134,7 @@ pub fn search(
     } else {
       best = free.map(color => board.nearest_shade(color))
       spec best_palette = board.nearest
-      proof other_pairs_still_pass(board, old board, free, state.pairs)
+      proof other_constraints_still_pass(board, old board, free, state.constraints)
       (outcome, to_beat) = (:found, board.distance)
       board.spend(free.size)
       if goal == :any_repair { break }
@@ -139,7 +147,7 @@ pub fn search(
 }
 
 const steps_per_search = 200_000
-const steps_per_pair = 2000
+const steps_per_constraint = 2000
 
 // Returns how many steps a brief search of these colors gets, up to `most`.
 pub fn brief_steps(board: Board, free: [Size], most: Size) -> Size {
@@ -149,7 +157,7 @@ pub fn brief_steps(board: Board, free: [Size], most: Size) -> Size {
 
   var steps = min(steps_per_search, most)
   for color in free {
-    steps = min(steps + steps_per_pair * board.pairs_of[color].size, most)
+    steps = min(steps + steps_per_constraint * board.constraints_of[color].size, most)
   }
 
   steps
@@ -168,23 +176,23 @@ fn release_all(edit board: Board, free: [Size]) {
 
   claim board.steps >= old board.steps and (free.is_empty() or board.has_worked_since(old board))
 
-  claim every pair in board.enforced {
-    if board.problem.passes(pair, old board.nearest)
-        and not board.problem.depends_on_any(pair, free) {
-      board.limits().is_live(board.problem, pair)
+  claim every constraint in board.enforced {
+    if board.problem.passes(constraint, old board.nearest)
+        and not board.problem.depends_on_any(constraint, free) {
+      board.limits().is_live(board.problem, constraint)
     }
   } by {
     nearest_is_made_of_shades(board)
     nearest_is_made_of_shades(old board)
-    only_its_colors_matter(board.problem, pair, old board.nearest, board.nearest)
-    passing_pair_is_live(board, pair)
+    only_its_colors_matter(board.problem, constraint, old board.nearest, board.nearest)
+    passing_constraint_is_live(board, constraint)
   }
 
   for at, color in free {
     invariant has_released(board, old board, free[..at])
     invariant board.steps >= old board.steps and (at == 0 or board.has_worked_since(old board))
 
-    board.spend(1 + board.pairs_of[color].size)
+    board.spend(1 + board.constraints_of[color].size)
     board.release(color)
   }
 }
@@ -209,9 +217,9 @@ fn hold_all(edit board: Board, free: [Size], picks: [Size], palette: ProofOnly<L
 // This and the next two return whether the shades that are left could pass.
 fn Search.begin(self, edit board: Board, last_step: Int) -> Bool {
   proved require @start == board.mark(), @untried.is_empty(), @is_in_range()
-  proved require every pair in @pairs { board.enforced.has(pair) }
-  proved require every pair in board.enforced {
-    @pairs.has(pair) or board.limits().is_live(board.problem, pair)
+  proved require every constraint in @constraints { board.enforced.has(constraint) }
+  proved require every constraint in board.enforced {
+    @constraints.has(constraint) or board.limits().is_live(board.problem, constraint)
   }
 
   proved require last_step < most_steps
@@ -226,10 +234,12 @@ fn Search.begin(self, edit board: Board, last_step: Int) -> Bool {
 
   claim if result { board.limits().are_live(board.problem, board.enforced) }
 
-  for at, pair in @pairs {
-    invariant every each in board.enforced { board.is_watched(each) or @pairs[at..].has(each) }
+  for at, constraint in @constraints {
+    invariant every each in board.enforced {
+      board.is_watched(each) or @constraints[at..].has(each)
+    }
 
-    board.review(pair)
+    board.review(constraint)
   }
 
   board.narrow(last_step)
@@ -284,7 +294,7 @@ fn Search.go_back(edit self, edit board: Board, last_step: Int) -> Bool {
   board.undo(mark)
   board.suppose(choice)
   is_possible = board.narrow(last_step)
-  if choice is :side(pair, _) { @reconsider_sides(edit board, pair, not is_possible) }
+  if choice is :side(constraint, _) { @reconsider_sides(edit board, constraint, not is_possible) }
   prove every at, each in old @untried {
     if at < @untried.size {
       @untried[at] == each and board.limits_at(each.0) == (old board).limits_at(each.0)
@@ -294,70 +304,80 @@ fn Search.go_back(edit self, edit board: Board, last_step: Int) -> Bool {
   is_possible
 }
 
-// Returns the enforced pairs that have any of the colors, in the order to choose their sides.
-fn pairs_with(board: Board, colors: [Size], goal: Goal) -> List<Size> {
+// Returns the enforced constraints that have any of the colors, in the order to choose their sides.
+fn constraints_with(board: Board, colors: [Size], goal: Goal) -> List<Size> {
   proved require every color in colors { color < board.spans.size }
   claim never panics
-  claim are_pairs_with(result, board.problem, board.enforced, colors)
+  claim are_constraints_with(result, board.problem, board.enforced, colors)
 
-  var pairs = List<Size>()
+  var constraints = List<Size>()
   for at, color in colors {
-    invariant are_pairs_with(pairs, board.problem, board.enforced, colors[..at])
+    invariant are_constraints_with(constraints, board.problem, board.enforced, colors[..at])
 
-    pairs.extend(board.pairs_of[color])
+    constraints.extend(board.constraints_of[color])
   }
 
-  pairs.sort()
-  pairs.dedup()
+  constraints.sort()
+  constraints.dedup()
 
   // A search seldom gets back to its first choices. The side of a pair with little contrast is an
   // accident, and keeping it can turn a whole theme dark, so the clearest pairs choose first. For
   // just finding a repair, the caller's order gave up on fewer themes.
-  if goal != :any_repair { pairs.sort_by(pair => -board.problem.contrasts[pair]) }
+  if goal != :any_repair {
+    constraints.sort_by(constraint => -board.problem.contrasts[constraint])
+  }
 
-  pairs
+  constraints
 }
 
-// Returns none if every pair passes on the nearest shades.
+// Returns none if every constraint passes on the nearest shades.
 fn Search.next_fork(edit self, edit board: Board) -> Fork? {
-  proved require @is_in_range(), every pair in @pairs { board.enforced.has(pair) }
+  proved require @is_in_range(), every constraint in @constraints { board.enforced.has(constraint) }
   proved require board.limits().are_live(board.problem, board.enforced)
   claim never panics
   claim @is_in_range()
   claim match result {
     some(fork) => @may_take(fork, board)
-    none => every pair in @pairs { board.problem.passes(pair, board.nearest) }
+    none => every constraint in @constraints { board.problem.passes(constraint, board.nearest) }
   }
 
   claim board.steps >= old board.steps
 
-  while @decided < @pairs.size {
-    pair = @pairs[@decided]
+  while @decided < @constraints.size {
+    constraint = @constraints[@decided]
     @decided += 1
     board.spend(1)
-    if board.sides[pair] == :either { return side_fork(board, pair, @lean) }
+    if board.sides[constraint] == :either { return side_fork(board, constraint, @lean) }
   }
 
   spec first = @failing_at
-  for done in 0..@pairs.size {
-    invariant @pairs.is_empty()
+  for done in 0..@constraints.size {
+    invariant @constraints.is_empty()
       or @failing_at
-        == if first + done < @pairs.size { first + done } else { first + done - @pairs.size }
-    invariant every at, each in @pairs {
-      if first <= at < first + done or at < first + done - @pairs.size {
+        == if first + done < @constraints.size {
+          first + done
+        } else {
+          first + done - @constraints.size
+        }
+
+    invariant every at, each in @constraints {
+      if first <= at < first + done or at < first + done - @constraints.size {
         board.problem.passes(each, board.nearest)
       }
     }
 
-    pair = @pairs[@failing_at]
-    if not board.passes(pair) {
-      proof failing_live_pair_is_open(board, pair)
-      is_bold =
-        @goal == :any_repair and not board.nearest[board.problem.pairs[pair].text].is_opaque()
-      return if is_bold { bold_fork(board, pair) } else { near_fork(board, pair) }
+    constraint = @constraints[@failing_at]
+    if not board.passes(constraint) {
+      proof failing_live_constraint_is_open(board, constraint)
+      if @goal == :any_repair
+          and board.problem.constraints[constraint].translucent_text(board.nearest) is some(text) {
+        return bold_fork(board, constraint, text)
+      }
+
+      return near_fork(board, constraint)
     }
 
-    @failing_at = (@failing_at + 1) % @pairs.size
+    @failing_at = (@failing_at + 1) % @constraints.size
   }
 
   none
@@ -367,15 +387,17 @@ fn Search.next_fork(edit self, edit board: Board) -> Fork? {
 // an earlier choice, and taking this pair first from now on finds that choice without trying every
 // combination of those in between.
 fn Search.reconsider_sides(edit self, edit board: Board, pair: Size, is_stuck: Bool) {
-  proved require @pairs.has(pair)
+  proved require @constraints.has(pair)
   claim never panics
-  claim is_permutation(@pairs, old @pairs) and @decided == 0 and board.steps >= old board.steps
+  claim is_permutation(@constraints, old @constraints)
+    and @decided == 0
+    and board.steps >= old board.steps
 
-  at = @pairs.find(pair) else panic("a side was chosen for a pair outside the search")
+  at = @constraints.find(pair) else panic("a side was chosen for a pair outside the search")
   board.spend(at)
   if is_stuck {
-    @pairs.remove(at)
-    @pairs.insert(0, pair)
+    @constraints.remove(at)
+    @constraints.insert(0, pair)
   }
 
   @decided = 0
@@ -383,7 +405,7 @@ fn Search.reconsider_sides(edit self, edit board: Board, pair: Size, is_stuck: B
 
 // With no lean, dark text stays dark if it can.
 fn side_fork(board: Board, pair: Size, lean: Side) -> Fork {
-  proved require pair < board.problem.pairs.size
+  proved require pair < board.problem.constraints.size
   claim result.first is :side(first, _)
     and first == pair
     and result.second is :side(second, _)
@@ -391,45 +413,52 @@ fn side_fork(board: Board, pair: Size, lean: Side) -> Fork {
   claim every palette: List<Color> {
     if board.problem.passes(pair, palette) { result.admits(board.problem, palette) }
   } by {
-    passing_has_a_side(board.problem.pairs[pair], palette, board.problem.weights)
+    holding_has_a_side(board.problem.constraints[pair], palette, board.problem.weights)
   }
 
   (lighter, darker) = (Choice.side(pair, :lighter), Choice.side(pair, :darker))
-  if lean == :lighter or (lean == :either and board.has_lighter_text(pair)) {
+  if lean == :lighter
+      or (lean == :either
+        and board.problem.constraints[pair].has_lighter_text(
+          board.nearest, board.problem.weights,
+        )) {
     Fork { first: lighter, second: darker }
   } else {
     Fork { first: darker, second: lighter }
   }
 }
 
-// Settles the color that's in the most pairs, and near its given shade if it can. The colors that
-// it's paired with then follow by narrowing.
-fn near_fork(board: Board, pair: Size) -> Fork {
-  proved require board.has_open_color(pair)
+// Settles the color that's in the most constraints, and near its given shade if it can. The colors
+// that it's paired with then follow by narrowing.
+fn near_fork(board: Board, constraint: Size) -> Fork {
+  proved require board.has_open_color(constraint)
   claim never panics
 
-  color = open_colors(board, pair).max_by(each => board.pairs_of[each].size) else all_settled()
+  color = open_colors(board, constraint).max_by(each => board.constraints_of[each].size)
+    else all_settled()
   Span { low, high } = board.spans[color]
   halves(color, board.spans[color], board.nearest_shade(color) <= (low + high) / 2)
 }
 
 // Translucent text shifts with its background, so the bounds on its contrast are loose, and shades
 // that only just fail take long to rule out. This heads for the most contrast instead.
-fn bold_fork(board: Board, pair: Size) -> Fork {
+fn bold_fork(board: Board, pair: Size, text: Size) -> Fork {
   proved require board.has_open_color(pair)
   claim never panics
 
   color = open_colors(board, pair).first() else all_settled()
-  is_text = color == board.problem.pairs[pair].text
+  is_text = color == text
   halves(color, board.spans[color], is_text == (board.sides[pair] == :darker))
 }
 
-fn open_colors(board: Board, pair: Size) -> List<Size> {
-  board.problem.colors_of[pair].filter(color => board.spans[color].low < board.spans[color].high)
+fn open_colors(board: Board, constraint: Size) -> List<Size> {
+  board.problem.colors_of[constraint].filter(
+    color => board.spans[color].low < board.spans[color].high
+  )
 }
 
 fn all_settled() -> never {
-  panic("narrowing kept a failing pair whose colors were all settled")
+  panic("narrowing kept a failing constraint whose colors were all settled")
 }
 
 fn halves(color: Size, span: Span, is_darker_first: Bool) -> Fork {

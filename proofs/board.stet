@@ -22,9 +22,9 @@ pub spec fn Limits.after(self, choice: Choice) -> Limits {
       ..self,
       spans: @spans.with_item_at(color, span),
     }
-    :side(pair, side) if pair < @sides.size => Limits {
+    :side(constraint, side) if constraint < @sides.size => Limits {
       ..self,
-      sides: @sides.with_item_at(pair, side),
+      sides: @sides.with_item_at(constraint, side),
     }
     else => self
   }
@@ -33,7 +33,7 @@ pub spec fn Limits.after(self, choice: Choice) -> Limits {
 pub spec fn Choice.fits(self, problem: Problem) -> Bool {
   match self {
     :span(color, span) => color < problem.shades.size and span.high < problem.shades[color].size
-    :side(pair, _) => pair < problem.pairs.size
+    :side(constraint, _) => constraint < problem.constraints.size
   }
 }
 
@@ -67,31 +67,34 @@ pub spec fn Board.is_at_rest(self) -> Bool {
     and every at, color in @nearest { @problem.may_move(at) or color == @problem.given[at] }
 }
 
-// The nearest shades also pass every enforced pair.
+// The nearest shades also pass every enforced constraint.
 pub spec fn Board.is_repaired(self) -> Bool {
   @is_at_rest() and @problem.is_repair(@enforced, @nearest)
 }
 
-spec fn pairs_with_color(problem: Problem, pairs: [Size], color: Int) -> [Size] {
+spec fn constraints_with_color(problem: Problem, constraints: [Size], color: Int) -> [Size] {
   opaque
 
-  claim every pair in result { pairs.has(pair) and problem.depends_on(pair, color) }
-  claim every pair in pairs {
-    if problem.depends_on(pair, color) { result.has(pair) }
+  claim every constraint in result {
+    constraints.has(constraint) and problem.depends_on(constraint, color)
   }
 
-  pairs.filter(pair => problem.depends_on(pair, color))
+  claim every constraint in constraints {
+    if problem.depends_on(constraint, color) { result.has(constraint) }
+  }
+
+  constraints.filter(constraint => problem.depends_on(constraint, color))
 }
 
-proof fn one_more_pair(problem: Problem, pairs: [Size], pair: Size) {
-  require pair < problem.pairs.size
-  claim has_no_repeats(problem.colors_of[pair])
+proof fn one_more_constraint(problem: Problem, constraints: [Size], constraint: Size) {
+  require constraint < problem.constraints.size
+  claim has_no_repeats(problem.colors_of[constraint])
   claim every color in 0..problem.given.size {
-    pairs_with_color(problem, pairs + [pair], color)
-      == if problem.colors_of[pair].has(color) {
-        pairs_with_color(problem, pairs, color) + [pair]
+    constraints_with_color(problem, constraints + [constraint], color)
+      == if problem.colors_of[constraint].has(color) {
+        constraints_with_color(problem, constraints, color) + [constraint]
       } else {
-        pairs_with_color(problem, pairs, color)
+        constraints_with_color(problem, constraints, color)
       }
   }
 }
@@ -100,7 +103,7 @@ pub proof fn nearest_is_made_of_shades(board: Board) {
   claim board.problem.can_become(board.nearest)
 }
 
-// A palette passes every enforced pair, and hasn't been ruled out.
+// A palette passes every enforced constraint, and hasn't been ruled out.
 pub spec fn Board.admits(self, palette: [Color]) -> Bool {
   @limits().admit(@problem, @enforced, palette)
 }
@@ -112,20 +115,20 @@ pub spec fn Limits.admit(self, problem: Problem, enforced: [Size], palette: [Col
 
   problem.is_repair(enforced, palette)
     and (every color, span in @spans { span.has(problem.rank(color, palette)) })
-    and every pair, side in @sides { is_on_side(problem, pair, side, palette) }
+    and every constraint, side in @sides { is_on_side(problem, constraint, side, palette) }
 }
 
 pub spec fn Choice.admits(self, problem: Problem, palette: [Color]) -> Bool {
   match self {
     :span(color, span) => span.has(problem.rank(color, palette))
-    :side(pair, side) => is_on_side(problem, pair, side, palette)
+    :side(constraint, side) => is_on_side(problem, constraint, side, palette)
   }
 }
 
-spec fn is_on_side(problem: Problem, pair: Int, side: Side, palette: [Color]) -> Bool {
+spec fn is_on_side(problem: Problem, constraint: Int, side: Side, palette: [Color]) -> Bool {
   side == :either
-    or (0 <= pair < problem.pairs.size
-      and problem.pairs[pair].passes_between(side, palette, palette, problem.weights))
+    or (0 <= constraint < problem.constraints.size
+      and problem.constraints[constraint].passes_between(side, palette, palette, problem.weights))
 }
 
 spec fn Span.has(self, shade: Int) -> Bool { @low <= shade <= @high }
@@ -142,15 +145,15 @@ proof fn span_bounds_a_shade(problem: Problem, color: Size, span: Span, palette:
   claim problem.shades[color][span.high].is_as_light_as(palette[color])
 }
 
-proof fn spans_bound_a_repair(board: Board, pair: Size, palette: [Color]) {
-  require board.admits(palette), board.enforced.has(pair)
-  claim board.problem.pairs[pair].passes_between(
-    board.sides[pair],
+proof fn spans_bound_a_repair(board: Board, constraint: Size, palette: [Color]) {
+  require board.admits(palette), board.enforced.has(constraint)
+  claim board.problem.constraints[constraint].passes_between(
+    board.sides[constraint],
     palette,
     palette,
     board.problem.weights,
   ) by {
-    passing_has_a_side(board.problem.pairs[pair], palette, board.problem.weights)
+    holding_has_a_side(board.problem.constraints[constraint], palette, board.problem.weights)
   }
 
   claim every color in 0..board.spans.size {
@@ -159,10 +162,11 @@ proof fn spans_bound_a_repair(board: Board, pair: Size, palette: [Color]) {
   }
 }
 
-// Every color of these pairs is among the linked ones.
-spec fn Board.has_followed(self, pairs: Set<Size>, linked: Set<Size>) -> Bool {
-  (every color in linked { @problem.may_move(color) }) and every pair in pairs {
-    pair < @problem.pairs.size and every color in @problem.colors_of[pair] { linked.has(color) }
+// Every color of these constraints is among the linked ones.
+spec fn Board.has_followed(self, constraints: Set<Size>, linked: Set<Size>) -> Bool {
+  (every color in linked { @problem.may_move(color) }) and every constraint in constraints {
+    constraint < @problem.constraints.size
+      and every color in @problem.colors_of[constraint] { linked.has(color) }
   }
 }
 
@@ -172,87 +176,90 @@ spec fn has_grown(set: Set<Size>, earlier: Set<Size>) -> Bool {
     and every at in 0..earlier.size { set.key_at(at) == earlier.key_at(at) }
 }
 
-// If each of a pair's colors has just one shade left, the pair passes with those.
-pub spec fn Limits.is_live(self, problem: Problem, pair: Size) -> Bool {
+// If each of a constraint's colors has just one shade left, the constraint passes with those.
+pub spec fn Limits.is_live(self, problem: Problem, constraint: Size) -> Bool {
   opaque
   every palette: List<Color> {
-    if @force(problem, pair, palette) { problem.passes(pair, palette) }
+    if @force(problem, constraint, palette) { problem.passes(constraint, palette) }
   }
 }
 
-pub spec fn Limits.force(self, problem: Problem, pair: Size, palette: [Color]) -> Bool {
+pub spec fn Limits.force(self, problem: Problem, constraint: Size, palette: [Color]) -> Bool {
   problem.can_become(palette) and every color, span in @spans {
-    if problem.depends_on(pair, color) {
+    if problem.depends_on(constraint, color) {
       span.is_settled() and problem.rank(color, palette) == span.low
     }
   }
 }
 
-pub spec fn Limits.are_live(self, problem: Problem, pairs: [Size]) -> Bool {
-  every pair in pairs { @is_live(problem, pair) }
+pub spec fn Limits.are_live(self, problem: Problem, constraints: [Size]) -> Bool {
+  every constraint in constraints { @is_live(problem, constraint) }
 }
 
-// A pair is live, or else the next `narrow` will look at it.
-pub spec fn Board.is_watched(self, pair: Size) -> Bool {
-  (pair < @is_pending.size and @is_pending[pair]) or @limits().is_live(@problem, pair)
+// A constraint is live, or else the next `narrow` will look at it.
+pub spec fn Board.is_watched(self, constraint: Size) -> Bool {
+  (constraint < @is_pending.size and @is_pending[constraint])
+    or @limits().is_live(@problem, constraint)
 }
 
 pub spec fn Board.keeps_watch(self, earlier: Board) -> Bool {
-  every pair in @enforced {
-    if earlier.is_watched(pair) { @is_watched(pair) }
+  every constraint in @enforced {
+    if earlier.is_watched(constraint) { @is_watched(constraint) }
   }
 }
 
-proof fn settled_bounds_are_exact(board: Board, pair: Size) {
+proof fn settled_bounds_are_exact(board: Board, constraint: Size) {
   spec problem = board.problem
 
-  require pair < problem.pairs.size
-  require problem.pairs[pair].passes_between(
-    board.sides[pair],
+  require constraint < problem.constraints.size
+  require problem.constraints[constraint].passes_between(
+    board.sides[constraint],
     board.darkest,
     board.lightest,
     problem.weights,
   )
 
-  claim board.limits().is_live(problem, pair)
+  claim board.limits().is_live(problem, constraint)
 
   prove every palette: List<Color> {
-    if board.limits().force(problem, pair, palette) { problem.passes(pair, palette) }
+    if board.limits().force(problem, constraint, palette) { problem.passes(constraint, palette) }
   } by {
-    wider_bounds_pass(
-      problem.pairs[pair],
-      board.sides[pair],
+    wider_bounds_hold(
+      problem.constraints[constraint],
+      board.sides[constraint],
       palette,
       board.darkest,
       board.lightest,
       palette,
       problem.weights,
     )
-    passing_has_a_side(problem.pairs[pair], palette, problem.weights)
+    holding_has_a_side(problem.constraints[constraint], palette, problem.weights)
   }
 }
 
-pub proof fn passing_pair_is_live(board: Board, pair: Size) {
-  require board.problem.passes(pair, board.nearest)
-  claim board.limits().is_live(board.problem, pair)
+pub proof fn passing_constraint_is_live(board: Board, constraint: Size) {
+  require board.problem.passes(constraint, board.nearest)
+  claim board.limits().is_live(board.problem, constraint)
 
   prove every palette: List<Color> {
-    if board.limits().force(board.problem, pair, palette) { board.problem.passes(pair, palette) }
+    if board.limits().force(board.problem, constraint, palette) {
+      board.problem.passes(constraint, palette)
+    }
   } by {
-    only_its_colors_matter(board.problem, pair, board.nearest, palette)
+    only_its_colors_matter(board.problem, constraint, board.nearest, palette)
   }
 }
 
-pub spec fn Board.has_open_color(self, pair: Size) -> Bool {
-  pair < @problem.pairs.size
-    and any color in @problem.colors_of[pair] { not @spans[color].is_settled() }
+pub spec fn Board.has_open_color(self, constraint: Size) -> Bool {
+  constraint < @problem.constraints.size
+    and any color in @problem.colors_of[constraint] { not @spans[color].is_settled() }
 }
 
-pub proof fn failing_live_pair_is_open(board: Board, pair: Size) {
-  require pair < board.problem.pairs.size,
-    board.limits().is_live(board.problem, pair),
-    not board.problem.passes(pair, board.nearest)
-  claim board.has_open_color(pair)
+pub proof fn failing_live_constraint_is_open(board: Board, constraint: Size) {
+  require constraint < board.problem.constraints.size,
+    board.limits().is_live(board.problem, constraint),
+    not board.problem.passes(constraint, board.nearest)
+  claim board.has_open_color(constraint)
 }
 
 spec fn distance_between(given: [Color], palette: [Color]) -> Int {

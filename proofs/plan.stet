@@ -16,7 +16,7 @@ proof fn fixed_pair_has_no_repair(problem: Problem, pairs: [Size]) {
 }
 
 spec fn is_fixed_and_failing(problem: Problem, pair: Size) -> Bool {
-  pair < problem.pairs.size
+  pair < problem.constraints.size
     and problem.colors_of[pair].is_empty()
     and not problem.passes(pair, problem.given)
 }
@@ -26,8 +26,8 @@ proof fn linked_colors_are_enough(board: Board, free: [Size]) {
   spec problem = board.problem
 
   require problem.is_closed(free, board.enforced)
-  require every pair in board.enforced {
-    problem.passes(pair, board.nearest) or problem.depends_on_any(pair, free)
+  require every constraint in board.enforced {
+    problem.passes(constraint, board.nearest) or problem.depends_on_any(constraint, free)
   }
 
   claim every palette: List<Color> {
@@ -37,11 +37,11 @@ proof fn linked_colors_are_enough(board: Board, free: [Size]) {
     }
   } by {
     both = merged(free, palette, board.nearest)
-    prove every pair in board.enforced { problem.passes(pair, both) } by {
+    prove every constraint in board.enforced { problem.passes(constraint, both) } by {
       only_its_colors_matter(
         problem,
-        pair,
-        if problem.depends_on_any(pair, free) { palette } else { board.nearest },
+        constraint,
+        if problem.depends_on_any(constraint, free) { palette } else { board.nearest },
         both,
       )
     }

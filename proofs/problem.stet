@@ -12,29 +12,31 @@ pub proof fn judges_as_the_caller_does(problem: Problem, pairs: [Pair], palette:
   prove every at in 0..pairs.size {
     problem.passes(at, palette) == is_readable(pairs[at], palette, problem.weights)
   } by {
-    unseen_layers_are_ignored(problem.pairs[at], pairs[at], problem.given, palette, problem.weights)
+    if problem.constraints[at] is :pair(seen) {
+      unseen_layers_are_ignored(seen, pairs[at], problem.given, palette, problem.weights)
+    }
   }
 }
 
-pub proof fn only_its_colors_matter(problem: Problem, pair: Size, a: [Color], b: [Color]) {
-  require problem.can_become(a), problem.can_become(b), problem.passes(pair, a)
-  require every color in problem.colors_of[pair] { a[color] == b[color] }
-  claim problem.passes(pair, b)
+pub proof fn only_its_colors_matter(problem: Problem, constraint: Size, a: [Color], b: [Color]) {
+  require problem.can_become(a), problem.can_become(b), problem.passes(constraint, a)
+  require every color in problem.colors_of[constraint] { a[color] == b[color] }
+  claim problem.passes(constraint, b)
 
-  passing_has_a_side(problem.pairs[pair], a, problem.weights)
-  passing_has_a_side(problem.pairs[pair], b, problem.weights)
-  wider_bounds_pass(problem.pairs[pair], :either, b, a, a, b, problem.weights)
+  holding_has_a_side(problem.constraints[constraint], a, problem.weights)
+  holding_has_a_side(problem.constraints[constraint], b, problem.weights)
+  wider_bounds_hold(problem.constraints[constraint], :either, b, a, a, b, problem.weights)
 }
 
-pub proof fn failing_colors_may_move(problem: Problem, pair: Size) {
-  require pair < problem.pairs.size, not problem.passes(pair, problem.given)
-  claim problem.may_move_all(problem.colors_of[pair])
+pub proof fn failing_colors_may_move(problem: Problem, constraint: Size) {
+  require constraint < problem.constraints.size, not problem.passes(constraint, problem.given)
+  claim problem.may_move_all(problem.colors_of[constraint])
 }
 
 pub proof fn paired_colors_may_move(problem: Problem, color: Size) {
   require problem.may_move(color)
-  claim every pair in 0..problem.pairs.size {
-    if problem.depends_on(pair, color) { problem.may_move_all(problem.colors_of[pair]) }
+  claim every constraint in 0..problem.constraints.size {
+    if problem.depends_on(constraint, color) { problem.may_move_all(problem.colors_of[constraint]) }
   }
 }
 

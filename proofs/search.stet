@@ -2,9 +2,14 @@
 
 part of search
 
-spec fn are_pairs_with(pairs: [Size], problem: Problem, enforced: [Size], colors: [Size]) -> Bool {
-  (every pair in pairs { enforced.has(pair) }) and every pair in enforced {
-    if problem.depends_on_any(pair, colors) { pairs.has(pair) }
+spec fn are_constraints_with(
+  constraints: [Size],
+  problem: Problem,
+  enforced: [Size],
+  colors: [Size],
+) -> Bool {
+  (every constraint in constraints { enforced.has(constraint) }) and every constraint in enforced {
+    if problem.depends_on_any(constraint, colors) { constraints.has(constraint) }
   }
 }
 
@@ -36,15 +41,17 @@ pub spec fn differs_only_in(colors: [Size], palette: [Color], other: [Color]) ->
     and every color in 0..palette.size { colors.has(color) or palette[color] == other[color] }
 }
 
-spec fn Search.is_in_range(self) -> Bool { @pairs.is_empty() or @failing_at < @pairs.size }
+spec fn Search.is_in_range(self) -> Bool {
+  @constraints.is_empty() or @failing_at < @constraints.size
+}
 
-// A choice is about an open color, or one of this search's pairs.
+// A choice is about an open color, or one of this search's constraints.
 spec fn Search.may_suppose(self, choice: Choice, board: Board, limits: Limits) -> Bool {
   choice.fits(board.problem) and match choice {
     :span(color, _) => color < limits.spans.size
       and not limits.spans[color].is_settled()
-      and not board.pairs_of[color].is_empty()
-    :side(pair, _) => @pairs.has(pair)
+      and not board.constraints_of[color].is_empty()
+    :side(constraint, _) => @constraints.has(constraint)
   }
 }
 
@@ -62,14 +69,14 @@ spec fn Fork.admits(self, problem: Problem, palette: [Color]) -> Bool {
 }
 
 // Only the free colors have moved, both now and at each mark that the search may go back to, and
-// every pair was live at those marks.
+// every constraint was live at those marks.
 spec fn Search.is_on_track(self, board: Board) -> Bool {
   widest = board.limits_at(@start)
   board.is_narrowed()
     and board.limits().keeps_settled(widest)
     and @start <= board.mark()
     and @is_in_range()
-    and (every pair in @pairs { board.enforced.has(pair) })
+    and (every constraint in @constraints { board.enforced.has(constraint) })
     and (every later in 0..@untried.size {
       every earlier in 0..later { @untried[earlier].0 <= @untried[later].0 }
     })
@@ -86,7 +93,7 @@ spec fn Search.follows(self, board: Board, earlier: Search, earlier_board: Board
   @is_on_track(board)
     and board.limits_at(@start) == earlier_board.limits_at(@start)
     and board.steps >= earlier_board.steps
-    and every pair in earlier.pairs { @pairs.has(pair) }
+    and every constraint in earlier.constraints { @constraints.has(constraint) }
 }
 
 spec fn Search.has_yet_to_try(self, board: Board, palette: [Color]) -> Bool {
@@ -96,24 +103,30 @@ spec fn Search.has_yet_to_try(self, board: Board, palette: [Color]) -> Bool {
   }
 }
 
-proof fn other_pairs_still_pass(board: Board, earlier: Board, free: [Size], pairs: [Size]) {
+proof fn other_constraints_still_pass(
+  board: Board,
+  earlier: Board,
+  free: [Size],
+  constraints: [Size],
+) {
   spec problem = board.problem
 
-  require identical(problem, earlier.problem), are_pairs_with(pairs, problem, board.enforced, free)
-  require every pair in board.enforced {
-    problem.passes(pair, earlier.nearest) or problem.depends_on_any(pair, free)
+  require identical(problem, earlier.problem),
+    are_constraints_with(constraints, problem, board.enforced, free)
+  require every constraint in board.enforced {
+    problem.passes(constraint, earlier.nearest) or problem.depends_on_any(constraint, free)
   }
 
-  require every pair in pairs { problem.passes(pair, board.nearest) }
+  require every constraint in constraints { problem.passes(constraint, board.nearest) }
   require every color in 0..board.spans.size {
     free.has(color) or board.nearest[color] == earlier.nearest[color]
   }
 
   claim problem.is_repair(board.enforced, board.nearest)
 
-  prove every pair in board.enforced {
-    if not pairs.has(pair) { problem.passes(pair, board.nearest) }
+  prove every constraint in board.enforced {
+    if not constraints.has(constraint) { problem.passes(constraint, board.nearest) }
   } by {
-    only_its_colors_matter(problem, pair, earlier.nearest, board.nearest)
+    only_its_colors_matter(problem, constraint, earlier.nearest, board.nearest)
   }
 }
