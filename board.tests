@@ -19,7 +19,7 @@ fn Board.narrow_all(edit self) -> Bool {
 // A gray's shades are the 256 grays, so in these tests a position is also a channel's value.
 fn narrowed(palette: [Color], pairs: [Pair]) -> List<Span>? {
   shades = palette.map(color => shades_of(color))
-  var board = Board.new(Problem.new(palette, shades, pairs, wcag_weights))
+  var board = Board.new(Problem.new(palette, shades, pairs, [], wcag_weights))
   if board.narrow_all() { board.spans } else { none }
 }
 
@@ -46,7 +46,7 @@ test "a color can't be read on itself" {
 test "a choice moves the nearest palette, and undoing it moves it back" {
   palette = [rgb(0x888888), locked(0x808080)]
   shades = palette.map(color => shades_of(color))
-  var board = Board.new(Problem.new(palette, shades, [on(0, 1, 3.0)], wcag_weights))
+  var board = Board.new(Problem.new(palette, shades, [on(0, 1, 3.0)], [], wcag_weights))
   expect board.narrow_all() and not board.passes(0) and board.distance == 0
 
   mark = board.mark()

@@ -79,3 +79,5 @@ pub fn Weights.brightness(self, pixel: Pixel) -> F64 {
 
 // The contrast ratio of two brightnesses. It's below 1 if `lighter` is really the darker one.
 pub fn ratio(lighter: F64, darker: F64) -> F64 { (lighter + 0.05) / (darker + 0.05) }
+
+pub fn is_valid_ratio(min_ratio: F64) -> Bool { min_ratio.is_finite() and min_ratio >= 1.0 }

@@ -3,15 +3,17 @@
 import ./color { Color, Weights }
 import ./pair { Pair, Side, passing_has_a_side, wider_bounds_pass }
 import ./rules { are_shares_of_one, has_known_colors, is_readable }
+import ./spacing { Gap, wider_bounds_keep_a_gap }
 
 part proofs/constraint
 
-pub type Constraint = pair(Pair)
+pub type Constraint = pair(Pair) | gap(Gap)
 
 // The colors in it, perhaps with repeats.
 pub fn Constraint.layers(self) -> List<Size> {
   match self {
     :pair(pair) => [pair.text] + pair.backgrounds
+    :gap(gap) => gap.lighter + gap.darker
   }
 }
 
@@ -19,6 +21,16 @@ pub fn Constraint.layers(self) -> List<Size> {
 pub fn Constraint.cost(self) -> Size {
   match self {
     :pair(pair) => pair.backgrounds.size
+    :gap(gap) => max(gap.lighter.size, gap.darker.size)
+  }
+}
+
+pub fn Constraint.contrast(self, palette: [Color], weights: Weights) -> F64 {
+  proved require @fits(palette.size)
+
+  match self {
+    :pair(pair) => pair.contrast(palette, weights)
+    :gap(gap) => gap.contrast(palette, weights)
   }
 }
 
@@ -28,10 +40,11 @@ pub fn Constraint.passes(self, palette: [Color], weights: Weights) -> Bool {
 
   match self {
     :pair(pair) => pair.passes(palette, weights)
+    :gap(gap) => gap.could_pass(palette, palette, weights)
   }
 }
 
-// If this is false, no palette between the two passes.
+// If this is false, no palette between the two passes. Only a pair has a choice of side.
 pub inline fn Constraint.could_pass(
   self,
   side: Side,
@@ -44,6 +57,7 @@ pub inline fn Constraint.could_pass(
 
   match self {
     :pair(pair) => pair.could_pass(side, darkest, lightest, weights)
+    :gap(gap) => gap.could_pass(darkest, lightest, weights)
   }
 }
 
@@ -54,7 +68,7 @@ pub fn Constraint.translucent_text(self, palette: [Color]) -> Size? {
 pub fn Constraint.has_lighter_text(self, palette: [Color], weights: Weights) -> Bool {
   proved require @fits(palette.size)
 
-  :pair(pair) = self
+  :pair(pair) = self else return false
   brightness = pair.brightness(palette, weights)
   brightness.text > brightness.background
 }

@@ -1,21 +1,30 @@
 // What a theme's author wants a repair to keep.
 
-import ./color { Color }
+import ./color { Color, Weights, is_valid_ratio }
+import ./pair { are_within, is_any_opaque }
 import ./shades { shades_of }
+import ./spacing { Gap, Spacing }
 
 // The given palette always keeps its own design.
-pub data Design { limits: List<Limit> = [] }
+pub data Design { limits: List<Limit> = [], spacings: List<Spacing> = [] }
 
 // The most that any of a color's red, green and blue may change. A limit of 0 acts as a lock.
 pub data Limit { color: Size, max_change: u8 }
 
 // Why a design is malformed. Each case has a position in one of the design's lists, from 0.
-pub type DesignMistake = unknown_limit_color(limit: Size)
+pub type DesignMistake =
+  | unknown_limit_color(limit: Size)
+  | bad_spacing_ratio(spacing: Size)
+  | unknown_spacing_color(spacing: Size)
+  | no_opaque_layer(spacing: Size)
 
 DesignMistake is Shown {
   fn text(self) -> Text {
     match self {
       :unknown_limit_color(limit) => "limit {limit} names a color that isn't in the palette"
+      :bad_spacing_ratio(spacing) => "spacing {spacing} needs a finite ratio of at least 1"
+      :unknown_spacing_color(spacing) => "spacing {spacing} names a color that isn't in the palette"
+      :no_opaque_layer(spacing) => "a surface of spacing {spacing} has no opaque layer"
     }
   }
 }
@@ -23,6 +32,18 @@ DesignMistake is Shown {
 pub fn Design.find_mistake(self, palette: [Color]) -> DesignMistake? {
   for at, limit in @limits {
     if limit.color >= palette.size { return :unknown_limit_color(at) }
+  }
+
+  for at, spacing in @spacings {
+    Spacing { first, second, min_ratio } = spacing
+    if not is_valid_ratio(min_ratio) { return :bad_spacing_ratio(at) }
+    if not (are_within(first, palette) and are_within(second, palette)) {
+      return :unknown_spacing_color(at)
+    }
+
+    if not (is_any_opaque(first, palette) and is_any_opaque(second, palette)) {
+      return :no_opaque_layer(at)
+    }
   }
 
   none
@@ -37,4 +58,9 @@ pub fn Design.allowed_shades(self, palette: [Color]) -> List<List<Color>> {
   }
 
   shades
+}
+
+// Returns what the spacings ask of a repair.
+pub fn Design.gaps(self, palette: [Color], weights: Weights) -> List<Gap> {
+  @spacings.filter_map(spacing => spacing.gap(palette, weights))
 }

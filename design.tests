@@ -2,7 +2,7 @@ import ./color { wcag_weights }
 import ./nudge { Refusal, default_max_steps, repair_with_design }
 import ./pair { Pair }
 import ./plan { Reason }
-import ./samples { locked, on, rgb }
+import ./samples { apart, locked, on, rgb }
 
 fn limit(color: Size, max_change: u8) -> Limit { Limit { color, max_change } }
 
@@ -69,6 +69,54 @@ test "a limit doesn't unlock a color" {
     == [(0, "1.92", :impossible)]
 }
 
+test "body, muted and hint text stay apart, as far as their limits allow" {
+  given = [rgb(0x777777), rgb(0x999999), rgb(0xbbbbbb), locked(0xffffff)]
+  pairs = [on(0, 3), on(1, 3), on(2, 3)]
+  spacings = [apart([0], [1], 1.25), apart([2], [1], 1.25)]
+  expected = [rgb(0x575757), rgb(0x666666), rgb(0x767676), locked(0xffffff)]
+  expect repaired(given, pairs, Design { spacings }) == expected
+  expect repaired(given, pairs, Design { limits: [limit(2, 69)], spacings }) == expected
+  expect unmet(given, pairs, Design { limits: [limit(2, 69), limit(2, 68)], spacings })
+    == [(2, "1.92", :impossible)]
+}
+
+test "a border that's in no pair moves to keep the contrast that it had with the text" {
+  (text, page) = (rgb(0x999999), locked(0xffffff))
+  design = Design { spacings: [each(apart([0], [2], 3.0), apart([2], [0], 3.0))] }
+  expect repaired([text, page, rgb(0x888888)], [on(0, 1)], design)
+    == [rgb(0x767676), page, rgb(0x676767)]
+  expect unmet([text, page, locked(0x888888)], [on(0, 1)], design) == [(0, "2.85", :impossible)]
+  expect repaired([text, page, text], [on(0, 1)], design) == [rgb(0x767676), page, text]
+  expect repaired([text, page, rgb(0x888888)], [on(0, 1, 2.0)], design)
+    == [text, page, rgb(0x888888)]
+}
+
+test "a tint stays apart from the page that it's on" {
+  given = [locked(0x6c6c6c), rgb(0x000000, 26), locked(0xffffff)]
+  pairs = [Pair { ..on(0, 2), backgrounds: [1, 2] }]
+  expect repaired(given, pairs, Design { spacings: [apart([1, 2], [2], 1.15)] })[1]
+    == rgb(0x545454, 26)
+  expect unmet(given, pairs, Design { spacings: [apart([1, 2], [2], 1.2)] })
+    == [(0, "4.17", :impossible)]
+}
+
+test "Solarized Light keeps its panels" {
+  (page, panel) = (6, 7)
+  given = [0x657b83, 0x93a1a1, 0xb58900, 0x268bd2, 0x2aa198, 0x859900, 0xfdf6e3, 0xeee8d5].map(
+    hex => rgb(u32(hex))
+  )
+  pairs = List.filled_by(6, text => on(text, page)) + List.filled_by(6, text => on(text, panel))
+  palette = repaired(given, pairs, Design { spacings: [apart([page], [panel], 1.1)] })
+  expect palette[page..] == [rgb(0xfffefb), rgb(0xf9f3e0)]
+  expect List.filled_by(8, at => palette[at].squared_distance(given[at])).sum() == 18_209
+}
+
+test "a spacing's clear and covered layers stay as they are" {
+  given = [rgb(0x999999), locked(0xffffff), rgb(0x888888), rgb(0x808080, 0), rgb(0x808080)]
+  palette = repaired(given, [on(0, 1)], Design { spacings: [apart([0, 4], [3, 2, 4], 3.0)] })
+  expect palette[2] == rgb(0x676767) and palette[3..] == given[3..]
+}
+
 // Repairs black and white, which pass as they are.
 fn review(design: Design, pairs: [Pair] = [on(0, 1)]) {
   _ = repaired([rgb(0x000000), rgb(0xffffff)], pairs, design)
@@ -78,4 +126,26 @@ test "a limit on an unknown color is refused, after any mistake in the pairs" {
   design = Design { limits: [limit(1, 9), limit(2, 9), limit(3, 9)] }
   expect review(design) fails DesignMistake.unknown_limit_color(1)
   expect review(design, [on(0, 1), on(0, 1, 0.5)]) fails Refusal.bad_ratio(1)
+}
+
+test "a spacing's ratio is checked first, then both surfaces' positions, and then their layers" {
+  good = apart([0], [1], 22.0)
+  for ratio in [0.99, -2.0, F64.nan(), F64.infinity()] {
+    expect review(Design {
+      spacings: [good, apart([], [2], ratio)],
+    }) fails DesignMistake.bad_spacing_ratio(1)
+  }
+
+  for bad in [apart([], [2], 1.0), apart([0, 2], [], 1.0)] {
+    expect review(Design { spacings: [good, bad] }) fails DesignMistake.unknown_spacing_color(1)
+  }
+
+  for bad in [apart([], [1], 1.0), apart([1], [], 1.0)] {
+    expect review(Design {
+      spacings: [good, bad, apart([0], [1], 0.5)],
+    }) fails DesignMistake.no_opaque_layer(1)
+  }
+
+  tinted = [rgb(0x000000, 254), rgb(0xffffff)]
+  expect repaired(tinted, [], Design { spacings: [good] }) fails DesignMistake.no_opaque_layer(0)
 }

@@ -1,8 +1,8 @@
 // Adjusts a palette in place until every listed pair of text and background has enough contrast.
 
-import ./color { Color, Weights }
+import ./color { Color, Weights, is_valid_ratio }
 import ./design { Design, DesignMistake }
-import ./pair { Pair }
+import ./pair { Pair, is_any_opaque }
 import ./plan { Unmet, are_failing, fails_impossible, passes_unlisted, plan }
 import ./problem { is_made_of }
 import ./rules {
@@ -182,13 +182,11 @@ fn find_mistake(palette: [Color], pairs: [Pair], weights: Weights) -> Refusal? {
   if not weights.is_valid() { return :bad_weights }
 
   for at, pair in pairs {
-    if not (pair.min_ratio.is_finite() and pair.min_ratio >= 1.0) { return :bad_ratio(at) }
+    if not is_valid_ratio(pair.min_ratio) { return :bad_ratio(at) }
     if not pair.is_within(palette) { return :unknown_color(at) }
 
     // A guess at what shows through could approve text that nobody can read.
-    if not pair.backgrounds.any(layer => palette[layer].is_opaque()) {
-      return :no_opaque_background(at)
-    }
+    if not is_any_opaque(pair.backgrounds, palette) { return :no_opaque_background(at) }
   }
 
   none
@@ -238,7 +236,7 @@ fn find_repair(
 
   shades = design.allowed_shades(palette)
   prove every other: List<Color> { is_made_of(other, shades) == are_shades_of(other, palette) }
-  match plan(palette, shades, pairs, weights, max_steps) {
+  match plan(palette, shades, pairs, design.gaps(palette, weights), weights, max_steps) {
     :use_shades(repaired) => repaired
     :unmet(unmet) => fail :unsatisfied(unmet)
   }

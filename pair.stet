@@ -23,7 +23,33 @@ pub type Side = either | lighter | darker
 pub data Brightness { text: F64, background: F64 }
 
 pub fn Pair.is_within(self, palette: [Color]) -> Bool {
-  @text < palette.size and @backgrounds.all(layer => layer < palette.size)
+  @text < palette.size and are_within(@backgrounds, palette)
+}
+
+pub fn are_within(layers: [Size], palette: [Color]) -> Bool {
+  layers.all(layer => layer < palette.size)
+}
+
+pub fn is_any_opaque(layers: [Size], palette: [Color]) -> Bool {
+  proved require every layer in layers { layer < palette.size }
+
+  layers.any(layer => palette[layer].is_opaque())
+}
+
+// What some layers show, with the nearest first.
+pub inline fn flatten(layers: [Size], palette: [Color]) -> Pixel {
+  proved require every layer in layers { layer < palette.size }
+  claim never panics
+  claim result == flattened(layers, palette)
+
+  var pixel = black  // The opaque layer covers this.
+  for at, layer in reverse layers {
+    invariant pixel == flattened(layers[at..], palette)
+
+    pixel = palette[layer].over(pixel)
+  }
+
+  pixel
 }
 
 // How bright the text and its background are, with both flattened to eight bits.
@@ -33,13 +59,7 @@ pub inline fn Pair.brightness(self, palette: [Color], weights: Weights) -> Brigh
   claim identical(result.text, luminance(flattened([@text] + @backgrounds, palette), weights))
   claim identical(result.background, luminance(flattened(@backgrounds, palette), weights))
 
-  var background = black  // The opaque layer covers this.
-  for at, layer in reverse @backgrounds {
-    invariant background == flattened(@backgrounds[at..], palette)
-
-    background = palette[layer].over(background)
-  }
-
+  background = flatten(@backgrounds, palette)
   Brightness {
     text: weights.brightness(palette[@text].over(background)),
     background: weights.brightness(background),
@@ -80,7 +100,7 @@ pub spec fn Pair.passes_between(
         >= @min_ratio)
 }
 
-spec fn brightness_of(layers: [Size], palette: [Color], weights: Weights) -> F64 {
+pub spec fn brightness_of(layers: [Size], palette: [Color], weights: Weights) -> F64 {
   luminance(flattened(layers, palette), weights)
 }
 
@@ -108,16 +128,23 @@ pub fn Pair.visible(self, palette: [Color]) -> Pair {
   claim never panics
   claim result.is_visible_part_of(self, palette)
 
-  var backgrounds = List<Size>()
-  for at, layer in @backgrounds {
-    invariant backgrounds + seen_layers(@backgrounds[at..], palette)
-      == seen_layers(@backgrounds, palette)
+  Pair { ..self, backgrounds: visible_layers(@backgrounds, palette) }
+}
 
-    if palette[layer].alpha > 0 { backgrounds.push(layer) }
+pub fn visible_layers(layers: [Size], palette: [Color]) -> List<Size> {
+  proved require every layer in layers { layer < palette.size }
+  claim never panics
+  claim result == seen_layers(layers, palette)
+
+  var visible = List<Size>()
+  for at, layer in layers {
+    invariant visible + seen_layers(layers[at..], palette) == seen_layers(layers, palette)
+
+    if palette[layer].alpha > 0 { visible.push(layer) }
     if palette[layer].is_opaque() { break }
   }
 
-  Pair { ..self, backgrounds }
+  visible
 }
 
 pub spec fn Pair.is_visible_part_of(self, pair: Pair, palette: [Color]) -> Bool {

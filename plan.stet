@@ -10,6 +10,7 @@ import ./problem {
 import ./refine { refine }
 import ./rules { contrast_of, is_readable, is_well_formed, leaves_unlinked_colors }
 import ./search { Outcome, brief_steps, differs_only_in, search }
+import ./spacing { Gap }
 
 part proofs/plan
 
@@ -79,6 +80,7 @@ pub fn plan(
   palette: [Color],
   shades: [List<Color>],
   pairs: [Pair],
+  gaps: [Gap],
   weights: Weights,
   max_steps: Size,
 ) -> Plan {
@@ -107,7 +109,7 @@ pub fn plan(
     }
   }
 
-  var board = Board.new(Problem.new(palette, shades, pairs, weights)), failing = List<Size>()
+  var board = Board.new(Problem.new(palette, shades, pairs, gaps, weights)), failing = List<Size>()
   proof judges_as_the_caller_does(board.problem, pairs, palette)
   for at, pair in pairs {
     invariant every each in 0..at { board.enforced.has(each) != failing.has(each) }
@@ -117,6 +119,9 @@ pub fn plan(
 
     if pair.passes(palette, weights) { board.enforce(at) } else { failing.push(at) }
   }
+
+  // The gaps hold as given, and they're never waived.
+  for gap in pairs.size..board.problem.constraints.size { board.enforce(gap) }
 
   if satisfy(edit board, failing, max_steps) != :found {
     // Taking the pairs one at a time shows which are at fault. The easy ones go first, so that they

@@ -71,7 +71,7 @@ fn Puzzle.least_distance(self, pairs: [Pair]) -> Int? {
 }
 
 fn Puzzle.plan(self, max_steps: Size) -> Plan {
-  plan(@palette, @shades, @pairs, @weights, max_steps)
+  plan(@palette, @shades, @pairs, [], @weights, max_steps)
 }
 
 // Checks that a repair passes, or else that what's listed is true of the pairs.

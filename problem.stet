@@ -8,6 +8,7 @@ import ./rules {
   leaves_unlinked_colors,
 }
 import ./shades { are_ever_lighter }
+import ./spacing { Gap }
 
 part proofs/problem
 
@@ -17,7 +18,7 @@ pub type Problem {
   pub readonly shades: [List<Color>],
   // Where each color as it was given is among its shades.
   pub readonly homes: List<Size>,
-  // Each pair has the position that the caller gave it.
+  // Each pair has the position that the caller gave it, and the gaps follow.
   pub readonly constraints: List<Constraint>,
   // For each constraint, the colors in it that can change.
   pub readonly colors_of: List<List<Size>>,
@@ -55,6 +56,7 @@ pub fn Problem.new(
   palette: [Color],
   shades: [List<Color>],
   pairs: [Pair],
+  gaps: [Gap],
   weights: Weights,
 ) -> Problem {
   proved require is_well_formed(palette, pairs, weights), are_shades_for(shades, palette)
@@ -66,14 +68,15 @@ pub fn Problem.new(
   })
 
   // An unseen layer would be searched for nothing.
-  constraints = pairs.map(pair => Constraint.pair(pair.visible(palette)))
+  constraints =
+    pairs.map(pair => Constraint.pair(pair.visible(palette))) + gaps.map(gap => Constraint.gap(gap))
   Problem {
     weights,
     given: palette,
     shades,
     homes,
     colors_of: constraints.map(constraint => changeable_colors(constraint, shades)),
-    contrasts: pairs.map(pair => pair.contrast(palette, weights)),
+    contrasts: constraints.map(constraint => constraint.contrast(palette, weights)),
     constraints,
   }
 }

@@ -1,7 +1,8 @@
-// Short ways for tests to write colors and pairs.
+// Short ways for tests to write colors, pairs and spacings.
 
 import ./color { Color }
 import ./pair { Pair }
+import ./spacing { Spacing }
 
 pub fn rgb(hex: u32, alpha: u8 = 255) -> Color {
   Color { red: u8.wrap(hex >> 16), green: u8.wrap(hex >> 8), blue: u8.wrap(hex), alpha }
@@ -11,4 +12,8 @@ pub fn locked(hex: u32, alpha: u8 = 255) -> Color { Color { ..rgb(hex, alpha), i
 
 pub fn on(text: Size, background: Size, min_ratio: F64 = 4.5) -> Pair {
   Pair { text, backgrounds: [background], min_ratio }
+}
+
+pub fn apart(first: [Size], second: [Size], min_ratio: F64) -> Spacing {
+  Spacing { first, second, min_ratio }
 }

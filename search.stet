@@ -347,7 +347,9 @@ fn Search.next_fork(edit self, edit board: Board) -> Fork? {
     constraint = @constraints[@decided]
     @decided += 1
     board.spend(1)
-    if board.sides[constraint] == :either { return side_fork(board, constraint, @lean) }
+    if board.sides[constraint] == :either and board.problem.constraints[constraint] is :pair(_) {
+      return side_fork(board, constraint, @lean)
+    }
   }
 
   spec first = @failing_at

@@ -11,7 +11,7 @@ fn search_all(
   max_steps: Size = 1_000_000,
 ) -> (Outcome, List<Color>) {
   shades = palette.map(color => shades_of(color))
-  var board = Board.new(Problem.new(palette, shades, pairs, wcag_weights))
+  var board = Board.new(Problem.new(palette, shades, pairs, [], wcag_weights))
   for pair in 0..pairs.size { board.enforce(pair) }
 
   outcome =
@@ -80,7 +80,7 @@ test "a hopeless search uses its steps, and few more" {
   palette = List.filled(16, rgb(0x808080))
   shades = palette.map(color => shades_of(color))
   pairs = all_pairs(0, 16, 1.25)
-  var board = Board.new(Problem.new(palette, shades, pairs, wcag_weights))
+  var board = Board.new(Problem.new(palette, shades, pairs, [], wcag_weights))
   for pair in 0..pairs.size { board.enforce(pair) }
 
   max_steps: Size = each(1000, 10_000, 100_000)

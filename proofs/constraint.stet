@@ -5,12 +5,14 @@ part of constraint
 pub spec fn Constraint.has(self, color: Size) -> Bool {
   match self {
     :pair(pair) => color == pair.text or pair.backgrounds.has(color)
+    :gap(gap) => gap.has(color)
   }
 }
 
 pub spec fn Constraint.fits(self, color_count: Int) -> Bool {
   match self {
     :pair(pair) => has_known_colors(pair, color_count)
+    :gap(gap) => gap.fits(color_count)
   }
 }
 
@@ -18,6 +20,7 @@ pub spec fn Constraint.holds(self, palette: [Color], weights: Weights) -> Bool {
   opaque
   match self {
     :pair(pair) => is_readable(pair, palette, weights)
+    :gap(gap) => gap.holds(palette, weights)
   }
 }
 
@@ -31,12 +34,14 @@ pub spec fn Constraint.passes_between(
   opaque
   match self {
     :pair(pair) => pair.passes_between(side, dark, light, weights)
+    :gap(gap) => gap.passes_between(dark, light, weights)
   }
 }
 
 pub spec fn Constraint.is_as_light_in(self, light: [Color], dark: [Color]) -> Bool {
   match self {
     :pair(pair) => pair.is_as_light_in(light, dark)
+    :gap(gap) => gap.is_as_light_in(light, dark)
   }
 }
 
@@ -57,6 +62,7 @@ pub proof fn wider_bounds_hold(
 
   match constraint {
     :pair(pair) => wider_bounds_pass(pair, side, darkest, dark, light, lightest, weights)
+    :gap(gap) => wider_bounds_keep_a_gap(gap, darkest, dark, light, lightest, weights)
   }
 }
 
@@ -68,7 +74,5 @@ pub proof fn holding_has_a_side(constraint: Constraint, palette: [Color], weight
     == (constraint.passes_between(:lighter, palette, palette, weights)
       or constraint.passes_between(:darker, palette, palette, weights))
 
-  match constraint {
-    :pair(pair) => passing_has_a_side(pair, palette, weights)
-  }
+  if constraint is :pair(pair) { passing_has_a_side(pair, palette, weights) }
 }

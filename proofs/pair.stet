@@ -9,7 +9,7 @@ pub spec fn Pair.is_as_light_in(self, light: [Color], dark: [Color]) -> Bool {
     and every layer in @backgrounds { is_as_light(layer, light, dark) }
 }
 
-spec fn is_as_light(layer: Size, light: [Color], dark: [Color]) -> Bool {
+pub spec fn is_as_light(layer: Size, light: [Color], dark: [Color]) -> Bool {
   layer < light.size and layer < dark.size and light[layer].is_as_light_as(dark[layer])
 }
 
@@ -92,7 +92,7 @@ proof fn unseen_layers_add_nothing(layers: [Size], given: [Color], palette: [Col
   if layers.size > 0 { unseen_layers_add_nothing(layers[1..], given, palette) }
 }
 
-proof fn lighter_layers_are_brighter(
+pub proof fn lighter_layers_are_brighter(
   layers: [Size],
   light: [Color],
   dark: [Color],
@@ -148,7 +148,7 @@ proof fn curve_rises(high: u8, low: u8) {
   }
 }
 
-proof fn ratio_grows(light: F64, lightest: F64, dark: F64, darkest: F64) {
+pub proof fn ratio_grows(light: F64, lightest: F64, dark: F64, darkest: F64) {
   require 0.0 <= light <= lightest <= 4.0, 0.0 <= darkest <= dark <= 4.0
   claim ratio(light, dark) <= ratio(lightest, darkest)
 }
