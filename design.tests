@@ -1,6 +1,5 @@
 import ./color { wcag_weights }
 import ./nudge { Refusal, default_max_steps, repair_with_design }
-import ./pair { Pair }
 import ./plan { Reason }
 import ./samples { apart, locked, on, rgb }
 
@@ -117,6 +116,33 @@ test "a spacing's clear and covered layers stay as they are" {
   expect palette[2] == rgb(0x676767) and palette[3..] == given[3..]
 }
 
+test "a label can't cross its button if its side is kept" {
+  given = [rgb(0xffffff), locked(0xff7a00)]
+  expect repaired(given, [on(0, 1)], Design {})[0] == rgb(0x373737)
+  expect unmet(given, [on(0, 1)], Design { kept_sides: [0] }) == [(0, "2.61", :impossible)]
+}
+
+test "a kept side stops a locked heading from turning the page dark" {
+  given = [rgb(0x333333), rgb(0xffffff), locked(0xff7a00)]
+  pairs = [on(0, 1), on(2, 1, 3.0)]
+  expect repaired(given, pairs, Design {})[1].red < 0x60
+  expect unmet(given, pairs, Design { kept_sides: [0] }) == [(1, "2.61", :impossible)]
+}
+
+test "text may cross if only another pair's side is kept, or if it was on neither side" {
+  given = [rgb(0xffffff), locked(0xff7a00), rgb(0x555555), rgb(0xff7a00)]
+  pairs = [on(0, 1), on(2, 1), on(3, 1)]
+  expect repaired(given, pairs, Design { kept_sides: [1, 2, 1] })
+    == repaired(given, pairs, Design {})
+}
+
+test "a listed pair's side is still kept" {
+  // The second pair would pass if the label turned dark.
+  given = [rgb(0xffffff), locked(0xff7a00), locked(0xeeeeee)]
+  expect unmet(given, [on(0, 1), on(0, 2)], Design { kept_sides: [0] })
+    == [(0, "2.61", :impossible), (1, "1.16", :impossible)]
+}
+
 // Repairs black and white, which pass as they are.
 fn review(design: Design, pairs: [Pair] = [on(0, 1)]) {
   _ = repaired([rgb(0x000000), rgb(0xffffff)], pairs, design)
@@ -148,4 +174,26 @@ test "a spacing's ratio is checked first, then both surfaces' positions, and the
 
   tinted = [rgb(0x000000, 254), rgb(0xffffff)]
   expect repaired(tinted, [], Design { spacings: [good] }) fails DesignMistake.no_opaque_layer(0)
+}
+
+test "limits are checked first, then kept sides, and then spacings" {
+  var design = Design { limits: [limit(2, 9)], kept_sides: [1], spacings: [apart([], [2], 0.5)] }
+  expect review(design) fails DesignMistake.unknown_limit_color(0)
+  design.limits = []
+  expect review(design) fails DesignMistake.unknown_pair(0)
+  design.kept_sides = [0, 0, 5, 1]
+  expect review(design) fails DesignMistake.unknown_pair(2)
+  design.kept_sides = []
+  expect review(design) fails DesignMistake.bad_spacing_ratio(0)
+  design.spacings[0].min_ratio = 1.0
+  expect review(design) fails DesignMistake.unknown_spacing_color(0)
+  design.spacings[0].second = [1]
+  expect review(design) fails DesignMistake.no_opaque_layer(0)
+}
+
+test "a mistake's message names its list and its position" {
+  expect "{DesignMistake.unknown_limit_color(1)}"
+    == "limit 1 names a color that isn't in the palette"
+  expect "{DesignMistake.unknown_pair(2)}" == "kept side 2 names a pair that doesn't exist"
+  expect "{DesignMistake.no_opaque_layer(3)}" == "a surface of spacing 3 has no opaque layer"
 }

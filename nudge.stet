@@ -123,7 +123,7 @@ export fn repair_with_design(
   max_steps: Size = default_max_steps,
 ) -> List<Size> fails Refusal | DesignMistake {
   if find_mistake(palette, pairs, weights) is some(mistake) { fail mistake }
-  if design.find_mistake(palette) is some(mistake) { fail mistake }
+  if design.find_mistake(palette, pairs) is some(mistake) { fail mistake }
   repair_in_place(edit palette, pairs, design, weights, max_steps)
 }
 
@@ -236,7 +236,7 @@ fn find_repair(
 
   shades = design.allowed_shades(palette)
   prove every other: List<Color> { is_made_of(other, shades) == are_shades_of(other, palette) }
-  match plan(palette, shades, pairs, design.gaps(palette, weights), weights, max_steps) {
+  match plan(palette, shades, pairs, design.gaps(palette, pairs, weights), weights, max_steps) {
     :use_shades(repaired) => repaired
     :unmet(unmet) => fail :unsatisfied(unmet)
   }
