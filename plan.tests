@@ -3,9 +3,18 @@
 
 import random
 import ./color { wcag_weights }
+import ./design { Design, Limit }
+import ./pair { flatten }
+import ./samples { apart }
 import ./shades { shades_of }
 
-data Puzzle { palette: List<Color>, shades: List<List<Color>>, pairs: List<Pair>, weights: Weights }
+data Puzzle {
+  palette: List<Color>,
+  shades: List<List<Color>>,
+  pairs: List<Pair>,
+  design: Design = Design {},
+  weights: Weights,
+}
 
 // Four colors, any of which may be locked. The last two may be translucent, and a color may be in
 // a pair more than once.
@@ -32,6 +41,29 @@ fn random_puzzle(seed: u64) -> Puzzle {
   Puzzle { shades: palette.map(color => few_shades(color)), palette, pairs, weights }
 }
 
+// The same, with up to two limits, some kept sides and up to three spacings.
+fn designed_puzzle(seed: u64) -> Puzzle {
+  var rng = random.new(~seed), puzzle = random_puzzle(seed)
+  for _ in 0..rng.below(3) {
+    puzzle.design.limits.push(Limit { color: rng.below(4), max_change: u8(40 * rng.below(6)) })
+  }
+
+  for pair in 0..puzzle.pairs.size {
+    if rng.below(3) == 0 { puzzle.design.kept_sides.push(pair) }
+  }
+
+  for _ in 0..rng.below(4) {
+    (first, second) = (random_surface(edit rng), random_surface(edit rng))
+    puzzle.design.spacings.push(apart(first, second, [1.0, 1.1, 1.5, 22.0][rng.below(4)]))
+  }
+
+  puzzle
+}
+
+fn random_surface(edit rng: random.Rng) -> List<Size> {
+  List.filled_by(rng.below(3), _ => Size(rng.below(4))) + [rng.below(2)]
+}
+
 fn few_shades(color: Color) -> List<Color> {
   var few = List<Color>()
   for at, shade in shades_of(color) {
@@ -52,14 +84,48 @@ fn Puzzle.distance_to(self, other: [Color]) -> Int {
   total
 }
 
-// Returns how far away the nearest palette that passes these pairs is.
+// This is written from NOTES.md, and doesn't use the design's own code.
+fn Puzzle.keeps_design(self, other: [Color]) -> Bool {
+  for limit in @design.limits {
+    (was, now) = (@palette[limit.color], other[limit.color])
+    changes = [Int(now.red) - was.red, Int(now.green) - was.green, Int(now.blue) - was.blue]
+    if changes.any(change => change.abs() > limit.max_change) { return false }
+  }
+
+  for at in @design.kept_sides {
+    pair = @pairs[at]
+    if not @keeps_apart([pair.text] + pair.backgrounds, pair.backgrounds, 1.0, other) {
+      return false
+    }
+  }
+
+  @design.spacings.all(each => @keeps_apart(each.first, each.second, each.min_ratio, other))
+}
+
+fn Puzzle.keeps_apart(self, a: [Size], b: [Size], min_ratio: F64, other: [Color]) -> Bool {
+  @stays_above(a, b, min_ratio, other) and @stays_above(b, a, min_ratio, other)
+}
+
+fn Puzzle.stays_above(self, a: [Size], b: [Size], min_ratio: F64, other: [Color]) -> Bool {
+  (was_a, was_b) = (@brightness(a, @palette), @brightness(b, @palette))
+  (now_a, now_b) = (@brightness(a, other), @brightness(b, other))
+  (had, has) = ((was_a + 0.05) / (was_b + 0.05), (now_a + 0.05) / (now_b + 0.05))
+  was_a <= was_b or (now_a >= now_b and has >= min(min_ratio, had))
+}
+
+fn Puzzle.brightness(self, surface: [Size], palette: [Color]) -> F64 {
+  @weights.brightness(flatten(surface, palette))
+}
+
+// Returns how far away the nearest palette that passes these pairs and keeps the design is.
 fn Puzzle.least_distance(self, pairs: [Pair]) -> Int? {
   var distances = List<Int>()
   for a in @shades[0] {
     for b in @shades[1] {
       for c in @shades[2] {
         for d in @shades[3] {
-          if pairs.all(pair => pair.passes([a, b, c, d], @weights)) {
+          if pairs.all(pair => pair.passes([a, b, c, d], @weights))
+              and @keeps_design([a, b, c, d]) {
             distances.push(@distance_to([a, b, c, d]))
           }
         }
@@ -71,14 +137,17 @@ fn Puzzle.least_distance(self, pairs: [Pair]) -> Int? {
 }
 
 fn Puzzle.plan(self, max_steps: Size) -> Plan {
-  plan(@palette, @shades, @pairs, [], @weights, max_steps)
+  var shades = @design.allowed_shades(@palette)
+  for at, few in @shades { shades[at].retain(shade => few.has(shade)) }
+
+  plan(@palette, shades, @pairs, @design.gaps(@palette, @pairs, @weights), @weights, max_steps)
 }
 
 // Checks that a repair passes, or else that what's listed is true of the pairs.
 fn Puzzle.check(self, answer: Plan) {
   match answer {
     :use_shades(repaired) => {
-      expect @pairs.all(pair => pair.passes(repaired, @weights))
+      expect @pairs.all(pair => pair.passes(repaired, @weights)) and @keeps_design(repaired)
       for at, shades in @shades { expect shades.has(repaired[at]) }
     }
     :unmet(unmet) => {
@@ -96,9 +165,7 @@ fn Puzzle.check(self, answer: Plan) {
   }
 }
 
-test "a small palette gets the nearest repair, or the pairs that rule one out" (seed: u64) {
-  set_time_limit(120s)
-  puzzle = random_puzzle(seed)
+fn check_is_solved(puzzle: Puzzle) {
   answer = puzzle.plan(1_000_000)
   puzzle.check(answer)
   match answer {
@@ -108,8 +175,18 @@ test "a small palette gets the nearest repair, or the pairs that rule one out" (
   }
 }
 
+test "a small palette gets the nearest repair, or the pairs that rule one out" (seed: u64) {
+  set_time_limit(120s)
+  check_is_solved(each(random_puzzle(seed), designed_puzzle(seed)))
+}
+
+// With these weights #040301 is brighter than #050300, but only in a float's last place.
+test "text that would cross only by rounding has still crossed" {
+  check_is_solved(designed_puzzle(4294902000))
+}
+
 test "wherever the steps run out, the answer is true" (seed: u64) {
   set_time_limit(120s)
-  puzzle = random_puzzle(seed)
+  puzzle = each(random_puzzle(seed), designed_puzzle(seed))
   for max_steps in [0, 10, 30, 100, 200, 400, 800, 1600] { puzzle.check(puzzle.plan(max_steps)) }
 }
