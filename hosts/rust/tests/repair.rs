@@ -1,6 +1,7 @@
 //! Calls the built library, and judges its answers with formulas that are written out again here.
 use stet_nudge::{repair, stet, Color, Pair, Reason, Refusal, Unmet, Weights};
-use stet_nudge::{DEFAULT_MAX_STEPS, WCAG_WEIGHTS};
+use stet_nudge::{repair_with_design, Design, DesignMistake, Limit, Spacing};
+use stet_nudge::{RepairWithDesignFailure as Failure, DEFAULT_MAX_STEPS, WCAG_WEIGHTS};
 
 fn channels(color: &Color) -> [f64; 3] {
     [color.red, color.green, color.blue].map(f64::from)
@@ -19,11 +20,34 @@ fn luminance(pixel: [f64; 3], weights: &Weights) -> f64 {
     weights.red * red + weights.green * green + weights.blue * blue
 }
 
-fn contrast(palette: &[Color], pair: &Pair, weights: &Weights) -> f64 {
-    let behind = pair.backgrounds.iter().rfold([255.0; 3], |below, &at| paint(&palette[at], below));
-    let (a, b) =
-        (luminance(paint(&palette[pair.text], behind), weights), luminance(behind, weights));
+/// A pair's flattened text and its flattened background.
+fn sides(pair: &Pair) -> Spacing {
+    let first = [&[pair.text], &pair.backgrounds[..]].concat();
+    Spacing { first, second: pair.backgrounds.clone(), min_ratio: 1.0 }
+}
+
+fn luminances(palette: &[Color], spacing: &Spacing, weights: &Weights) -> [f64; 2] {
+    [&spacing.first, &spacing.second].map(|layers| {
+        luminance(layers.iter().rfold([255.0; 3], |below, &at| paint(&palette[at], below)), weights)
+    })
+}
+
+fn ratio([a, b]: [f64; 2]) -> f64 {
     (a.max(b) + 0.05) / (a.min(b) + 0.05)
+}
+
+fn contrast(palette: &[Color], pair: &Pair, weights: &Weights) -> f64 {
+    ratio(luminances(palette, &sides(pair), weights))
+}
+
+fn keeps(palette: &[Color], given: &[Color], spacing: &Spacing, weights: &Weights) -> bool {
+    let [now, was] = [palette, given].map(|colors| luminances(colors, spacing, weights));
+    let has_crossed = (now[0] - now[1]) * (was[0] - was[1]) < 0.0;
+    was[0] == was[1] || (!has_crossed && ratio(now) >= spacing.min_ratio.min(ratio(was)))
+}
+
+fn largest_change(a: &Color, b: &Color) -> u8 {
+    a.red.abs_diff(b.red).max(a.green.abs_diff(b.green)).max(a.blue.abs_diff(b.blue))
 }
 
 fn hue(color: &Color) -> Option<f64> {
@@ -60,17 +84,59 @@ fn shifted(color: &Color, amount: i32) -> Color {
 
 /// Repairs a copy of the palette, checks every promise, and returns the pairs that were listed.
 fn checked_repair(given: &[Color], pairs: &[Pair], weights: &Weights) -> Vec<Unmet> {
+    let mut palette = given.to_vec();
+    let answer = answer(&mut palette, pairs, weights);
+    check(answer, &palette, given, pairs, weights)
+}
+
+/// The same within a design. It also returns the palette that's left.
+fn checked_within(design: &Design, given: &[Color], pairs: &[Pair]) -> (Vec<Color>, Vec<Unmet>) {
+    let mut palette = given.to_vec();
+    let answer = answer_within(design, &mut palette, pairs);
+    let unmet = check(answer, &palette, given, pairs, &WCAG_WEIGHTS);
+    let is_kept = |spacing: &Spacing| keeps(&palette, given, spacing, &WCAG_WEIGHTS);
+    assert!(design.spacings.iter().all(is_kept));
+    assert!(design.kept_sides.iter().all(|&at| is_kept(&sides(&pairs[at]))));
+    for limit in &design.limits {
+        assert!(largest_change(&palette[limit.color], &given[limit.color]) <= limit.max_change);
+    }
+    (palette, unmet)
+}
+
+type Answer = Result<Vec<usize>, Refusal>;
+
+fn answer(palette: &mut [Color], pairs: &[Pair], weights: &Weights) -> Answer {
+    repair(palette, pairs, weights, DEFAULT_MAX_STEPS).map_err(|error| match error {
+        stet::Error::Failed(refusal) => refusal,
+        other => panic!("{other}"),
+    })
+}
+
+fn answer_within(design: &Design, palette: &mut [Color], pairs: &[Pair]) -> Answer {
+    let result = repair_with_design(palette, pairs, design, &WCAG_WEIGHTS, DEFAULT_MAX_STEPS);
+    result.map_err(|error| match error {
+        stet::Error::Failed(Failure::Refusal(refusal)) => refusal,
+        other => panic!("{other}"),
+    })
+}
+
+fn check(
+    answer: Answer,
+    palette: &[Color],
+    given: &[Color],
+    pairs: &[Pair],
+    weights: &Weights,
+) -> Vec<Unmet> {
     let passes =
         |palette: &[Color], pair: &Pair| contrast(palette, pair, weights) >= pair.min_ratio;
-    let mut palette = given.to_vec();
-    match repair(&mut palette, pairs, weights, DEFAULT_MAX_STEPS) {
+    match answer {
         Ok(changed) => {
-            assert!(pairs.iter().all(|pair| passes(&palette, pair)));
+            assert!(pairs.iter().all(|pair| passes(palette, pair)));
             assert_eq!(changed.is_empty(), pairs.iter().all(|pair| passes(given, pair)));
             assert!(changed
                 .into_iter()
                 .eq((0..given.len()).filter(|&at| palette[at] != given[at])));
-            for (old, new) in given.iter().zip(&palette) {
+            for (old, new) in given.iter().zip(palette) {
                 assert!(!old.is_locked || old == new);
                 assert_eq!((old.alpha, old.is_locked), (new.alpha, new.is_locked));
                 assert!(is_shift(old, new));
@@ -83,7 +149,7 @@ fn checked_repair(given: &[Color], pairs: &[Pair], weights: &Weights) -> Vec<Unm
             }
             Vec::new()
         }
-        Err(stet::Error::Failed(Refusal::Unsatisfied(unmet))) => {
+        Err(Refusal::Unsatisfied(unmet)) => {
             assert_eq!(palette, given);
             assert!(
                 !unmet.is_empty() && unmet.iter().all(|each| !passes(given, &pairs[each.pair]))
@@ -187,6 +253,55 @@ fn readable_theme(random: &mut Random, size: usize) -> (Vec<Color>, Vec<Pair>) {
     (palette, pairs)
 }
 
+/// Shifts up to a quarter of the colors at random.
+fn spoil(random: &mut Random, readable: &[Color]) -> Vec<Color> {
+    let mut spoiled = readable.to_vec();
+    for _ in 0..=random.below(readable.len() / 4) {
+        let at = random.below(readable.len());
+        spoiled[at] = shifted(&readable[at], random.below(511) as i32 - 255);
+    }
+    spoiled
+}
+
+/// A design as an author might write it. It keeps half of the sides, keeps each tint apart from
+/// what it's on, and keeps some backgrounds and some texts apart from each other.
+fn design(random: &mut Random, pairs: &[Pair]) -> Design {
+    let mut spacings = Vec::new();
+    for pair in pairs {
+        let (this, other) = (sides(pair), sides(&pairs[random.below(pairs.len())]));
+        let min_ratio = [1.0, 1.05, 1.1, 1.25, 1.5, 21.0][random.below(6)];
+        if let [_tint, below @ ..] = &pair.backgrounds[..] {
+            spacings.push(Spacing {
+                first: below.to_vec(),
+                second: this.second.clone(),
+                min_ratio,
+            });
+        }
+        match random.below(6) {
+            0 => spacings.push(Spacing { first: this.first, second: other.first, min_ratio }),
+            1 => spacings.push(Spacing { first: this.second, second: other.second, min_ratio }),
+            _ => {}
+        }
+    }
+    spacings.retain(|spacing| !spacing.first.is_empty());
+    let kept_sides = (0..pairs.len()).filter(|_| random.below(2) == 0).collect();
+    Design { limits: Vec::new(), kept_sides, spacings }
+}
+
+/// A design that allows a known repair, with limits that only just allow it.
+fn design_around(random: &mut Random, known: &[Color], given: &[Color], pairs: &[Pair]) -> Design {
+    let mut design = design(random, pairs);
+    design.spacings.retain(|spacing| keeps(known, given, spacing, &WCAG_WEIGHTS));
+    design.kept_sides.retain(|&at| keeps(known, given, &sides(&pairs[at]), &WCAG_WEIGHTS));
+    for _ in 0..random.below(given.len() / 2) {
+        let color = random.below(given.len());
+        design
+            .limits
+            .push(Limit { color, max_change: largest_change(&known[color], &given[color]) });
+    }
+    design
+}
+
 /// Colors that meet at random, with none of a real theme's order.
 fn tangle(
     random: &mut Random,
@@ -238,11 +353,7 @@ fn a_spoiled_theme_gets_a_repair_about_as_near_as_putting_it_back() {
         let mut random = Random(seed);
         let size = 8 + random.below(40);
         let (readable, pairs) = readable_theme(&mut random, size);
-        let mut spoiled = readable.clone();
-        for _ in 0..=random.below(size / 4) {
-            let at = random.below(size);
-            spoiled[at] = shifted(&readable[at], random.below(511) as i32 - 255);
-        }
+        let spoiled = spoil(&mut random, &readable);
 
         let mut palette = spoiled.clone();
         repair(&mut palette, &pairs, &WCAG_WEIGHTS, DEFAULT_MAX_STEPS).unwrap();
@@ -338,4 +449,81 @@ fn a_mistake_arrives_as_its_own_case() {
     let pairs = [Pair { text: 0, backgrounds: vec![1], min_ratio: 4.5 }];
     let result = repair(&mut [], &pairs, &WCAG_WEIGHTS, DEFAULT_MAX_STEPS);
     assert!(matches!(result, Err(stet::Error::Failed(Refusal::UnknownColor { pair: 0 }))));
+}
+
+#[test]
+fn an_empty_design_gives_the_same_answers() {
+    for seed in 0..60 {
+        let (mut plain, pairs) = theme(&mut Random(seed), 10 + seed as usize, seed as usize % 20);
+        let mut designed = plain.clone();
+        assert_eq!(
+            answer_within(&Design::with_defaults(), &mut designed, &pairs),
+            answer(&mut plain, &pairs, &WCAG_WEIGHTS)
+        );
+        assert_eq!(designed, plain);
+    }
+}
+
+#[test]
+fn limits_of_zero_give_the_same_answers_as_locks() {
+    for seed in 0..100 {
+        let mut random = Random(seed);
+        let (mut locked, pairs) = theme(&mut random, 12, 15);
+        let mut design = design(&mut random, &pairs);
+        let mut limited: Vec<_> =
+            locked.iter().map(|it| Color { is_locked: false, ..*it }).collect();
+        let expected = answer_within(&design, &mut locked, &pairs);
+
+        let held = (0..locked.len()).filter(|&at| locked[at].is_locked);
+        design.limits.extend(held.map(|color| Limit { color, max_change: 0 }));
+        assert_eq!(answer_within(&design, &mut limited, &pairs), expected, "seed {seed}");
+        assert_eq!(distance(&limited, &locked), 0.0, "seed {seed}");
+    }
+}
+
+#[test]
+fn a_spoiled_theme_gets_a_near_repair_within_a_design_that_allows_putting_it_back() {
+    for seed in 0..1000 {
+        let mut random = Random(seed);
+        let size = 8 + random.below(40);
+        let (readable, pairs) = readable_theme(&mut random, size);
+        let spoiled = spoil(&mut random, &readable);
+        let design = design_around(&mut random, &readable, &spoiled, &pairs);
+
+        let (palette, unmet) = checked_within(&design, &spoiled, &pairs);
+        assert_eq!(unmet, [], "seed {seed}");
+        assert!(distance(&palette, &spoiled) <= 2.0 * distance(&readable, &spoiled), "seed {seed}");
+    }
+}
+
+#[test]
+fn the_pairs_that_are_not_listed_can_be_repaired_within_the_whole_design() {
+    let mut listed = 0;
+    for seed in 0..60 {
+        let mut random = Random(seed);
+        let (palette, pairs) = theme(&mut random, 10 + seed as usize, 5);
+        let mut design = design(&mut random, &pairs);
+        let (_, unmet) = checked_within(&design, &palette, &pairs);
+        assert!(unmet.iter().all(|each| each.reason == Reason::Impossible), "seed {seed}");
+
+        // As spacings, the kept sides outlast the pairs that are dropped.
+        design.spacings.extend(design.kept_sides.drain(..).map(|at| sides(&pairs[at])));
+        assert_eq!(
+            checked_within(&design, &palette, &without(&pairs, &unmet)).1,
+            [],
+            "seed {seed}"
+        );
+        listed += unmet.len();
+    }
+    assert!(listed > 0);
+}
+
+#[test]
+fn a_mistake_in_a_design_arrives_as_its_own_case() {
+    let design = Design { kept_sides: vec![0], ..Design::with_defaults() };
+    let result = repair_with_design(&mut [], &[], &design, &WCAG_WEIGHTS, DEFAULT_MAX_STEPS);
+    let Err(stet::Error::Failed(Failure::DesignMistake(mistake))) = result else {
+        panic!("{result:?}")
+    };
+    assert_eq!(mistake, DesignMistake::UnknownPair { kept_side: 0 });
 }
