@@ -116,6 +116,26 @@ test "a spacing's clear and covered layers stay as they are" {
   expect palette[2] == rgb(0x676767) and palette[3..] == given[3..]
 }
 
+test "a spacing on a stack of tints doesn't use up the steps" {
+  given = [
+    rgb(0x0e0005, 128),
+    rgb(0xc4d0cd, 28),
+    rgb(0xe9ebec, 47),
+    rgb(0x0d010e, 87),
+    rgb(0xf4e6f5),
+  ]
+  pairs = [Pair { text: 0, backgrounds: [1, 2, 3, 4], min_ratio: 4.4 }]
+  expect unmet(given, pairs, Design { spacings: [apart([1, 2, 3, 4], [2, 3, 4], 1.0)] }) == []
+}
+
+test "spacings count toward the limit on steps" {
+  given = [rgb(0x999999), locked(0xffffff), rgb(0x888888)]
+  spacing = apart([0], [2], 3.0)
+  expect unmet(given, [on(0, 1)], Design { spacings: [spacing] }, 5000) == []
+  expect unmet(given, [on(0, 1)], Design { spacings: List.filled(5000, spacing) }, 5000)
+    == [(0, "2.85", :out_of_steps)]
+}
+
 test "a label can't cross its button if its side is kept" {
   given = [rgb(0xffffff), locked(0xff7a00)]
   expect repaired(given, [on(0, 1)], Design {})[0] == rgb(0x373737)

@@ -199,6 +199,10 @@ fn satisfy(edit board: Board, pairs: [Size], max_steps: Size) -> Outcome {
   prove every pair in pairs { free.has(board.problem.colors_of[pair][0]) }
   proof linked_colors_are_enough(board, free)
   outcome = search_each_way(edit board, free, max_steps)
+  if outcome == :out_of_steps and board.problem.has_gaps() and skim(edit board, free, max_steps) {
+    return :found
+  }
+
   if outcome != :found {
     for at, pair in reverse pairs {
       invariant board.enforced == old board.enforced + pairs[..at]
@@ -241,6 +245,32 @@ fn search_each_way(edit board: Board, free: [Size], max_steps: Size) -> Outcome 
   }
 
   search(edit board, free, :any_repair, allowance(board, max_steps))
+}
+
+// A gap's bounds are loose while its surfaces share several open colors, so a search can spend all
+// of its steps on shades that only just fail. Coarser searches get past those. Returns whether one
+// found a repair.
+fn skim(edit board: Board, free: [Size], max_steps: Size) -> Bool {
+  proved require board.is_at_rest(), board.problem.may_move_all(free)
+  proved require every constraint in board.enforced {
+    board.problem.passes(constraint, board.nearest)
+      or board.problem.depends_on_any(constraint, free)
+  }
+
+  claim never panics
+  claim board.is_at_rest()
+  claim if result { board.is_repaired() } else { board.nearest == old board.nearest }
+
+  for lean in Side.all {
+    for grain in [128, 64, 32, 16, 8, 4] {
+      if board.steps >= max_steps { return false }
+
+      steps = allowance(board, max_steps) / 32
+      if search(edit board, free, :any_repair, steps, lean, grain) == :found { return true }
+    }
+  }
+
+  false
 }
 
 // Enforces each pair that a shift of one color repairs, and returns the others.

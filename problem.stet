@@ -81,6 +81,8 @@ pub fn Problem.new(
   }
 }
 
+pub fn Problem.has_gaps(self) -> Bool { @constraints.last() is some(:gap(_)) }
+
 pub spec fn Problem.stands_for(
   self,
   palette: [Color],

@@ -47,13 +47,16 @@ type Search {
 // Looks for shades of the `free` colors that pass all of their enforced constraints, while the
 // other colors stay as they are. If it finds none, the free colors stay as they are too.
 //
-// Each pair first tries the side that `lean` names, or for `either`, the one that it's on.
+// Each pair first tries the side that `lean` names, or for `either`, the one that it's on. The
+// search never goes back to try a span of `grain` shades or fewer, so with a grain it may miss a
+// repair.
 pub fn search(
   edit board: Board,
   free: [Size],
   goal: Goal,
   max_steps: Size,
   lean: Side = :either,
+  grain: Size = 0,
 ) -> Outcome {
   proved require board.is_at_rest(), board.problem.may_move_all(free)
   proved require every constraint in board.enforced {
@@ -72,7 +75,7 @@ pub fn search(
   claim differs_only_in(free, board.nearest, old board.nearest)
 
   // It only says that there's no repair when there's none.
-  claim if goal == :any_repair and result == :impossible {
+  claim if goal == :any_repair and grain == 0 and result == :impossible {
     every palette: List<Color> {
       if board.problem.is_repair(board.enforced, palette) {
         not differs_only_in(free, palette, board.nearest)
@@ -115,6 +118,7 @@ pub fn search(
     // Every repair is still ahead, either on this branch or on one that's yet to be tried.
     invariant every palette: List<Color> {
       if goal == :any_repair
+          and grain == 0
           and board.steps <= last_step
           and widest.admit(board.problem, board.enforced, palette) {
         (is_possible and board.admits(palette)) or state.has_yet_to_try(board, palette)
@@ -127,6 +131,7 @@ pub fn search(
     }
 
     if not is_possible or (goal != :any_repair and board.distance >= to_beat) {
+      state.skip_short_spans(grain)
       if state.untried.is_empty() { break }
       is_possible = state.go_back(edit board, last_step)
     } else if state.next_fork(edit board) is some(fork) {
@@ -272,6 +277,14 @@ fn Search.go_down(edit self, edit board: Board, fork: Fork, last_step: Int) -> B
   }
 
   is_possible
+}
+
+fn Search.skip_short_spans(edit self, grain: Size) {
+  claim @untried.is_prefix_of(old @untried) and (grain > 0 or @untried == old @untried)
+
+  while @untried.last() is some((_, :span(_, span))) and span.high - span.low < grain {
+    _ = @untried.pop()
+  }
 }
 
 // Takes the latest choice that was kept for later.

@@ -263,6 +263,34 @@ fn spoil(random: &mut Random, readable: &[Color]) -> Vec<Color> {
     spoiled
 }
 
+/// Text on a stack of tints, as it was when readable and as it is now, and its pairs. Each pair
+/// asks for nearly the contrast that it had, and then every color is shifted at random.
+fn spoiled_stack(random: &mut Random) -> (Vec<Color>, Vec<Color>, Vec<Pair>) {
+    let (texts, tints) = (1 + random.below(3), random.below(7));
+    let (paper, ink) = [((225, 255), (0, 30)), ((0, 30), (225, 255))][random.below(2)];
+    let readable: Vec<Color> = (0..=texts + tints)
+        .map(|at| {
+            let ((low, high), alpha) = match at {
+                _ if at < texts => (ink, [110, 128, 153, 190, 255][random.below(5)]),
+                _ if at < texts + tints => (paper, 10 + random.below(100) as u8),
+                _ => (paper, 255),
+            };
+            Color { alpha, ..random.color(low, high) }
+        })
+        .collect();
+    let pairs: Vec<Pair> = (0..texts)
+        .map(|text| {
+            let backgrounds = (texts..readable.len()).collect();
+            let pair = Pair { text, backgrounds, min_ratio: 1.0 };
+            Pair { min_ratio: 0.95 * contrast(&readable, &pair, &WCAG_WEIGHTS), ..pair }
+        })
+        .collect();
+
+    let spoiled: Vec<Color> =
+        readable.iter().map(|color| shifted(color, random.below(511) as i32 - 255)).collect();
+    (readable, spoiled, pairs)
+}
+
 /// A design as an author might write it. It keeps half of the sides, keeps each tint apart from
 /// what it's on, and keeps some backgrounds and some texts apart from each other.
 fn design(random: &mut Random, pairs: &[Pair]) -> Design {
@@ -389,34 +417,11 @@ fn translucent_text_on_many_translucent_layers_is_repaired() {
     }
 }
 
-/// Each pair asks for nearly the contrast that it has, and then every color is shifted at random.
 #[test]
 fn text_on_a_stack_of_tints_is_repaired_if_it_was_once_readable() {
     let mut refused = Vec::new();
     for seed in 0..200 {
-        let mut random = Random(seed);
-        let (texts, tints) = (1 + random.below(3), random.below(7));
-        let (paper, ink) = [((225, 255), (0, 30)), ((0, 30), (225, 255))][random.below(2)];
-        let readable: Vec<Color> = (0..=texts + tints)
-            .map(|at| {
-                let ((low, high), alpha) = match at {
-                    _ if at < texts => (ink, [110, 128, 153, 190, 255][random.below(5)]),
-                    _ if at < texts + tints => (paper, 10 + random.below(100) as u8),
-                    _ => (paper, 255),
-                };
-                Color { alpha, ..random.color(low, high) }
-            })
-            .collect();
-        let pairs: Vec<Pair> = (0..texts)
-            .map(|text| {
-                let backgrounds = (texts..readable.len()).collect();
-                let pair = Pair { text, backgrounds, min_ratio: 1.0 };
-                Pair { min_ratio: 0.95 * contrast(&readable, &pair, &WCAG_WEIGHTS), ..pair }
-            })
-            .collect();
-
-        let spoiled: Vec<Color> =
-            readable.iter().map(|color| shifted(color, random.below(511) as i32 - 255)).collect();
+        let (_, spoiled, pairs) = spoiled_stack(&mut Random(seed));
         if !checked_repair(&spoiled, &pairs, &WCAG_WEIGHTS).is_empty() {
             refused.push(seed);
         }
@@ -493,6 +498,16 @@ fn a_spoiled_theme_gets_a_near_repair_within_a_design_that_allows_putting_it_bac
         let (palette, unmet) = checked_within(&design, &spoiled, &pairs);
         assert_eq!(unmet, [], "seed {seed}");
         assert!(distance(&palette, &spoiled) <= 2.0 * distance(&readable, &spoiled), "seed {seed}");
+    }
+}
+
+#[test]
+fn a_stack_of_tints_is_repaired_within_a_design_that_allows_putting_it_back() {
+    for seed in 0..600 {
+        let mut random = Random(seed);
+        let (readable, spoiled, pairs) = spoiled_stack(&mut random);
+        let design = design_around(&mut random, &readable, &spoiled, &pairs);
+        assert_eq!(checked_within(&design, &spoiled, &pairs).1, [], "seed {seed}");
     }
 }
 
