@@ -1,7 +1,8 @@
 //! Reviews a sample blog theme, as the marketplace's service would. Any colors that are named as
-//! arguments are locked along with the brand's.
+//! arguments are locked along with the brand's. With `--design`, the repair keeps its design.
 use std::{error::Error, process::ExitCode};
-use stet_nudge::{repair, stet, Color, Pair, Refusal, DEFAULT_MAX_STEPS, WCAG_WEIGHTS};
+use stet_nudge::{repair, repair_with_design, stet, Color, Design, Limit, Pair, Refusal, Spacing};
+use stet_nudge::{RepairWithDesignFailure as Failure, DEFAULT_MAX_STEPS, WCAG_WEIGHTS};
 
 const COLORS: [(&str, u32); 9] = [
     ("page", 0xfdf6ecff),
@@ -31,6 +32,26 @@ fn position(name: &str) -> Result<usize, String> {
     COLORS.iter().position(|color| color.0 == name).ok_or(format!("no color is named {name}"))
 }
 
+fn positions(names: &[&str]) -> Result<Vec<usize>, String> {
+    names.iter().map(|name| position(name)).collect()
+}
+
+/// The page stays cream, no text crosses its background, quotes stand out from the page, and the
+/// byline stays fainter than captions.
+fn design() -> Result<Design, String> {
+    let spacing = |first, second, min_ratio| -> Result<Spacing, String> {
+        Ok(Spacing { first: positions(first)?, second: positions(second)?, min_ratio })
+    };
+    Ok(Design {
+        limits: vec![Limit { color: position("page")?, max_change: 4 }],
+        kept_sides: (0..PAIRS.len()).collect(),
+        spacings: vec![
+            spacing(&["quote-tint", "page"], &["page"], 1.1)?,
+            spacing(&["byline"], &["caption", "page"], 1.25)?,
+        ],
+    })
+}
+
 fn css(color: &Color) -> String {
     format!("#{:02x}{:02x}{:02x}{:02x}", color.red, color.green, color.blue, color.alpha)
 }
@@ -40,18 +61,34 @@ fn main() -> Result<ExitCode, Box<dyn Error>> {
         let [red, green, blue, alpha] = rgba.to_be_bytes();
         Color { red, green, blue, alpha, is_locked: name == "brand" }
     });
-    for name in std::env::args().skip(1) {
-        palette[position(&name)?].is_locked = true;
+    let mut keeps_design = false;
+    for argument in std::env::args().skip(1) {
+        match argument.as_str() {
+            "--design" => keeps_design = true,
+            name => palette[position(name)?].is_locked = true,
+        }
     }
 
     let mut pairs = Vec::new();
     for (text, backgrounds, min_ratio) in PAIRS {
-        let backgrounds =
-            backgrounds.iter().map(|name| position(name)).collect::<Result<_, _>>()?;
+        let backgrounds = positions(backgrounds)?;
         pairs.push(Pair { text: position(text)?, backgrounds, min_ratio });
     }
 
-    match repair(&mut palette, &pairs, &WCAG_WEIGHTS, DEFAULT_MAX_STEPS) {
+    let answer = if keeps_design {
+        match repair_with_design(&mut palette, &pairs, &design()?, &WCAG_WEIGHTS, DEFAULT_MAX_STEPS)
+        {
+            Err(stet::Error::Failed(Failure::Refusal(Refusal::Unsatisfied(unmet)))) => Err(unmet),
+            other => Ok(other?),
+        }
+    } else {
+        match repair(&mut palette, &pairs, &WCAG_WEIGHTS, DEFAULT_MAX_STEPS) {
+            Err(stet::Error::Failed(Refusal::Unsatisfied(unmet))) => Err(unmet),
+            other => Ok(other?),
+        }
+    };
+
+    match answer {
         Ok(changed) => {
             for at in changed {
                 let (name, given) = COLORS[at];
@@ -59,7 +96,7 @@ fn main() -> Result<ExitCode, Box<dyn Error>> {
             }
             Ok(ExitCode::SUCCESS)
         }
-        Err(stet::Error::Failed(Refusal::Unsatisfied(unmet))) => {
+        Err(unmet) => {
             for each in unmet {
                 let (text, backgrounds, needed) = PAIRS[each.pair];
                 let behind = backgrounds.join(" on ");
@@ -70,6 +107,5 @@ fn main() -> Result<ExitCode, Box<dyn Error>> {
             }
             Ok(ExitCode::FAILURE)
         }
-        Err(other) => Err(other.into()),
     }
 }
