@@ -1,9 +1,17 @@
 // What a theme's author wants a repair to keep.
 
-import ./color { Color, Weights, is_valid_ratio }
-import ./pair { Pair, are_within, is_any_opaque }
-import ./shades { shades_of }
-import ./spacing { Gap, Spacing }
+import ./color { Color, Pixel, Weights, is_valid_ratio }
+import ./pair { Pair, are_within, brighter_pixel, is_any_opaque }
+import ./problem { are_gaps_for, are_shades_for, is_made_of }
+import ./rules {
+  are_shades_of, are_shares_of_one, has_known_layers, is_apart, is_free, is_shade_of,
+  is_sound_design, is_sound_spacing, is_usable_ratio, is_well_formed, is_within_limit, keeps_limits,
+  keeps_spacings, luminance, stay_apart, is_linked_by, could_affect,
+}
+import ./shades { are_ever_lighter, shades_of }
+import ./spacing { Gap, Spacing, gap_is_its_spacing, has_same_opacities }
+
+part proofs/design
 
 // The given palette always keeps its own design.
 pub data Design {
@@ -36,7 +44,34 @@ DesignMistake is Shown {
   }
 }
 
+// Limits come first, then kept sides, and then each spacing in turn: its ratio, both surfaces'
+// positions, and their opaque layers.
+pub spec fn DesignMistake.is_first_in(
+  self,
+  design: Design,
+  palette: [Color],
+  pairs: [Pair],
+) -> Bool {
+  limit = design.limits.find_where(each => each.color >= palette.size)
+  side = design.kept_sides.find_where(pair => pair >= pairs.size)
+  spacing = design.spacings.find_where(each => not is_sound_spacing(each, palette))
+  if limit is some(first) { return self is :unknown_limit_color(at) and at == first }
+  if side is some(first) { return self is :unknown_pair(at) and at == first }
+
+  first = spacing else return false
+  if not is_usable_ratio(design.spacings[first].min_ratio) {
+    self is :bad_spacing_ratio(at) and at == first
+  } else if not has_known_layers(design.spacings[first], palette.size) {
+    self is :unknown_spacing_color(at) and at == first
+  } else {
+    self is :no_opaque_layer(at) and at == first
+  }
+}
+
 pub fn Design.find_mistake(self, palette: [Color], pairs: [Pair]) -> DesignMistake? {
+  claim (result is none) == is_sound_design(self, palette, pairs)
+  claim if result is some(mistake) { mistake.is_first_in(self, palette, pairs) }
+
   for at, limit in @limits {
     if limit.color >= palette.size { return :unknown_limit_color(at) }
   }
@@ -62,22 +97,55 @@ pub fn Design.find_mistake(self, palette: [Color], pairs: [Pair]) -> DesignMista
 
 // Returns each color's shades that are within all of its limits.
 pub fn Design.allowed_shades(self, palette: [Color]) -> List<List<Color>> {
+  proved require every limit in @limits { limit.color < palette.size }
+  claim never panics
+  claim are_shades_for(result, palette) and @locks(result, palette)
+  claim every other: List<Color> {
+    is_made_of(other, result)
+      == (are_shades_of(other, palette) and keeps_limits(other, palette, self))
+  }
+
   var shades = palette.map(color => shades_of(color))
-  for limit in @limits {
-    given = palette[limit.color]
-    shades[limit.color].retain(shade => shade.largest_change(given) <= limit.max_change)
+  for at, limit in @limits {
+    invariant shades.size == palette.size
+    invariant every color in 0..palette.size {
+      are_allowed(shades[color], color, palette[color], @limits[..at])
+    }
+
+    keep_within(edit shades[limit.color], palette[limit.color], limit.max_change)
   }
 
   shades
 }
 
+fn keep_within(edit shades: List<Color>, given: Color, max_change: u8) {
+  claim if are_ever_lighter(old shades) { are_ever_lighter(shades) }
+  claim every shade: Color {
+    shades.has(shade) == ((old shades).has(shade) and is_within_limit(shade, given, max_change))
+  }
+
+  shades.retain(shade => shade.largest_change(given) <= max_change)
+}
+
 // Returns what the kept sides and the spacings ask of a repair.
 pub fn Design.gaps(self, palette: [Color], pairs: [Pair], weights: Weights) -> List<Gap> {
+  proved require is_well_formed(palette, pairs, weights), is_sound_design(self, palette, pairs)
+  claim never panics
+  claim are_gaps_for(result, palette, weights)
+  claim @is_kept_by(result, palette, pairs, weights)
+    and @links_all_of(result, palette, pairs, weights)
+
   // A pair that's named many times mustn't have its layers copied each time.
   sides = Set.of(@kept_sides).keys().map(pair => side_spacing(pairs[pair]))
-  (sides + @spacings).filter_map(spacing => spacing.gap(palette, weights))
+  spacings = sides + @spacings
+  proof sides_are_spacings(self, spacings, palette, pairs, weights)
+  gaps = spacings.filter_map(spacing => spacing.gap(palette, weights))
+  proof gaps_stand_for(self, gaps, spacings, palette, pairs, weights)
+  gaps
 }
 
 fn side_spacing(pair: Pair) -> Spacing {
+  claim is_side_of(result, pair)
+
   Spacing { first: [pair.text] + pair.backgrounds, second: pair.backgrounds, min_ratio: 1.0 }
 }

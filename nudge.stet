@@ -1,13 +1,13 @@
 // Adjusts a palette in place until every listed pair of text and background has enough contrast.
 
 import ./color { Color, Weights, is_valid_ratio }
-import ./design { Design, DesignMistake }
+import ./design { Design, DesignMistake, given_keeps_its_design }
 import ./pair { Pair, is_any_opaque }
 import ./plan { Unmet, are_failing, fails_impossible, passes_unlisted, plan }
-import ./problem { is_made_of }
 import ./rules {
   are_shades_of, are_shares_of_one, could_affect, has_known_colors, has_opaque_background,
-  has_usable_ratio, is_apart, is_readable, is_well_formed, leaves_unlinked_colors,
+  has_usable_ratio, is_apart, is_readable, is_sound_design, is_well_formed, keeps_design,
+  leaves_unlinked_colors,
 }
 
 // Why a palette was left as it was. Pairs and colors are named by their positions, from 0.
@@ -66,13 +66,13 @@ export fn repair(
 
   // A color stays as it was unless a chain of pairs links it to a failing pair. In particular, so
   // does one that's in no pair, or is only ever a clear or covered background.
-  claim leaves_unlinked_colors(palette, given, pairs, weights)
+  claim leaves_unlinked_colors(palette, given, pairs, Design {}, weights)
   claim every at: Size {
-    if every pair in pairs { not could_affect(at, pair, given) } {
+    if every pair in pairs { not could_affect(at, pair, given, Design {}) } {
       palette.get(at) == given.get(at)
     }
   } by {
-    prove is_apart([at], given, pairs, weights)
+    prove is_apart([at], given, pairs, Design {}, weights)
   }
 
   // A palette that passes is accepted as it is, and one that's refused is left as it is.
@@ -122,6 +122,73 @@ export fn repair_with_design(
   weights: Weights,
   max_steps: Size = default_max_steps,
 ) -> List<Size> fails Refusal | DesignMistake {
+  spec given = old palette
+  spec has_sound_pairs = is_well_formed(given, pairs, weights)
+  spec is_sound = has_sound_pairs and is_sound_design(design, given, pairs)
+
+  // Success means that every pair passes and the whole design is kept, and that the result names
+  // just the colors that changed.
+  claim if succeeds {
+    is_sound and every pair in pairs { is_readable(pair, palette, weights) }
+  }
+
+  claim if succeeds { keeps_design(palette, given, pairs, design, weights) }
+  claim if succeeds {
+    result == range_list(0, palette.size).filter(at => palette[at] != given[at])
+  }
+
+  // Only lightness shifts, and only in a free color that's linked to a failing pair.
+  claim are_shades_of(palette, given)
+  claim every at in 0..palette.size {
+    if given[at].is_locked { palette[at] == given[at] }
+  }
+
+  claim leaves_unlinked_colors(palette, given, pairs, design, weights)
+
+  // Whatever the design, a palette that passes is accepted as it is, and one that's refused is left
+  // as it is.
+  claim if is_sound and every pair in pairs { is_readable(pair, given, weights) } {
+    succeeds and palette == given
+  }
+
+  claim if fails { palette == given }
+
+  // Sound arguments are only refused with a list of pairs that really fail.
+  claim if fails { is_sound == fails Refusal.unsatisfied(_) }
+  claim if fails Refusal.unsatisfied(unmet) { are_failing(unmet, given, pairs, weights) }
+
+  // Within the design, the pairs that aren't listed can all pass together, but not along with one
+  // that's called impossible.
+  claim if fails Refusal.unsatisfied(unmet) {
+    any other: List<Color> {
+      are_shades_of(other, given)
+        and keeps_design(other, given, pairs, design, weights)
+        and passes_unlisted(other, unmet, pairs, weights)
+    }
+  }
+
+  claim if fails Refusal.unsatisfied(unmet) {
+    every other: List<Color> {
+      if are_shades_of(other, given)
+          and keeps_design(other, given, pairs, design, weights)
+          and passes_unlisted(other, unmet, pairs, weights) {
+        fails_impossible(other, unmet, pairs, weights)
+      }
+    }
+  }
+
+  // Any other refusal names the first mistake, and the design's come last.
+  claim if fails Refusal(refusal) and not is_sound {
+    is_first_mistake(refusal, given, pairs, weights)
+  }
+
+  claim if fails DesignMistake(mistake) {
+    has_sound_pairs and mistake.is_first_in(design, given, pairs)
+  }
+
+  claim never panics
+  claim terminates
+
   if find_mistake(palette, pairs, weights) is some(mistake) { fail mistake }
   if design.find_mistake(palette, pairs) is some(mistake) { fail mistake }
   repair_in_place(edit palette, pairs, design, weights, max_steps)
@@ -134,8 +201,9 @@ fn repair_in_place(
   weights: Weights,
   max_steps: Size,
 ) -> List<Size> fails Refusal {
-  proved require is_well_formed(palette, pairs, weights)
+  proved require is_well_formed(palette, pairs, weights), is_sound_design(design, palette, pairs)
 
+  proof given_keeps_its_design(design, palette, pairs, weights)
   if all_pass(palette, pairs, weights) { return [] }
 
   repaired = find_repair(palette, pairs, design, weights, max_steps)
@@ -206,14 +274,16 @@ fn find_repair(
   weights: Weights,
   max_steps: Size,
 ) -> List<Color> fails Refusal {
-  proved require is_well_formed(palette, pairs, weights)
+  proved require is_well_formed(palette, pairs, weights), is_sound_design(design, palette, pairs)
   claim never panics
   claim if succeeds {
     every pair in pairs { is_readable(pair, result, weights) }
   }
 
   claim if succeeds {
-    are_shades_of(result, palette) and leaves_unlinked_colors(result, palette, pairs, weights)
+    are_shades_of(result, palette)
+      and keeps_design(result, palette, pairs, design, weights)
+      and leaves_unlinked_colors(result, palette, pairs, design, weights)
   }
 
   claim if fails {
@@ -222,21 +292,24 @@ fn find_repair(
 
   claim if fails :unsatisfied(unmet) {
     any other: List<Color> {
-      are_shades_of(other, palette) and passes_unlisted(other, unmet, pairs, weights)
+      are_shades_of(other, palette)
+        and keeps_design(other, palette, pairs, design, weights)
+        and passes_unlisted(other, unmet, pairs, weights)
     }
   }
 
   claim if fails :unsatisfied(unmet) {
     every other: List<Color> {
-      if are_shades_of(other, palette) and passes_unlisted(other, unmet, pairs, weights) {
+      if are_shades_of(other, palette)
+          and keeps_design(other, palette, pairs, design, weights)
+          and passes_unlisted(other, unmet, pairs, weights) {
         fails_impossible(other, unmet, pairs, weights)
       }
     }
   }
 
   shades = design.allowed_shades(palette)
-  prove every other: List<Color> { is_made_of(other, shades) == are_shades_of(other, palette) }
-  match plan(palette, shades, pairs, design.gaps(palette, pairs, weights), weights, max_steps) {
+  match plan(palette, shades, pairs, design, weights, max_steps) {
     :use_shades(repaired) => repaired
     :unmet(unmet) => fail :unsatisfied(unmet)
   }

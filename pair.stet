@@ -2,8 +2,8 @@
 
 import ./color { Color, Pixel, Weights, black, ratio }
 import ./rules {
-  are_shares_of_one, contrast_of, flattened, has_known_colors, is_readable, luminance, seen_layers,
-  mixed, linear,
+  are_shares_of_one, brightness_of, contrast_of, flattened, has_known_colors, is_readable,
+  luminance, seen_layers, mixed, linear,
 }
 
 part proofs/pair
@@ -98,10 +98,6 @@ pub spec fn Pair.passes_between(
     or (side != :lighter
       and ratio(brightness_of(@backgrounds, light, weights), brightness_of(text, dark, weights))
         >= @min_ratio)
-}
-
-pub spec fn brightness_of(layers: [Size], palette: [Color], weights: Weights) -> F64 {
-  luminance(flattened(layers, palette), weights)
 }
 
 // Judges a pair on all the palettes between two, by the most contrast that those allow. By

@@ -2,13 +2,16 @@
 
 import ./board { Board }
 import ./color { Color, Weights }
+import ./design { Design }
 import ./pair { Pair, Side }
 import ./problem {
-  Problem, are_shades_for, failing_colors_may_move, is_made_of, judges_as_the_caller_does,
-  links_as_the_caller_does, only_its_colors_matter,
+  Problem, are_shades_for, failing_colors_may_move, gaps_pass_as_given, is_made_of,
+  judges_as_the_caller_does, links_as_the_caller_does, only_its_colors_matter,
 }
 import ./refine { refine }
-import ./rules { contrast_of, is_readable, is_well_formed, leaves_unlinked_colors }
+import ./rules {
+  contrast_of, is_readable, is_sound_design, is_well_formed, keeps_spacings, leaves_unlinked_colors,
+}
 import ./search { Outcome, brief_steps, differs_only_in, search }
 import ./spacing { Gap }
 
@@ -80,11 +83,12 @@ pub fn plan(
   palette: [Color],
   shades: [List<Color>],
   pairs: [Pair],
-  gaps: [Gap],
+  design: Design,
   weights: Weights,
   max_steps: Size,
 ) -> Plan {
-  proved require is_well_formed(palette, pairs, weights), are_shades_for(shades, palette)
+  proved require is_well_formed(palette, pairs, weights), is_sound_design(design, palette, pairs)
+  proved require are_shades_for(shades, palette), design.locks(shades, palette)
   claim never panics
   claim if result is :unmet(unmet) { are_failing(unmet, palette, pairs, weights) }
   claim if result is :use_shades(repaired) {
@@ -92,25 +96,31 @@ pub fn plan(
   }
 
   claim if result is :use_shades(repaired) {
-    leaves_unlinked_colors(repaired, palette, pairs, weights)
+    keeps_spacings(repaired, palette, pairs, design, weights)
+      and leaves_unlinked_colors(repaired, palette, pairs, design, weights)
   }
 
   claim if result is :unmet(unmet) {
     any other: List<Color> {
-      is_made_of(other, shades) and passes_unlisted(other, unmet, pairs, weights)
+      is_made_of(other, shades)
+        and keeps_spacings(other, palette, pairs, design, weights)
+        and passes_unlisted(other, unmet, pairs, weights)
     }
   }
 
   claim if result is :unmet(unmet) {
     every other: List<Color> {
-      if is_made_of(other, shades) and passes_unlisted(other, unmet, pairs, weights) {
+      if is_made_of(other, shades)
+          and keeps_spacings(other, palette, pairs, design, weights)
+          and passes_unlisted(other, unmet, pairs, weights) {
         fails_impossible(other, unmet, pairs, weights)
       }
     }
   }
 
+  gaps = design.gaps(palette, pairs, weights)
   var board = Board.new(Problem.new(palette, shades, pairs, gaps, weights)), failing = List<Size>()
-  proof judges_as_the_caller_does(board.problem, pairs, palette)
+  proof judges_as_the_caller_does(board.problem, pairs, design, gaps, palette)
   for at, pair in pairs {
     invariant every each in 0..at { board.enforced.has(each) != failing.has(each) }
     invariant every each in board.enforced { each < at }
@@ -121,7 +131,13 @@ pub fn plan(
   }
 
   // The gaps hold as given, and they're never waived.
-  for gap in pairs.size..board.problem.constraints.size { board.enforce(gap) }
+  proof gaps_pass_as_given(board.problem, pairs, design, gaps)
+  for gap in pairs.size..board.problem.constraints.size {
+    invariant every each in 0..gap { board.enforced.has(each) != failing.has(each) }
+    invariant board.is_repaired()
+
+    board.enforce(gap)
+  }
 
   if satisfy(edit board, failing, max_steps) != :found {
     // Taking the pairs one at a time shows which are at fault. The easy ones go first, so that they
@@ -134,6 +150,7 @@ pub fn plan(
         board.enforced.has(each) == not (hard[at..].has(each) or is_listed(each, unmet))
       }
 
+      invariant every gap in pairs.size..board.problem.constraints.size { board.enforced.has(gap) }
       invariant unmet.is_empty()
         or (are_failing(unmet, palette, pairs, weights)
           and at > 0
@@ -155,13 +172,13 @@ pub fn plan(
       unmet.push(Unmet { pair, contrast: pairs[pair].contrast(palette, weights), reason })
     }
 
-    proof listing_is_true(board, unmet, pairs)
+    proof listing_is_true(board, unmet, pairs, design, gaps)
     if not unmet.is_empty() { return :unmet(unmet) }
   }
 
   refine(edit board, max_steps)
-  proof judges_as_the_caller_does(board.problem, pairs, board.nearest)
-  proof links_as_the_caller_does(board.problem, pairs, board.nearest)
+  proof judges_as_the_caller_does(board.problem, pairs, design, gaps, board.nearest)
+  proof links_as_the_caller_does(board.problem, pairs, design, gaps, board.nearest)
   :use_shades(board.nearest)
 }
 

@@ -3,7 +3,7 @@
 
 import random
 import ./color { wcag_weights }
-import ./design { Design, Limit }
+import ./design { Limit }
 import ./pair { flatten }
 import ./samples { apart }
 import ./shades { shades_of }
@@ -140,7 +140,7 @@ fn Puzzle.plan(self, max_steps: Size) -> Plan {
   var shades = @design.allowed_shades(@palette)
   for at, few in @shades { shades[at].retain(shade => few.has(shade)) }
 
-  plan(@palette, shades, @pairs, @design.gaps(@palette, @pairs, @weights), @weights, max_steps)
+  plan(@palette, shades, @pairs, @design, @weights, max_steps)
 }
 
 // Checks that a repair passes, or else that what's listed is true of the pairs.

@@ -2,13 +2,14 @@
 
 import ./color { Color, Weights }
 import ./constraint { Constraint, holding_has_a_side, wider_bounds_hold }
+import ./design { Design }
 import ./pair { Pair, unseen_layers_are_ignored }
 import ./rules {
-  are_shares_of_one, could_affect, has_known_colors, is_apart, is_readable, is_well_formed,
-  leaves_unlinked_colors,
+  are_shares_of_one, could_affect, has_known_colors, is_apart, is_readable, is_well_formed, is_free,
+  keeps_spacings, leaves_unlinked_colors,
 }
 import ./shades { are_ever_lighter }
-import ./spacing { Gap }
+import ./spacing { Gap, has_same_opacities }
 
 part proofs/problem
 
@@ -43,13 +44,15 @@ pub type Problem {
     are_changeable_colors(@colors_of[constraint], @constraints[constraint], @shades)
   }
 
-// Each color is among its shades, they're in order, and a locked color has no others.
+// Each color is among its shades, and they're in order.
 pub spec fn are_shades_for(shades: [List<Color>], palette: [Color]) -> Bool {
   shades.size == palette.size and every color in 0..palette.size {
-    shades[color].has(palette[color])
-      and are_ever_lighter(shades[color])
-      and (shades[color].size == 1 or not palette[color].is_locked)
+    shades[color].has(palette[color]) and are_ever_lighter(shades[color])
   }
+}
+
+pub spec fn are_gaps_for(gaps: [Gap], palette: [Color], weights: Weights) -> Bool {
+  every gap in gaps { gap.suits(palette, weights) }
 }
 
 pub fn Problem.new(
@@ -60,8 +63,9 @@ pub fn Problem.new(
   weights: Weights,
 ) -> Problem {
   proved require is_well_formed(palette, pairs, weights), are_shades_for(shades, palette)
+  proved require are_gaps_for(gaps, palette, weights)
   claim never panics
-  claim result.stands_for(palette, shades, pairs, weights)
+  claim result.stands_for(palette, shades, pairs, gaps, weights)
 
   homes = List.filled_by(palette.size, color => {
     Size(shades[color].find(palette[color]) else panic("a color is one of its own shades"))
@@ -88,12 +92,16 @@ pub spec fn Problem.stands_for(
   palette: [Color],
   shades: [List<Color>],
   pairs: [Pair],
+  gaps: [Gap],
   weights: Weights,
 ) -> Bool {
   @given == palette
     and @shades == shades
     and identical(@weights, weights)
-    and @constraints.size == pairs.size
+    and @constraints.size == pairs.size + gaps.size
+    and (every at in pairs.size..@constraints.size {
+      @constraints[at] is :gap(gap) and identical(gap, gaps[at - pairs.size])
+    })
     and every at in 0..pairs.size {
       @constraints[at] is :pair(seen) and seen.is_visible_part_of(pairs[at], palette)
     }

@@ -2,7 +2,9 @@
 // none of the library's code, so that one slip can't change both. Keep it that way.
 
 import ./color { Color, Pixel, Weights }
+import ./design { Design }
 import ./pair { Pair }
+import ./spacing { Spacing }
 
 pub spec fn is_well_formed(palette: [Color], pairs: [Pair], weights: Weights) -> Bool {
   are_shares_of_one(weights) and every pair in pairs {
@@ -18,16 +20,19 @@ pub spec fn are_shares_of_one(weights: Weights) -> Bool {
   red >= 0.0 and green >= 0.0 and blue >= 0.0 and (red + green + blue - 1.0).abs() <= 0.01 + 1e-12
 }
 
-pub spec fn has_usable_ratio(pair: Pair) -> Bool {
-  pair.min_ratio.is_finite() and pair.min_ratio >= 1.0
-}
+pub spec fn has_usable_ratio(pair: Pair) -> Bool { is_usable_ratio(pair.min_ratio) }
+pub spec fn is_usable_ratio(ratio: F64) -> Bool { ratio.is_finite() and ratio >= 1.0 }
 
 pub spec fn has_known_colors(pair: Pair, color_count: Int) -> Bool {
   pair.text < color_count and every layer in pair.backgrounds { layer < color_count }
 }
 
 pub spec fn has_opaque_background(pair: Pair, palette: [Color]) -> Bool {
-  any layer in pair.backgrounds { layer < palette.size and palette[layer].alpha == 255 }
+  has_opaque_layer(pair.backgrounds, palette)
+}
+
+pub spec fn has_opaque_layer(layers: [Size], palette: [Color]) -> Bool {
+  any layer in layers { layer < palette.size and palette[layer].alpha == 255 }
 }
 
 // A pair has the contrast that it asks for.
@@ -164,33 +169,163 @@ pub spec fn spread(color: Color) -> Int { top(color) - bottom(color) }
 pub spec fn top(color: Color) -> Int { max(max(color.red, color.green), color.blue) }
 pub spec fn bottom(color: Color) -> Int { min(min(color.red, color.green), color.blue) }
 
-// No chain of pairs links any of these colors to a failing pair: each pair that one of them could
-// affect passes, and no color outside the group could affect it.
-pub spec fn is_apart(group: [Size], palette: [Color], pairs: [Pair], weights: Weights) -> Bool {
-  opaque
-  every pair in pairs {
-    if (any color in group { could_affect(color, pair, palette) }) {
-      is_readable(pair, palette, weights) and every color: Size {
-        if could_affect(color, pair, palette) { group.has(color) }
-      }
-    }
+pub spec fn is_sound_design(design: Design, palette: [Color], pairs: [Pair]) -> Bool {
+  (every limit in design.limits { limit.color < palette.size })
+    and (every pair in design.kept_sides { pair < pairs.size })
+    and every spacing in design.spacings { is_sound_spacing(spacing, palette) }
+}
+
+pub spec fn is_sound_spacing(spacing: Spacing, palette: [Color]) -> Bool {
+  is_usable_ratio(spacing.min_ratio)
+    and has_known_layers(spacing, palette.size)
+    and has_opaque_layer(spacing.first, palette)
+    and has_opaque_layer(spacing.second, palette)
+}
+
+pub spec fn has_known_layers(spacing: Spacing, color_count: Int) -> Bool {
+  (every layer in spacing.first { layer < color_count })
+    and every layer in spacing.second { layer < color_count }
+}
+
+pub spec fn keeps_design(
+  palette: [Color],
+  given: [Color],
+  pairs: [Pair],
+  design: Design,
+  weights: Weights,
+) -> Bool {
+  keeps_limits(palette, given, design) and keeps_spacings(palette, given, pairs, design, weights)
+}
+
+pub spec fn keeps_limits(palette: [Color], given: [Color], design: Design) -> Bool {
+  every limit in design.limits {
+    limit.color < min(palette.size, given.size)
+      and is_within_limit(palette[limit.color], given[limit.color], limit.max_change)
   }
 }
 
-pub spec fn could_affect(color: Size, pair: Pair, palette: [Color]) -> Bool {
+pub spec fn is_within_limit(shade: Color, color: Color, max_change: Int) -> Bool {
+  -max_change <= Int(shade.red) - color.red <= max_change
+    and -max_change <= Int(shade.green) - color.green <= max_change
+    and -max_change <= Int(shade.blue) - color.blue <= max_change
+}
+
+// A kept side counts as a spacing of 1 between the flattened text and the flattened background.
+pub spec fn keeps_spacings(
+  palette: [Color],
+  given: [Color],
+  pairs: [Pair],
+  design: Design,
+  weights: Weights,
+) -> Bool {
+  opaque
+  (every each in design.spacings {
+    stay_apart(each.first, each.second, each.min_ratio, palette, given, weights)
+  })
+    and every at in design.kept_sides {
+      at < pairs.size and keeps_side(pairs[at], palette, given, weights)
+    }
+}
+
+pub spec fn keeps_side(pair: Pair, palette: [Color], given: [Color], weights: Weights) -> Bool {
+  stay_apart([pair.text] + pair.backgrounds, pair.backgrounds, 1.0, palette, given, weights)
+}
+
+pub spec fn stay_apart(
+  a: [Size],
+  b: [Size],
+  min_ratio: F64,
+  palette: [Color],
+  given: [Color],
+  weights: Weights,
+) -> Bool {
+  opaque
+  stays_above(a, b, min_ratio, palette, given, weights)
+    and stays_above(b, a, min_ratio, palette, given, weights)
+}
+
+// If surface `a` is the brighter as given, it doesn't become the darker, and the two keep either
+// the ratio or the contrast that they had.
+pub spec fn stays_above(
+  a: [Size],
+  b: [Size],
+  min_ratio: F64,
+  palette: [Color],
+  given: [Color],
+  weights: Weights,
+) -> Bool {
+  (was_a, was_b) = (brightness_of(a, given, weights), brightness_of(b, given, weights))
+  (now_a, now_b) = (brightness_of(a, palette, weights), brightness_of(b, palette, weights))
+  (had, has) = ((was_a + 0.05) / (was_b + 0.05), (now_a + 0.05) / (now_b + 0.05))
+  not (was_a > was_b) or (now_a >= now_b and (has >= min_ratio or has >= had))
+}
+
+pub spec fn brightness_of(layers: [Size], palette: [Color], weights: Weights) -> F64 {
+  luminance(flattened(layers, palette), weights)
+}
+
+// No chain of pairs and spacings links any of these colors to a failing pair: each pair that one of
+// them could affect passes, and they share no pair or spacing with a color outside the group. A
+// kept side links no more than its pair does.
+pub spec fn is_apart(
+  group: [Size],
+  palette: [Color],
+  pairs: [Pair],
+  design: Design,
+  weights: Weights,
+) -> Bool {
+  opaque
+  (every pair in pairs {
+    if (any color in group { could_affect(color, pair, palette, design) }) {
+      is_readable(pair, palette, weights) and every color: Size {
+        if could_affect(color, pair, palette, design) { group.has(color) }
+      }
+    }
+  })
+    and every spacing in design.spacings {
+      if (any color in group { is_linked_by(color, spacing, palette, design, weights) }) {
+        every color: Size {
+          if is_linked_by(color, spacing, palette, design, weights) { group.has(color) }
+        }
+      }
+    }
+}
+
+pub spec fn could_affect(color: Size, pair: Pair, palette: [Color], design: Design) -> Bool {
+  is_free(color, palette, design)
+    and (color == pair.text or seen_layers(pair.backgrounds, palette).has(color))
+}
+
+pub spec fn is_linked_by(
+  color: Size,
+  spacing: Spacing,
+  palette: [Color],
+  design: Design,
+  weights: Weights,
+) -> Bool {
+  is_free(color, palette, design)
+    and brightness_of(spacing.first, palette, weights)
+      != brightness_of(spacing.second, palette, weights)
+    and (seen_layers(spacing.first, palette).has(color)
+      or seen_layers(spacing.second, palette).has(color))
+}
+
+// A limit of 0 acts as a lock.
+pub spec fn is_free(color: Size, palette: [Color], design: Design) -> Bool {
   color < palette.size
     and not palette[color].is_locked
-    and (color == pair.text or seen_layers(pair.backgrounds, palette).has(color))
+    and every limit in design.limits { limit.color != color or limit.max_change > 0 }
 }
 
 pub spec fn leaves_unlinked_colors(
   palette: [Color],
   given: [Color],
   pairs: [Pair],
+  design: Design,
   weights: Weights,
 ) -> Bool {
   every group: List<Size> {
-    if is_apart(group, given, pairs, weights) {
+    if is_apart(group, given, pairs, design, weights) {
       every color in group { palette.get(color) == given.get(color) }
     }
   }

@@ -2,9 +2,10 @@
 
 import ./color { Color, Weights, ratio }
 import ./pair {
-  brightness_of, flatten, is_as_light, lighter_layers_are_brighter, ratio_grows, visible_layers,
+  flatten, is_as_light, lighter_layers_are_brighter, ratio_grows, unseen_layers_add_nothing,
+  visible_layers,
 }
-import ./rules { are_shares_of_one }
+import ./rules { are_shares_of_one, brightness_of, is_sound_spacing, seen_layers, stay_apart }
 
 part proofs/spacing
 
@@ -22,6 +23,10 @@ pub data Gap { lighter: List<Size>, darker: List<Size>, min_ratio: F64 }
 
 // Returns none if the surfaces are equally bright, since the spacing then asks nothing.
 pub fn Spacing.gap(self, given: [Color], weights: Weights) -> Gap? {
+  proved require is_sound_spacing(self, given), are_shares_of_one(weights)
+  claim never panics
+  claim @asks_for(result, given, weights)
+
   first = weights.brightness(flatten(@first, given))
   second = weights.brightness(flatten(@second, given))
   if first == second { return none }
@@ -40,6 +45,8 @@ pub fn Spacing.gap(self, given: [Color], weights: Weights) -> Gap? {
 }
 
 pub fn Gap.contrast(self, palette: [Color], weights: Weights) -> F64 {
+  proved require @fits(palette.size)
+
   ratio(
     weights.brightness(flatten(@lighter, palette)),
     weights.brightness(flatten(@darker, palette)),
@@ -48,6 +55,9 @@ pub fn Gap.contrast(self, palette: [Color], weights: Weights) -> F64 {
 
 // Judges a gap on all the palettes between two, by the widest that those allow.
 pub fn Gap.could_pass(self, darkest: [Color], lightest: [Color], weights: Weights) -> Bool {
+  proved require @fits(darkest.size), lightest.size == darkest.size
+  claim result == @passes_between(darkest, lightest, weights)
+
   lighter = weights.brightness(flatten(@lighter, lightest))
   darker = weights.brightness(flatten(@darker, darkest))
 

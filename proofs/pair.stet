@@ -84,7 +84,7 @@ pub proof fn unseen_layers_are_ignored(
     == flattened([pair.text] + pair.backgrounds, palette)
 }
 
-proof fn unseen_layers_add_nothing(layers: [Size], given: [Color], palette: [Color]) {
+pub proof fn unseen_layers_add_nothing(layers: [Size], given: [Color], palette: [Color]) {
   require palette.size == given.size,
     every at in 0..given.size { palette[at].alpha == given[at].alpha }
   claim flattened(seen_layers(layers, given), palette) == flattened(layers, palette)
@@ -128,7 +128,7 @@ proof fn mix_grows(high: u8, high_below: u8, low: u8, low_below: u8, alpha: u8) 
   claim mixed(high, high_below, alpha) >= mixed(low, low_below, alpha)
 }
 
-proof fn brighter_pixel(light: Pixel, dark: Pixel, weights: Weights) {
+pub proof fn brighter_pixel(light: Pixel, dark: Pixel, weights: Weights) {
   require are_shares_of_one(weights), has_no_lower_channel(light, dark)
   claim 0.0 <= luminance(dark, weights) <= luminance(light, weights) <= 4.0
 

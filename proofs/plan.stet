@@ -61,24 +61,27 @@ spec fn merged(colors: [Size], palette: [Color], rest: [Color]) -> [Color] {
   range_list(0, rest.size).map(at => if colors.has(at) { palette[at] } else { rest[at] })
 }
 
-proof fn listing_is_true(board: Board, unmet: [Unmet], pairs: [Pair]) {
+proof fn listing_is_true(board: Board, unmet: [Unmet], pairs: [Pair], design: Design, gaps: [Gap]) {
   spec problem = board.problem
 
-  require problem.stands_for(problem.given, problem.shades, pairs, problem.weights),
-    board.is_repaired()
+  require problem.models(pairs, design, gaps), board.is_repaired()
   require every pair in 0..pairs.size { board.enforced.has(pair) != is_listed(pair, unmet) }
+  require every gap in pairs.size..problem.constraints.size { board.enforced.has(gap) }
 
-  claim passes_unlisted(board.nearest, unmet, pairs, problem.weights) by {
-    judges_as_the_caller_does(problem, pairs, board.nearest)
+  claim passes_unlisted(board.nearest, unmet, pairs, problem.weights)
+      and keeps_spacings(board.nearest, problem.given, pairs, design, problem.weights) by {
+    judges_as_the_caller_does(problem, pairs, design, gaps, board.nearest)
   }
 
   claim every palette: List<Color> {
-    if problem.can_become(palette) and passes_unlisted(palette, unmet, pairs, problem.weights) {
+    if problem.can_become(palette)
+        and keeps_spacings(palette, problem.given, pairs, design, problem.weights)
+        and passes_unlisted(palette, unmet, pairs, problem.weights) {
       problem.is_repair(board.enforced, palette) and every at, pair in pairs {
         problem.passes(at, palette) == is_readable(pair, palette, problem.weights)
       }
     }
   } by {
-    judges_as_the_caller_does(problem, pairs, palette)
+    judges_as_the_caller_does(problem, pairs, design, gaps, palette)
   }
 }

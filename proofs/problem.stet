@@ -1,21 +1,52 @@
-// Why a problem's pairs can stand in for the caller's, and which colors they link.
+// Why a problem's constraints can stand in for the caller's pairs and design, and which colors they
+// link.
 
 part of problem
 
-pub proof fn judges_as_the_caller_does(problem: Problem, pairs: [Pair], palette: [Color]) {
-  require problem.stands_for(problem.given, problem.shades, pairs, problem.weights),
-    problem.can_become(palette)
-  claim every at in 0..pairs.size {
-    problem.passes(at, palette) == is_readable(pairs[at], palette, problem.weights)
-  }
+pub spec fn Problem.models(self, pairs: [Pair], design: Design, gaps: [Gap]) -> Bool {
+  opaque
 
-  prove every at in 0..pairs.size {
+  claim if result { @constraints.size >= pairs.size }
+
+  @stands_for(@given, @shades, pairs, gaps, @weights)
+    and are_gaps_for(gaps, @given, @weights)
+    and design.locks(@shades, @given)
+    and design.is_kept_by(gaps, @given, pairs, @weights)
+    and design.links_all_of(gaps, @given, pairs, @weights)
+}
+
+pub proof fn judges_as_the_caller_does(
+  problem: Problem,
+  pairs: [Pair],
+  design: Design,
+  gaps: [Gap],
+  palette: List<Color>,
+) {
+  require problem.models(pairs, design, gaps), problem.can_become(palette)
+  claim every at in 0..pairs.size {
     problem.passes(at, palette) == is_readable(pairs[at], palette, problem.weights)
   } by {
     if problem.constraints[at] is :pair(seen) {
       unseen_layers_are_ignored(seen, pairs[at], problem.given, palette, problem.weights)
     }
   }
+
+  claim keeps_spacings(palette, problem.given, pairs, design, problem.weights)
+    == every at in pairs.size..problem.constraints.size { problem.passes(at, palette) }
+
+  prove has_same_opacities(palette, problem.given)
+  prove every at, gap in gaps {
+    problem.passes(pairs.size + at, palette) == gap.holds(palette, problem.weights)
+  }
+
+  prove every at in pairs.size..problem.constraints.size {
+    problem.passes(at, palette) == gaps[at - pairs.size].holds(palette, problem.weights)
+  }
+}
+
+pub proof fn gaps_pass_as_given(problem: Problem, pairs: [Pair], design: Design, gaps: [Gap]) {
+  require problem.models(pairs, design, gaps)
+  claim every at in pairs.size..problem.constraints.size { problem.passes(at, problem.given) }
 }
 
 pub proof fn only_its_colors_matter(problem: Problem, constraint: Size, a: [Color], b: [Color]) {
@@ -40,15 +71,31 @@ pub proof fn paired_colors_may_move(problem: Problem, color: Size) {
   }
 }
 
-pub proof fn links_as_the_caller_does(problem: Problem, pairs: [Pair], palette: [Color]) {
-  require problem.stands_for(problem.given, problem.shades, pairs, problem.weights),
-    are_shades_for(problem.shades, problem.given)
+pub proof fn links_as_the_caller_does(
+  problem: Problem,
+  pairs: [Pair],
+  design: Design,
+  gaps: [Gap],
+  palette: [Color],
+) {
+  require problem.models(pairs, design, gaps)
   require palette.size == problem.given.size,
     every at, color in palette { problem.may_move(at) or color == problem.given[at] }
-  claim leaves_unlinked_colors(palette, problem.given, pairs, problem.weights)
+  claim leaves_unlinked_colors(palette, problem.given, pairs, design, problem.weights)
 
-  judges_as_the_caller_does(problem, pairs, problem.given)
+  judges_as_the_caller_does(problem, pairs, design, gaps, problem.given)
+  gaps_pass_as_given(problem, pairs, design, gaps)
   prove every at, pair in pairs {
-    every color in problem.colors_of[at] { could_affect(color, pair, problem.given) }
+    every color in problem.colors_of[at] { could_affect(color, pair, problem.given, design) }
+  }
+
+  prove every at in pairs.size..problem.constraints.size {
+    every color in problem.colors_of[at] {
+      gaps[at - pairs.size].has(color) and is_free(color, problem.given, design)
+    }
+  }
+
+  prove every group: List<Size> {
+    if is_apart(group, problem.given, pairs, design, problem.weights) { problem.is_apart(group) }
   }
 }
