@@ -107,7 +107,6 @@ pub fn Design.allowed_shades(self, palette: [Color]) -> List<List<Color>> {
 
   var shades = palette.map(color => shades_of(color))
   for at, limit in @limits {
-    invariant shades.size == palette.size
     invariant every color in 0..palette.size {
       are_allowed(shades[color], color, palette[color], @limits[..at])
     }

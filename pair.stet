@@ -43,11 +43,7 @@ pub inline fn flatten(layers: [Size], palette: [Color]) -> Pixel {
   claim result == flattened(layers, palette)
 
   var pixel = black  // The opaque layer covers this.
-  for at, layer in reverse layers {
-    invariant pixel == flattened(layers[at..], palette)
-
-    pixel = palette[layer].over(pixel)
-  }
+  for layer in reverse layers { pixel = palette[layer].over(pixel) }
 
   pixel
 }
