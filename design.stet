@@ -4,9 +4,9 @@ import ./color { Color, Pixel, Weights, is_valid_ratio }
 import ./pair { Pair, are_within, brighter_pixel, is_any_opaque }
 import ./problem { are_gaps_for, are_shades_for, is_made_of }
 import ./rules {
-  are_shades_of, are_shares_of_one, has_known_layers, is_apart, is_free, is_shade_of,
+  are_shades_of, are_shares_of_one, has_known_layers, is_apart, is_free, is_linked_by, is_shade_of,
   is_sound_design, is_sound_spacing, is_usable_ratio, is_well_formed, is_within_limit, keeps_limits,
-  keeps_spacings, luminance, stay_apart, is_linked_by, could_affect,
+  keeps_spacings, luminance, stay_apart,
 }
 import ./shades { are_ever_lighter, shades_of }
 import ./spacing { Gap, Spacing, gap_is_its_spacing, has_same_opacities }

@@ -432,11 +432,7 @@ fn side_fork(board: Board, pair: Size, lean: Side) -> Fork {
   }
 
   (lighter, darker) = (Choice.side(pair, :lighter), Choice.side(pair, :darker))
-  if lean == :lighter
-      or (lean == :either
-        and board.problem.constraints[pair].has_lighter_text(
-          board.nearest, board.problem.weights,
-        )) {
+  if lean == :lighter or (lean == :either and board.has_lighter_text(pair)) {
     Fork { first: lighter, second: darker }
   } else {
     Fork { first: darker, second: lighter }
