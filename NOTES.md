@@ -28,7 +28,7 @@ None.
 ### A design
 - A limit is the most that any of a color's red, green and blue may change. All of a color's limits hold. A limit of 0 acts as a lock, so that color links nothing.
 - Of a spacing's two surfaces, the one that's brighter as given never becomes the darker. Their contrast stays at least the ratio, or what they had as given if that's less.
-- If the two are equally bright as given, the spacing asks nothing and links nothing. Brightness is compared unrounded, as ratios are.
+- If the two are equally bright as given, the spacing asks nothing and links nothing. Brightness is compared with no tolerance, as ratios are, so surfaces that differ or cross only by float rounding still do.
 - A kept side is a spacing of ratio 1 between a pair's flattened text and its flattened background. It holds even if that pair is listed.
 - The design never gives way, so a refusal lists only pairs. Those that aren't listed can all pass while the whole design is kept.
 - A design's mistakes come after those of the weights and the pairs: its limits, then its kept sides, and then its spacings, each in order. Within a spacing, the ratio comes first, then both surfaces' positions, and then their opaque layers.

@@ -1,6 +1,6 @@
 # nudge
 
-Adjusts a palette in place until every listed pair of text and background has enough contrast. It shifts only lightness, and never touches a locked color. If it finds no repair, it changes nothing and lists the pairs that it couldn't satisfy. It's a library for Rust, written in Stet.
+Adjusts a palette in place until every listed pair of text and background has enough contrast. It shifts only lightness, and never touches a locked color. If it finds no repair, it changes nothing and lists the pairs that it couldn't satisfy. A second call also keeps a theme's design. It's a library for Rust, written in Stet.
 
 ## Using it
 Build the crate, and add `stet_nudge = { path = "dist/rust" }` to your dependencies, with the path from your Cargo.toml.
@@ -27,29 +27,71 @@ fn main() -> Result<(), Box<dyn std::error::Error>> {
 }
 ```
 
-- **A pair** names its colors by their positions. Its backgrounds go from the nearest to the farthest, and one has to be opaque. Layers are blended in sRGB and rounded to eight bits each, and the contrast is WCAG 2's ratio, unrounded.
+- **A pair** names its colors by their positions. Its backgrounds go from the nearest to the farthest, and one has to be opaque. Layers are blended in sRGB and rounded to eight bits each, and the contrast is WCAG 2's ratio, unrounded. A ratio that's missed only by float rounding still fails: with the weights 0.299, 0.587 and 0.114, black on white has 20.999999999999996, so a ratio of 21 is `Impossible`.
 - **The weights** apply to linear red, green and blue. None may be negative, and they add up to 1, give or take 0.01.
 - **A color that changes** keeps its opacity, and its HSL hue to within 2 degrees. A gray stays gray.
 - **Nearby** means a small sum of squared changes to the channels. You get the nearest repair that the search finds, which for a few colors is usually the nearest that shifting allows. It can be much farther: in our runs on themes of up to 47 colors, about 1 repair in 4,000 was more than twice as far as one that we knew of, and the worst was 15 times as far.
 - **A listed pair** is `Impossible` if no shifts pass it along with the pairs that aren't listed, or `OutOfSteps` if the search stopped before it knew. The pairs that aren't listed can all pass together. An `OutOfSteps` pair may be hopeless, or may be blameless if others used up the steps.
 - **`max_steps`** limits the search, since a hostile theme could keep it busy for years. In our runs the default stopped every search within about 17 s. Repairing a theme of 50 colors took 35 ms, one of 1,000 took 0.6 s, and one of 100,000 took 7 s. It doesn't limit the setup, which takes about 2.7 KB for each unlocked color, used or not, so limit the size of a theme yourself.
 
-hosts/rust is a small caller, which reviews a sample theme. Name some of its colors to lock them.
+## Keeping a design
+`repair` may shift a color any distance, merge a panel into its page, or turn dark text light. `repair_with_design` also takes three lists that say what to keep. Any of them may be empty, and an empty design gives the same answers as `repair`.
+
+```rust
+use stet_nudge::{repair_with_design, stet, Color, Design, Limit, Pair, Refusal, Spacing};
+use stet_nudge::{RepairWithDesignFailure as Failure, DEFAULT_MAX_STEPS, WCAG_WEIGHTS};
+
+fn main() -> Result<(), Box<dyn std::error::Error>> {
+    let gray = |it, is_locked| Color { red: it, green: it, blue: it, alpha: 255, is_locked };
+    let mut palette = [gray(0x77, false), gray(0x99, false), gray(0xbb, false), gray(0xff, true)];
+    let (body, muted, hint, page) = (0, 1, 2, 3);
+    let pairs = [body, muted, hint].map(|text| Pair { text, backgrounds: vec![page], min_ratio: 4.5 });
+    let design = Design {
+        limits: vec![Limit { color: hint, max_change: 69 }],
+        kept_sides: vec![0], // the body's pair
+        spacings: vec![
+            Spacing { first: vec![body], second: vec![muted], min_ratio: 1.25 },
+            Spacing { first: vec![hint], second: vec![muted], min_ratio: 1.25 },
+        ],
+    };
+
+    // The texts become #575757, #666666 and #767676. `repair` would make them all #767676.
+    match repair_with_design(&mut palette, &pairs, &design, &WCAG_WEIGHTS, DEFAULT_MAX_STEPS) {
+        Ok(changed) => println!("changed {changed:?}: {palette:x?}"),
+        Err(stet::Error::Failed(Failure::Refusal(Refusal::Unsatisfied(unmet)))) => {
+            println!("no repair: {unmet:?}")
+        }
+        Err(mistake) => return Err(mistake.into()),
+    }
+    Ok(())
+}
+```
+
+- **A limit** is the most that any of a color's own red, green and blue may change. A limit of 0 acts as a lock, and if a color has several, all hold.
+- **A spacing** names two surfaces, in either order. Each is a list of layers, like a pair's backgrounds, and they may share colors. The one that's brighter as given never becomes the darker, and their contrast stays at least the ratio, or what they had if that's less. If they're equally bright as given, it asks nothing.
+- **A kept side** names a pair whose text mustn't cross its background. It's a spacing of ratio 1 between the flattened text and the flattened background.
+- **The design never gives way.** A color that passes, or is in no pair, may move to make room. A refusal still lists only pairs, and both nearby and `Impossible` are among the palettes that keep the design.
+- **A malformed design** fails with `Failure::DesignMistake`, which names the first mistake, its list and its position there, as in `UnknownPair { kept_side: 0 }`. Whatever `repair` would fail with arrives as `Failure::Refusal`.
+- **`max_steps`** covers this search too, but not the setup, which grows with the size of the design. In our runs, on up to 100,000 colors or a million spacings, the default stopped every search within 10 s. Spacings between stacked tints make a search much harder. With those, a repairable theme was `OutOfSteps` about once in 15,000 at up to 47 colors, but about once in 7 at 3,000 colors.
+
+## The small caller
+hosts/rust reviews a sample theme. Name some of its colors to lock them, and add `--design` to keep its design.
 
     cargo run --manifest-path hosts/rust/Cargo.toml
     cargo run --manifest-path hosts/rust/Cargo.toml -- link page
+    cargo run --manifest-path hosts/rust/Cargo.toml -- --design
 
 ## What's proved
-These hold for every call of `repair`, whatever its arguments. The claims are at its top, in nudge.stet. They take contrast, hue and shift from rules.stet, which calls none of the library's code.
+These hold for every call of `repair` and `repair_with_design`, whatever its arguments. The claims are at the top of each, in nudge.stet. They take contrast, hue, shift and what it means to keep a design from rules.stet, which calls none of the library's code.
 - A call ends, and never panics.
-- On success, every pair passes using the final eight-bit values. The result names just the colors that changed, each once and in order.
+- On success, every pair passes, and every limit, kept side and spacing holds, using the final eight-bit values. The result names just the colors that changed, each once and in order.
 - Locked colors never change.
 - Any other color keeps its opacity, and its hue to within 2 degrees. Its channels all move by the same amount, unless it runs into black or white, where they keep their proportions. So #ff0000 can become #800000 or #ff8080, but never #817f7f.
-- A color stays as it was unless a chain of pairs links it to a failing pair. Locked colors, and backgrounds that are clear or covered, link nothing.
+- A color stays as it was unless a chain of pairs and spacings links it to a failing pair. Colors that are locked or have a limit of 0 link nothing. Nor do the clear or covered layers of a background or a surface, or a spacing whose surfaces are equally bright as given.
 - A palette that already passes is accepted and comes back byte for byte, unless the arguments are malformed.
-- A call that fails alters no color. Malformed arguments are always refused, and the refusal names the first mistake and its pair.
+- A call that fails alters no color. Malformed arguments are always refused, and the refusal names the first mistake and its position.
 - Any other refusal lists at least one pair, each once and in order. Each fails in the given palette, and `contrast` is what it has there.
-- Some shifts pass all of the pairs that aren't listed. No shifts pass those along with a pair that's called `Impossible`.
+- Some shifts pass all of the pairs that aren't listed. No shifts pass those along with a pair that's called `Impossible`. With a design, both are about the shifts that keep all of it.
 
 **Where the proofs stop.** They assume that memory doesn't run out, and that Stet's standard library does what it says. They don't cover the crate's Rust wrapper. They don't say how soon a call ends, that a repair is found when there is one, or that it's nearby. Calling every failing pair `OutOfSteps` would satisfy them, and so would turning a light theme dark for no reason. No rule above rests on a check at run time.
 
@@ -57,5 +99,7 @@ These hold for every call of `repair`, whatever its arguments. The claims are at
 - That the formulas are really WCAG's and HSL's, against published ratios and against separate versions in Rust.
 - That a repair is found before the steps run out, on generated themes of up to 10,000 colors and on text over as many as six tints. That hopeless pairs are called `Impossible`, on themes of up to 500 colors with one tint to a pair.
 - That a repair is nearby. It has to be the nearest for four colors with a few shades each, and for some pairs of colors with all of theirs. On 1,000 larger themes, it has to be at most twice as far as a known repair.
+- The same within a design: the nearest repair for four colors with a few shades each, one at most twice as far as a known repair on 1,000 themes of up to 47 colors, and some repair on 600 stacks of tints.
+- That an empty design gives the same answers as `repair`, and a limit of 0 the same as a lock.
 - Which of several conflicting pairs is listed, and that text which is wholly clear never changes.
 - That a search stops when its steps are used up. How long they take is only measured by hand.
