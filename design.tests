@@ -128,6 +128,27 @@ test "a spacing on a stack of tints doesn't use up the steps" {
   expect unmet(given, pairs, Design { spacings: [apart([1, 2, 3, 4], [2, 3, 4], 1.0)] }) == []
 }
 
+test "a page gives way for the tints on it" {
+  (page, text, other) = (0, 3, 4)
+  given = [
+    rgb(0x201039),
+    rgb(0xf6e2e6, 25),
+    rgb(0xa0d5c3, 39),
+    rgb(0xb5a5a8, 180),
+    locked(0xd4d6bd),
+  ]
+  pairs = [on(text, page), Pair { ..on(text, page), backgrounds: [2, 1, page] }]
+  palette = repaired(given, pairs, Design {
+    limits: [limit(text, 33)],
+    kept_sides: [0, 1],
+    spacings: [apart([1, page], [2, 1, page], 1.05), apart([text, 2, 1, page], [other], 1.05)],
+  })
+
+  // Shifting just these two is a repair. Darkening the tints instead is four times as far.
+  known = given[page].squared_distance(rgb(0x0e0025)) + given[text].squared_distance(rgb(0xd6c6c9))
+  expect List.filled_by(5, at => palette[at].squared_distance(given[at])).sum() <= known
+}
+
 test "spacings count toward the limit on steps" {
   given = [rgb(0x999999), locked(0xffffff), rgb(0x888888)]
   spacing = apart([0], [2], 3.0)

@@ -81,8 +81,40 @@ fn settle_circles(edit board: Board, group: [Size], last_step: Size) {
       }
 
       if bring_nearer(edit board, circle, last_step) { has_gained = true }
+
+      // This would help without gaps too, but it would change the answers of `repair`.
+      if board.problem.has_gaps() and trade_with_tints(edit board, color, circle, last_step) {
+        has_gained = true
+      }
     }
   }
+}
+
+// A brief search of a whole circle can miss that a small shift of a page spares a tint on it a
+// large one. So this frees the center with one translucent color at a time.
+fn trade_with_tints(edit board: Board, center: Size, circle: [Size], last_step: Size) -> Bool {
+  proved require board.is_repaired(),
+    board.problem.may_move(center),
+    board.problem.may_move_all(circle)
+  claim never panics
+  claim board.is_repaired()
+  claim board.steps >= old board.steps
+  claim if result {
+    board.steps_left(last_step) < (old board).steps_left(last_step)
+  }
+
+  var has_gained = false
+  for color in circle {
+    invariant board.steps_left(last_step) <= (old board).steps_left(last_step) - Int(has_gained)
+
+    if color == center or board.nearest[color].is_opaque() or not board.has_moved(color) {
+      continue
+    }
+
+    if bring_nearer(edit board, [center, color], last_step) { has_gained = true }
+  }
+
+  has_gained
 }
 
 // Returns a color, and those that it's paired with which are in no more constraints than it is.
