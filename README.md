@@ -72,7 +72,7 @@ fn main() -> Result<(), Box<dyn std::error::Error>> {
 - **A kept side** names a pair whose text mustn't cross its background. It's a spacing of ratio 1 between the flattened text and the flattened background.
 - **The design never gives way.** A color that passes, or is in no pair, may move to make room. A refusal still lists only pairs, and both nearby and `Impossible` are among the palettes that keep the design.
 - **A malformed design** fails with `Failure::DesignMistake`, which names the first mistake, its list and its position there, as in `UnknownPair { kept_side: 0 }`. Whatever `repair` would fail with arrives as `Failure::Refusal`.
-- **`max_steps`** covers this search too, but not the setup, which grows with the size of the design. In our runs, on up to 100,000 colors or a million spacings, the default stopped every search within 10 s. Spacings between stacked tints make a search much harder. With those, a repairable theme was `OutOfSteps` about once in 15,000 at up to 47 colors, but about once in 7 at 3,000 colors.
+- **`max_steps`** covers this search too, but not the setup, which grows with the size of the design. In our runs, on up to 100,000 colors or a million spacings, the default stopped every search within about 17 s. Spacings between stacked tints make a search much harder. With those, a repairable theme was `OutOfSteps` about once in 15,000 at up to 47 colors, but about once in 7 at 3,000 colors.
 
 ## The small caller
 hosts/rust reviews a sample theme. Name some of its colors to lock them, and add `--design` to keep its design.
