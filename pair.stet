@@ -17,6 +17,9 @@ pub data Pair {
   min_ratio: F64,
 }
 
+// How much a repair adds to the ratio of a pair that fails as given.
+pub type Headroom = F64 where 0.0 <= it <= 1.0
+
 // Whether a pair's text is to be lighter or darker than its background.
 pub type Side = either | lighter | darker
 
@@ -75,6 +78,13 @@ pub fn Pair.passes(self, palette: [Color], weights: Weights) -> Bool {
   claim if are_shares_of_one(weights) { result == is_readable(self, palette, weights) }
 
   @contrast(palette, weights) >= @min_ratio
+}
+
+// The contrast that a repair has to give this pair.
+pub fn Pair.goal(self, given: [Color], weights: Weights, headroom: Headroom) -> F64 {
+  proved require has_known_colors(self, given.size)
+
+  if headroom == 0.0 or @passes(given, weights) { @min_ratio } else { @min_ratio + headroom }
 }
 
 // The pair would pass on this side if its lighter part came from one palette, and its darker part

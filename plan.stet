@@ -3,7 +3,7 @@
 import ./board { Board }
 import ./color { Color, Weights }
 import ./design { Design }
-import ./pair { Pair, Side }
+import ./pair { Headroom, Pair, Side }
 import ./problem {
   Problem, are_shades_for, failing_colors_may_move, gaps_pass_as_given, is_made_of,
   judges_as_the_caller_does, links_as_the_caller_does, only_its_colors_matter,
@@ -86,6 +86,7 @@ pub fn plan(
   design: Design,
   weights: Weights,
   max_steps: Size,
+  headroom: Headroom = 0.0,
 ) -> Plan {
   proved require is_well_formed(palette, pairs, weights), is_sound_design(design, palette, pairs)
   proved require are_shades_for(shades, palette), design.locks(shades, palette)
@@ -119,7 +120,8 @@ pub fn plan(
   }
 
   gaps = design.gaps(palette, pairs, weights)
-  var board = Board.new(Problem.new(palette, shades, pairs, gaps, weights)), failing = List<Size>()
+  var board = Board.new(Problem.new(palette, shades, pairs, gaps, weights, headroom))
+  var failing = List<Size>()
   proof judges_as_the_caller_does(board.problem, pairs, design, gaps, palette)
   for at, pair in pairs {
     invariant every each in 0..at { board.enforced.has(each) != failing.has(each) }

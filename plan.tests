@@ -14,6 +14,7 @@ data Puzzle {
   pairs: List<Pair>,
   design: Design = Design {},
   weights: Weights,
+  headroom: Headroom = 0.0,
 }
 
 // Four colors, any of which may be locked. The last two may be translucent, and a color may be in
@@ -58,6 +59,12 @@ fn designed_puzzle(seed: u64) -> Puzzle {
   }
 
   puzzle
+}
+
+// Either of those, with a headroom.
+fn roomy_puzzle(seed: u64) -> Puzzle {
+  puzzle = if seed % 2 == 0 { random_puzzle(seed) } else { designed_puzzle(seed) }
+  Puzzle { ..puzzle, headroom: [0.1, 0.5, 1.0][Int(seed % 3)] }
 }
 
 fn random_surface(edit rng: random.Rng) -> List<Size> {
@@ -117,6 +124,14 @@ fn Puzzle.brightness(self, surface: [Size], palette: [Color]) -> F64 {
   @weights.brightness(flatten(surface, palette))
 }
 
+// Returns these pairs with the headroom added to each that fails as given.
+fn Puzzle.raised(self, pairs: [Pair]) -> List<Pair> {
+  pairs.map(pair => {
+    extra = if pair.passes(@palette, @weights) { 0.0 } else { F64(@headroom) }
+    Pair { ..pair, min_ratio: pair.min_ratio + extra }
+  })
+}
+
 // Returns how far away the nearest palette that passes these pairs and keeps the design is.
 fn Puzzle.least_distance(self, pairs: [Pair]) -> Int? {
   var distances = List<Int>()
@@ -140,14 +155,15 @@ fn Puzzle.plan(self, max_steps: Size) -> Plan {
   var shades = @design.allowed_shades(@palette)
   for at, few in @shades { shades[at].retain(shade => few.has(shade)) }
 
-  plan(@palette, shades, @pairs, @design, @weights, max_steps)
+  plan(@palette, shades, @pairs, @design, @weights, max_steps, @headroom)
 }
 
 // Checks that a repair passes, or else that what's listed is true of the pairs.
 fn Puzzle.check(self, answer: Plan) {
   match answer {
     :use_shades(repaired) => {
-      expect @pairs.all(pair => pair.passes(repaired, @weights)) and @keeps_design(repaired)
+      expect @raised(@pairs).all(pair => pair.passes(repaired, @weights))
+      expect @keeps_design(repaired)
       for at, shades in @shades { expect shades.has(repaired[at]) }
     }
     :unmet(unmet) => {
@@ -156,10 +172,12 @@ fn Puzzle.check(self, answer: Plan) {
         if not unmet.any(each => each.pair == at) { kept.push(pair) }
       }
 
-      expect not unmet.is_empty() and @least_distance(kept) is not none
+      expect not unmet.is_empty() and @least_distance(@raised(kept)) is not none
       for each in unmet {
         expect not @pairs[each.pair].passes(@palette, @weights)
-        if each.reason == :impossible { expect @least_distance(kept + [@pairs[each.pair]]) is none }
+        if each.reason == :impossible {
+          expect @least_distance(@raised(kept + [@pairs[each.pair]])) is none
+        }
       }
     }
   }
@@ -170,14 +188,14 @@ fn check_is_solved(puzzle: Puzzle) {
   puzzle.check(answer)
   match answer {
     :use_shades(repaired) =>
-      expect puzzle.least_distance(puzzle.pairs) == puzzle.distance_to(repaired)
+      expect puzzle.least_distance(puzzle.raised(puzzle.pairs)) == puzzle.distance_to(repaired)
     :unmet(unmet) => expect unmet.all(each => each.reason == :impossible)
   }
 }
 
 test "a small palette gets the nearest repair, or the pairs that rule one out" (seed: u64) {
   set_time_limit(120s)
-  check_is_solved(each(random_puzzle(seed), designed_puzzle(seed)))
+  check_is_solved(each(random_puzzle(seed), designed_puzzle(seed), roomy_puzzle(seed)))
 }
 
 // With these weights #040301 is brighter than #050300, but only in a float's last place.
@@ -187,6 +205,6 @@ test "text that would cross only by rounding has still crossed" {
 
 test "wherever the steps run out, the answer is true" (seed: u64) {
   set_time_limit(120s)
-  puzzle = each(random_puzzle(seed), designed_puzzle(seed))
+  puzzle = each(random_puzzle(seed), designed_puzzle(seed), roomy_puzzle(seed))
   for max_steps in [0, 10, 30, 100, 200, 400, 800, 1600] { puzzle.check(puzzle.plan(max_steps)) }
 }

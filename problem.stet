@@ -3,7 +3,7 @@
 import ./color { Color, Weights }
 import ./constraint { Constraint, holding_has_a_side, wider_bounds_hold }
 import ./design { Design }
-import ./pair { Pair, unseen_layers_are_ignored }
+import ./pair { Headroom, Pair, unseen_layers_are_ignored }
 import ./rules {
   are_shares_of_one, could_affect, has_known_colors, is_apart, is_readable, is_well_formed, is_free,
   keeps_spacings, leaves_unlinked_colors,
@@ -19,7 +19,7 @@ pub type Problem {
   pub readonly shades: [List<Color>],
   // Where each color as it was given is among its shades.
   pub readonly homes: List<Size>,
-  // Each pair has the position that the caller gave it, and the gaps follow.
+  // Each pair has the position that the caller gave it, and its goal as its ratio. The gaps follow.
   pub readonly constraints: List<Constraint>,
   // For each constraint, the colors in it that can change.
   pub readonly colors_of: List<List<Size>>,
@@ -61,6 +61,7 @@ pub fn Problem.new(
   pairs: [Pair],
   gaps: [Gap],
   weights: Weights,
+  headroom: Headroom = 0.0,
 ) -> Problem {
   proved require is_well_formed(palette, pairs, weights), are_shades_for(shades, palette)
   proved require are_gaps_for(gaps, palette, weights)
@@ -72,8 +73,14 @@ pub fn Problem.new(
   })
 
   // An unseen layer would be searched for nothing.
-  constraints =
-    pairs.map(pair => Constraint.pair(pair.visible(palette))) + gaps.map(gap => Constraint.gap(gap))
+  goals = pairs.map(pair => {
+    Constraint.pair(Pair {
+      ..pair.visible(palette),
+      min_ratio: pair.goal(palette, weights, headroom),
+    })
+  })
+
+  constraints = goals + gaps.map(gap => Constraint.gap(gap))
   Problem {
     weights,
     given: palette,
