@@ -89,6 +89,18 @@ pub fn Board.new(take problem: Problem) -> Board {
   }
 }
 
+// Starts on another problem with the same shades, from the shades and the steps that this board has
+// reached. No constraint is enforced.
+pub fn Board.carried_to(self, take problem: Problem) -> Board {
+  proved require problem.shades == @problem.shades
+
+  var board = Board.new(problem)
+  for color in 0..@spans.size { board.hold(color, @nearest_shade(color)) }
+
+  board.steps = @steps
+  board
+}
+
 pub fn Board.spend(edit self, steps: Size) { @steps = min(@steps + steps, most_steps) }
 
 pub fn Board.enforce(edit self, constraint: Size) {

@@ -27,10 +27,13 @@ pub data Unmet {
 }
 
 pub type Reason =
-  // No shades pass this pair along with those that aren't listed.
+  // No shades pass this pair along with those that aren't listed, even with no headroom.
   | impossible
   // The search stopped before it knew. A larger `max_steps` may find a repair.
   | out_of_steps
+  // Some shades pass this pair along with those that aren't listed, but none have the headroom too.
+  // Only a call with a headroom gives this reason.
+  | no_headroom
 
 // Either the shade to use for each color, or the pairs that stand in the way.
 pub type Plan = use_shades(List<Color>) | unmet(List<Unmet>)
@@ -175,6 +178,11 @@ pub fn plan(
     }
 
     proof listing_is_true(board, unmet, pairs, design, gaps)
+    if headroom > 0.0 and unmet.any(each => each.reason == :impossible) {
+      var plain = board.carried_to(Problem.new(palette, shades, pairs, gaps, weights))
+      blame_headroom(edit plain, edit unmet, max_steps)
+    }
+
     if not unmet.is_empty() { return :unmet(unmet) }
   }
 
@@ -182,6 +190,34 @@ pub fn plan(
   proof judges_as_the_caller_does(board.problem, pairs, design, gaps, board.nearest)
   proof links_as_the_caller_does(board.problem, pairs, design, gaps, board.nearest)
   :use_shades(board.nearest)
+}
+
+// A pair isn't impossible if only the headroom is in its way. So each that was found so is tried
+// again, on a board that asks for no headroom, and whose shades pass all that isn't listed.
+fn blame_headroom(edit board: Board, edit unmet: [Unmet], max_steps: Size) {
+  listed = Set.of(unmet.map(each => each.pair))
+  for constraint in 0..board.problem.constraints.size {
+    if not listed.has(constraint) { board.enforce(constraint) }
+  }
+
+  for edit each in unmet {
+    if each.reason != :impossible { continue }
+
+    each.reason = match try_out(edit board, each.pair, max_steps) {
+      :found => :no_headroom
+      :impossible => :impossible
+      :out_of_steps => :out_of_steps
+    }
+  }
+}
+
+// Finds out whether a pair can pass along with those that are enforced, and doesn't enforce it.
+fn try_out(edit board: Board, pair: Size, max_steps: Size) -> Outcome {
+  is_easy = satisfy_simply(edit board, pair, max_steps)
+  outcome = if is_easy { Outcome.found } else { satisfy(edit board, [pair], max_steps) }
+  if outcome == :found { board.waive(pair) }
+
+  outcome
 }
 
 // Enforces pairs that fail as given, if they can pass along with those that are enforced already.

@@ -175,8 +175,11 @@ fn Puzzle.check(self, answer: Plan) {
       expect not unmet.is_empty() and @least_distance(@raised(kept)) is not none
       for each in unmet {
         expect not @pairs[each.pair].passes(@palette, @weights)
-        if each.reason == :impossible {
-          expect @least_distance(@raised(kept + [@pairs[each.pair]])) is none
+        together = kept + [@pairs[each.pair]]
+        if each.reason == :impossible { expect @least_distance(together) is none }
+        if each.reason == :no_headroom {
+          expect @least_distance(together) is not none
+            and @least_distance(@raised(together)) is none
         }
       }
     }
@@ -189,7 +192,7 @@ fn check_is_solved(puzzle: Puzzle) {
   match answer {
     :use_shades(repaired) =>
       expect puzzle.least_distance(puzzle.raised(puzzle.pairs)) == puzzle.distance_to(repaired)
-    :unmet(unmet) => expect unmet.all(each => each.reason == :impossible)
+    :unmet(unmet) => expect unmet.all(each => each.reason != :out_of_steps)
   }
 }
 
