@@ -2,7 +2,7 @@
 
 import ./color { Color, Weights, is_valid_ratio }
 import ./design { Design, DesignMistake, given_keeps_its_design }
-import ./pair { Pair, is_any_opaque }
+import ./pair { Headroom, Pair, is_any_opaque }
 import ./plan { Unmet, are_failing, fails_impossible, passes_unlisted, plan }
 import ./rules {
   are_shades_of, are_shares_of_one, could_affect, has_known_colors, has_opaque_background,
@@ -29,6 +29,13 @@ Refusal is Shown {
       :no_opaque_background(pair) => "pair {pair} has no opaque background"
     }
   }
+}
+
+// The headroom is below 0, above 1 or not a number.
+pub data BadHeadroom {}
+
+BadHeadroom is Shown {
+  fn text(self) -> Text { "the headroom has to be a number from 0 to 1" }
 }
 
 // A limit on the search that's ample for real themes, and that stops a hostile one in seconds.
@@ -110,18 +117,21 @@ export fn repair(
   claim terminates
 
   if find_mistake(palette, pairs, weights) is some(mistake) { fail mistake }
-  repair_in_place(edit palette, pairs, Design {}, weights, max_steps)
+  repair_in_place(edit palette, pairs, Design {}, weights, max_steps, 0.0)
 }
 
 // Does what `repair` does, among the palettes that keep a design. The design never gives way, so a
 // pair that can't pass within it is listed.
+//
+// A pair that fails as given is repaired to its ratio plus `headroom`, which is from 0 to 1.
 export fn repair_with_design(
   edit palette: [Color],
   pairs: [Pair],
   design: Design,
   weights: Weights,
   max_steps: Size = default_max_steps,
-) -> List<Size> fails Refusal | DesignMistake {
+  headroom: F64 = 0.0,
+) -> List<Size> fails Refusal | DesignMistake | BadHeadroom {
   spec given = old palette
   spec has_sound_pairs = is_well_formed(given, pairs, weights)
   spec is_sound = has_sound_pairs and is_sound_design(design, given, pairs)
@@ -191,7 +201,8 @@ export fn repair_with_design(
 
   if find_mistake(palette, pairs, weights) is some(mistake) { fail mistake }
   if design.find_mistake(palette, pairs) is some(mistake) { fail mistake }
-  repair_in_place(edit palette, pairs, design, weights, max_steps)
+  usable = Headroom.of(headroom) else fail BadHeadroom {}
+  repair_in_place(edit palette, pairs, design, weights, max_steps, usable)
 }
 
 fn repair_in_place(
@@ -200,13 +211,14 @@ fn repair_in_place(
   design: Design,
   weights: Weights,
   max_steps: Size,
+  headroom: Headroom,
 ) -> List<Size> fails Refusal {
   proved require is_well_formed(palette, pairs, weights), is_sound_design(design, palette, pairs)
 
   proof given_keeps_its_design(design, palette, pairs, weights)
   if all_pass(palette, pairs, weights) { return [] }
 
-  repaired = find_repair(palette, pairs, design, weights, max_steps)
+  repaired = find_repair(palette, pairs, design, weights, max_steps, headroom)
 
   var changed = List<Size>()
   for at, color in repaired {
@@ -273,6 +285,7 @@ fn find_repair(
   design: Design,
   weights: Weights,
   max_steps: Size,
+  headroom: Headroom,
 ) -> List<Color> fails Refusal {
   proved require is_well_formed(palette, pairs, weights), is_sound_design(design, palette, pairs)
   claim never panics
@@ -309,7 +322,7 @@ fn find_repair(
   }
 
   shades = design.allowed_shades(palette)
-  match plan(palette, shades, pairs, design, weights, max_steps) {
+  match plan(palette, shades, pairs, design, weights, max_steps, headroom) {
     :use_shades(repaired) => repaired
     :unmet(unmet) => fail :unsatisfied(unmet)
   }

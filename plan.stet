@@ -89,7 +89,7 @@ pub fn plan(
   design: Design,
   weights: Weights,
   max_steps: Size,
-  headroom: Headroom = 0.0,
+  headroom: Headroom,
 ) -> Plan {
   proved require is_well_formed(palette, pairs, weights), is_sound_design(design, palette, pairs)
   proved require are_shades_for(shades, palette), design.locks(shades, palette)

@@ -76,8 +76,8 @@ fn main() -> Result<ExitCode, Box<dyn Error>> {
     }
 
     let answer = if keeps_design {
-        match repair_with_design(&mut palette, &pairs, &design()?, &WCAG_WEIGHTS, DEFAULT_MAX_STEPS)
-        {
+        let (design, steps, headroom) = (design()?, DEFAULT_MAX_STEPS, 0.0);
+        match repair_with_design(&mut palette, &pairs, &design, &WCAG_WEIGHTS, steps, headroom) {
             Err(stet::Error::Failed(Failure::Refusal(Refusal::Unsatisfied(unmet)))) => Err(unmet),
             other => Ok(other?),
         }

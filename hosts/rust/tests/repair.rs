@@ -113,7 +113,7 @@ fn answer(palette: &mut [Color], pairs: &[Pair], weights: &Weights) -> Answer {
 }
 
 fn answer_within(design: &Design, palette: &mut [Color], pairs: &[Pair]) -> Answer {
-    let result = repair_with_design(palette, pairs, design, &WCAG_WEIGHTS, DEFAULT_MAX_STEPS);
+    let result = repair_with_design(palette, pairs, design, &WCAG_WEIGHTS, DEFAULT_MAX_STEPS, 0.0);
     result.map_err(|error| match error {
         stet::Error::Failed(Failure::Refusal(refusal)) => refusal,
         other => panic!("{other}"),
@@ -536,7 +536,7 @@ fn the_pairs_that_are_not_listed_can_be_repaired_within_the_whole_design() {
 #[test]
 fn a_mistake_in_a_design_arrives_as_its_own_case() {
     let design = Design { kept_sides: vec![0], ..Design::with_defaults() };
-    let result = repair_with_design(&mut [], &[], &design, &WCAG_WEIGHTS, DEFAULT_MAX_STEPS);
+    let result = repair_with_design(&mut [], &[], &design, &WCAG_WEIGHTS, DEFAULT_MAX_STEPS, 0.0);
     let Err(stet::Error::Failed(Failure::DesignMistake(mistake))) = result else {
         panic!("{result:?}")
     };
