@@ -1,6 +1,6 @@
 //! Calls the built library, and judges its answers with formulas that are written out again here.
 use stet_nudge::{repair, stet, Color, Pair, Reason, Refusal, Unmet, Weights};
-use stet_nudge::{repair_with_design, Design, DesignMistake, Limit, Spacing};
+use stet_nudge::{repair_with_design, BadHeadroom, Design, DesignMistake, Limit, Spacing};
 use stet_nudge::{RepairWithDesignFailure as Failure, DEFAULT_MAX_STEPS, WCAG_WEIGHTS};
 
 fn channels(color: &Color) -> [f64; 3] {
@@ -91,9 +91,18 @@ fn checked_repair(given: &[Color], pairs: &[Pair], weights: &Weights) -> Vec<Unm
 
 /// The same within a design. It also returns the palette that's left.
 fn checked_within(design: &Design, given: &[Color], pairs: &[Pair]) -> (Vec<Color>, Vec<Unmet>) {
+    checked_with_headroom(0.0, design, given, pairs)
+}
+
+fn checked_with_headroom(
+    headroom: f64,
+    design: &Design,
+    given: &[Color],
+    pairs: &[Pair],
+) -> (Vec<Color>, Vec<Unmet>) {
     let mut palette = given.to_vec();
-    let answer = answer_within(design, &mut palette, pairs);
-    let unmet = check(answer, &palette, given, pairs, &WCAG_WEIGHTS);
+    let answer = answer_with_headroom(headroom, design, &mut palette, pairs);
+    let unmet = check(answer, &palette, given, &raised(headroom, given, pairs), &WCAG_WEIGHTS);
     let is_kept = |spacing: &Spacing| keeps(&palette, given, spacing, &WCAG_WEIGHTS);
     assert!(design.spacings.iter().all(is_kept));
     assert!(design.kept_sides.iter().all(|&at| is_kept(&sides(&pairs[at]))));
@@ -101,6 +110,17 @@ fn checked_within(design: &Design, given: &[Color], pairs: &[Pair]) -> (Vec<Colo
         assert!(largest_change(&palette[limit.color], &given[limit.color]) <= limit.max_change);
     }
     (palette, unmet)
+}
+
+/// Adds the headroom to each pair that fails as given.
+fn raised(headroom: f64, given: &[Color], pairs: &[Pair]) -> Vec<Pair> {
+    let mut pairs = pairs.to_vec();
+    for pair in &mut pairs {
+        if contrast(given, pair, &WCAG_WEIGHTS) < pair.min_ratio {
+            pair.min_ratio += headroom;
+        }
+    }
+    pairs
 }
 
 type Answer = Result<Vec<usize>, Refusal>;
@@ -113,7 +133,17 @@ fn answer(palette: &mut [Color], pairs: &[Pair], weights: &Weights) -> Answer {
 }
 
 fn answer_within(design: &Design, palette: &mut [Color], pairs: &[Pair]) -> Answer {
-    let result = repair_with_design(palette, pairs, design, &WCAG_WEIGHTS, DEFAULT_MAX_STEPS, 0.0);
+    answer_with_headroom(0.0, design, palette, pairs)
+}
+
+fn answer_with_headroom(
+    headroom: f64,
+    design: &Design,
+    palette: &mut [Color],
+    pairs: &[Pair],
+) -> Answer {
+    let result =
+        repair_with_design(palette, pairs, design, &WCAG_WEIGHTS, DEFAULT_MAX_STEPS, headroom);
     result.map_err(|error| match error {
         stet::Error::Failed(Failure::Refusal(refusal)) => refusal,
         other => panic!("{other}"),
@@ -541,4 +571,65 @@ fn a_mistake_in_a_design_arrives_as_its_own_case() {
         panic!("{result:?}")
     };
     assert_eq!(mistake, DesignMistake::UnknownPair { kept_side: 0 });
+}
+
+#[test]
+fn a_headroom_gives_the_same_repair_as_raising_the_failing_pairs() {
+    let mut repaired = 0;
+    for seed in 0..200 {
+        let mut random = Random(seed);
+        let size = 8 + random.below(40);
+        let (readable, pairs) = readable_theme(&mut random, size);
+        let spoiled = spoil(&mut random, &readable);
+        let design = design_around(&mut random, &readable, &spoiled, &pairs);
+        let headroom = [0.1, 0.3, 1.0][random.below(3)];
+
+        let (palette, unmet) = checked_with_headroom(headroom, &design, &spoiled, &pairs);
+        let (expected, listed) =
+            checked_within(&design, &spoiled, &raised(headroom, &spoiled, &pairs));
+        assert_eq!(palette, expected, "seed {seed}");
+        assert!(unmet.iter().map(|it| it.pair).eq(listed.iter().map(|it| it.pair)), "seed {seed}");
+
+        // Putting the colors back passes every pair, so none is impossible.
+        assert!(unmet.iter().all(|each| each.reason == Reason::NoHeadroom), "seed {seed}");
+        repaired += usize::from(palette != spoiled);
+    }
+    assert!(repaired > 100);
+}
+
+#[test]
+fn a_listed_pair_lacks_only_headroom_if_it_can_be_repaired_without_any() {
+    let mut reasons = Vec::new();
+    for seed in 0..40 {
+        let (palette, pairs) = theme(&mut Random(seed), 10 + seed as usize, 20);
+        let design = Design::with_defaults();
+        let (_, unmet) = checked_with_headroom(1.0, &design, &palette, &pairs);
+        let rest = without(&pairs, &unmet);
+        assert_eq!(checked_with_headroom(1.0, &design, &palette, &rest).1, [], "seed {seed}");
+
+        for each in unmet {
+            let together = [&rest[..], &pairs[each.pair..=each.pair]].concat();
+            let can_pass = checked_within(&design, &palette, &together).1.is_empty();
+            let expected = if can_pass { Reason::NoHeadroom } else { Reason::Impossible };
+            assert_eq!(each.reason, expected, "seed {seed}");
+            reasons.push(each.reason);
+        }
+    }
+    assert!(reasons.contains(&Reason::NoHeadroom) && reasons.contains(&Reason::Impossible));
+}
+
+#[test]
+fn a_theme_of_ten_thousand_colors_is_repaired_with_a_headroom() {
+    let (palette, pairs) = theme(&mut Random(1), 10_000, 0);
+    assert_eq!(checked_with_headroom(0.3, &Design::with_defaults(), &palette, &pairs).1, []);
+}
+
+#[test]
+fn a_bad_headroom_arrives_as_its_own_case() {
+    let design = Design::with_defaults();
+    for headroom in [-0.1, 1.5, f64::INFINITY, f64::NAN] {
+        let result =
+            repair_with_design(&mut [], &[], &design, &WCAG_WEIGHTS, DEFAULT_MAX_STEPS, headroom);
+        assert!(matches!(result, Err(stet::Error::Failed(Failure::BadHeadroom(BadHeadroom {})))));
+    }
 }
