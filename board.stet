@@ -93,9 +93,18 @@ pub fn Board.new(take problem: Problem) -> Board {
 // reached. No constraint is enforced.
 pub fn Board.carried_to(self, take problem: Problem) -> Board {
   proved require problem.shades == @problem.shades
+  proved require every at, color in @nearest { problem.may_move(at) or color == problem.given[at] }
+  claim never panics
+  claim identical(result.problem, problem) and result.enforced.is_empty()
+  claim result.is_at_rest() and result.nearest == @nearest and result.steps == @steps
 
   var board = Board.new(problem)
-  for color in 0..@spans.size { board.hold(color, @nearest_shade(color)) }
+  for color in 0..@spans.size {
+    invariant every span in board.spans { span.is_settled() }
+    invariant every done in 0..color { board.nearest[done] == @nearest[done] }
+
+    board.hold(color, @nearest_shade(color))
+  }
 
   board.steps = @steps
   board

@@ -3,11 +3,13 @@
 import ./color { Color, Weights, is_valid_ratio }
 import ./design { Design, DesignMistake, given_keeps_its_design }
 import ./pair { Headroom, Pair, is_any_opaque }
-import ./plan { Unmet, are_failing, fails_impossible, passes_unlisted, plan }
+import ./plan {
+  Unmet, are_failing, fails_impossible, falls_short, passes_unlisted, plan, rescues_unlisted,
+}
 import ./rules {
-  are_shades_of, are_shares_of_one, could_affect, has_known_colors, has_opaque_background,
-  has_usable_ratio, is_apart, is_readable, is_sound_design, is_well_formed, keeps_design,
-  leaves_unlinked_colors,
+  are_shades_of, are_shares_of_one, could_affect, has_headroom, has_known_colors,
+  has_opaque_background, has_usable_ratio, is_apart, is_readable, is_sound_design,
+  is_usable_headroom, is_well_formed, keeps_design, leaves_unlinked_colors,
 }
 
 // Why a palette was left as it was. Pairs and colors are named by their positions, from 0.
@@ -92,6 +94,9 @@ export fn repair(
   // Sound arguments are only refused with a list of pairs that really fail.
   claim if fails { is_sound == fails :unsatisfied(_) }
   claim if fails :unsatisfied(unmet) { are_failing(unmet, given, pairs, weights) }
+  claim if fails :unsatisfied(unmet) {
+    every each in unmet { each.reason != :no_headroom }
+  }
 
   // The pairs that aren't listed can all pass together, but not along with one that's called
   // impossible.
@@ -134,7 +139,8 @@ export fn repair_with_design(
 ) -> List<Size> fails Refusal | DesignMistake | BadHeadroom {
   spec given = old palette
   spec has_sound_pairs = is_well_formed(given, pairs, weights)
-  spec is_sound = has_sound_pairs and is_sound_design(design, given, pairs)
+  spec has_sound_design = has_sound_pairs and is_sound_design(design, given, pairs)
+  spec is_sound = has_sound_design and is_usable_headroom(headroom)
 
   // Success means that every pair passes and the whole design is kept, and that the result names
   // just the colors that changed.
@@ -145,6 +151,11 @@ export fn repair_with_design(
   claim if succeeds { keeps_design(palette, given, pairs, design, weights) }
   claim if succeeds {
     result == range_list(0, palette.size).filter(at => palette[at] != given[at])
+  }
+
+  // A pair that it rescues has the headroom.
+  claim if succeeds {
+    every pair in pairs { has_headroom(pair, palette, given, weights, headroom) }
   }
 
   // Only lightness shifts, and only in a free color that's linked to a failing pair.
@@ -167,13 +178,14 @@ export fn repair_with_design(
   claim if fails { is_sound == fails Refusal.unsatisfied(_) }
   claim if fails Refusal.unsatisfied(unmet) { are_failing(unmet, given, pairs, weights) }
 
-  // Within the design, the pairs that aren't listed can all pass together, but not along with one
-  // that's called impossible.
+  // Within the design, the pairs that aren't listed can all pass together, with the headroom. Even
+  // without it, they can't pass along with one that's called impossible.
   claim if fails Refusal.unsatisfied(unmet) {
     any other: List<Color> {
       are_shades_of(other, given)
         and keeps_design(other, given, pairs, design, weights)
         and passes_unlisted(other, unmet, pairs, weights)
+        and rescues_unlisted(other, given, unmet, pairs, weights, headroom)
     }
   }
 
@@ -187,7 +199,32 @@ export fn repair_with_design(
     }
   }
 
-  // Any other refusal names the first mistake, and the design's come last.
+  // A pair that's said to lack headroom can't have it along with them, but could pass without it.
+  claim if fails Refusal.unsatisfied(unmet) {
+    every other: List<Color> {
+      if are_shades_of(other, given)
+          and keeps_design(other, given, pairs, design, weights)
+          and rescues_unlisted(other, given, unmet, pairs, weights, headroom) {
+        falls_short(other, given, unmet, pairs, weights, headroom)
+      }
+    }
+  }
+
+  claim if fails Refusal.unsatisfied(unmet) {
+    every each in unmet {
+      if each.reason == :no_headroom {
+        headroom > 0.0 and any other: List<Color> {
+          are_shades_of(other, given)
+            and keeps_design(other, given, pairs, design, weights)
+            and passes_unlisted(other, unmet, pairs, weights)
+            and is_readable(pairs[each.pair], other, weights)
+        }
+      }
+    }
+  }
+
+  // Any other refusal names the first mistake. The design's come next to last, and the headroom
+  // last.
   claim if fails Refusal(refusal) and not is_sound {
     is_first_mistake(refusal, given, pairs, weights)
   }
@@ -195,6 +232,8 @@ export fn repair_with_design(
   claim if fails DesignMistake(mistake) {
     has_sound_pairs and mistake.is_first_in(design, given, pairs)
   }
+
+  claim (fails BadHeadroom(_)) == (has_sound_design and not is_usable_headroom(headroom))
 
   claim never panics
   claim terminates
@@ -290,7 +329,7 @@ fn find_repair(
   proved require is_well_formed(palette, pairs, weights), is_sound_design(design, palette, pairs)
   claim never panics
   claim if succeeds {
-    every pair in pairs { is_readable(pair, result, weights) }
+    every pair in pairs { has_headroom(pair, result, palette, weights, headroom) }
   }
 
   claim if succeeds {
@@ -307,7 +346,7 @@ fn find_repair(
     any other: List<Color> {
       are_shades_of(other, palette)
         and keeps_design(other, palette, pairs, design, weights)
-        and passes_unlisted(other, unmet, pairs, weights)
+        and rescues_unlisted(other, palette, unmet, pairs, weights, headroom)
     }
   }
 
@@ -317,6 +356,29 @@ fn find_repair(
           and keeps_design(other, palette, pairs, design, weights)
           and passes_unlisted(other, unmet, pairs, weights) {
         fails_impossible(other, unmet, pairs, weights)
+      }
+    }
+  }
+
+  claim if fails :unsatisfied(unmet) {
+    every other: List<Color> {
+      if are_shades_of(other, palette)
+          and keeps_design(other, palette, pairs, design, weights)
+          and rescues_unlisted(other, palette, unmet, pairs, weights, headroom) {
+        falls_short(other, palette, unmet, pairs, weights, headroom)
+      }
+    }
+  }
+
+  claim if fails :unsatisfied(unmet) {
+    every each in unmet {
+      if each.reason == :no_headroom {
+        headroom > 0.0 and any other: List<Color> {
+          are_shades_of(other, palette)
+            and keeps_design(other, palette, pairs, design, weights)
+            and passes_unlisted(other, unmet, pairs, weights)
+            and is_readable(pairs[each.pair], other, weights)
+        }
       }
     }
   }

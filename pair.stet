@@ -2,8 +2,8 @@
 
 import ./color { Color, Pixel, Weights, black, ratio }
 import ./rules {
-  are_shares_of_one, brightness_of, contrast_of, flattened, has_known_colors, is_readable,
-  luminance, seen_layers, mixed, linear,
+  are_shares_of_one, brightness_of, contrast_of, flattened, has_headroom, has_known_colors,
+  is_readable, luminance, seen_layers, mixed, linear,
 }
 
 part proofs/pair
@@ -82,7 +82,8 @@ pub fn Pair.passes(self, palette: [Color], weights: Weights) -> Bool {
 
 // The contrast that a repair has to give this pair.
 pub fn Pair.goal(self, given: [Color], weights: Weights, headroom: Headroom) -> F64 {
-  proved require has_known_colors(self, given.size)
+  proved require has_known_colors(self, given.size), are_shares_of_one(weights)
+  claim identical(result, @wanted_ratio(given, weights, headroom))
 
   if headroom == 0.0 or @passes(given, weights) { @min_ratio } else { @min_ratio + headroom }
 }

@@ -5,12 +5,14 @@ import ./color { Color, Weights }
 import ./design { Design }
 import ./pair { Headroom, Pair, Side }
 import ./problem {
-  Problem, are_shades_for, failing_colors_may_move, gaps_pass_as_given, is_made_of,
-  judges_as_the_caller_does, links_as_the_caller_does, only_its_colors_matter,
+  Problem, are_shades_for, failing_colors_may_move, gaps_pass_as_given,
+  headroom_moves_the_same_colors, is_made_of, judges_as_the_caller_does, links_as_the_caller_does,
+  only_its_colors_matter,
 }
 import ./refine { refine }
 import ./rules {
-  contrast_of, is_readable, is_sound_design, is_well_formed, keeps_spacings, leaves_unlinked_colors,
+  contrast_of, has_headroom, is_readable, is_sound_design, is_well_formed, keeps_spacings,
+  leaves_unlinked_colors,
 }
 import ./search { Outcome, brief_steps, differs_only_in, search }
 import ./spacing { Gap }
@@ -76,6 +78,36 @@ pub spec fn fails_impossible(
   }
 }
 
+pub spec fn rescues_unlisted(
+  palette: [Color],
+  given: [Color],
+  unmet: [Unmet],
+  pairs: [Pair],
+  weights: Weights,
+  headroom: F64,
+) -> Bool {
+  every at, pair in pairs {
+    is_listed(at, unmet) or has_headroom(pair, palette, given, weights, headroom)
+  }
+}
+
+// A palette falls short on each listed pair that the search decided.
+pub spec fn falls_short(
+  palette: [Color],
+  given: [Color],
+  unmet: [Unmet],
+  pairs: [Pair],
+  weights: Weights,
+  headroom: F64,
+) -> Bool {
+  every each in unmet {
+    if each.reason != :out_of_steps {
+      each.pair < pairs.size
+        and not has_headroom(pairs[each.pair], palette, given, weights, headroom)
+    }
+  }
+}
+
 spec fn is_rising(positions: [Size]) -> Bool {
   every later in 0..positions.size {
     every earlier in 0..later { positions[earlier] < positions[later] }
@@ -96,7 +128,8 @@ pub fn plan(
   claim never panics
   claim if result is :unmet(unmet) { are_failing(unmet, palette, pairs, weights) }
   claim if result is :use_shades(repaired) {
-    is_made_of(repaired, shades) and every pair in pairs { is_readable(pair, repaired, weights) }
+    is_made_of(repaired, shades)
+      and every pair in pairs { has_headroom(pair, repaired, palette, weights, headroom) }
   }
 
   claim if result is :use_shades(repaired) {
@@ -108,7 +141,7 @@ pub fn plan(
     any other: List<Color> {
       is_made_of(other, shades)
         and keeps_spacings(other, palette, pairs, design, weights)
-        and passes_unlisted(other, unmet, pairs, weights)
+        and rescues_unlisted(other, palette, unmet, pairs, weights, headroom)
     }
   }
 
@@ -118,6 +151,29 @@ pub fn plan(
           and keeps_spacings(other, palette, pairs, design, weights)
           and passes_unlisted(other, unmet, pairs, weights) {
         fails_impossible(other, unmet, pairs, weights)
+      }
+    }
+  }
+
+  claim if result is :unmet(unmet) {
+    every other: List<Color> {
+      if is_made_of(other, shades)
+          and keeps_spacings(other, palette, pairs, design, weights)
+          and rescues_unlisted(other, palette, unmet, pairs, weights, headroom) {
+        falls_short(other, palette, unmet, pairs, weights, headroom)
+      }
+    }
+  }
+
+  claim if result is :unmet(unmet) {
+    every each in unmet {
+      if each.reason == :no_headroom {
+        headroom > 0.0 and any other: List<Color> {
+          is_made_of(other, shades)
+            and keeps_spacings(other, palette, pairs, design, weights)
+            and passes_unlisted(other, unmet, pairs, weights)
+            and is_readable(pairs[each.pair], other, weights)
+        }
       }
     }
   }
@@ -156,6 +212,7 @@ pub fn plan(
       }
 
       invariant every gap in pairs.size..board.problem.constraints.size { board.enforced.has(gap) }
+      invariant every each in unmet { each.reason != :no_headroom }
       invariant unmet.is_empty()
         or (are_failing(unmet, palette, pairs, weights)
           and at > 0
@@ -179,8 +236,13 @@ pub fn plan(
 
     proof listing_is_true(board, unmet, pairs, design, gaps)
     if headroom > 0.0 and unmet.any(each => each.reason == :impossible) {
-      var plain = board.carried_to(Problem.new(palette, shades, pairs, gaps, weights))
+      problem = Problem.new(palette, shades, pairs, gaps, weights)
+      proof headroom_moves_the_same_colors(board.problem, problem, pairs, design, gaps)
+      proof judges_as_the_caller_does(problem, pairs, design, gaps, palette)
+      proof judges_as_the_caller_does(problem, pairs, design, gaps, board.nearest)
+      var plain = board.carried_to(problem)
       blame_headroom(edit plain, edit unmet, max_steps)
+      proof blame_is_true(plain.problem, unmet, pairs, design, gaps)
     }
 
     if not unmet.is_empty() { return :unmet(unmet) }
@@ -195,15 +257,42 @@ pub fn plan(
 // A pair isn't impossible if only the headroom is in its way. So each that was found so is tried
 // again, on a board that asks for no headroom, and whose shades pass all that isn't listed.
 fn blame_headroom(edit board: Board, edit unmet: [Unmet], max_steps: Size) {
+  proved require board.is_at_rest(), board.enforced.is_empty()
+  proved require repairs_all_but(unmet, board.problem, board.nearest)
+  proved require every each in unmet {
+    each.reason != :no_headroom
+      and each.pair < board.problem.constraints.size
+      and not board.problem.passes(each.pair, board.problem.given)
+  }
+
+  claim never panics
+  claim lists_the_same(unmet, old unmet)
+  claim every pair: Int { is_listed(pair, unmet) == is_listed(pair, old unmet) }
+  claim every each in unmet { is_true_of(each, unmet, board.problem) }
+
   listed = Set.of(unmet.map(each => each.pair))
   for constraint in 0..board.problem.constraints.size {
+    invariant every each: Size {
+      board.enforced.has(each) == (each < constraint and not is_listed(each, unmet))
+    }
+
     if not listed.has(constraint) { board.enforce(constraint) }
   }
 
-  for edit each in unmet {
-    if each.reason != :impossible { continue }
+  spec kept = board.enforced
+  prove every palette: List<Color> {
+    board.problem.is_repair(kept, palette) == repairs_all_but(unmet, board.problem, palette)
+  }
 
-    each.reason = match try_out(edit board, each.pair, max_steps) {
+  for at in 0..unmet.size {
+    invariant board.is_repaired() and board.enforced == kept
+    invariant lists_the_same(unmet, old unmet)
+    invariant every later in at..unmet.size { unmet[later].reason == (old unmet)[later].reason }
+    invariant every done in 0..at { is_true_of(unmet[done], old unmet, board.problem) }
+
+    if unmet[at].reason != :impossible { continue }
+
+    unmet[at].reason = match try_out(edit board, unmet[at].pair, max_steps) {
       :found => :no_headroom
       :impossible => :impossible
       :out_of_steps => :out_of_steps
@@ -213,6 +302,19 @@ fn blame_headroom(edit board: Board, edit unmet: [Unmet], max_steps: Size) {
 
 // Finds out whether a pair can pass along with those that are enforced, and doesn't enforce it.
 fn try_out(edit board: Board, pair: Size, max_steps: Size) -> Outcome {
+  proved require board.is_repaired(), pair < board.problem.constraints.size
+  proved require not board.problem.passes(pair, board.problem.given)
+  claim never panics
+  claim board.is_repaired() and board.enforced == old board.enforced
+  claim if result == :found { board.problem.passes(pair, board.nearest) }
+  claim if result == :impossible {
+    every palette: List<Color> {
+      if board.problem.is_repair(board.enforced, palette) {
+        not board.problem.passes(pair, palette)
+      }
+    }
+  }
+
   is_easy = satisfy_simply(edit board, pair, max_steps)
   outcome = if is_easy { Outcome.found } else { satisfy(edit board, [pair], max_steps) }
   if outcome == :found { board.waive(pair) }

@@ -5,8 +5,8 @@ import ./constraint { Constraint, holding_has_a_side, wider_bounds_hold }
 import ./design { Design }
 import ./pair { Headroom, Pair, unseen_layers_are_ignored }
 import ./rules {
-  are_shares_of_one, could_affect, has_known_colors, is_apart, is_readable, is_well_formed, is_free,
-  keeps_spacings, leaves_unlinked_colors,
+  are_shares_of_one, could_affect, has_headroom, has_known_colors, is_apart, is_readable,
+  is_well_formed, is_free, keeps_spacings, leaves_unlinked_colors,
 }
 import ./shades { are_ever_lighter }
 import ./spacing { Gap, has_same_opacities }
@@ -15,6 +15,7 @@ part proofs/problem
 
 pub type Problem {
   pub readonly weights: Weights,
+  pub readonly headroom: Headroom,
   pub readonly given: [Color],
   pub readonly shades: [List<Color>],
   // Where each color as it was given is among its shades.
@@ -67,6 +68,7 @@ pub fn Problem.new(
   proved require are_gaps_for(gaps, palette, weights)
   claim never panics
   claim result.stands_for(palette, shades, pairs, gaps, weights)
+  claim identical(result.headroom, headroom)
 
   homes = List.filled_by(palette.size, color => {
     Size(shades[color].find(palette[color]) else panic("a color is one of its own shades"))
@@ -83,6 +85,7 @@ pub fn Problem.new(
   constraints = goals + gaps.map(gap => Constraint.gap(gap))
   Problem {
     weights,
+    headroom,
     given: palette,
     shades,
     homes,
@@ -110,7 +113,7 @@ pub spec fn Problem.stands_for(
       @constraints[at] is :gap(gap) and identical(gap, gaps[at - pairs.size])
     })
     and every at in 0..pairs.size {
-      @constraints[at] is :pair(seen) and seen.is_visible_part_of(pairs[at], palette)
+      @constraints[at] is :pair(seen) and seen.stands_for(pairs[at], palette, weights, @headroom)
     }
 }
 

@@ -41,6 +41,26 @@ pub spec fn is_readable(pair: Pair, palette: [Color], weights: Weights) -> Bool 
   contrast_of(pair, palette, weights) >= pair.min_ratio
 }
 
+pub spec fn is_usable_headroom(headroom: F64) -> Bool { 0.0 <= headroom <= 1.0 }
+
+// A pair has its ratio, and if it fails as given, the headroom on top of that.
+pub spec fn has_headroom(
+  pair: Pair,
+  palette: [Color],
+  given: [Color],
+  weights: Weights,
+  headroom: F64,
+) -> Bool {
+  opaque
+
+  claim if result { is_readable(pair, palette, weights) }
+  claim if headroom == 0.0 or palette == given { result == is_readable(pair, palette, weights) }
+
+  is_readable(pair, palette, weights)
+    and (is_readable(pair, given, weights)
+      or contrast_of(pair, palette, weights) >= pair.min_ratio + headroom)
+}
+
 pub spec fn contrast_of(pair: Pair, palette: [Color], weights: Weights) -> F64 {
   opaque
   text = luminance(flattened([pair.text] + pair.backgrounds, palette), weights)

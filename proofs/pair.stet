@@ -67,17 +67,39 @@ pub proof fn passing_has_a_side(pair: Pair, palette: [Color], weights: Weights) 
   }
 }
 
+pub spec fn Pair.wanted_ratio(self, given: [Color], weights: Weights, headroom: F64) -> F64 {
+  if headroom == 0.0 or is_readable(self, given, weights) {
+    @min_ratio
+  } else {
+    @min_ratio + headroom
+  }
+}
+
+// This is the visible part of a pair, with its goal as its ratio.
+pub spec fn Pair.stands_for(
+  self,
+  pair: Pair,
+  given: [Color],
+  weights: Weights,
+  headroom: F64,
+) -> Bool {
+  @text == pair.text
+    and @backgrounds == seen_layers(pair.backgrounds, given)
+    and identical(@min_ratio, pair.wanted_ratio(given, weights, headroom))
+}
+
 pub proof fn unseen_layers_are_ignored(
   seen: Pair,
   pair: Pair,
   given: [Color],
   palette: [Color],
   weights: Weights,
+  headroom: Headroom,
 ) {
-  require seen.is_visible_part_of(pair, given)
+  require seen.stands_for(pair, given, weights, headroom)
   require palette.size == given.size,
     every at in 0..given.size { palette[at].alpha == given[at].alpha }
-  claim is_readable(seen, palette, weights) == is_readable(pair, palette, weights)
+  claim is_readable(seen, palette, weights) == has_headroom(pair, palette, given, weights, headroom)
 
   unseen_layers_add_nothing(pair.backgrounds, given, palette)
   prove flattened([seen.text] + seen.backgrounds, palette)

@@ -24,10 +24,18 @@ pub proof fn judges_as_the_caller_does(
 ) {
   require problem.models(pairs, design, gaps), problem.can_become(palette)
   claim every at in 0..pairs.size {
-    problem.passes(at, palette) == is_readable(pairs[at], palette, problem.weights)
+    problem.passes(at, palette)
+      == has_headroom(pairs[at], palette, problem.given, problem.weights, problem.headroom)
   } by {
     if problem.constraints[at] is :pair(seen) {
-      unseen_layers_are_ignored(seen, pairs[at], problem.given, palette, problem.weights)
+      unseen_layers_are_ignored(
+        seen,
+        pairs[at],
+        problem.given,
+        palette,
+        problem.weights,
+        problem.headroom,
+      )
     }
   }
 
@@ -97,5 +105,41 @@ pub proof fn links_as_the_caller_does(
 
   prove every group: List<Size> {
     if is_apart(group, problem.given, pairs, design, problem.weights) { problem.is_apart(group) }
+  }
+}
+
+// A headroom changes neither what fails as given nor what's linked to it.
+pub proof fn headroom_moves_the_same_colors(
+  strict: Problem,
+  plain: Problem,
+  pairs: [Pair],
+  design: Design,
+  gaps: [Gap],
+) {
+  require strict.models(pairs, design, gaps), plain.models(pairs, design, gaps)
+  require plain.given == strict.given,
+    plain.shades == strict.shades,
+    identical(plain.weights, strict.weights)
+  claim every color in 0..strict.given.size {
+    if strict.may_move(color) { plain.may_move(color) }
+  }
+
+  judges_as_the_caller_does(strict, pairs, design, gaps, strict.given)
+  gaps_pass_as_given(strict, pairs, design, gaps)
+  judges_as_the_caller_does(plain, pairs, design, gaps, plain.given)
+  prove every at in 0..strict.constraints.size {
+    every color: Size {
+      strict.constraints[at].has(color) == plain.constraints[at].has(color)
+    }
+  }
+
+  prove every at in 0..strict.constraints.size {
+    every color: Size {
+      strict.colors_of[at].has(color) == plain.colors_of[at].has(color)
+    }
+  }
+
+  prove every group: List<Size> {
+    if plain.is_apart(group) { strict.is_apart(group) }
   }
 }
