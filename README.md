@@ -1,6 +1,6 @@
 # nudge
 
-Adjusts a palette in place until every listed pair of text and background has enough contrast. It shifts only lightness, and never touches a locked color. If it finds no repair, it changes nothing and lists the pairs that it couldn't satisfy. A second call also keeps a theme's design. It's a library for Rust, written in Stet.
+Adjusts a palette in place until every listed pair of text and background has enough contrast. It shifts only lightness, and never touches a locked color. If it finds no repair, it changes nothing and lists the pairs that it couldn't satisfy. A second call also keeps a theme's design, and can leave some headroom. It's a library for Rust, written in Stet.
 
 ## Using it
 Build the crate, and add `stet_nudge = { path = "dist/rust" }` to your dependencies, with the path from your Cargo.toml.
@@ -32,10 +32,10 @@ fn main() -> Result<(), Box<dyn std::error::Error>> {
 - **A color that changes** keeps its opacity, and its HSL hue to within 2 degrees. A gray stays gray.
 - **Nearby** means a small sum of squared changes to the channels. You get the nearest repair that the search finds, which for a few colors is usually the nearest that shifting allows. It can be much farther: in our runs on themes of up to 47 colors, about 1 repair in 4,000 was more than twice as far as one that we knew of, and the worst was 15 times as far.
 - **A listed pair** is `Impossible` if no shifts pass it along with the pairs that aren't listed, or `OutOfSteps` if the search stopped before it knew. The pairs that aren't listed can all pass together. An `OutOfSteps` pair may be hopeless, or may be blameless if others used up the steps.
-- **`max_steps`** limits the search, since a hostile theme could keep it busy for years. In our runs the default stopped every search within about 17 s. Repairing a theme of 50 colors took 35 ms, one of 1,000 took 0.6 s, and one of 100,000 took 7 s. It doesn't limit the setup, which takes about 2.7 KB for each unlocked color, used or not, so limit the size of a theme yourself.
+- **`max_steps`** limits the search, since a hostile theme could keep it busy for years. In our runs the default stopped most searches within about 17 s, and the slowest, a refusal of 100,000 colors, within 30 s. Repairing a theme of 50 colors took 35 ms, one of 1,000 took 0.6 s, and one of 100,000 took 7 s. It doesn't limit the setup, which takes about 2.7 KB for each unlocked color, used or not, so limit the size of a theme yourself.
 
 ## Keeping a design
-`repair` may shift a color any distance, merge a panel into its page, or turn dark text light. `repair_with_design` also takes three lists that say what to keep. Any of them may be empty, and an empty design gives the same answers as `repair`.
+`repair` may shift a color any distance, merge a panel into its page, or turn dark text light. `repair_with_design` also takes three lists that say what to keep. Any of them may be empty. With a headroom of 0, its last argument, an empty design gives the same answers as `repair`.
 
 ```rust
 use stet_nudge::{repair_with_design, stet, Color, Design, Limit, Pair, Refusal, Spacing};
@@ -56,7 +56,7 @@ fn main() -> Result<(), Box<dyn std::error::Error>> {
     };
 
     // The texts become #575757, #666666 and #767676. `repair` would make them all #767676.
-    match repair_with_design(&mut palette, &pairs, &design, &WCAG_WEIGHTS, DEFAULT_MAX_STEPS) {
+    match repair_with_design(&mut palette, &pairs, &design, &WCAG_WEIGHTS, DEFAULT_MAX_STEPS, 0.0) {
         Ok(changed) => println!("changed {changed:?}: {palette:x?}"),
         Err(stet::Error::Failed(Failure::Refusal(Refusal::Unsatisfied(unmet)))) => {
             println!("no repair: {unmet:?}")
@@ -72,7 +72,32 @@ fn main() -> Result<(), Box<dyn std::error::Error>> {
 - **A kept side** names a pair whose text mustn't cross its background. It's a spacing of ratio 1 between the flattened text and the flattened background.
 - **The design never gives way.** A color that passes, or is in no pair, may move to make room. A refusal still lists only pairs, and both nearby and `Impossible` are among the palettes that keep the design.
 - **A malformed design** fails with `Failure::DesignMistake`, which names the first mistake, its list and its position there, as in `UnknownPair { kept_side: 0 }`. Whatever `repair` would fail with arrives as `Failure::Refusal`.
-- **`max_steps`** covers this search too, but not the setup, which grows with the size of the design. In our runs, on up to 100,000 colors or a million spacings, the default stopped every search within about 17 s. Spacings between stacked tints make a search much harder. With those, a repairable theme was `OutOfSteps` about once in 15,000 at up to 47 colors, but about once in 7 at 3,000 colors.
+- **`max_steps`** covers this search too, but not the setup, which grows with the size of the design. In our runs, on up to 100,000 colors or a million spacings, the default stopped a search about as soon as it stops `repair`. Spacings between stacked tints make a search much harder. With those, a repairable theme was `OutOfSteps` about once in 15,000 at up to 47 colors, but about once in 7 at 3,000 colors.
+
+## Leaving headroom
+A repair stops as soon as a pair scrapes through, so a checker that blends tints a little differently may flag it again. The last argument of `repair_with_design` is a headroom from 0 to 1, and a pair that fails as given is repaired to its ratio plus that.
+
+```rust
+use stet_nudge::{repair_with_design, Color, Design, Pair, DEFAULT_MAX_STEPS, WCAG_WEIGHTS};
+
+fn main() -> Result<(), Box<dyn std::error::Error>> {
+    let gray = |it, is_locked| Color { red: it, green: it, blue: it, alpha: 255, is_locked };
+    let mut palette = [gray(0x99, false), gray(0xff, true)];
+    let pairs = [Pair { text: 0, backgrounds: vec![1], min_ratio: 4.5 }];
+    let (design, headroom) = (Design::with_defaults(), 0.3);
+
+    // The text becomes #727272, which has 4.81. With a headroom of 0 it's #767676, which has 4.54.
+    repair_with_design(&mut palette, &pairs, &design, &WCAG_WEIGHTS, DEFAULT_MAX_STEPS, headroom)?;
+    println!("the text is now {:x?}", palette[0]);
+    Ok(())
+}
+```
+
+- **A pair that passes as given** needs only its ratio, so a theme that scrapes through already is left as it is. Spacings and kept sides get no headroom either.
+- **Nearby** is among the palettes that have the headroom.
+- **A repair never falls short.** If a pair could pass along with those that aren't listed, but not with the headroom, the call is refused and the pair is listed as `NoHeadroom`. A smaller headroom may then do. `Impossible` still means that it couldn't pass even with none. `repair` shares the type `Reason`, but never gives `NoHeadroom`.
+- **A bad headroom,** which is below 0, above 1 or not a number, fails with `Failure::BadHeadroom`, even if every pair passes. Any other mistake comes first.
+- **`max_steps`** covers all of this. Telling `NoHeadroom` from `Impossible` takes a second search for each such pair, so a large theme is `OutOfSteps` sooner. In our runs, a refusal of 2,000 colors took twice as long, and one of 10,000 listed most of its 230 pairs as `OutOfSteps`, where with no headroom all were decided. The slowest call, on 100,000 colors, took 38 s.
 
 ## The small caller
 hosts/rust reviews a sample theme. Name some of its colors to lock them, and add `--design` to keep its design.
@@ -82,16 +107,18 @@ hosts/rust reviews a sample theme. Name some of its colors to lock them, and add
     cargo run --manifest-path hosts/rust/Cargo.toml -- --design
 
 ## What's proved
-These hold for every call of `repair` and `repair_with_design`, whatever its arguments. The claims are at the top of each, in nudge.stet. They take contrast, hue, shift and what it means to keep a design from rules.stet, which calls none of the library's code.
+These hold for every call of `repair` and `repair_with_design`, whatever its arguments. The claims are at the top of each, in nudge.stet. They take contrast, hue, shift, headroom and what it means to keep a design from rules.stet, which calls none of the library's code.
 - A call ends, and never panics.
 - On success, every pair passes, and every limit, kept side and spacing holds, using the final eight-bit values. The result names just the colors that changed, each once and in order.
+- On success, a pair that failed as given also has its ratio plus the headroom, in those values.
 - Locked colors never change.
 - Any other color keeps its opacity, and its hue to within 2 degrees. Its channels all move by the same amount, unless it runs into black or white, where they keep their proportions. So #ff0000 can become #800000 or #ff8080, but never #817f7f.
 - A color stays as it was unless a chain of pairs and spacings links it to a failing pair. Colors that are locked or have a limit of 0 link nothing. Nor do the clear or covered layers of a background or a surface, or a spacing whose surfaces are equally bright as given.
 - A palette that already passes is accepted and comes back byte for byte, unless the arguments are malformed.
-- A call that fails alters no color. Malformed arguments are always refused, and the refusal names the first mistake and its position.
+- A call that fails alters no color. Malformed arguments are always refused, and the refusal names the first mistake, and its position if it's in a list.
 - Any other refusal lists at least one pair, each once and in order. Each fails in the given palette, and `contrast` is what it has there.
-- Some shifts pass all of the pairs that aren't listed. No shifts pass those along with a pair that's called `Impossible`. With a design, both are about the shifts that keep all of it.
+- Some shifts pass all of the pairs that aren't listed, with the headroom. No shifts pass those along with a pair that's called `Impossible`, even without the headroom.
+- A pair that's called `NoHeadroom` can pass along with those, but not with the headroom. Only a call with a headroom above 0 gives that reason. With a design, this rule and the last are about the shifts that keep all of it.
 
 **Where the proofs stop.** They assume that memory doesn't run out, and that Stet's standard library does what it says. They don't cover the crate's Rust wrapper. They don't say how soon a call ends, that a repair is found when there is one, or that it's nearby. Calling every failing pair `OutOfSteps` would satisfy them, and so would turning a light theme dark for no reason. No rule above rests on a check at run time.
 
@@ -101,5 +128,6 @@ These hold for every call of `repair` and `repair_with_design`, whatever its arg
 - That a repair is nearby. It has to be the nearest for four colors with a few shades each, and for some pairs of colors with all of theirs. On 1,000 larger themes, it has to be at most twice as far as a known repair.
 - The same within a design: the nearest repair for four colors with a few shades each, one at most twice as far as a known repair on 1,000 themes of up to 47 colors, and some repair on 600 stacks of tints.
 - That an empty design gives the same answers as `repair`, and a limit of 0 the same as a lock.
+- With a headroom: the nearest repair for four colors with a few shades each, and on 200 larger themes, the same repair as raising the failing pairs' ratios by hand. That a headroom of 0 gives the answers that the call gave before it had one, on the worked examples of designs.
 - Which of several conflicting pairs is listed, and that text which is wholly clear never changes.
 - That a search stops when its steps are used up. How long they take is only measured by hand.
