@@ -110,17 +110,20 @@ hosts/rust reviews a sample theme. Name some of its colors to lock them, and add
 These hold for every call of `repair` and `repair_with_design`, whatever its arguments. The claims are at the top of each, in nudge.stet. They take contrast, hue, shift, headroom and what it means to keep a design from rules.stet, which calls none of the library's code.
 - A call ends, and never panics.
 - On success, every pair passes, and every limit, kept side and spacing holds, using the final eight-bit values. The result names just the colors that changed, each once and in order.
-- On success, a pair that failed as given also has its ratio plus the headroom, in those values.
+- On success, a pair that failed as given also has its ratio plus the headroom, in those values. One that passed as given is only sure of its ratio, so a repair can leave it just scraping through.
 - Locked colors never change.
 - Any other color keeps its opacity, and its hue to within 2 degrees. Its channels all move by the same amount, unless it runs into black or white, where they keep their proportions. So #ff0000 can become #800000 or #ff8080, but never #817f7f.
 - A color stays as it was unless a chain of pairs and spacings links it to a failing pair. Colors that are locked or have a limit of 0 link nothing. Nor do the clear or covered layers of a background or a surface, or a spacing whose surfaces are equally bright as given.
 - A palette that already passes is accepted and comes back byte for byte, unless the arguments are malformed.
 - A call that fails alters no color. Malformed arguments are always refused, and the refusal names the first mistake, and its position if it's in a list.
 - Any other refusal lists at least one pair, each once and in order. Each fails in the given palette, and `contrast` is what it has there.
-- Some shifts pass all of the pairs that aren't listed, with the headroom. No shifts pass those along with a pair that's called `Impossible`, even without the headroom.
-- A pair that's called `NoHeadroom` can pass along with those, but not with the headroom. Only a call with a headroom above 0 gives that reason. With a design, this rule and the last are about the shifts that keep all of it.
+- The pairs that aren't listed can all be repaired together, headroom included.
+- An `Impossible` pair can't pass along with the unlisted pairs, even with a headroom of 0.
+- A `NoHeadroom` pair can be repaired along with the unlisted pairs with a headroom of 0, but not with the one that you asked for. Only a call with a headroom above 0 gives that reason.
 
-**Where the proofs stop.** They assume that memory doesn't run out, and that Stet's standard library does what it says. They don't cover the crate's Rust wrapper. They don't say how soon a call ends, that a repair is found when there is one, or that it's nearby. Calling every failing pair `OutOfSteps` would satisfy them, and so would turning a light theme dark for no reason. No rule above rests on a check at run time.
+The last three rules count only the shifts that are allowed above, and that keep the whole design. Each listed pair is judged without the other listed pairs. So a theme whose listed pairs are all `NoHeadroom` may still be refused with a headroom of 0.
+
+**Where the proofs stop.** They assume that memory doesn't run out, and that Stet's standard library does what it says. They don't cover the crate's Rust wrapper. They don't say how soon a call ends, whatever `max_steps` is, and a hostile theme with millions of pairs can take minutes. Nor do they say that a repair is found when there is one, or that it's nearby. Calling every failing pair `OutOfSteps` would satisfy them, and so would turning a light theme dark for no reason. No rule above rests on a check at run time.
 
 **Only tested:**
 - That the formulas are really WCAG's and HSL's, against published ratios and against separate versions in Rust.
