@@ -212,6 +212,32 @@ test "a pair that passes as given gets no headroom when it has to make room" {
   expect repaired(given, [on(0, 1), on(2, 0, 4.3)], Design {}, 0.3)[0] == rgb(0x727272)
 }
 
+// A white label on a gray button fails. The text is on a faint tint on that button, and passes.
+fn tinted_button(text: Color) -> (List<Color>, List<Pair>) {
+  (
+    [locked(0xffffff), rgb(0xbbbbbb), text, locked(0x000000, 13)],
+    [on(0, 1, 3.0), Pair { ..on(2, 1), backgrounds: [3, 1] }],
+  )
+}
+
+test "a pair that passes as given keeps its headroom, or else the contrast that it had" {
+  (text, headroom, expected, contrast) = each(
+    (rgb(0x333333), 0.3, [rgb(0x8d8d8d), rgb(0x191919)], "4.83"),
+    (rgb(0x333333), 0.0, [rgb(0x949494), rgb(0x262626)], "4.56"),
+    (rgb(0x434343), 0.3, [rgb(0x8d8d8d), rgb(0x1d1d1d)], "4.63"),
+  )
+  (given, pairs) = tinted_button(text)
+  palette = repaired(given, pairs, Design {}, headroom)
+  expect palette[1..3] == expected
+    and pairs[1].contrast(palette, wcag_weights).to_fixed(2) == contrast
+}
+
+test "a failing pair has no headroom if it could only pass by wearing a good pair down" {
+  (given, pairs) = tinted_button(locked(0x1f1f1f))
+  expect repaired(given, pairs, Design {}, 0.1)[1] == rgb(0x929292)
+  expect unmet(given, pairs, Design {}, headroom: 0.3) == [(0, "1.92", :no_headroom)]
+}
+
 test "spacings get no headroom" {
   given = [rgb(0x777777), rgb(0x999999), rgb(0xbbbbbb), locked(0xffffff)]
   design = Design { spacings: [apart([0], [1], 1.25), apart([2], [1], 1.25)] }
