@@ -7,7 +7,7 @@ import ./plan {
   Unmet, are_failing, fails_impossible, falls_short, passes_unlisted, plan, rescues_unlisted,
 }
 import ./rules {
-  are_shades_of, are_shares_of_one, could_affect, has_headroom, has_known_colors,
+  are_shades_of, are_shares_of_one, contrast_of, could_affect, has_headroom, has_known_colors,
   has_opaque_background, has_usable_ratio, is_apart, is_readable, is_sound_design,
   is_usable_headroom, is_well_formed, keeps_design, leaves_unlinked_colors,
 }
@@ -156,6 +156,14 @@ export fn repair_with_design(
   // A pair that it rescues has the headroom.
   claim if succeeds {
     every pair in pairs { has_headroom(pair, palette, given, weights, headroom) }
+  }
+
+  // It wears no pair down: one that loses any contrast still has the headroom.
+  claim if succeeds {
+    every pair in pairs {
+      has = contrast_of(pair, palette, weights)
+      has >= contrast_of(pair, given, weights) or has >= pair.min_ratio + headroom
+    }
   }
 
   // Only lightness shifts, and only in a free color that's linked to a failing pair.

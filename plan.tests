@@ -124,11 +124,11 @@ fn Puzzle.brightness(self, surface: [Size], palette: [Color]) -> F64 {
   @weights.brightness(flatten(surface, palette))
 }
 
-// Returns these pairs with the headroom added to each that fails as given.
+// Returns these pairs with the headroom added. One that passes as given needs no more than it had.
 fn Puzzle.raised(self, pairs: [Pair]) -> List<Pair> {
   pairs.map(pair => {
-    extra = if pair.passes(@palette, @weights) { 0.0 } else { F64(@headroom) }
-    Pair { ..pair, min_ratio: pair.min_ratio + extra }
+    (had, roomy) = (pair.contrast(@palette, @weights), pair.min_ratio + @headroom)
+    Pair { ..pair, min_ratio: if had >= pair.min_ratio { min(roomy, had) } else { roomy } }
   })
 }
 

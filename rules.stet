@@ -43,7 +43,8 @@ pub spec fn is_readable(pair: Pair, palette: [Color], weights: Weights) -> Bool 
 
 pub spec fn is_usable_headroom(headroom: F64) -> Bool { 0.0 <= headroom <= 1.0 }
 
-// A pair has its ratio, and if it fails as given, the headroom on top of that.
+// A pair has its ratio and the headroom on top of that. If it passes as given, the contrast that it
+// had there is enough too.
 pub spec fn has_headroom(
   pair: Pair,
   palette: [Color],
@@ -56,9 +57,9 @@ pub spec fn has_headroom(
   claim if result { is_readable(pair, palette, weights) }
   claim if headroom == 0.0 or palette == given { result == is_readable(pair, palette, weights) }
 
+  (has, had) = (contrast_of(pair, palette, weights), contrast_of(pair, given, weights))
   is_readable(pair, palette, weights)
-    and (is_readable(pair, given, weights)
-      or contrast_of(pair, palette, weights) >= pair.min_ratio + headroom)
+    and (has >= pair.min_ratio + headroom or (is_readable(pair, given, weights) and has >= had))
 }
 
 pub spec fn contrast_of(pair: Pair, palette: [Color], weights: Weights) -> F64 {

@@ -112,13 +112,12 @@ fn checked_with_headroom(
     (palette, unmet)
 }
 
-/// Adds the headroom to each pair that fails as given.
+/// Adds the headroom to each pair. One that passes as given needs no more than it had.
 fn raised(headroom: f64, given: &[Color], pairs: &[Pair]) -> Vec<Pair> {
     let mut pairs = pairs.to_vec();
     for pair in &mut pairs {
-        if contrast(given, pair, &WCAG_WEIGHTS) < pair.min_ratio {
-            pair.min_ratio += headroom;
-        }
+        let (had, roomy) = (contrast(given, pair, &WCAG_WEIGHTS), pair.min_ratio + headroom);
+        pair.min_ratio = if had >= pair.min_ratio { roomy.min(had) } else { roomy };
     }
     pairs
 }
@@ -574,7 +573,7 @@ fn a_mistake_in_a_design_arrives_as_its_own_case() {
 }
 
 #[test]
-fn a_headroom_gives_the_same_repair_as_raising_the_failing_pairs() {
+fn a_headroom_gives_the_same_repair_as_raising_the_ratios() {
     let mut repaired = 0;
     for seed in 0..200 {
         let mut random = Random(seed);
