@@ -1,7 +1,7 @@
 # Notes
 
 ## Open questions
-- What should become of a pair that could reach its ratio, but not its headroom? Rule 7 forbids a repair that falls short, and rule 6 forbids calling the pair impossible. So the call is refused, and the pair is listed for a third reason, `NoHeadroom`.
+None.
 
 ## Rules that must always hold
 1. If I'm told that it worked, every pair has its contrast, and every limit, kept side and spacing holds, in the eight-bit colors that I get back.
@@ -11,7 +11,8 @@
 5. A color keeps its hue and its opacity. Only its lightness shifts.
 6. I'm never told that a pair is impossible when the search merely gave up, or when it could pass within my design, along with the pairs that aren't listed. To pass is to have the ratio, with or without a headroom.
 7. A pair that a repair rescues has my headroom, in the eight-bit colors that I get back.
-8. A headroom of 0 gives the same answers as asking for none.
+8. A repair never leaves a pair that passed with less than its ratio plus my headroom, or than it had if that's less, in the eight-bit colors that I get back.
+9. A headroom of 0 gives the same answers as asking for none.
 
 ## Other rules
 - Malformed arguments are refused even if the pairs would pass, and only the first mistake is reported. The weights come first, and then each pair in turn: its ratio, its positions and its backgrounds.
@@ -36,8 +37,7 @@
 - A design's mistakes come after those of the weights and the pairs: its limits, then its kept sides, and then its spacings, each in order. Within a spacing, the ratio comes first, then both surfaces' positions, and then their opaque layers.
 
 ### A headroom
-- A pair that fails as given is repaired to its ratio plus the headroom. One that passes as given needs only its ratio, and may be left with less contrast than it had. Spacings and kept sides get no headroom.
 - The ratio and the headroom are added as floats, and the sum isn't capped at 21.
-- The pairs that a refusal doesn't list can all be repaired together, headroom included. A pair is `NoHeadroom` even if it's only another pair's headroom that's in its way.
+- The pairs that a refusal doesn't list can all be repaired together, headroom included. A pair is `NoHeadroom` even if all that's in its way is another pair's headroom, or the contrast that a passing pair has to keep.
 - Telling `NoHeadroom` from `Impossible` takes steps. If they run out first, the pair is `OutOfSteps`.
 - A headroom below 0, above 1 or not a number is refused even if every pair passes. That mistake comes after all others, the design's included.

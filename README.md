@@ -93,9 +93,9 @@ fn main() -> Result<(), Box<dyn std::error::Error>> {
 }
 ```
 
-- **A pair that passes as given** needs only its ratio, so a theme that scrapes through already is left as it is. Spacings and kept sides get no headroom either.
-- **Nearby** is among the palettes that have the headroom.
-- **A repair never falls short.** If a pair could pass along with those that aren't listed, but not with the headroom, the call is refused and the pair is listed as `NoHeadroom`. A smaller headroom may then do. `Impossible` still means that it couldn't pass even with none. `repair` shares the type `Reason`, but never gives `NoHeadroom`.
+- **A pair that passes as given** keeps its ratio plus the headroom, or the contrast that it had if that's less. It's never listed, and a theme that scrapes through already is left as it is. Spacings and kept sides get no headroom.
+- **Nearby** is among the palettes that give every pair that much.
+- **A repair never falls short.** If a pair could pass along with those that aren't listed, but not with the headroom, its own or theirs, the call is refused and the pair is listed as `NoHeadroom`. A smaller headroom may then do. `Impossible` still means that it couldn't pass even with none. `repair` shares the type `Reason`, but never gives `NoHeadroom`.
 - **A bad headroom,** which is below 0, above 1 or not a number, fails with `Failure::BadHeadroom`, even if every pair passes. Any other mistake comes first.
 - **`max_steps`** covers all of this. Telling `NoHeadroom` from `Impossible` takes a second search for each such pair, so a large theme is `OutOfSteps` sooner. In our runs, a refusal of 2,000 colors took twice as long, and one of 10,000 listed most of its 230 pairs as `OutOfSteps`, where with no headroom all were decided. The slowest call, on 100,000 colors, took 38 s.
 
@@ -110,7 +110,7 @@ hosts/rust reviews a sample theme. Name some of its colors to lock them, and add
 These hold for every call of `repair` and `repair_with_design`, whatever its arguments. The claims are at the top of each, in nudge.stet. They take contrast, hue, shift, headroom and what it means to keep a design from rules.stet, which calls none of the library's code.
 - A call ends, and never panics.
 - On success, every pair passes, and every limit, kept side and spacing holds, using the final eight-bit values. The result names just the colors that changed, each once and in order.
-- On success, a pair that failed as given also has its ratio plus the headroom, in those values. One that passed as given is only sure of its ratio, so a repair can leave it just scraping through.
+- On success, a pair that failed as given also has its ratio plus the headroom, in those values. One that passed as given has that too, or else at least the contrast that it had.
 - Locked colors never change.
 - Any other color keeps its opacity, and its hue to within 2 degrees. Its channels all move by the same amount, unless it runs into black or white, where they keep their proportions. So #ff0000 can become #800000 or #ff8080, but never #817f7f.
 - A color stays as it was unless a chain of pairs and spacings links it to a failing pair. Colors that are locked or have a limit of 0 link nothing. Nor do the clear or covered layers of a background or a surface, or a spacing whose surfaces are equally bright as given.
@@ -131,6 +131,6 @@ The last three rules count only the shifts that are allowed above, and that keep
 - That a repair is nearby. It has to be the nearest for four colors with a few shades each, and for some pairs of colors with all of theirs. On 1,000 larger themes, it has to be at most twice as far as a known repair.
 - The same within a design: the nearest repair for four colors with a few shades each, one at most twice as far as a known repair on 1,000 themes of up to 47 colors, and some repair on 600 stacks of tints.
 - That an empty design gives the same answers as `repair`, and a limit of 0 the same as a lock.
-- With a headroom: the nearest repair for four colors with a few shades each, and on 200 larger themes, the same repair as raising the failing pairs' ratios by hand. That a headroom of 0 gives the answers that the call gave before it had one, on the worked examples of designs.
+- With a headroom: the nearest repair for four colors with a few shades each, and on 200 larger themes, the same repair as raising the ratios by hand. That a headroom of 0 gives the answers that the call gave before it had one, on the worked examples of designs.
 - Which of several conflicting pairs is listed, and that text which is wholly clear never changes.
 - That a search stops when its steps are used up. How long they take is only measured by hand.

@@ -199,17 +199,19 @@ test "a link on a tint has its headroom once it's flattened" {
   expect repaired(given, pairs, Design {}, 0.3)[0] == rgb(0x0e6cb8)
 }
 
-test "a pair that passes as given needs no headroom" {
+test "a pair that passes as given needs no more than it had" {
   given = [rgb(0xaaaaaa), rgb(0x999999), rgb(0x767676), locked(0xffffff)]
   expect repaired(given, [on(0, 3, 3.0), on(1, 3, 7.0), on(2, 3)], Design {}, 0.3)
     == [rgb(0x8d8d8d), rgb(0x565656), rgb(0x767676), locked(0xffffff)]
   expect repaired(given, [on(2, 3)], Design {}, 1.0) == given
 }
 
-test "a pair that passes as given gets no headroom when it has to make room" {
-  // The text on the page becomes #727272, and the black label on that then has only 4.37.
+test "a pair that passes as given makes room only down to its headroom" {
+  // The text on the page has to become #727272, and the black label on that then has only 4.37.
   given = [rgb(0x999999), locked(0xffffff), locked(0x000000)]
-  expect repaired(given, [on(0, 1), on(2, 0, 4.3)], Design {}, 0.3)[0] == rgb(0x727272)
+  expect repaired(given, [on(0, 1), on(2, 0, 4.0)], Design {}, 0.3)[0] == rgb(0x727272)
+  expect unmet(given, [on(0, 1), on(2, 0, 4.3)], Design {}, headroom: 0.3)
+    == [(0, "2.85", :no_headroom)]
 }
 
 // A white label on a gray button fails. The text is on a faint tint on that button, and passes.
@@ -223,7 +225,7 @@ fn tinted_button(text: Color) -> (List<Color>, List<Pair>) {
 test "a pair that passes as given keeps its headroom, or else the contrast that it had" {
   (text, headroom, expected, contrast) = each(
     (rgb(0x333333), 0.3, [rgb(0x8d8d8d), rgb(0x191919)], "4.83"),
-    (rgb(0x333333), 0.0, [rgb(0x949494), rgb(0x262626)], "4.56"),
+    (rgb(0x333333), 0.0, [rgb(0x949494), rgb(0x262626)], "4.50"),
     (rgb(0x434343), 0.3, [rgb(0x8d8d8d), rgb(0x1d1d1d)], "4.63"),
   )
   (given, pairs) = tinted_button(text)

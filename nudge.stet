@@ -128,7 +128,8 @@ export fn repair(
 // Does what `repair` does, among the palettes that keep a design. The design never gives way, so a
 // pair that can't pass within it is listed.
 //
-// A pair that fails as given is repaired to its ratio plus `headroom`, which is from 0 to 1.
+// A pair that fails as given is repaired to its ratio plus `headroom`, which is from 0 to 1. One
+// that passes keeps that much, or the contrast that it had if that's less.
 export fn repair_with_design(
   edit palette: [Color],
   pairs: [Pair],
@@ -153,7 +154,7 @@ export fn repair_with_design(
     result == range_list(0, palette.size).filter(at => palette[at] != given[at])
   }
 
-  // A pair that it rescues has the headroom.
+  // Each pair has the headroom, or passed as given and has lost nothing.
   claim if succeeds {
     every pair in pairs { has_headroom(pair, palette, given, weights, headroom) }
   }

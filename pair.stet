@@ -17,7 +17,7 @@ pub data Pair {
   min_ratio: F64,
 }
 
-// How much a repair adds to the ratio of a pair that fails as given.
+// How much a repair adds to a pair's ratio. One that passes as given needs no more than it had.
 pub type Headroom = F64 where 0.0 <= it <= 1.0
 
 // Whether a pair's text is to be lighter or darker than its background.
@@ -85,7 +85,10 @@ pub fn Pair.goal(self, given: [Color], weights: Weights, headroom: Headroom) -> 
   proved require has_known_colors(self, given.size), are_shares_of_one(weights)
   claim identical(result, @wanted_ratio(given, weights, headroom))
 
-  if headroom == 0.0 or @passes(given, weights) { @min_ratio } else { @min_ratio + headroom }
+  if headroom == 0.0 { return @min_ratio }
+
+  (had, roomy) = (@contrast(given, weights), @min_ratio + headroom)
+  if @min_ratio <= had < roomy { had } else { roomy }
 }
 
 // The pair would pass on this side if its lighter part came from one palette, and its darker part

@@ -68,11 +68,10 @@ pub proof fn passing_has_a_side(pair: Pair, palette: [Color], weights: Weights) 
 }
 
 pub spec fn Pair.wanted_ratio(self, given: [Color], weights: Weights, headroom: F64) -> F64 {
-  if headroom == 0.0 or is_readable(self, given, weights) {
-    @min_ratio
-  } else {
-    @min_ratio + headroom
-  }
+  if headroom == 0.0 { return @min_ratio }
+
+  (had, roomy) = (contrast_of(self, given, weights), @min_ratio + headroom)
+  if @min_ratio <= had < roomy { had } else { roomy }
 }
 
 // This is the visible part of a pair, with its goal as its ratio.
