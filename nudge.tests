@@ -102,6 +102,21 @@ test "a pair that one shift repairs is kept before an earlier one that takes two
   expect unmet(palette, [on(0, 1, 10.0), on(0, 2), on(1, 2)]) == [(0, :impossible)]
 }
 
+test "of five pairs that are sent 10,000 times, only the copies of the one at fault are listed" {
+  set_time_limit(120s)
+  given = [
+    rgb(0x999999),
+    rgb(0x888888),
+    locked(0x6e6e6e),
+    rgb(0xaaaaaa),
+    rgb(0x3498db),
+    locked(0xffffff),
+  ]
+  five = [on(0, 5), on(1, 5), on(2, 5, 7.0), on(3, 5), on(4, 5)]
+  expect unmet(given, List.filled_by(50_000, at => five[at % 5]))
+    == List.filled_by(10_000, copies => (5 * copies + 2, Reason.impossible))
+}
+
 test "a hue isn't given up to reach a ratio" {
   expect unmet([rgb(0x808080), locked(0xffffff)], [on(0, 1, 21.0)]).is_empty()
   expect unmet([rgb(0x8080ff), locked(0xffffff)], [on(0, 1, 21.0)]) == [(0, :impossible)]
