@@ -4,6 +4,7 @@
 import random
 import ./color { wcag_weights }
 import ./design { Limit }
+import ./nudge { Refusal, repair_with_design }
 import ./pair { flatten }
 import ./samples { apart }
 import ./shades { shades_of }
@@ -210,4 +211,43 @@ test "wherever the steps run out, the answer is true" (seed: u64) {
   set_time_limit(120s)
   puzzle = each(random_puzzle(seed), designed_puzzle(seed), roomy_puzzle(seed))
   for max_steps in [0, 10, 30, 100, 200, 400, 800, 1600] { puzzle.check(puzzle.plan(max_steps)) }
+}
+
+// Returns the palette that a caller is left with, and why each pair is listed, if it is.
+fn Puzzle.answer(self, max_steps: Size) -> (List<Color>, List<Reason?>) {
+  var palette = copy @palette, reasons: List<Reason?> = List.filled(@pairs.size, none)
+  _ = repair_with_design(
+    edit palette,
+    @pairs,
+    @design,
+    @weights,
+    max_steps,
+    @headroom,
+  ) catch Refusal.unsatisfied(unmet) {
+    for each in unmet { reasons[each.pair] = each.reason }
+  }
+
+  (palette, reasons)
+}
+
+test "sending a pair again changes no answer, wherever the steps run out" (seed: u64) {
+  set_time_limit(120s)
+  once = each(random_puzzle(seed), designed_puzzle(seed), roomy_puzzle(seed))
+
+  // Each copy comes somewhere after its first, and has its side kept if the first has.
+  var rng = random.new(seed), sources = List.filled_by(once.pairs.size, at => Size(at))
+  for _ in 0..=rng.below(20) {
+    at = rng.below(sources.size)
+    sources.insert(at + 1 + rng.below(sources.size - at), sources[at])
+  }
+
+  var again = Puzzle { ..once, pairs: sources.map(source => once.pairs[source]) }
+  again.design.kept_sides = List
+    .filled_by(sources.size, at => Size(at))
+    .filter(at => once.design.kept_sides.has(sources[at]))
+
+  for max_steps in [0, 100, 400, 1600, 6400, 25_600] {
+    (palette, reasons) = once.answer(max_steps)
+    expect again.answer(max_steps) == (palette, sources.map(source => reasons[source]))
+  }
 }
