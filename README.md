@@ -31,7 +31,7 @@ fn main() -> Result<(), Box<dyn std::error::Error>> {
 - **The weights** apply to linear red, green and blue. None may be negative, and they add up to 1, give or take 0.01.
 - **A color that changes** keeps its opacity, and its HSL hue to within 2 degrees. A gray stays gray.
 - **Nearby** means a small sum of squared changes to the channels. You get the nearest repair that the search finds, which for a few colors is usually the nearest that shifting allows. It can be much farther: in our runs on themes of up to 47 colors, about 1 repair in 4,000 was more than twice as far as one that we knew of, and the worst was 15 times as far.
-- **A listed pair** is `Impossible` if no shifts pass it along with the pairs that aren't listed, or `OutOfSteps` if the search stopped before it knew. The pairs that aren't listed can all pass together. An `OutOfSteps` pair may be hopeless, or may be blameless if others used up the steps.
+- **A listed pair** is `Impossible` if no shifts pass it along with the pairs that aren't listed, or `OutOfSteps` if the search stopped before it knew. The pairs that aren't listed can all pass together. An `OutOfSteps` pair may be hopeless, or may be blameless if others used up the steps. Sending a pair again takes no steps and changes no answer, and each copy is listed at its own position.
 - **`max_steps`** limits the search, since a hostile theme could keep it busy for years. In our runs the default stopped most searches within about 17 s, and the slowest, a refusal of 100,000 colors, within 30 s. Repairing a theme of 50 colors took 35 ms, one of 1,000 took 0.6 s, and one of 100,000 took 7 s. It doesn't limit the setup, which takes about 2.7 KB for each unlocked color, used or not, so limit the size of a theme yourself.
 
 ## Keeping a design
@@ -132,5 +132,6 @@ The last three rules count only the shifts that are allowed above, and that keep
 - The same within a design: the nearest repair for four colors with a few shades each, one at most twice as far as a known repair on 1,000 themes of up to 47 colors, and some repair on 600 stacks of tints.
 - That an empty design gives the same answers as `repair`, and a limit of 0 the same as a lock.
 - With a headroom: the nearest repair for four colors with a few shades each, and on 200 larger themes, the same repair as raising the ratios by hand. That a headroom of 0 gives the answers that the call gave before it had one, on the worked examples of designs.
+- That sending a pair again changes no answer, on small themes at several limits on steps.
 - Which of several conflicting pairs is listed, and that text which is wholly clear never changes.
 - That a search stops when its steps are used up. How long they take is only measured by hand.

@@ -1,6 +1,7 @@
 // Adjusts a palette in place until every listed pair of text and background has enough contrast.
 
 import ./color { Color, Weights, is_valid_ratio }
+import ./copies { Distinct, copies_are_listed_truly, copies_ask_nothing_more }
 import ./design { Design, DesignMistake, given_keeps_its_design }
 import ./pair { Headroom, Pair, is_any_opaque }
 import ./plan {
@@ -393,8 +394,15 @@ fn find_repair(
   }
 
   shades = design.allowed_shades(palette)
-  match plan(palette, shades, pairs, design, weights, max_steps, headroom) {
+  distinct = Distinct.of(pairs)
+  renumbered = distinct.renumber(design)
+  proof copies_ask_nothing_more(distinct, pairs, design, renumbered, palette, weights)
+  match plan(palette, shades, distinct.pairs, renumbered, weights, max_steps, headroom) {
     :use_shades(repaired) => repaired
-    :unmet(unmet) => fail :unsatisfied(unmet)
+    :unmet(unmet) => {
+      copies = distinct.list_copies(unmet)
+      proof copies_are_listed_truly(distinct, pairs, copies, unmet, palette, weights, headroom)
+      fail :unsatisfied(copies)
+    }
   }
 }
