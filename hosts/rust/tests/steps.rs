@@ -1,0 +1,81 @@
+//! Times the built library, to see that `max_steps` means what README.md says. Each time is only
+//! compared with another from the same machine.
+use std::sync::Mutex;
+use std::time::Instant;
+use stet_nudge::{repair_with_design, stet, Color, Design, Pair, Refusal, Spacing};
+use stet_nudge::{RepairWithDesignFailure as Failure, DEFAULT_MAX_STEPS, WCAG_WEIGHTS};
+
+/// Only one call is timed at once.
+static CLOCK: Mutex<()> = Mutex::new(());
+
+#[derive(Clone)]
+struct Theme {
+    palette: Vec<Color>,
+    pairs: Vec<Pair>,
+    design: Design,
+}
+
+impl Theme {
+    /// Returns how many seconds a call takes, and the pairs that it lists.
+    fn time(&self, max_steps: usize) -> (f64, Vec<usize>) {
+        let Theme { mut palette, pairs, design } = self.clone();
+        let _alone = CLOCK.lock();
+        let start = Instant::now();
+        let result =
+            repair_with_design(&mut palette, &pairs, &design, &WCAG_WEIGHTS, max_steps, 0.0);
+        let seconds = start.elapsed().as_secs_f64();
+        match result {
+            Ok(_) => (seconds, Vec::new()),
+            Err(stet::Error::Failed(Failure::Refusal(Refusal::Unsatisfied(unmet)))) => {
+                (seconds, unmet.iter().map(|each| each.pair).collect())
+            }
+            Err(other) => panic!("{other}"),
+        }
+    }
+}
+
+/// Other work on the machine can spoil a measurement, so it's taken up to three times.
+fn assert_at_most(most: f64, what: &str, measure: impl Fn() -> f64) {
+    let too_high: Vec<f64> = (0..3).map(|_| measure()).take_while(|&it| it > most).collect();
+    assert!(too_high.len() < 3, "{what}: {too_high:.2?} is over {most}");
+}
+
+fn gray(value: u8, alpha: u8) -> Color {
+    Color { red: value, green: value, blue: value, alpha, is_locked: false }
+}
+
+fn on(text: usize, background: usize, min_ratio: f64) -> Pair {
+    Pair { text, backgrounds: vec![background], min_ratio }
+}
+
+/// Colors 0 to 8 can't all be 1.5 apart, but only trying them in every order would show it.
+fn hostile_theme(size: usize) -> Theme {
+    let pairs = (1..9).flat_map(|text| (0..text).map(move |other| on(text, other, 1.5))).collect();
+    Theme { palette: vec![gray(128, 255); size], pairs, design: Design::with_defaults() }
+}
+
+#[test]
+fn a_hostile_theme_takes_little_longer_when_it_is_linked_to_a_million_pairs_or_spacings() {
+    let mut copies = hostile_theme(11);
+    copies.pairs.extend(vec![on(9, 10, 1.0); 1_000_000]);
+
+    let mut spaced = hostile_theme(11);
+    spaced.palette[10] = gray(0, 255);
+    spaced.design.spacings =
+        vec![Spacing { first: vec![9], second: vec![10], min_ratio: 1.0 }; 1_000_000];
+
+    let mut different = hostile_theme(2011);
+    different.pairs.extend((0..1_000_000).map(|at| on(11 + at / 1000, 1011 + at % 1000, 1.0)));
+    different.pairs.push(on(9, 11, 1.0));
+
+    for (what, apart) in [("copies", copies), ("spacings", spaced), ("different pairs", different)]
+    {
+        let mut linked = apart.clone();
+        linked.pairs.insert(36, on(0, 9, 1.0));
+        assert_at_most(2.0, what, || {
+            let (seconds, listed) = linked.time(DEFAULT_MAX_STEPS);
+            assert!(!listed.is_empty() && listed.iter().all(|&pair| pair < 36));
+            seconds / apart.time(DEFAULT_MAX_STEPS).0
+        });
+    }
+}
