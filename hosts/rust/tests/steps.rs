@@ -79,3 +79,45 @@ fn a_hostile_theme_takes_little_longer_when_it_is_linked_to_a_million_pairs_or_s
         });
     }
 }
+
+/// Adds half a million constraints that pass as given, among `size` more colors, in a scattered
+/// order. They're all linked to color 0.
+fn weigh_down(theme: &mut Theme, size: usize, kind: &str) {
+    let (first, half) = (theme.palette.len(), size / 2);
+    theme.palette.extend((0..size).map(|at| gray(if at < half { 200 } else { 20 }, 255)));
+    theme.pairs.push(on(0, first, 1.0));
+    for at in 0..500_000 {
+        let (light, dark) = (first + at % half, first + half + (at / half + 7 * at) % half);
+        let min_ratio = 1.0 + at as f64 / 1e6;
+        if kind == "spacings" {
+            let spacing = Spacing { first: vec![light], second: vec![dark], min_ratio };
+            theme.design.spacings.push(spacing);
+            continue;
+        }
+        if kind == "kept sides" {
+            theme.design.kept_sides.push(theme.pairs.len());
+        }
+        theme.pairs.push(on(light, dark, min_ratio));
+    }
+}
+
+/// The steps may go on one long search, or on starting many that end at once.
+#[test]
+fn a_step_takes_about_as_long_however_many_pairs_and_spacings_there_are() {
+    let max_steps = DEFAULT_MAX_STEPS / 4;
+    let hopeless = (0..1000).map(|at| on(0, 1, 22.0 + f64::from(at))).collect();
+    let searches =
+        [("one", hostile_theme(9)), ("many", Theme { pairs: hopeless, ..hostile_theme(2) })];
+
+    for (searches, small) in searches {
+        for (size, kind) in [(2, "pairs"), (2000, "pairs"), (2000, "spacings"), (20, "kept sides")]
+        {
+            let mut large = small.clone();
+            weigh_down(&mut large, size, kind);
+            assert_at_most(3.0, &format!("{searches}, with {kind} on {size} colors"), || {
+                let setup = large.time(0).0;
+                (large.time(max_steps).0 - setup) / hostile_theme(9).time(max_steps).0
+            });
+        }
+    }
+}
