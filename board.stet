@@ -6,6 +6,7 @@
 
 import ./color { Color }
 import ./constraint { holding_has_a_side, wider_bounds_hold }
+import ./marks { Marks }
 import ./pair { Side }
 import ./problem { Problem, has_no_repeats, only_its_colors_matter, paired_colors_may_move }
 
@@ -45,6 +46,10 @@ pub type Board {
   pending: Deque<Size> = Deque(),
   is_pending: List<Bool>,
 
+  // The constraints and the colors that `linked_colors` has reached.
+  seen: Marks,
+  linked: Marks,
+
   // How much work has been done. A step is about as much as flattening one pair of opaque colors.
   pub readonly steps: Steps = 0,
 }
@@ -65,6 +70,7 @@ pub type Board {
     @constraints_of[color] == constraints_with_color(@problem, @enforced, color)
   }
   claim every choice in @trail { choice.fits(@problem) }
+  claim @seen.room() == @problem.constraints.size and @linked.room() == @spans.size
   claim @is_pending.size == @problem.constraints.size
   claim every constraint in @pending.items() { @enforced.has(constraint) }
   claim every constraint, is_pending in @is_pending {
@@ -85,6 +91,8 @@ pub fn Board.new(take problem: Problem) -> Board {
     lightest: problem.given,
     nearest: problem.given,
     is_pending: List.filled(problem.constraints.size, false),
+    seen: Marks.new(problem.constraints.size),
+    linked: Marks.new(problem.given.size),
     problem,
   }
 }
@@ -162,7 +170,7 @@ pub fn Board.waive(edit self, constraint: Size) {
 }
 
 // Returns some colors, and all that a shift of theirs could force to shift as well.
-pub fn Board.linked_colors(self, colors: [Size]) -> List<Size> {
+pub fn Board.linked_colors(edit self, colors: [Size]) -> List<Size> {
   proved require @problem.may_move_all(colors)
   claim never panics
   claim terminates
@@ -170,49 +178,50 @@ pub fn Board.linked_colors(self, colors: [Size]) -> List<Size> {
   claim every color in colors { result.has(color) }
   claim @problem.is_closed(result, @enforced)
 
-  var linked = Set.of(colors), seen = Set<Size>(), at = 0
-  while at < linked.size {
+  @seen.clear()
+  @linked.clear()
+  @linked.add_all(colors)
+
+  var at = 0
+  while at < @linked.marked.size {
     decreases @spans.size - at
-    invariant 0 <= at <= linked.size and @has_followed(seen, linked)
-    invariant every color in colors { linked.has(color) }
+    invariant 0 <= at <= @linked.marked.size and @has_followed()
+    invariant every color in colors { @linked.marked.has(color) }
     invariant every done in 0..at {
-      every constraint in @constraints_of[linked.key_at(done)] { seen.has(constraint) }
+      every constraint in @constraints_of[@linked.marked[done]] { @seen.marked.has(constraint) }
     }
 
-    proof pigeonhole_in_range(linked.keys(), color => color, 0, @spans.size)
-    proof paired_colors_may_move(@problem, linked.key_at(at))
-    @follow(@constraints_of[linked.key_at(at)], edit seen, edit linked)
+    proof pigeonhole_in_range(@linked.marked, color => color, 0, @spans.size)
+    @follow(@linked.marked[at])
     at += 1
   }
 
-  prove every color in linked.keys() {
-    every constraint in @constraints_of[color] { seen.has(constraint) }
+  prove every color in @linked.marked {
+    every constraint in @constraints_of[color] { @seen.marked.has(constraint) }
   }
 
   prove every constraint in @enforced {
-    if @problem.depends_on_any(constraint, linked.keys()) { seen.has(constraint) }
+    if @problem.depends_on_any(constraint, @linked.marked) { @seen.marked.has(constraint) }
   }
 
-  linked.keys()
+  @spend(@seen.marked.size)
+  @linked.marked
 }
 
-// Adds the colors of each constraint that hasn't been seen yet.
-fn Board.follow(self, constraints: [Size], edit seen: Set<Size>, edit linked: Set<Size>) {
-  proved require @has_followed(seen, linked),
-    every constraint in constraints {
-      constraint < @problem.constraints.size
-        and @problem.may_move_all(@problem.colors_of[constraint])
-    }
-
+// Marks the colors of each of this color's constraints that hasn't been seen yet.
+fn Board.follow(edit self, color: Size) {
+  proved require @has_followed(), @problem.may_move(color)
   claim never panics
-
-  claim @has_followed(seen, linked) and has_grown(linked, old linked)
+  claim @has_followed() and (old @linked.marked).is_prefix_of(@linked.marked)
   claim every constraint: Size {
-    if constraints.has(constraint) or (old seen).has(constraint) { seen.has(constraint) }
+    if @constraints_of[color].has(constraint) or (old @seen.marked).has(constraint) {
+      @seen.marked.has(constraint)
+    }
   }
 
-  for constraint in constraints {
-    if seen.add(constraint) { linked.extend(@problem.colors_of[constraint]) }
+  proof paired_colors_may_move(@problem, color)
+  for constraint in @constraints_of[color] {
+    if @seen.add(constraint) { @linked.add_all(@problem.colors_of[constraint]) }
   }
 }
 

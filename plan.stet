@@ -375,7 +375,7 @@ fn satisfy(edit board: Board, pairs: [Size], max_steps: Size) -> Outcome {
 // passes at once. So if they're cheap enough, brief searches first try the text as it is, all light
 // and all dark.
 fn search_each_way(edit board: Board, free: [Size], max_steps: Size) -> Outcome {
-  proved require board.is_at_rest(), board.problem.may_move_all(free), board.steps <= max_steps
+  proved require board.is_at_rest(), board.problem.may_move_all(free)
   proved require every pair in board.enforced {
     board.problem.passes(pair, board.nearest) or board.problem.depends_on_any(pair, free)
   }
@@ -390,6 +390,8 @@ fn search_each_way(edit board: Board, free: [Size], max_steps: Size) -> Outcome 
       }
     }
   }
+
+  if board.steps >= max_steps { return :out_of_steps }
 
   allowed = allowance(board, max_steps)
   brief = brief_steps(board, free, allowed)

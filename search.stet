@@ -410,10 +410,9 @@ fn Search.reconsider_sides(edit self, edit board: Board, pair: Size, is_stuck: B
 
   at = @constraints.find(pair) else panic("a side was chosen for a pair outside the search")
   board.spend(at)
-  if is_stuck {
-    @constraints.remove(at)
-    @constraints.insert(0, pair)
-  }
+
+  // Only the constraints before it move, since those are all that the steps pay for.
+  if is_stuck { @constraints[..at + 1].rotate_right(1) }
 
   @decided = 0
 }

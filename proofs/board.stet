@@ -162,18 +162,10 @@ proof fn spans_bound_a_repair(board: Board, constraint: Size, palette: [Color]) 
   }
 }
 
-// Every color of these constraints is among the linked ones.
-spec fn Board.has_followed(self, constraints: Set<Size>, linked: Set<Size>) -> Bool {
-  (every color in linked { @problem.may_move(color) }) and every constraint in constraints {
-    constraint < @problem.constraints.size
-      and every color in @problem.colors_of[constraint] { linked.has(color) }
-  }
-}
-
-spec fn has_grown(set: Set<Size>, earlier: Set<Size>) -> Bool {
-  set.size >= earlier.size
-    and (every key in earlier { set.has(key) })
-    and every at in 0..earlier.size { set.key_at(at) == earlier.key_at(at) }
+// Every color of the constraints that have been seen is among the linked ones.
+spec fn Board.has_followed(self) -> Bool {
+  @problem.may_move_all(@linked.marked)
+    and every constraint in @seen.marked { @problem.depends_only_on(constraint, @linked.marked) }
 }
 
 // If each of a constraint's colors has just one shade left, the constraint passes with those.
