@@ -1,5 +1,5 @@
-//! Times the built library, to see that `max_steps` means what README.md says. Each time is only
-//! compared with another from the same machine.
+//! Times the built library, to see that `max_steps` means what README.md says. Most times are
+//! only compared with another from the same machine.
 use std::sync::Mutex;
 use std::time::Instant;
 use stet_nudge::{repair_with_design, stet, Color, Design, Pair, Refusal, Spacing};
@@ -15,22 +15,31 @@ struct Theme {
     design: Design,
 }
 
+struct Answer {
+    seconds: f64,
+    listed: Vec<usize>,
+    distance: i32,
+}
+
 impl Theme {
-    /// Returns how many seconds a call takes, and the pairs that it lists.
-    fn time(&self, max_steps: usize) -> (f64, Vec<usize>) {
+    fn time(&self, max_steps: usize) -> Answer {
         let Theme { mut palette, pairs, design } = self.clone();
         let _alone = CLOCK.lock();
         let start = Instant::now();
         let result =
             repair_with_design(&mut palette, &pairs, &design, &WCAG_WEIGHTS, max_steps, 0.0);
         let seconds = start.elapsed().as_secs_f64();
-        match result {
-            Ok(_) => (seconds, Vec::new()),
+        let listed = match result {
+            Ok(_) => Vec::new(),
             Err(stet::Error::Failed(Failure::Refusal(Refusal::Unsatisfied(unmet)))) => {
-                (seconds, unmet.iter().map(|each| each.pair).collect())
+                unmet.iter().map(|each| each.pair).collect()
             }
             Err(other) => panic!("{other}"),
-        }
+        };
+
+        // Every color here is a gray.
+        let changes = palette.iter().zip(&self.palette).map(|(a, b)| a.red.abs_diff(b.red));
+        Answer { seconds, listed, distance: changes.map(|it| 3 * i32::from(it).pow(2)).sum() }
     }
 }
 
@@ -73,9 +82,9 @@ fn a_hostile_theme_takes_little_longer_when_it_is_linked_to_a_million_pairs_or_s
         let mut linked = apart.clone();
         linked.pairs.insert(36, on(0, 9, 1.0));
         assert_at_most(2.0, what, || {
-            let (seconds, listed) = linked.time(DEFAULT_MAX_STEPS);
+            let Answer { seconds, listed, .. } = linked.time(DEFAULT_MAX_STEPS);
             assert!(!listed.is_empty() && listed.iter().all(|&pair| pair < 36));
-            seconds / apart.time(DEFAULT_MAX_STEPS).0
+            seconds / apart.time(DEFAULT_MAX_STEPS).seconds
         });
     }
 }
@@ -115,9 +124,39 @@ fn a_step_takes_about_as_long_however_many_pairs_and_spacings_there_are() {
             let mut large = small.clone();
             weigh_down(&mut large, size, kind);
             assert_at_most(3.0, &format!("{searches}, with {kind} on {size} colors"), || {
-                let setup = large.time(0).0;
-                (large.time(max_steps).0 - setup) / hostile_theme(9).time(max_steps).0
+                let setup = large.time(0).seconds;
+                (large.time(max_steps).seconds - setup) / hostile_theme(9).time(max_steps).seconds
             });
         }
+    }
+}
+
+/// White text on white tints that are nested on a page. Each level is spaced from the one beneath.
+fn stack(page: u8, tints: usize, tint_alpha: u8, text_alpha: u8, min_ratio: f64) -> Theme {
+    let level = |top: usize| (0..=top).rev().collect();
+    let spacings = (0..tints)
+        .map(|at| Spacing { first: level(at + 1), second: level(at), min_ratio })
+        .collect();
+    Theme {
+        palette: [
+            vec![gray(page, 255)],
+            vec![gray(255, tint_alpha); tints],
+            vec![gray(255, text_alpha)],
+        ]
+        .concat(),
+        pairs: vec![Pair { text: tints + 1, backgrounds: level(tints), min_ratio: 4.5 }],
+        design: Design { spacings, ..Design::with_defaults() },
+    }
+}
+
+#[test]
+fn a_stack_that_only_needs_a_darker_page_is_soon_repaired_under_any_limit() {
+    let theme = stack(0x12, 6, 10, 138, 1.05);
+    for max_steps in [DEFAULT_MAX_STEPS, 20_000_000_000, 1 << 56] {
+        assert_at_most(1.0, &format!("seconds with {max_steps} steps"), || {
+            let answer = theme.time(max_steps);
+            assert!(answer.listed.is_empty() && answer.distance <= 363);
+            answer.seconds
+        });
     }
 }
