@@ -1,4 +1,5 @@
 //! Calls the built library, and judges its answers with formulas that are written out again here.
+use std::time::Instant;
 use stet_nudge::{repair, stet, Color, Pair, Reason, Refusal, Unmet, Weights};
 use stet_nudge::{repair_with_design, BadHeadroom, Design, DesignMistake, Limit, Spacing};
 use stet_nudge::{RepairWithDesignFailure as Failure, DEFAULT_MAX_STEPS, WCAG_WEIGHTS};
@@ -359,6 +360,30 @@ fn design_around(random: &mut Random, known: &[Color], given: &[Color], pairs: &
     design
 }
 
+/// A page, tints that are nested on it, and text on the top level. Each level has a spacing from
+/// the one beneath it.
+fn stack(palette: Vec<Color>, min_ratio: f64) -> (Vec<Color>, Vec<Pair>, Design) {
+    let text = palette.len() - 1;
+    let level = |top: usize| (0..=top).rev().collect();
+    let spacings =
+        (1..text).map(|top| Spacing { first: level(top), second: level(top - 1), min_ratio });
+    let design = Design { spacings: spacings.collect(), ..Design::with_defaults() };
+    (palette, vec![Pair { text, backgrounds: level(text - 1), min_ratio: 4.5 }], design)
+}
+
+fn gray(value: u8, alpha: u8) -> Color {
+    Color { red: value, green: value, blue: value, alpha, is_locked: false }
+}
+
+/// White tints and text on a dark page, or black ones on a light page.
+fn gray_stack(random: &mut Random, tints: usize) -> (Vec<Color>, Vec<Pair>, Design) {
+    let ink = [255, 255, 0][random.below(3)];
+    let mut palette = vec![gray(random.below(50) as u8 ^ !ink, 255)];
+    palette.extend(vec![gray(ink, 8 + random.below(18) as u8); tints]);
+    palette.push(gray(ink, [128, 138, 153, 179, 222][random.below(5)]));
+    stack(palette, [1.05, 1.1, 1.1, 1.15][random.below(4)])
+}
+
 /// Colors that meet at random, with none of a real theme's order.
 fn tangle(
     random: &mut Random,
@@ -631,4 +656,34 @@ fn a_bad_headroom_arrives_as_its_own_case() {
             repair_with_design(&mut [], &[], &design, &WCAG_WEIGHTS, DEFAULT_MAX_STEPS, headroom);
         assert!(matches!(result, Err(stet::Error::Failed(Failure::BadHeadroom(BadHeadroom {})))));
     }
+}
+
+#[test]
+fn a_theme_that_a_million_steps_repair_is_soon_repaired_under_any_larger_limit() {
+    let mut easy = 0;
+    for seed in 0..400 {
+        let mut random = Random(seed);
+        let (given, pairs, design) = if seed % 4 == 0 {
+            gray_stack(&mut random, 3 + seed as usize / 4 % 5)
+        } else {
+            let (readable, spoiled, pairs) = spoiled_stack(&mut random);
+            let design = design_around(&mut random, &readable, &spoiled, &pairs);
+            (spoiled, pairs, design)
+        };
+        let is_repaired = |max_steps| {
+            repair_with_design(&mut given.clone(), &pairs, &design, &WCAG_WEIGHTS, max_steps, 0.0)
+                .is_ok()
+        };
+        if !is_repaired(1_000_000) {
+            continue;
+        }
+
+        easy += 1;
+        for max_steps in [4_000_000_000, 1 << 56] {
+            let start = Instant::now();
+            assert!(is_repaired(max_steps), "seed {seed}");
+            assert!(start.elapsed().as_secs() < 2, "seed {seed} with {max_steps} steps");
+        }
+    }
+    assert!(easy > 300);
 }
