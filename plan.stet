@@ -200,10 +200,11 @@ pub fn plan(
     board.enforce(gap)
   }
 
-  if satisfy(edit board, failing, max_steps) != :found {
+  left = satisfy_all(edit board, failing, max_steps)
+  if not left.is_empty() {
     // Taking the pairs one at a time shows which are at fault. The easy ones go first, so that they
     // aren't listed just because the hard ones used up the steps.
-    hard = satisfy_easy(edit board, failing, max_steps)
+    hard = satisfy_easy(edit board, left, max_steps)
 
     var unmet = List<Unmet>()
     for at, pair in hard {
@@ -252,6 +253,64 @@ pub fn plan(
   proof judges_as_the_caller_does(board.problem, pairs, design, gaps, board.nearest)
   proof links_as_the_caller_does(board.problem, pairs, design, gaps, board.nearest)
   :use_shades(board.nearest)
+}
+
+// The steps in the first round, which are enough for an ordinary theme of any size.
+const first_round = 4_000_000
+const first_round_per_constraint = 400
+
+// Tries to enforce all of these pairs, and returns those that are left.
+//
+// A search that's going nowhere uses whatever steps it's given. So every way to a repair is tried
+// in a short round, and then in ever longer ones, and the caller's limit only sets the last. That
+// one gets most of the steps.
+fn satisfy_all(edit board: Board, pairs: [Size], max_steps: Size) -> List<Size> {
+  proved require is_rising(pairs)
+  proved require board.is_repaired(), every pair in pairs { pair < board.problem.constraints.size }
+  proved require every pair in pairs { not board.problem.passes(pair, board.problem.given) }
+  claim never panics
+  claim terminates
+  claim enforces_all_but(result, pairs, board, old board)
+
+  var left = copy pairs
+  var round =
+    first_round + first_round_per_constraint * min(board.problem.constraints.size, max_steps / 400)
+  while round < (max_steps - board.steps) / 8 {
+    decreases max_steps - round
+    invariant enforces_all_but(left, pairs, board, old board) and round > 0
+
+    last_step = board.steps + round
+    match satisfy(edit board, left, last_step) {
+      :found => return []
+      :impossible => return left
+      :out_of_steps => {}
+    }
+
+    left = satisfy_in_turn(edit board, left, last_step)
+    if left.is_empty() { return [] }
+
+    round *= 4
+  }
+
+  if satisfy(edit board, left, max_steps) == :found { [] } else { left }
+}
+
+// Enforces the easy pairs, and then the others as far as the first that it can't. Returns the rest.
+fn satisfy_in_turn(edit board: Board, pairs: [Size], max_steps: Size) -> List<Size> {
+  proved require is_rising(pairs)
+  proved require board.is_repaired(), every pair in pairs { pair < board.problem.constraints.size }
+  proved require every pair in pairs { not board.problem.passes(pair, board.problem.given) }
+  claim never panics
+  claim enforces_all_but(result, pairs, board, old board)
+
+  hard = satisfy_easy(edit board, pairs, max_steps)
+  for at, pair in hard {
+    invariant enforces_all_but(hard[at..], pairs, board, old board)
+
+    if satisfy(edit board, [pair], max_steps) != :found { return hard[at..] }
+  }
+
+  []
 }
 
 // A pair isn't impossible if only the headroom is in its way. So each that was found so is tried
@@ -438,13 +497,7 @@ fn satisfy_easy(edit board: Board, pairs: [Size], max_steps: Size) -> List<Size>
   proved require board.is_repaired(), every pair in pairs { pair < board.problem.constraints.size }
   proved require every pair in pairs { not board.problem.passes(pair, board.problem.given) }
   claim never panics
-  claim board.is_repaired()
-  claim every pair: Size {
-    board.enforced.has(pair)
-      == ((old board.enforced).has(pair) or (pairs.has(pair) and not result.has(pair)))
-  }
-
-  claim is_rising(result) and every pair in result { pairs.has(pair) }
+  claim enforces_all_but(result, pairs, board, old board)
 
   var hard = List<Size>()
   for at, pair in pairs {

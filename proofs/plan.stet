@@ -2,6 +2,17 @@
 
 part of plan
 
+// These pairs have been enforced, but for some that are left in order, and the board passes them.
+spec fn enforces_all_but(left: [Size], pairs: [Size], board: Board, earlier: Board) -> Bool {
+  board.is_repaired()
+    and is_rising(left)
+    and (every pair in left { pairs.has(pair) })
+    and every pair: Size {
+      board.enforced.has(pair)
+        == (earlier.enforced.has(pair) or (pairs.has(pair) and not left.has(pair)))
+    }
+}
+
 proof fn fixed_pair_has_no_repair(problem: Problem, pairs: [Size]) {
   require any pair in pairs { is_fixed_and_failing(problem, pair) }
   claim every palette: List<Color> { not problem.is_repair(pairs, palette) }
