@@ -109,7 +109,7 @@ test "Solarized Light keeps its panels" {
   pairs = List.filled_by(6, text => on(text, page)) + List.filled_by(6, text => on(text, panel))
   palette = repaired(given, pairs, Design { spacings: [apart([page], [panel], 1.1)] })
   expect palette[page..] == [rgb(0xfffefb), rgb(0xf9f3e0)]
-  expect List.filled_by(8, at => palette[at].squared_distance(given[at])).sum() == 18_209
+  expect distance(palette, given) == 18_209
 }
 
 test "a spacing's clear and covered layers stay as they are" {
@@ -148,7 +148,32 @@ test "a page gives way for the tints on it" {
 
   // Shifting just these two is a repair. Darkening the tints instead is four times as far.
   known = given[page].squared_distance(rgb(0x0e0025)) + given[text].squared_distance(rgb(0xd6c6c9))
-  expect List.filled_by(5, at => palette[at].squared_distance(given[at])).sum() <= known
+  expect distance(palette, given) <= known
+}
+
+// White text on white tints that are nested on a page. Each level is spaced from the one beneath.
+fn stack(page: u32, tints: Size, tint_alpha: u8, text_alpha: u8) -> (List<Color>, Pair, Design) {
+  layers = List.filled_by(tints + 1, at => Size(tints - at))
+  (
+    [rgb(page)] + List.filled(tints, rgb(0xffffff, tint_alpha)) + [rgb(0xffffff, text_alpha)],
+    Pair { text: tints + 1, backgrounds: layers, min_ratio: 4.5 },
+    Design { spacings: List.filled_by(tints, at => apart(layers[at..], layers[at + 1..], 1.1)) },
+  )
+}
+
+fn distance(palette: [Color], given: [Color]) -> Int {
+  List.filled_by(given.size, at => palette[at].squared_distance(given[at])).sum()
+}
+
+test "nested panels are repaired, at most twice as far as they have to be" {
+  ((given, pair, design), nearest) =
+    each((stack(0x121212, 5, 15, 138), 14_685), (stack(0x232323, 6, 13, 153), 3111))
+  expect distance(repaired(given, [pair], design), given) <= 2 * nearest
+}
+
+test "nested panels aren't turned inside out" {
+  (given, pair, design) = stack(0x252525, 6, 19, 179)
+  expect distance(repaired(given, [pair], design), given) <= 2 * 8199
 }
 
 test "spacings count toward the limit on steps" {
