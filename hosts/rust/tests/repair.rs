@@ -43,8 +43,12 @@ fn contrast(palette: &[Color], pair: &Pair, weights: &Weights) -> f64 {
 
 fn keeps(palette: &[Color], given: &[Color], spacing: &Spacing, weights: &Weights) -> bool {
     let [now, was] = [palette, given].map(|colors| luminances(colors, spacing, weights));
+    stays_apart(now, was, spacing.min_ratio)
+}
+
+fn stays_apart(now: [f64; 2], was: [f64; 2], min_ratio: f64) -> bool {
     let has_crossed = (now[0] - now[1]) * (was[0] - was[1]) < 0.0;
-    was[0] == was[1] || (!has_crossed && ratio(now) >= spacing.min_ratio.min(ratio(was)))
+    was[0] == was[1] || (!has_crossed && ratio(now) >= min_ratio.min(ratio(was)))
 }
 
 fn largest_change(a: &Color, b: &Color) -> u8 {
@@ -384,6 +388,33 @@ fn gray_stack(random: &mut Random, tints: usize) -> (Vec<Color>, Vec<Pair>, Desi
     stack(palette, [1.05, 1.1, 1.1, 1.15][random.below(4)])
 }
 
+/// How far away the nearest repair of a gray stack is, or infinity if it has none. From the page
+/// up, it tries every gray for a layer on every gray that the level beneath could show.
+fn least_distance(given: &[Color], pair: &Pair, design: &Design) -> f64 {
+    let light: Vec<f64> = (0..256).map(|it| luminance([f64::from(it); 3], &WCAG_WEIGHTS)).collect();
+    let mut least = [f64::INFINITY; 256];
+    least[0] = 0.0;
+    for (at, color) in given.iter().enumerate() {
+        let spacing = design.spacings.iter().find(|each| each.first[0] == at);
+        let spacing = spacing.map(|it| (luminances(given, it, &WCAG_WEIGHTS), it.min_ratio));
+        let allows = |now| {
+            spacing.is_none_or(|(was, min_ratio)| stays_apart(now, was, min_ratio))
+                && (at != pair.text || ratio(now) >= pair.min_ratio)
+        };
+        let mut next = [f64::INFINITY; 256];
+        for below in (0..256).filter(|&it| least[it].is_finite()) {
+            for shade in (0..=255).map(|it| gray(it, color.alpha)) {
+                let shown = paint(&shade, [below as f64; 3])[0] as usize;
+                if allows([light[shown], light[below]]) {
+                    next[shown] = next[shown].min(least[below] + distance(&[shade], &[*color]));
+                }
+            }
+        }
+        least = next;
+    }
+    least.into_iter().fold(f64::INFINITY, f64::min)
+}
+
 /// Colors that meet at random, with none of a real theme's order.
 fn tangle(
     random: &mut Random,
@@ -563,6 +594,30 @@ fn a_stack_of_tints_is_repaired_within_a_design_that_allows_putting_it_back() {
         let design = design_around(&mut random, &readable, &spoiled, &pairs);
         assert_eq!(checked_within(&design, &spoiled, &pairs).1, [], "seed {seed}");
     }
+}
+
+#[test]
+fn a_gray_stack_that_has_a_repair_gets_one_at_most_twice_as_far_as_the_nearest() {
+    let (mut repairable, mut refused, mut too_far) = (0, Vec::new(), Vec::new());
+    for seed in 0..1000 {
+        let mut random = Random(seed);
+        let (given, pairs, design) = gray_stack(&mut random, 1 + seed as usize % 7);
+        let headroom = [0.0, 0.0, 0.3][random.below(3)];
+        let least = least_distance(&given, &raised(headroom, &given, &pairs)[0], &design);
+        if least == 0.0 || least.is_infinite() {
+            continue;
+        }
+
+        repairable += 1;
+        let (palette, unmet) = checked_with_headroom(headroom, &design, &given, &pairs);
+        if !unmet.is_empty() {
+            refused.push(seed);
+        } else if distance(&palette, &given) > 2.0 * least {
+            too_far.push(seed);
+        }
+    }
+    assert!(repairable > 250);
+    assert_eq!((refused, too_far), (vec![], vec![]), "of {repairable}");
 }
 
 #[test]
