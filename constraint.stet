@@ -17,6 +17,11 @@ pub fn Constraint.layers(self) -> List<Size> {
   }
 }
 
+// A pair's backgrounds, nearest first. A gap has none.
+pub fn Constraint.backgrounds(self) -> List<Size> {
+  if self is :pair(pair) { pair.backgrounds } else { [] }
+}
+
 // How many steps it takes to test it on one palette.
 pub fn Constraint.cost(self) -> Size {
   match self {

@@ -176,6 +176,24 @@ test "nested panels aren't turned inside out" {
   expect distance(repaired(given, [pair], design), given) <= 2 * 8199
 }
 
+test "nested panels make room for other text, and for their page's" {
+  var (given, pair, design) = stack(0x121212, 5, 15, 138)
+  given.extend([rgb(0x3498db), rgb(0x666666)])
+  pairs = [pair, Pair { ..pair, text: 7 }, on(8, 0)]
+
+  // The faint text needs the stack as dark as it would alone, and the others then shift to suit.
+  palette = repaired(given, pairs, design)
+  expect palette[..7] == repaired(given, [pair], design)[..7]
+  expect palette[8] == rgb(0x767676)
+}
+
+test "nested panels are left as they were if the steps run out partway up" {
+  (given, pair, design) = stack(0x121212, 5, 15, 138)
+  listed = unmet(given, [pair], design, each(1000, 30_000, 100_000))
+  expect listed == [(0, "3.68", :out_of_steps)]
+  expect unmet(given, [pair], design, 1_000_000) == []
+}
+
 test "spacings count toward the limit on steps" {
   given = [rgb(0x999999), locked(0xffffff), rgb(0x888888)]
   spacing = apart([0], [2], 3.0)

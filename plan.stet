@@ -10,6 +10,7 @@ import ./problem {
   only_its_colors_matter,
 }
 import ./refine { refine }
+import ./restack { restack }
 import ./rules {
   contrast_of, has_headroom, is_readable, is_sound_design, is_well_formed, keeps_spacings,
   leaves_unlinked_colors,
@@ -407,14 +408,14 @@ fn satisfy(edit board: Board, pairs: [Size], max_steps: Size) -> Outcome {
     board.enforce(pair)
   }
 
-  prove every pair in pairs { board.problem.may_move_all(board.problem.colors_of[pair]) } by {
+  prove every pair in pairs { board.problem.is_movable(pair) } by {
     failing_colors_may_move(board.problem, pair)
   }
 
   free = board.linked_colors(pairs.flat_map(pair => board.problem.colors_of[pair]))
   prove every pair in pairs { free.has(board.problem.colors_of[pair][0]) }
   proof linked_colors_are_enough(board, free)
-  outcome = search_each_way(edit board, free, max_steps)
+  outcome = search_each_way(edit board, pairs, free, max_steps)
   if outcome == :out_of_steps and board.problem.has_gaps() and skim(edit board, free, max_steps) {
     return :found
   }
@@ -432,11 +433,13 @@ fn satisfy(edit board: Board, pairs: [Size], max_steps: Size) -> Outcome {
 
 // On several tints, ruling out one side of a pair can take all of the steps, though the other side
 // passes at once. So if they're cheap enough, brief searches first try the text as it is, all light
-// and all dark.
-fn search_each_way(edit board: Board, free: [Size], max_steps: Size) -> Outcome {
+// and all dark. Nested panels are then restacked, which a longer search is no match for.
+fn search_each_way(edit board: Board, pairs: [Size], free: [Size], max_steps: Size) -> Outcome {
   proved require board.is_at_rest(), board.problem.may_move_all(free)
+  proved require every pair in pairs { board.problem.is_movable(pair) }
   proved require every pair in board.enforced {
-    board.problem.passes(pair, board.nearest) or board.problem.depends_on_any(pair, free)
+    board.problem.passes(pair, board.nearest)
+      or (pairs.has(pair) and board.problem.depends_on_any(pair, free))
   }
 
   claim never panics
@@ -454,11 +457,17 @@ fn search_each_way(edit board: Board, free: [Size], max_steps: Size) -> Outcome 
 
   allowed = allowance(board, max_steps)
   brief = brief_steps(board, free, allowed)
-  if 8 * brief > allowed { return search(edit board, free, :any_repair, allowed) }
-
   for lean in Side.all {
+    if 8 * brief > allowed { break }
+
     outcome = search(edit board, free, :any_repair, brief, lean)
     if outcome != :out_of_steps { return outcome }
+    if board.steps >= max_steps { return :out_of_steps }
+  }
+
+  if pairs.max_by(pair => board.problem.spaced_levels[pair]) is some(pair)
+      and board.problem.is_nested(pair) {
+    if restack(edit board, pair, pairs, board.steps + allowance(board, max_steps)) { return :found }
     if board.steps >= max_steps { return :out_of_steps }
   }
 

@@ -26,12 +26,15 @@ pub type Problem {
   pub readonly colors_of: List<List<Size>>,
   // The contrast that each constraint has as given.
   pub readonly contrasts: List<F64>,
+  // For each pair, how many levels of its backgrounds have a gap of their own. A gap has 0.
+  pub readonly spaced_levels: List<Size>,
 }
   claim are_shares_of_one(@weights)
   claim @shades.size == @given.size
     and @homes.size == @given.size
     and @colors_of.size == @constraints.size
     and @contrasts.size == @constraints.size
+    and @spaced_levels.size == @constraints.size
   claim every color in 0..@given.size {
     are_ever_lighter(@shades[color])
       and @homes[color] < @shades[color].size
@@ -91,8 +94,41 @@ pub fn Problem.new(
     homes,
     colors_of: constraints.map(constraint => changeable_colors(constraint, shades)),
     contrasts: constraints.map(constraint => constraint.contrast(palette, weights)),
+    spaced_levels: count_spaced_levels(constraints, gaps),
     constraints,
   }
+}
+
+// A level is a tint and all that's beneath it. Its two top layers and its depth tell it from the
+// others well enough, since the count only decides which searches are worth their time.
+fn count_spaced_levels(constraints: [Constraint], gaps: [Gap]) -> List<Size> {
+  claim never panics
+  claim result.size == constraints.size
+
+  var spaced = Set<(Size, Size, Int)>()
+  for gap in gaps {
+    level = if gap.lighter.size >= gap.darker.size { gap.lighter[..] } else { gap.darker[..] }
+    if level is [tint, beneath, ..] { spaced.add((tint, beneath, level.size)) }
+  }
+
+  constraints.map(constraint => {
+    :pair(Pair { backgrounds, .. }) = constraint else return 0
+    var count: Size = 0
+    for at in 1..backgrounds.size {
+      if spaced.has((backgrounds[at - 1], backgrounds[at], backgrounds.size - at + 1)) {
+        count += 1
+      }
+    }
+
+    count
+  })
+}
+
+// A pair is on so many spaced levels that a search is likely to get lost in them.
+pub fn Problem.is_nested(self, pair: Size) -> Bool {
+  proved require pair < @constraints.size
+
+  @spaced_levels[pair] >= 3
 }
 
 pub fn Problem.has_gaps(self) -> Bool { @constraints.last() is some(:gap(_)) }
@@ -228,4 +264,8 @@ spec fn Problem.is_apart(self, group: [Size]) -> Bool {
 
 pub spec fn Problem.may_move_all(self, colors: [Size]) -> Bool {
   every color in colors { @may_move(color) }
+}
+
+pub spec fn Problem.is_movable(self, constraint: Size) -> Bool {
+  constraint < @constraints.size and @may_move_all(@colors_of[constraint])
 }

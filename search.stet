@@ -202,7 +202,7 @@ fn release_all(edit board: Board, free: [Size]) {
   }
 }
 
-fn hold_all(edit board: Board, free: [Size], picks: [Size], palette: ProofOnly<List<Color>>) {
+pub fn hold_all(edit board: Board, free: [Size], picks: [Size], palette: ProofOnly<List<Color>>) {
   proved require is_pick(palette, picks, free, board)
   proved require every color, span in board.spans { free.has(color) or span.is_settled() }
   claim never panics
@@ -318,14 +318,16 @@ fn Search.go_back(edit self, edit board: Board, last_step: Int) -> Bool {
 }
 
 // Returns the enforced constraints that have any of the colors, in the order to choose their sides.
-fn constraints_with(board: Board, colors: [Size], goal: Goal) -> List<Size> {
+pub fn constraints_with(board: Board, colors: [Size], goal: Goal = :any_repair) -> List<Size> {
   proved require every color in colors { color < board.spans.size }
   claim never panics
   claim are_constraints_with(result, board.problem, board.enforced, colors)
+  claim every constraint in result { board.problem.depends_on_any(constraint, colors) }
 
   var constraints = List<Size>()
   for at, color in colors {
     invariant are_constraints_with(constraints, board.problem, board.enforced, colors[..at])
+    invariant every constraint in constraints { board.problem.depends_on_any(constraint, colors) }
 
     constraints.extend(board.constraints_of[color])
   }

@@ -79,6 +79,17 @@ pub proof fn paired_colors_may_move(problem: Problem, color: Size) {
   }
 }
 
+pub proof fn constraints_are_movable(problem: Problem, colors: [Size]) {
+  require problem.may_move_all(colors)
+  claim every color in colors {
+    every constraint in 0..problem.constraints.size {
+      if problem.depends_on(constraint, color) { problem.is_movable(constraint) }
+    }
+  } by {
+    paired_colors_may_move(problem, color)
+  }
+}
+
 pub proof fn links_as_the_caller_does(
   problem: Problem,
   pairs: [Pair],

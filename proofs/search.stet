@@ -103,7 +103,7 @@ spec fn Search.has_yet_to_try(self, board: Board, palette: [Color]) -> Bool {
   }
 }
 
-proof fn other_constraints_still_pass(
+pub proof fn other_constraints_still_pass(
   board: Board,
   earlier: Board,
   free: [Size],
