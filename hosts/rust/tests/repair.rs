@@ -620,6 +620,41 @@ fn a_gray_stack_that_has_a_repair_gets_one_at_most_twice_as_far_as_the_nearest()
     assert_eq!((refused, too_far), (vec![], vec![]), "of {repairable}");
 }
 
+/// Each spacing and each pair asks for nearly what it had, and then the page and the tints are
+/// lightened. Putting them back is a repair.
+#[test]
+fn a_stack_with_hues_and_several_texts_gets_a_repair_about_as_near_as_putting_it_back() {
+    for seed in 0..200 {
+        let mut random = Random(seed);
+        let mut known = vec![random.color(5, 30)];
+        for _ in 0..3 + seed % 4 {
+            known.push(Color { alpha: 10 + random.below(20) as u8, ..random.color(150, 220) });
+        }
+        known.push(Color { alpha: 153, ..random.color(225, 255) });
+        let (mut known, mut pairs, mut design) = stack(known, 1.0);
+        let mut given: Vec<_> =
+            known.iter().map(|it| shifted(it, random.below(36) as i32)).collect();
+        given[pairs[0].text] = known[pairs[0].text];
+
+        for _ in 0..random.below(4) {
+            let backgrounds = pairs[0].backgrounds[random.below(3)..].to_vec();
+            pairs.push(Pair { text: known.len(), backgrounds, min_ratio: 1.0 });
+            known.push(random.color(170, 255));
+        }
+        given.extend_from_slice(&known[given.len()..]);
+        for pair in &mut pairs {
+            pair.min_ratio = 0.99 * contrast(&known, pair, &WCAG_WEIGHTS);
+        }
+        for spacing in &mut design.spacings {
+            spacing.min_ratio = 0.99 * ratio(luminances(&known, spacing, &WCAG_WEIGHTS));
+        }
+
+        let (palette, unmet) = checked_within(&design, &given, &pairs);
+        assert_eq!(unmet, [], "seed {seed}");
+        assert!(distance(&palette, &given) <= 2.0 * distance(&known, &given), "seed {seed}");
+    }
+}
+
 #[test]
 fn the_pairs_that_are_not_listed_can_be_repaired_within_the_whole_design() {
     let mut listed = 0;
