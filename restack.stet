@@ -65,6 +65,7 @@ pub fn restack(edit board: Board, pair: Size, failing: [Size], last_step: Size) 
   stack = board.problem.constraints[pair].backgrounds()
   board.spend(stack.size)
   layers = Set.of(stack.reversed()).keys().filter(layer => board.problem.shades[layer].size > 1)
+  prove every layer in layers { board.problem.colors_of[pair].has(layer) }
   tints = layers.filter(layer => not board.nearest[layer].is_opaque())
 
   // The more colors make way, the nearer a repair can be, but the likelier they are to clash.
