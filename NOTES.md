@@ -23,7 +23,7 @@
 - A shift adds the same amount to each channel. When a channel has no more room, the color fades toward black or white.
 - A hue is kept to within 2 degrees. So a color never becomes pure black or white unless it was a gray, and a pair that only those could satisfy is listed.
 - Without a design, text may cross its background and a shift has no limit. #ff0000 can come back as #030000, and a light theme can come back dark.
-- When pairs conflict, those that pass as given are kept, then those that one more shift of one color repairs, and then the rest, each in the caller's order. If the first searches give up, a pair that one shift repairs may come later. So a shorter list may exist.
+- When pairs conflict, those that pass as given are kept, then those that one more shift of one color repairs, and then the rest, each in the caller's order. If the first searches give up, a pair that one shift repairs may come after some of the rest. So a shorter list may exist.
 - A pair with the same text, backgrounds and ratio as an earlier one is a copy. It takes no steps and changes no answer, and it's listed at its own position, for the same reason, whenever the first is.
 - A hopeless pair may be listed as out of steps, as text that's too faint to pass on three or more unlocked tints often is. About 20 such pairs use up the default steps, and then pairs that could be repaired are listed too.
 - A color that no chain of pairs and spacings links to a failing pair never changes, and nor does a layer that's clear or covered wherever it's used.

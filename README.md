@@ -30,9 +30,10 @@ fn main() -> Result<(), Box<dyn std::error::Error>> {
 - **A pair** names its colors by their positions. Its backgrounds go from the nearest to the farthest, and one has to be opaque. Layers are blended in sRGB and rounded to eight bits each, and the contrast is WCAG 2's ratio, unrounded. A ratio that's missed only by float rounding still fails: with the weights 0.299, 0.587 and 0.114, black on white has 20.999999999999996, so a ratio of 21 is `Impossible`.
 - **The weights** apply to linear red, green and blue. None may be negative, and they add up to 1, give or take 0.01.
 - **A color that changes** keeps its opacity, and its HSL hue to within 2 degrees. A gray stays gray.
-- **Nearby** means a small sum of squared changes to the channels. You get the nearest repair that the search finds, which for a few colors is usually the nearest that shifting allows. It can be much farther: in our runs on themes of up to 47 colors, about 1 repair in 4,000 was more than twice as far as one that we knew of, and the worst was 15 times as far.
+- **Nearby** means a small sum of squared changes to the channels. You get the nearest repair that the search finds, which for a few colors is usually the nearest that shifting allows. It can be much farther: in our runs on themes of up to 47 colors, about 1 repair in 4,000 was more than twice as far as one that we knew of, and the worst was 15 times as far. A repair may also be far when the steps run short, and it still comes back as a plain success. At the default steps, we've seen that from about 2,000 colors in a call.
 - **A listed pair** is `Impossible` if no shifts pass it along with the pairs that aren't listed, or `OutOfSteps` if the search stopped before it knew. The pairs that aren't listed can all pass together. An `OutOfSteps` pair may be hopeless, or may be blameless if others used up the steps. Sending a pair again takes no steps and changes no answer, and each copy is listed at its own position.
-- **`max_steps`** limits the search, since a hostile theme could keep it busy for years. In our runs the default stopped most searches within about 17 s, and the slowest, a refusal of 100,000 colors, within 30 s. Repairing a theme of 50 colors took 35 ms, one of 1,000 took 0.6 s, and one of 100,000 took 7 s. It doesn't limit the setup, which takes about 2.7 KB for each unlocked color, used or not, so limit the size of a theme yourself.
+- **`max_steps`** limits the search, since a hostile theme could keep it busy for years. In our runs the default stopped a small hostile theme in under 2 s, and one with a million pairs or spacings in under 4 s. The slowest, a refusal of 100,000 colors, took 9 s. Repairing a theme of 50 colors took 30 ms, one of 1,000 took 0.8 s, and one of 100,000 took 7 s. It doesn't limit the setup, which takes about 2.7 KB for each unlocked color, used or not, so limit the size of a theme yourself.
+- **A larger `max_steps`** doesn't slow an easy repair. It only goes on themes that need it: a hard one is searched for longer, and a large one is brought nearer. A theme of 10,000 colors took 1.2 s at the default, and 17 s with 2^56 for a repair a quarter nearer.
 
 ## Keeping a design
 `repair` may shift a color any distance, merge a panel into its page, or turn dark text light. `repair_with_design` also takes three lists that say what to keep. Any of them may be empty. With a headroom of 0, its last argument, an empty design gives the same answers as `repair`.
@@ -72,7 +73,18 @@ fn main() -> Result<(), Box<dyn std::error::Error>> {
 - **A kept side** names a pair whose text mustn't cross its background. It's a spacing of ratio 1 between the flattened text and the flattened background.
 - **The design never gives way.** A color that passes, or is in no pair, may move to make room. A refusal still lists only pairs, and both nearby and `Impossible` are among the palettes that keep the design.
 - **A malformed design** fails with `Failure::DesignMistake`, which names the first mistake, its list and its position there, as in `UnknownPair { kept_side: 0 }`. Whatever `repair` would fail with arrives as `Failure::Refusal`.
-- **`max_steps`** covers this search too, but not the setup, which grows with the size of the design. In our runs, on up to 100,000 colors or a million spacings, the default stopped a search about as soon as it stops `repair`. Spacings between stacked tints make a search much harder. With those, a repairable theme was `OutOfSteps` about once in 15,000 at up to 47 colors, but about once in 7 at 3,000 colors.
+- **`max_steps`** covers this search too, but not the setup, which grows with the size of the design. In our runs, on up to 100,000 colors or a million spacings, the default stopped a search about as soon as it stops `repair`. On generated themes with a design and a known repair, none of 30,000 of up to 47 colors was `OutOfSteps`, but 15 of 40 of 3,000 colors were.
+
+### Nested panels
+Spacings between nested tints make a search much harder, so a pair on three or more spaced levels also gets a search of its own. It takes 10 to 20 ms, and it doesn't settle every theme either. These are our runs at the default steps, on generated stacks that have a repair. Each is a page, its tints and text on the top level.
+
+| Stacks | How many | `OutOfSteps` | Over twice as far as the nearest | The worst |
+|-|-|-|-|-|
+| Gray, 3 to 8 tints, every level spaced | 7,300 | 0 | 0 | the nearest |
+| With hues, 3 to 6 tints, every level spaced | 2,000 | 5 | 1 | 2.1 times as far |
+| Gray, 4 to 6 tints, about half of the levels spaced | 1,200 | 13 | 38 | 4.4 times as far |
+
+Of 600 pages with two gray stacks each, 12 were `OutOfSteps`, though we don't know that those have a repair. The default steps were enough for 100 separate stacks in one call, but not for 300.
 
 ## Leaving headroom
 A repair stops as soon as a pair scrapes through, so a checker that blends tints a little differently may flag it again. The last argument of `repair_with_design` is a headroom from 0 to 1, and a pair that fails as given is repaired to its ratio plus that.
@@ -97,7 +109,7 @@ fn main() -> Result<(), Box<dyn std::error::Error>> {
 - **Nearby** is among the palettes that give every pair that much.
 - **A repair never falls short.** If a pair could pass along with those that aren't listed, but not with the headroom, its own or theirs, the call is refused and the pair is listed as `NoHeadroom`. A smaller headroom may then do. `Impossible` still means that it couldn't pass even with none. `repair` shares the type `Reason`, but never gives `NoHeadroom`.
 - **A bad headroom,** which is below 0, above 1 or not a number, fails with `Failure::BadHeadroom`, even if every pair passes. Any other mistake comes first.
-- **`max_steps`** covers all of this. Telling `NoHeadroom` from `Impossible` takes a second search for each such pair, so a large theme is `OutOfSteps` sooner. In our runs, a refusal of 2,000 colors took twice as long, and one of 10,000 listed most of its 230 pairs as `OutOfSteps`, where with no headroom all were decided. The slowest call, on 100,000 colors, took 38 s.
+- **`max_steps`** covers all of this. Telling `NoHeadroom` from `Impossible` takes a second search for each such pair, so a large theme is `OutOfSteps` sooner. In our runs, a refusal of 2,000 colors took twice as long. One of 10,000 listed 91% of its 1,400 pairs as `OutOfSteps`, against 59% with no headroom. The slowest call, on 100,000 colors, took 9 s.
 
 ## The small caller
 hosts/rust reviews a sample theme. Name some of its colors to lock them, and add `--design` to keep its design.
@@ -123,15 +135,16 @@ These hold for every call of `repair` and `repair_with_design`, whatever its arg
 
 The last three rules count only the shifts that are allowed above, and that keep the whole design. Each listed pair is judged without the other listed pairs. So a theme whose listed pairs are all `NoHeadroom` may still be refused with a headroom of 0.
 
-**Where the proofs stop.** They assume that memory doesn't run out, and that Stet's standard library does what it says. They don't cover the crate's Rust wrapper. They don't say how soon a call ends, whatever `max_steps` is, and a hostile theme with millions of pairs can take minutes. Nor do they say that a repair is found when there is one, or that it's nearby. Calling every failing pair `OutOfSteps` would satisfy them, and so would turning a light theme dark for no reason. No rule above rests on a check at run time.
+**Where the proofs stop.** They assume that memory doesn't run out, and that Stet's standard library does what it says. They don't cover the crate's Rust wrapper. They don't say how soon a call ends, whatever `max_steps` is. Nor do they say that a repair is found when there is one, or that it's nearby. Calling every failing pair `OutOfSteps` would satisfy them, and so would turning a light theme dark for no reason. The shades that are picked for nested panels are checked against their pairs and spacings on every call, and dropped if they fail. No other part of these rules rests on a check at run time.
 
 **Only tested:**
 - That the formulas are really WCAG's and HSL's, against published ratios and against separate versions in Rust.
 - That a repair is found before the steps run out, on generated themes of up to 10,000 colors and on text over as many as six tints. That hopeless pairs are called `Impossible`, on themes of up to 500 colors with one tint to a pair.
 - That a repair is nearby. It has to be the nearest for four colors with a few shades each, and for some pairs of colors with all of theirs. On 1,000 larger themes, it has to be at most twice as far as a known repair.
 - The same within a design: the nearest repair for four colors with a few shades each, one at most twice as far as a known repair on 1,000 themes of up to 47 colors, and some repair on 600 stacks of tints.
+- For nested panels: a repair at most twice as far as the nearest, on about 300 gray stacks of up to seven tints, and at most twice as far as a known one on 200 with hues and several texts.
 - That an empty design gives the same answers as `repair`, and a limit of 0 the same as a lock.
 - With a headroom: the nearest repair for four colors with a few shades each, and on 200 larger themes, the same repair as raising the ratios by hand. That a headroom of 0 gives the answers that the call gave before it had one, on the worked examples of designs.
 - That sending a pair again changes no answer, on small themes at several limits on steps.
 - Which of several conflicting pairs is listed, and that text which is wholly clear never changes.
-- That a search stops when its steps are used up. How long they take is only measured by hand.
+- That a search stops when its steps are used up, and that with half a million more pairs or spacings they take at most three times as long. That stacks which a million steps repair take under 2 s with 4 billion or 2^56. The other times and rates here are only measured by hand.
