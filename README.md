@@ -31,7 +31,7 @@ fn main() -> Result<(), Box<dyn std::error::Error>> {
 - **The weights** apply to linear red, green and blue. None may be negative, and they add up to 1, give or take 0.01.
 - **A color that changes** keeps its opacity, and its HSL hue to within 2 degrees. A gray stays gray.
 - **Nearby** means a small sum of squared changes to the channels. You get the nearest repair that the search finds, which for a few colors is usually the nearest that shifting allows. It can be much farther: in our runs on themes of up to 47 colors, about 1 repair in 4,000 was more than twice as far as one that we knew of, and the worst was 15 times as far. A repair may also be far when the steps run short, and it still comes back as a plain success. At the default steps, we've seen that from about 2,000 colors in a call.
-- **A listed pair** is `Impossible` if no shifts pass it along with the pairs that aren't listed, or `OutOfSteps` if the search stopped before it knew. The pairs that aren't listed can all pass together. An `OutOfSteps` pair may be hopeless, or may be blameless if others used up the steps. Sending a pair again takes no steps and changes no answer, and each copy is listed at its own position.
+- **A listed pair** is `Impossible` if no shifts pass it along with the pairs that aren't listed, or `OutOfSteps` if the search stopped before it knew. The pairs that aren't listed can all pass together. An `OutOfSteps` pair may be hopeless, as text that's too faint to pass on three or more unlocked tints often is. About 20 such pairs use up the default steps, and then blameless pairs are listed too. Sending a pair again takes no steps and changes no answer, and each copy is listed at its own position.
 - **`max_steps`** limits the search, since a hostile theme could keep it busy for years. In our runs the default stopped a small hostile theme in under 2 s, and one with a million pairs or spacings in under 4 s. The slowest, a refusal of 100,000 colors, took 9 s. Repairing a theme of 50 colors took 30 ms, one of 1,000 took 0.8 s, and one of 100,000 took 7 s. It doesn't limit the setup, which takes about 2.7 KB for each unlocked color, used or not, so limit the size of a theme yourself.
 - **A larger `max_steps`** doesn't slow an easy repair. It only goes on themes that need it: a hard one is searched for longer, and a large one is brought nearer. A theme of 10,000 colors took 1.2 s at the default, and 17 s with 2^56 for a repair a quarter nearer.
 

@@ -92,7 +92,7 @@ fn Puzzle.distance_to(self, other: [Color]) -> Int {
   total
 }
 
-// This is written from NOTES.md, and doesn't use the design's own code.
+// This is written from README.md, and doesn't use the design's own code.
 fn Puzzle.keeps_design(self, other: [Color]) -> Bool {
   for limit in @design.limits {
     (was, now) = (@palette[limit.color], other[limit.color])

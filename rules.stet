@@ -1,5 +1,5 @@
-// What the claims mean by their words. It's written from SPEC.md, NOTES.md and WCAG 2, and calls
-// none of the library's code, so that one slip can't change both. Keep it that way.
+// What the claims mean by their words. It's written from SPEC.md, README.md, NOTES.md and WCAG 2,
+// and calls none of the library's code, so that one slip can't change both. Keep it that way.
 
 import ./color { Color, Pixel, Weights }
 import ./design { Design }
