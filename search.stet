@@ -332,8 +332,7 @@ pub fn constraints_with(board: Board, colors: [Size], goal: Goal = :any_repair) 
     constraints.extend(board.constraints_of[color])
   }
 
-  constraints.sort()
-  constraints.dedup()
+  sort_distinct(edit constraints, board.problem.constraints.size)
 
   // A search seldom gets back to its first choices. The side of a pair with little contrast is an
   // accident, and keeping it can turn a whole theme dark, so the clearest pairs choose first. For
@@ -343,6 +342,37 @@ pub fn constraints_with(board: Board, colors: [Size], goal: Goal = :any_repair) 
   }
 
   constraints
+}
+
+// Sorting takes about as long for each position as a pass over this many does.
+const sorting_cost = 8
+
+// Sorts some positions that are below `end`, and drops the repeats. If there are many, it makes a
+// pass over all that could be there instead, since a sort would take longer than the steps pay for.
+fn sort_distinct(edit positions: List<Size>, end: Size) {
+  proved require every position in positions { position < end }
+  claim never panics
+  claim every position: Size { positions.has(position) == (old positions).has(position) }
+
+  if positions.size <= end / sorting_cost {
+    positions.sort()
+    positions.dedup()
+    return
+  }
+
+  var is_there = List.filled(end, false)
+  for at, position in positions {
+    invariant every each in 0..end { is_there[each] == positions[..at].has(each) }
+
+    is_there[position] = true
+  }
+
+  positions.clear()
+  for position in 0..end {
+    invariant every each: Size { positions.has(each) == (each < position and is_there[each]) }
+
+    if is_there[position] { positions.push(position) }
+  }
 }
 
 // Returns none if every constraint passes on the nearest shades.

@@ -88,3 +88,10 @@ test "a hopeless search uses its steps, and few more" {
   expect search(edit board, free, :any_repair, max_steps) == :out_of_steps
   expect max_steps < board.steps < max_steps + 300
 }
+
+test "positions come out sorted and distinct, whether they're few or many" (given: List<u8>) {
+  var positions = given.map(position => Size(position % 16))
+  expected = Set.of(positions).keys().sorted()
+  sort_distinct(edit positions, each(16, 10_000))
+  expect positions == expected
+}
