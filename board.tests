@@ -1,26 +1,21 @@
-import ./color { wcag_weights }
 import ./pair { Pair }
-import ./samples { locked, on, rgb }
-import ./shades { shades_of }
+import ./samples { locked, on, rgb, with_board }
 
 const forever = most_steps - 1
 
-// Enforces every pair, releases every color, and narrows the spans.
+// Releases every color, and narrows the spans by every pair.
 fn Board.narrow_all(edit self) -> Bool {
   for color in 0..@spans.size { @release(color) }
-  for pair in 0..@problem.constraints.size {
-    @enforce(pair)
-    @review(pair)
-  }
+  for pair in 0..@problem.constraints.size { @review(pair) }
 
   @narrow(forever)
 }
 
 // A gray's shades are the 256 grays, so in these tests a position is also a channel's value.
 fn narrowed(palette: [Color], pairs: [Pair]) -> List<Span>? {
-  shades = palette.map(color => shades_of(color))
-  var board = Board.new(Problem.new(palette, shades, pairs, [], wcag_weights))
-  if board.narrow_all() { board.spans } else { none }
+  with_board(palette, pairs, (edit board) => {
+    if board.narrow_all() { copy board.spans } else { none }
+  })
 }
 
 test "text on a locked white page can be no lighter than #767676" {
@@ -45,16 +40,16 @@ test "a color can't be read on itself" {
 
 test "a choice moves the nearest palette, and undoing it moves it back" {
   palette = [rgb(0x888888), locked(0x808080)]
-  shades = palette.map(color => shades_of(color))
-  var board = Board.new(Problem.new(palette, shades, [on(0, 1, 3.0)], [], wcag_weights))
-  expect board.narrow_all() and not board.passes(0) and board.distance == 0
+  with_board(palette, [on(0, 1, 3.0)], (edit board) => {
+    expect board.narrow_all() and not board.passes(0) and board.distance == 0
 
-  mark = board.mark()
-  board.suppose(:side(0, :lighter))
-  expect board.narrow(forever) and board.passes(0)
-  expect board.nearest_shade(0) == 0xe1 and board.distance == 3 * (0xe1 - 0x88).pow(2)
+    mark = board.mark()
+    board.suppose(:side(0, :lighter))
+    expect board.narrow(forever) and board.passes(0)
+    expect board.nearest_shade(0) == 0xe1 and board.distance == 3 * (0xe1 - 0x88).pow(2)
 
-  board.undo(mark)
-  expect board.spans[0] == Span { low: 0, high: 255 } and board.sides[0] == :either
-  expect board.nearest == palette and board.distance == 0
+    board.undo(mark)
+    expect board.spans[0] == Span { low: 0, high: 255 } and board.sides[0] == :either
+    expect board.nearest == palette and board.distance == 0
+  })
 }

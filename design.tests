@@ -1,41 +1,9 @@
+import ./calls { repaired, unmet }
 import ./color { wcag_weights }
-import ./nudge { BadHeadroom, Refusal, default_max_steps, repair_with_design }
-import ./plan { Reason }
-import ./samples { apart, locked, on, rgb }
+import ./nudge { BadHeadroom, Refusal }
+import ./samples { apart, distance, locked, on, rgb }
 
 fn limit(color: Size, max_change: u8) -> Limit { Limit { color, max_change } }
-
-fn repaired(given: [Color], pairs: [Pair], design: Design, headroom: F64 = 0.0) -> List<Color> {
-  var palette = copy given
-  changed = repair_with_design(edit palette, pairs, design, wcag_weights, headroom: headroom)
-  for at, color in palette { expect changed.has(at) == (color != given[at]) }
-  expect pairs.all(pair => pair.passes(palette, wcag_weights))
-  palette
-}
-
-// Returns each listed pair with its contrast and its reason, and checks that nothing was changed.
-fn unmet(
-  given: [Color],
-  pairs: [Pair],
-  design: Design,
-  max_steps: Size = default_max_steps,
-  headroom: F64 = 0.0,
-) -> List<(Int, Text, Reason)> {
-  var palette = copy given
-  _ = repair_with_design(
-    edit palette,
-    pairs,
-    design,
-    wcag_weights,
-    max_steps,
-    headroom,
-  ) catch Refusal.unsatisfied(listed) {
-    expect palette == given
-    return listed.map(each => (Int(each.pair), each.contrast.to_fixed(2), each.reason))
-  }
-
-  []
-}
 
 test "a color may change by as much as its limit, and all of its limits hold" {
   given = [rgb(0xbbbbbb), locked(0xffffff)]
@@ -147,7 +115,7 @@ test "a page gives way for the tints on it" {
   })
 
   // Shifting just these two is a repair. Darkening the tints instead is four times as far.
-  known = given[page].squared_distance(rgb(0x0e0025)) + given[text].squared_distance(rgb(0xd6c6c9))
+  known = distance([rgb(0x0e0025), rgb(0xd6c6c9)], [given[page], given[text]])
   expect distance(palette, given) <= known
 }
 
@@ -159,10 +127,6 @@ fn stack(page: u32, tints: Size, tint_alpha: u8, text_alpha: u8) -> (List<Color>
     Pair { text: tints + 1, backgrounds: layers, min_ratio: 4.5 },
     Design { spacings: List.filled_by(tints, at => apart(layers[at..], layers[at + 1..], 1.1)) },
   )
-}
-
-fn distance(palette: [Color], given: [Color]) -> Int {
-  List.filled_by(given.size, at => palette[at].squared_distance(given[at])).sum()
 }
 
 test "nested panels are repaired, at most twice as far as they have to be" {

@@ -1,31 +1,8 @@
+import ./calls { repaired, unmet }
 import ./color { wcag_weights }
 import ./plan { Reason }
-import ./samples { locked, on, rgb }
+import ./samples { distance, locked, on, rgb }
 import ./shades { shades_of }
-
-fn repaired(given: [Color], pairs: [Pair], weights: Weights = wcag_weights) -> List<Color> {
-  var palette = copy given
-  changed = repair(edit palette, pairs, weights)
-  for at, color in palette { expect changed.has(at) == (color != given[at]) }
-  expect pairs.all(pair => pair.passes(palette, weights))
-  palette
-}
-
-// Returns what a failed repair lists, and checks that it changed nothing.
-fn unmet(
-  given: [Color],
-  pairs: [Pair],
-  max_steps: Size = default_max_steps,
-) -> List<(Int, Reason)> {
-  var palette = copy given
-  _ = repair(edit palette, pairs, wcag_weights, max_steps) catch :unsatisfied(listed) {
-    expect palette == given
-    expect listed.all(each => each.contrast == pairs[each.pair].contrast(given, wcag_weights))
-    return listed.map(each => (Int(each.pair), each.reason))
-  }
-
-  []
-}
 
 test "pale text is darkened just enough, and other colors are left alone" {
   expect repaired([rgb(0x999999), locked(0xffffff), rgb(0x123456)], [on(0, 1)])
@@ -70,7 +47,7 @@ test "translucent text is judged as it's seen" {
 test "other weights call for another repair" {
   given = [rgb(0x0000ff), locked(0xffffff)]
   expect repaired(given, [on(0, 1)]) == given
-  expect repaired(given, [on(0, 1)], Weights { red: 0.0, green: 0.0, blue: 1.0 })[0]
+  expect repaired(given, [on(0, 1)], weights: Weights { red: 0.0, green: 0.0, blue: 1.0 })[0]
     == rgb(0x000076)
 }
 
@@ -80,26 +57,26 @@ test "weights that were rounded to two places are accepted" {
     Weights { red: 0.33, green: 0.33, blue: 0.33 },
   )
   given = [rgb(0x000000), rgb(0xffffff)]
-  expect repaired(given, [on(0, 1)], weights) == given
+  expect repaired(given, [on(0, 1)], weights: weights) == given
 }
 
 test "a pair of locked colors is listed, and the pair that could be repaired isn't touched" {
   palette = [rgb(0x999999), locked(0xffffff), locked(0xeeeeee)]
-  expect unmet(palette, [on(0, 1), on(2, 1)]) == [(1, :impossible)]
+  expect unmet(palette, [on(0, 1), on(2, 1)]) == [(1, "1.16", :impossible)]
 }
 
 test "of two pairs that conflict, the one that passes as given is kept, or else the first" {
   (white, black) = (locked(0xffffff), locked(0x000000))
   pairs = [on(0, 1, 7.0), on(0, 2, 7.0)]
-  expect unmet([rgb(0xcccccc), white, black], pairs) == [(0, :impossible)]
-  expect unmet([rgb(0x777777), white, black], pairs) == [(1, :impossible)]
+  expect unmet([rgb(0xcccccc), white, black], pairs) == [(0, "1.61", :impossible)]
+  expect unmet([rgb(0x777777), white, black], pairs) == [(1, "4.69", :impossible)]
 }
 
 test "a pair that one shift repairs is kept before an earlier one that takes two" {
   // The first pair needs color 0 dark and color 1 light, and the second needs color 0 light.
   palette = [rgb(0x666666), rgb(0x777777), locked(0x000000)]
   expect unmet(palette, [on(0, 1, 10.0), on(1, 2)]).is_empty()
-  expect unmet(palette, [on(0, 1, 10.0), on(0, 2), on(1, 2)]) == [(0, :impossible)]
+  expect unmet(palette, [on(0, 1, 10.0), on(0, 2), on(1, 2)]) == [(0, "1.28", :impossible)]
 }
 
 test "of five pairs that are sent 10,000 times, only the copies of the one at fault are listed" {
@@ -113,22 +90,24 @@ test "of five pairs that are sent 10,000 times, only the copies of the one at fa
     locked(0xffffff),
   ]
   five = [on(0, 5), on(1, 5), on(2, 5, 7.0), on(3, 5), on(4, 5)]
-  expect unmet(given, List.filled_by(50_000, at => five[at % 5]))
-    == List.filled_by(10_000, copies => (5 * copies + 2, Reason.impossible))
+  expected: List<(Int, Text, Reason)> =
+    List.filled_by(10_000, copies => (5 * copies + 2, "5.10", :impossible))
+  expect unmet(given, List.filled_by(50_000, at => five[at % 5])) == expected
 }
 
 test "a hue isn't given up to reach a ratio" {
   expect unmet([rgb(0x808080), locked(0xffffff)], [on(0, 1, 21.0)]).is_empty()
-  expect unmet([rgb(0x8080ff), locked(0xffffff)], [on(0, 1, 21.0)]) == [(0, :impossible)]
-  expect unmet([rgb(0x808080), rgb(0xffffff)], [on(0, 1, 22.0)]) == [(0, :impossible)]
+  expect unmet([rgb(0x8080ff), locked(0xffffff)], [on(0, 1, 21.0)]) == [(0, "3.26", :impossible)]
+  expect unmet([rgb(0x808080), rgb(0xffffff)], [on(0, 1, 22.0)]) == [(0, "3.95", :impossible)]
 }
 
 test "a search that's cut short says so" {
-  expect unmet([rgb(0x999999), rgb(0xffffff)], [on(0, 1)], each(0, 5)) == [(0, :out_of_steps)]
+  expect unmet([rgb(0x999999), rgb(0xffffff)], [on(0, 1)], max_steps: each(0, 5))
+    == [(0, "2.85", :out_of_steps)]
 }
 
 test "the largest limit on steps works like any other" {
-  expect unmet([rgb(0x999999), rgb(0xffffff)], [on(0, 1)], 1 << 56).is_empty()
+  expect unmet([rgb(0x999999), rgb(0xffffff)], [on(0, 1)], max_steps: 1 << 56).is_empty()
 }
 
 test "mistakes in the arguments are refused" {
@@ -172,12 +151,11 @@ test "text and background share the shift when both are free" {
   expect palette[0].red < 0x70 and palette[1].red > 0xc0
 
   // No two grays that pass are nearer.
-  distance = (0x70 - Int(palette[0].red)).pow(2) + (Int(palette[1].red) - 0xc0).pow(2)
+  found = distance(palette, given)
   for text in 0..256 {
     for background in 0..256 {
-      if (text - 0x70).pow(2) + (background - 0xc0).pow(2) >= distance { continue }
       grays = [rgb(u32(text) * 0x010101), rgb(u32(background) * 0x010101)]
-      expect not on(0, 1).passes(grays, wcag_weights)
+      if distance(grays, given) < found { expect not on(0, 1).passes(grays, wcag_weights) }
     }
   }
 }
@@ -189,11 +167,11 @@ test "with all of their shades, two colors get the nearest repair" {
     each(rgb(0xf0e8d8), rgb(0x306050)),
   ]
   palette = repaired(given, [on(0, 1)])
-  distance = palette[0].squared_distance(given[0]) + palette[1].squared_distance(given[1])
+  found = distance(palette, given)
   backgrounds = shades_of(given[1])
   for text in shades_of(given[0]) {
     for background in backgrounds {
-      if text.squared_distance(given[0]) + background.squared_distance(given[1]) < distance {
+      if distance([text, background], given) < found {
         expect not on(0, 1).passes([text, background], wcag_weights)
       }
     }
@@ -247,6 +225,6 @@ test "text that's too faint to be dark becomes light, even on several tints" {
 }
 
 test "a refusal names the pairs in its message" {
-  unmet = [1, 4].map(pair => Unmet { pair, contrast: 1.0, reason: :impossible })
-  expect "{Refusal.unsatisfied(unmet)}" == "couldn't satisfy these pairs: [1, 4]"
+  listed = [1, 4].map(pair => Unmet { pair, contrast: 1.0, reason: :impossible })
+  expect "{Refusal.unsatisfied(listed)}" == "couldn't satisfy these pairs: [1, 4]"
 }

@@ -6,7 +6,7 @@ import ./color { wcag_weights }
 import ./design { Limit }
 import ./nudge { Refusal, repair_with_design }
 import ./pair { flatten }
-import ./samples { apart }
+import ./samples { apart, distance }
 import ./shades { shades_of }
 
 data Puzzle {
@@ -81,17 +81,6 @@ fn few_shades(color: Color) -> List<Color> {
   few
 }
 
-fn Puzzle.distance_to(self, other: [Color]) -> Int {
-  var total = 0
-  for at, given in @palette {
-    total += (Int(given.red) - other[at].red).pow(2)
-    total += (Int(given.green) - other[at].green).pow(2)
-    total += (Int(given.blue) - other[at].blue).pow(2)
-  }
-
-  total
-}
-
 // This is written from README.md, and doesn't use the design's own code.
 fn Puzzle.keeps_design(self, other: [Color]) -> Bool {
   for limit in @design.limits {
@@ -142,7 +131,7 @@ fn Puzzle.least_distance(self, pairs: [Pair]) -> Int? {
         for d in @shades[3] {
           if pairs.all(pair => pair.passes([a, b, c, d], @weights))
               and @keeps_design([a, b, c, d]) {
-            distances.push(@distance_to([a, b, c, d]))
+            distances.push(distance([a, b, c, d], @palette))
           }
         }
       }
@@ -191,8 +180,8 @@ fn check_is_solved(puzzle: Puzzle) {
   answer = puzzle.plan(1_000_000)
   puzzle.check(answer)
   match answer {
-    :use_shades(repaired) =>
-      expect puzzle.least_distance(puzzle.raised(puzzle.pairs)) == puzzle.distance_to(repaired)
+    :use_shades(repaired) => expect puzzle.least_distance(puzzle.raised(puzzle.pairs))
+      == distance(repaired, puzzle.palette)
     :unmet(unmet) => expect unmet.all(each => each.reason != :out_of_steps)
   }
 }

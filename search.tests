@@ -1,8 +1,10 @@
 import ./color { Color, wcag_weights }
 import ./pair { Pair }
-import ./problem { Problem }
-import ./samples { locked, on, rgb }
-import ./shades { shades_of }
+import ./samples { locked, on, rgb, with_board }
+
+fn search_every_color(edit board: Board, max_steps: Size) -> Outcome {
+  search(edit board, List.filled_by(board.spans.size, color => Size(color)), :any_repair, max_steps)
+}
 
 // Searches with every color free, and returns the outcome and the palette that's left.
 fn search_all(
@@ -10,19 +12,16 @@ fn search_all(
   pairs: [Pair],
   max_steps: Size = 1_000_000,
 ) -> (Outcome, List<Color>) {
-  shades = palette.map(color => shades_of(color))
-  var board = Board.new(Problem.new(palette, shades, pairs, [], wcag_weights))
-  for pair in 0..pairs.size { board.enforce(pair) }
+  with_board(palette, pairs, (edit board) => {
+    outcome = search_every_color(edit board, max_steps)
+    if outcome == :found {
+      expect pairs.all(pair => pair.passes(board.nearest, wcag_weights))
+    } else {
+      expect board.nearest == palette
+    }
 
-  outcome =
-    search(edit board, List.filled_by(palette.size, color => Size(color)), :any_repair, max_steps)
-  if outcome == :found {
-    expect pairs.all(pair => pair.passes(board.nearest, wcag_weights))
-  } else {
-    expect board.nearest == palette
-  }
-
-  (outcome, board.nearest)
+    (outcome, copy board.nearest)
+  })
 }
 
 // Pairs each of the colors from `first` up to `end` with all of the others.
@@ -77,16 +76,11 @@ test "running out of steps isn't taken for a conflict" {
 }
 
 test "a hopeless search uses its steps, and few more" {
-  palette = List.filled(16, rgb(0x808080))
-  shades = palette.map(color => shades_of(color))
-  pairs = all_pairs(0, 16, 1.25)
-  var board = Board.new(Problem.new(palette, shades, pairs, [], wcag_weights))
-  for pair in 0..pairs.size { board.enforce(pair) }
-
   max_steps: Size = each(1000, 10_000, 100_000)
-  free = List.filled_by(palette.size, color => Size(color))
-  expect search(edit board, free, :any_repair, max_steps) == :out_of_steps
-  expect max_steps < board.steps < max_steps + 300
+  with_board(List.filled(16, rgb(0x808080)), all_pairs(0, 16, 1.25), (edit board) => {
+    expect search_every_color(edit board, max_steps) == :out_of_steps
+    expect max_steps < board.steps < max_steps + 300
+  })
 }
 
 test "positions come out sorted and distinct, whether they're few or many" (given: List<u8>) {
