@@ -6,6 +6,7 @@ import ./design { Design }
 import ./nudge { Refusal, default_max_steps, repair, repair_with_design }
 import ./pair { Pair }
 import ./plan { Reason }
+import ./samples { on, rgb }
 
 fn call(
   edit palette: [Color],
@@ -63,4 +64,9 @@ pub fn unmet(
   }
 
   []
+}
+
+// Repairs black and white, which pass as they are, so only a mistake can be refused.
+pub fn review(design: Design, pairs: [Pair] = [on(0, 1)], headroom: F64 = 0.0) {
+  _ = repaired([rgb(0x000000), rgb(0xffffff)], pairs, design, headroom)
 }

@@ -1,9 +1,8 @@
-import ./calls { repaired, unmet }
-import ./color { wcag_weights }
-import ./nudge { BadHeadroom, Refusal }
-import ./samples { apart, distance, locked, on, rgb }
+// Limits, kept sides and spacings, and the mistakes that a design can have.
 
-fn limit(color: Size, max_change: u8) -> Limit { Limit { color, max_change } }
+import ./calls { repaired, review, unmet }
+import ./nudge { Refusal }
+import ./samples { apart, distance, limit, locked, on, rgb }
 
 test "a color may change by as much as its limit, and all of its limits hold" {
   given = [rgb(0xbbbbbb), locked(0xffffff)]
@@ -119,45 +118,6 @@ test "a page gives way for the tints on it" {
   expect distance(palette, given) <= known
 }
 
-// White text on white tints that are nested on a page. Each level is spaced from the one beneath.
-fn stack(page: u32, tints: Size, tint_alpha: u8, text_alpha: u8) -> (List<Color>, Pair, Design) {
-  layers = List.filled_by(tints + 1, at => Size(tints - at))
-  (
-    [rgb(page)] + List.filled(tints, rgb(0xffffff, tint_alpha)) + [rgb(0xffffff, text_alpha)],
-    Pair { text: tints + 1, backgrounds: layers, min_ratio: 4.5 },
-    Design { spacings: List.filled_by(tints, at => apart(layers[at..], layers[at + 1..], 1.1)) },
-  )
-}
-
-test "nested panels are repaired, at most twice as far as they have to be" {
-  ((given, pair, design), nearest) =
-    each((stack(0x121212, 5, 15, 138), 14_685), (stack(0x232323, 6, 13, 153), 3111))
-  expect distance(repaired(given, [pair], design), given) <= 2 * nearest
-}
-
-test "nested panels aren't turned inside out" {
-  (given, pair, design) = stack(0x252525, 6, 19, 179)
-  expect distance(repaired(given, [pair], design), given) <= 2 * 8199
-}
-
-test "nested panels make room for other text, and for their page's" {
-  var (given, pair, design) = stack(0x121212, 5, 15, 138)
-  given.extend([rgb(0x3498db), rgb(0x666666)])
-  pairs = [pair, Pair { ..pair, text: 7 }, on(8, 0)]
-
-  // The faint text needs the stack as dark as it would alone, and the others then shift to suit.
-  palette = repaired(given, pairs, design)
-  expect palette[..7] == repaired(given, [pair], design)[..7]
-  expect palette[8] == rgb(0x767676)
-}
-
-test "nested panels are left as they were if the steps run out partway up" {
-  (given, pair, design) = stack(0x121212, 5, 15, 138)
-  listed = unmet(given, [pair], design, each(1000, 30_000, 100_000))
-  expect listed == [(0, "3.68", :out_of_steps)]
-  expect unmet(given, [pair], design, 1_000_000) == []
-}
-
 test "spacings count toward the limit on steps" {
   given = [rgb(0x999999), locked(0xffffff), rgb(0x888888)]
   spacing = apart([0], [2], 3.0)
@@ -191,117 +151,6 @@ test "a listed pair's side is still kept" {
   given = [rgb(0xffffff), locked(0xff7a00), locked(0xeeeeee)]
   expect unmet(given, [on(0, 1), on(0, 2)], Design { kept_sides: [0] })
     == [(0, "2.61", :impossible), (1, "1.16", :impossible)]
-}
-
-test "a failing pair is repaired to its ratio plus the headroom" {
-  (headroom, text) =
-    each((0.0, rgb(0x767676)), (-0.0, rgb(0x767676)), (0.3, rgb(0x727272)), (1.0, rgb(0x686868)))
-  expect repaired([rgb(0x999999), locked(0xffffff)], [on(0, 1)], Design {}, headroom)[0] == text
-}
-
-test "a link on a tint has its headroom once it's flattened" {
-  given = [rgb(0x4dabf7), locked(0x000000, 13), locked(0xffffff)]
-  pairs = [Pair { ..on(0, 2), backgrounds: [1, 2] }]
-  expect repaired(given, pairs, Design {}, 0.0)[0] == rgb(0x1371bd)
-  expect repaired(given, pairs, Design {}, 0.3)[0] == rgb(0x0e6cb8)
-}
-
-test "a pair that passes as given needs no more than it had" {
-  given = [rgb(0xaaaaaa), rgb(0x999999), rgb(0x767676), locked(0xffffff)]
-  expect repaired(given, [on(0, 3, 3.0), on(1, 3, 7.0), on(2, 3)], Design {}, 0.3)
-    == [rgb(0x8d8d8d), rgb(0x565656), rgb(0x767676), locked(0xffffff)]
-  expect repaired(given, [on(2, 3)], Design {}, 1.0) == given
-}
-
-test "a pair that passes as given makes room only down to its headroom" {
-  // The text on the page has to become #727272, and the black label on that then has only 4.37.
-  given = [rgb(0x999999), locked(0xffffff), locked(0x000000)]
-  expect repaired(given, [on(0, 1), on(2, 0, 4.0)], Design {}, 0.3)[0] == rgb(0x727272)
-  expect unmet(given, [on(0, 1), on(2, 0, 4.3)], Design {}, headroom: 0.3)
-    == [(0, "2.85", :no_headroom)]
-}
-
-// A white label on a gray button fails. The text is on a faint tint on that button, and passes.
-fn tinted_button(text: Color) -> (List<Color>, List<Pair>) {
-  (
-    [locked(0xffffff), rgb(0xbbbbbb), text, locked(0x000000, 13)],
-    [on(0, 1, 3.0), Pair { ..on(2, 1), backgrounds: [3, 1] }],
-  )
-}
-
-test "a pair that passes as given keeps its headroom, or else the contrast that it had" {
-  (text, headroom, expected, contrast) = each(
-    (rgb(0x333333), 0.3, [rgb(0x8d8d8d), rgb(0x191919)], "4.83"),
-    (rgb(0x333333), 0.0, [rgb(0x949494), rgb(0x262626)], "4.50"),
-    (rgb(0x434343), 0.3, [rgb(0x8d8d8d), rgb(0x1d1d1d)], "4.63"),
-  )
-  (given, pairs) = tinted_button(text)
-  palette = repaired(given, pairs, Design {}, headroom)
-  expect palette[1..3] == expected
-    and pairs[1].contrast(palette, wcag_weights).to_fixed(2) == contrast
-}
-
-test "a failing pair has no headroom if it could only pass by wearing a good pair down" {
-  (given, pairs) = tinted_button(locked(0x1f1f1f))
-  expect repaired(given, pairs, Design {}, 0.1)[1] == rgb(0x929292)
-  expect unmet(given, pairs, Design {}, headroom: 0.3) == [(0, "1.92", :no_headroom)]
-}
-
-test "spacings get no headroom" {
-  given = [rgb(0x777777), rgb(0x999999), rgb(0xbbbbbb), locked(0xffffff)]
-  design = Design { spacings: [apart([0], [1], 1.25), apart([2], [1], 1.25)] }
-  expect repaired(given, [on(0, 3), on(1, 3), on(2, 3)], design, 0.3)
-    == [rgb(0x535353), rgb(0x626262), rgb(0x727272), locked(0xffffff)]
-}
-
-test "a pair that can't even reach its ratio is still impossible with a headroom" {
-  given = [rgb(0xffffff), locked(0xff7a00)]
-  expect unmet(given, [on(0, 1)], Design { kept_sides: [0] }, headroom: 0.3)
-    == [(0, "2.61", :impossible)]
-  expect unmet(given, [on(0, 1, each(22.0, F64.max_value()))], Design {}, headroom: 1.0)
-    == [(0, "2.61", :impossible)]
-
-  // Two locks take no search.
-  expect unmet([locked(0xffffff), locked(0xff7a00)], [on(0, 1)], Design {}, 0, 0.3)
-    == [(0, "2.61", :impossible)]
-}
-
-test "a pair that could reach its ratio but not its headroom isn't called impossible" {
-  given = [rgb(0xbbbbbb), locked(0xffffff)]
-  expect unmet(given, [on(0, 1)], Design { limits: [limit(0, 68)] }, headroom: 0.3)
-    == [(0, "1.92", :impossible)]
-  expect unmet(given, [on(0, 1)], Design { limits: [limit(0, each(69, 72))] }, headroom: 0.3)
-    == [(0, "1.92", :no_headroom)]
-  expect unmet(given, [on(0, 1)], Design { limits: [limit(0, 73)] }, headroom: 0.3) == []
-  expect unmet(given, [on(0, 1, 21.0)], Design {}, headroom: 0.3) == [(0, "1.92", :no_headroom)]
-}
-
-test "nor is a pair that only another pair's headroom is in the way of" {
-  // A black label would have 6.9 on a button with 3 on the page, but has 5.2 on one with 4.
-  given = [rgb(0xaaaaaa), locked(0xffffff), rgb(0x555555)]
-  (button, label, design) = (on(0, 1, 3.0), on(2, 0, 5.5), Design { kept_sides: [1] })
-  expect unmet(given, [button, Pair { ..label, min_ratio: 6.5 }], design) == []
-  expect unmet(given, [button, label], design, headroom: 1.0) == [(1, "3.21", :no_headroom)]
-}
-
-test "each listed pair is judged without the others that are listed" {
-  // On white this gray could just reach 4.5, and on black it could just reach 7, but not both.
-  given = [rgb(0x868686), locked(0xffffff), locked(0x000000)]
-  expect unmet(given, [on(0, 1), on(0, 2, 7.0)], Design { limits: [limit(0, 16)] }, headroom: 0.3)
-    == [(0, "3.64", :no_headroom), (1, "5.77", :no_headroom)]
-}
-
-test "telling a lack of headroom from an impossible pair counts toward the limit on steps" {
-  // It takes few steps to see that 21.3 is out of reach, and more to find black on white.
-  given = [rgb(0x999999), rgb(0xbbbbbb)]
-  expect unmet(given, [on(0, 1, 21.3)], Design {}, 100) == [(0, "1.48", :impossible)]
-  expect unmet(given, [on(0, 1, 21.0)], Design {}, 100, 0.3) == [(0, "1.48", :out_of_steps)]
-  expect unmet(given, [on(0, 1, 21.0)], Design {}, 10_000, 0.3) == [(0, "1.48", :no_headroom)]
-}
-
-// Repairs black and white, which pass as they are.
-fn review(design: Design, pairs: [Pair] = [on(0, 1)], headroom: F64 = 0.0) {
-  _ = repaired([rgb(0x000000), rgb(0xffffff)], pairs, design, headroom)
 }
 
 test "a limit on an unknown color is refused, after any mistake in the pairs" {
@@ -345,21 +194,6 @@ test "limits are checked first, then kept sides, and then spacings" {
   expect review(design) fails DesignMistake.unknown_spacing_color(0)
   design.spacings[0].second = [1]
   expect review(design) fails DesignMistake.no_opaque_layer(0)
-}
-
-test "a bad headroom is refused, after every other mistake" {
-  headroom = each(-0.1, 1.5, F64.infinity(), F64.nan(), -1e-300, 1.0 + F64.epsilon())
-  expect review(Design {}, headroom: headroom) fails BadHeadroom {}
-  expect review(
-    Design { limits: [limit(2, 9)] },
-    headroom: headroom,
-  ) fails DesignMistake.unknown_limit_color(0)
-  expect review(
-    Design { spacings: [apart([], [1], 1.0)] },
-    headroom: headroom,
-  ) fails DesignMistake.no_opaque_layer(0)
-  expect review(Design {}, [on(0, 1, 0.5)], headroom) fails Refusal.bad_ratio(0)
-  expect "{BadHeadroom {}}" == "the headroom has to be a number from 0 to 1"
 }
 
 test "a mistake's message names its list and its position" {

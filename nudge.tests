@@ -1,6 +1,5 @@
 import ./calls { repaired, unmet }
 import ./color { wcag_weights }
-import ./plan { Reason }
 import ./samples { distance, locked, on, rgb }
 import ./shades { shades_of }
 
@@ -77,22 +76,6 @@ test "a pair that one shift repairs is kept before an earlier one that takes two
   palette = [rgb(0x666666), rgb(0x777777), locked(0x000000)]
   expect unmet(palette, [on(0, 1, 10.0), on(1, 2)]).is_empty()
   expect unmet(palette, [on(0, 1, 10.0), on(0, 2), on(1, 2)]) == [(0, "1.28", :impossible)]
-}
-
-test "of five pairs that are sent 10,000 times, only the copies of the one at fault are listed" {
-  set_time_limit(120s)
-  given = [
-    rgb(0x999999),
-    rgb(0x888888),
-    locked(0x6e6e6e),
-    rgb(0xaaaaaa),
-    rgb(0x3498db),
-    locked(0xffffff),
-  ]
-  five = [on(0, 5), on(1, 5), on(2, 5, 7.0), on(3, 5), on(4, 5)]
-  expected: List<(Int, Text, Reason)> =
-    List.filled_by(10_000, copies => (5 * copies + 2, "5.10", :impossible))
-  expect unmet(given, List.filled_by(50_000, at => five[at % 5])) == expected
 }
 
 test "a hue isn't given up to reach a ratio" {

@@ -1,85 +1,9 @@
 // Compares the search with trying every palette. Each color gets only a few of its shades, so that
 // there are few enough palettes to try.
 
-import random
-import ./color { wcag_weights }
-import ./design { Limit }
-import ./nudge { Refusal, repair_with_design }
 import ./pair { flatten }
-import ./samples { apart, distance }
-import ./shades { shades_of }
-
-data Puzzle {
-  palette: List<Color>,
-  shades: List<List<Color>>,
-  pairs: List<Pair>,
-  design: Design = Design {},
-  weights: Weights,
-  headroom: Headroom = 0.0,
-}
-
-// Four colors, any of which may be locked. The last two may be translucent, and a color may be in
-// a pair more than once.
-fn random_puzzle(seed: u64) -> Puzzle {
-  var rng = random.new(seed), palette = List<Color>(), pairs = List<Pair>()
-  for at in 0..4 {
-    palette.push(Color {
-      red: u8(rng.below(256)),
-      green: u8(rng.below(256)),
-      blue: u8(rng.below(256)),
-      alpha: if at < 2 { 255 } else { u8([0, 60, 128, 200, 230, 255, 255][rng.below(7)]) },
-      is_locked: rng.below(5) == 0,
-    })
-  }
-
-  for _ in 0..=rng.below(4) {
-    page = rng.below(2)
-    backgrounds = List.filled_by(rng.below(3), _ => Size(2 + rng.below(2))) + [page]
-    min_ratio = [1.0, 1.3, 2.0, 3.0, 3.0, 4.5, 7.0][rng.below(7)]
-    pairs.push(Pair { text: (page + 1 + rng.below(3)) % 4, backgrounds, min_ratio })
-  }
-
-  weights = [wcag_weights, Weights { red: 0.5, green: 0.0, blue: 0.5 }][rng.below(2)]
-  Puzzle { shades: palette.map(color => few_shades(color)), palette, pairs, weights }
-}
-
-// The same, with up to two limits, some kept sides and up to three spacings.
-fn designed_puzzle(seed: u64) -> Puzzle {
-  var rng = random.new(~seed), puzzle = random_puzzle(seed)
-  for _ in 0..rng.below(3) {
-    puzzle.design.limits.push(Limit { color: rng.below(4), max_change: u8(40 * rng.below(6)) })
-  }
-
-  for pair in 0..puzzle.pairs.size {
-    if rng.below(3) == 0 { puzzle.design.kept_sides.push(pair) }
-  }
-
-  for _ in 0..rng.below(4) {
-    (first, second) = (random_surface(edit rng), random_surface(edit rng))
-    puzzle.design.spacings.push(apart(first, second, [1.0, 1.1, 1.5, 22.0][rng.below(4)]))
-  }
-
-  puzzle
-}
-
-// Either of those, with a headroom.
-fn roomy_puzzle(seed: u64) -> Puzzle {
-  puzzle = if seed % 2 == 0 { random_puzzle(seed) } else { designed_puzzle(seed) }
-  Puzzle { ..puzzle, headroom: [0.1, 0.5, 1.0][Int(seed % 3)] }
-}
-
-fn random_surface(edit rng: random.Rng) -> List<Size> {
-  List.filled_by(rng.below(3), _ => Size(rng.below(4))) + [rng.below(2)]
-}
-
-fn few_shades(color: Color) -> List<Color> {
-  var few = List<Color>()
-  for at, shade in shades_of(color) {
-    if at % 48 == 0 or shade == color { few.push(shade) }
-  }
-
-  few
-}
+import ./puzzles { Puzzle, designed_puzzle, each_puzzle }
+import ./samples { distance }
 
 // This is written from README.md, and doesn't use the design's own code.
 fn Puzzle.keeps_design(self, other: [Color]) -> Bool {
@@ -188,7 +112,7 @@ fn check_is_solved(puzzle: Puzzle) {
 
 test "a small palette gets the nearest repair, or the pairs that rule one out" (seed: u64) {
   set_time_limit(120s)
-  check_is_solved(each(random_puzzle(seed), designed_puzzle(seed), roomy_puzzle(seed)))
+  check_is_solved(each_puzzle(seed))
 }
 
 // With these weights #040301 is brighter than #050300, but only in a float's last place.
@@ -198,45 +122,6 @@ test "text that would cross only by rounding has still crossed" {
 
 test "wherever the steps run out, the answer is true" (seed: u64) {
   set_time_limit(120s)
-  puzzle = each(random_puzzle(seed), designed_puzzle(seed), roomy_puzzle(seed))
+  puzzle = each_puzzle(seed)
   for max_steps in [0, 10, 30, 100, 200, 400, 800, 1600] { puzzle.check(puzzle.plan(max_steps)) }
-}
-
-// Returns the palette that a caller is left with, and why each pair is listed, if it is.
-fn Puzzle.answer(self, max_steps: Size) -> (List<Color>, List<Reason?>) {
-  var palette = copy @palette, reasons: List<Reason?> = List.filled(@pairs.size, none)
-  _ = repair_with_design(
-    edit palette,
-    @pairs,
-    @design,
-    @weights,
-    max_steps,
-    @headroom,
-  ) catch Refusal.unsatisfied(unmet) {
-    for each in unmet { reasons[each.pair] = each.reason }
-  }
-
-  (palette, reasons)
-}
-
-test "sending a pair again changes no answer, wherever the steps run out" (seed: u64) {
-  set_time_limit(120s)
-  once = each(random_puzzle(seed), designed_puzzle(seed), roomy_puzzle(seed))
-
-  // Each copy comes somewhere after its first, and has its side kept if the first has.
-  var rng = random.new(seed), sources = List.filled_by(once.pairs.size, at => Size(at))
-  for _ in 0..=rng.below(20) {
-    at = rng.below(sources.size)
-    sources.insert(at + 1 + rng.below(sources.size - at), sources[at])
-  }
-
-  var again = Puzzle { ..once, pairs: sources.map(source => once.pairs[source]) }
-  again.design.kept_sides = List
-    .filled_by(sources.size, at => Size(at))
-    .filter(at => once.design.kept_sides.has(sources[at]))
-
-  for max_steps in [0, 100, 400, 1600, 6400, 25_600] {
-    (palette, reasons) = once.answer(max_steps)
-    expect again.answer(max_steps) == (palette, sources.map(source => reasons[source]))
-  }
 }

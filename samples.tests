@@ -1,7 +1,8 @@
-// Short ways for tests to write colors, pairs, spacings and boards, and to compare palettes.
+// Short ways for tests to write colors, pairs, designs and boards, and to compare palettes.
 
 import ./board { Board }
 import ./color { Color, wcag_weights }
+import ./design { Limit }
 import ./pair { Pair }
 import ./problem { Problem }
 import ./shades { shades_of }
@@ -16,6 +17,8 @@ pub fn locked(hex: u32, alpha: u8 = 255) -> Color { Color { ..rgb(hex, alpha), i
 pub fn on(text: Size, background: Size, min_ratio: F64 = 4.5) -> Pair {
   Pair { text, backgrounds: [background], min_ratio }
 }
+
+pub fn limit(color: Size, max_change: u8) -> Limit { Limit { color, max_change } }
 
 pub fn apart(first: [Size], second: [Size], min_ratio: F64) -> Spacing {
   Spacing { first, second, min_ratio }
