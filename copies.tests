@@ -1,11 +1,30 @@
 // Pairs that are sent more than once.
 
 import random
-import ./calls { unmet }
+import ./calls { repaired, unmet }
 import ./nudge { Refusal, repair_with_design }
 import ./plan { Reason }
 import ./puzzles { Puzzle, each_puzzle }
-import ./samples { locked, on, rgb }
+import ./samples { limit, locked, on, rgb }
+
+test "keeping the side of one copy keeps it for all of them" {
+  (given, pairs) = ([rgb(0xffffff), locked(0xff7a00)], [on(0, 1), on(0, 1)])
+  expect repaired(given, pairs, Design {}) == [rgb(0x373737), locked(0xff7a00)]
+  expect unmet(given, pairs, Design { kept_sides: [1] })
+    == [(0, "2.61", :impossible), (1, "2.61", :impossible)]
+}
+
+test "pairs that differ only in their ratios aren't copies, and each copy gets its first's reason" {
+  (given, design) = ([rgb(0xbbbbbb), locked(0xffffff)], Design { limits: [limit(0, 69)] })
+  pairs = [on(0, 1), on(0, 1, 7.0), on(0, 1), on(0, 1, 7.0)]
+  expect unmet(given, pairs, design) == [(1, "1.92", :impossible), (3, "1.92", :impossible)]
+  expect unmet(given, pairs, design, headroom: 0.3) == [
+    (0, "1.92", :no_headroom),
+    (1, "1.92", :impossible),
+    (2, "1.92", :no_headroom),
+    (3, "1.92", :impossible),
+  ]
+}
 
 test "of five pairs that are sent 10,000 times, only the copies of the one at fault are listed" {
   set_time_limit(120s)

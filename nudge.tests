@@ -84,6 +84,14 @@ test "a hue isn't given up to reach a ratio" {
   expect unmet([rgb(0x808080), rgb(0xffffff)], [on(0, 1, 22.0)]) == [(0, "3.95", :impossible)]
 }
 
+test "a ratio that's missed only by float rounding is impossible" {
+  (given, pairs) = ([rgb(0x999999), locked(0xffffff)], [on(0, 1, 21.0)])
+  video = Weights { red: 0.299, green: 0.587, blue: 0.114 }
+  design: Design? = each(none, some(Design {}))
+  expect repaired(given, pairs, design) == [rgb(0x000000), locked(0xffffff)]
+  expect unmet(given, pairs, design, weights: video) == [(0, "2.85", :impossible)]
+}
+
 test "a search that's cut short says so" {
   expect unmet([rgb(0x999999), rgb(0xffffff)], [on(0, 1)], max_steps: each(0, 5))
     == [(0, "2.85", :out_of_steps)]
