@@ -1,8 +1,8 @@
 //! Calls the built library, and judges its answers.
 pub mod common;
 
-use common::{checker::*, formulas::*, generators::*};
-use std::time::Instant;
+use common::theme::{Call::*, Theme};
+use common::{formulas::*, generators::*};
 use stet_nudge::{repair, stet, Color, Pair, Reason, Refusal, Weights};
 use stet_nudge::{repair_with_design, BadHeadroom, Design, DesignMistake, Limit};
 use stet_nudge::{RepairWithDesignFailure as Failure, DEFAULT_MAX_STEPS, WCAG_WEIGHTS};
@@ -11,9 +11,9 @@ use stet_nudge::{RepairWithDesignFailure as Failure, DEFAULT_MAX_STEPS, WCAG_WEI
 fn themes_without_locks_are_all_repaired() {
     let video = Weights { red: 0.299, green: 0.587, blue: 0.114 };
     for seed in 0..60 {
-        let (palette, pairs) = theme(&mut Random(seed), 10 + seed as usize, 0);
-        let weights = if seed % 2 == 0 { &WCAG_WEIGHTS } else { &video };
-        assert_eq!(checked_repair(&palette, &pairs, weights), [], "seed {seed}");
+        let mut theme = light_theme(&mut Random(seed), 10 + seed as usize, 0);
+        theme.weights = if seed % 2 == 0 { *WCAG_WEIGHTS } else { video };
+        assert_eq!(theme.checked(Repair).unmet, [], "seed {seed}");
     }
 }
 
@@ -21,14 +21,10 @@ fn themes_without_locks_are_all_repaired() {
 fn dropping_the_listed_pairs_leaves_a_theme_that_can_be_repaired() {
     let mut listed = 0;
     for seed in 0..60 {
-        let (palette, pairs) = theme(&mut Random(seed), 10 + seed as usize, 20);
-        let unmet = checked_repair(&palette, &pairs, &WCAG_WEIGHTS);
+        let theme = light_theme(&mut Random(seed), 10 + seed as usize, 20);
+        let unmet = theme.checked(Repair).unmet;
         assert!(unmet.iter().all(|each| each.reason == Reason::Impossible), "seed {seed}");
-        assert_eq!(
-            checked_repair(&palette, &without(&pairs, &unmet), &WCAG_WEIGHTS),
-            [],
-            "seed {seed}"
-        );
+        assert_eq!(theme.without(&unmet).checked(Repair).unmet, [], "seed {seed}");
         listed += unmet.len();
     }
     assert!(listed > 0);
@@ -40,14 +36,10 @@ fn dropping_the_listed_pairs_leaves_a_theme_that_can_be_repaired() {
 fn a_spoiled_theme_gets_a_repair_about_as_near_as_putting_it_back() {
     let mut too_far = Vec::new();
     for seed in 0..1000 {
-        let mut random = Random(seed);
-        let size = 8 + random.below(40);
-        let (readable, pairs) = readable_theme(&mut random, size);
-        let spoiled = spoil(&mut random, &readable);
-
-        let mut palette = spoiled.clone();
-        repair(&mut palette, &pairs, &WCAG_WEIGHTS, DEFAULT_MAX_STEPS).unwrap();
-        if distance(&palette, &spoiled) > 2.0 * distance(&readable, &spoiled) {
+        let (theme, readable) = spoiled_theme(&mut Random(seed));
+        let answer = theme.checked(Repair);
+        assert_eq!(answer.unmet, [], "seed {seed}");
+        if distance(&answer.palette, &theme.palette) > 2.0 * distance(&readable, &theme.palette) {
             too_far.push(seed);
         }
     }
@@ -56,14 +48,12 @@ fn a_spoiled_theme_gets_a_repair_about_as_near_as_putting_it_back() {
 
 #[test]
 fn a_theme_of_ten_thousand_colors_is_repaired() {
-    let (palette, pairs) = theme(&mut Random(1), 10_000, 0);
-    assert_eq!(checked_repair(&palette, &pairs, &WCAG_WEIGHTS), []);
+    assert_eq!(light_theme(&mut Random(1), 10_000, 0).checked(Repair).unmet, []);
 }
 
 #[test]
 fn the_faults_in_a_large_theme_are_found_without_giving_up() {
-    let (palette, pairs) = theme(&mut Random(1), 500, 10);
-    let unmet = checked_repair(&palette, &pairs, &WCAG_WEIGHTS);
+    let unmet = light_theme(&mut Random(1), 500, 10).checked(Repair).unmet;
     assert!(!unmet.is_empty() && unmet.iter().all(|each| each.reason == Reason::Impossible));
 }
 
@@ -73,9 +63,9 @@ fn translucent_text_on_many_translucent_layers_is_repaired() {
     for seed in 0..20 {
         let mut random = Random(seed);
         let alphas = [190, 40, 90, 20, 60, 100, 30, 255];
-        let palette = alphas.map(|alpha| Color { alpha, ..random.color(0, 255) });
-        let pairs = [Pair { text: 0, backgrounds: (1..8).collect(), min_ratio: 7.0 }];
-        assert_eq!(checked_repair(&palette, &pairs, &WCAG_WEIGHTS), [], "seed {seed}");
+        let palette = alphas.map(|alpha| Color { alpha, ..random.color(0, 255) }).to_vec();
+        let pairs = vec![Pair { text: 0, backgrounds: (1..8).collect(), min_ratio: 7.0 }];
+        assert_eq!(Theme::new(palette, pairs).checked(Repair).unmet, [], "seed {seed}");
     }
 }
 
@@ -83,8 +73,8 @@ fn translucent_text_on_many_translucent_layers_is_repaired() {
 fn text_on_a_stack_of_tints_is_repaired_if_it_was_once_readable() {
     let mut refused = Vec::new();
     for seed in 0..200 {
-        let (_, spoiled, pairs) = spoiled_stack(&mut Random(seed));
-        if !checked_repair(&spoiled, &pairs, &WCAG_WEIGHTS).is_empty() {
+        let (theme, _) = spoiled_stack(&mut Random(seed));
+        if !theme.checked(Repair).unmet.is_empty() {
             refused.push(seed);
         }
     }
@@ -93,41 +83,27 @@ fn text_on_a_stack_of_tints_is_repaired_if_it_was_once_readable() {
 
 #[test]
 fn a_tangle_of_pairs_is_decided() {
-    let (palette, pairs) = tangle(&mut Random(1), 300, 900, 4.5);
-    let unmet = checked_repair(&palette, &pairs, &WCAG_WEIGHTS);
+    let unmet = tangle(&mut Random(1), 300, 900, 4.5).checked(Repair).unmet;
     assert!(unmet.iter().all(|each| each.reason == Reason::Impossible));
 }
 
-/// Sixteen colors can't all be 1.25 apart, but only trying them in every order would show it.
 #[test]
 fn a_hostile_theme_is_given_up_on() {
-    let palette = [Color { red: 128, green: 128, blue: 128, alpha: 255, is_locked: false }; 16];
-    let pairs: Vec<Pair> = (0..16)
-        .flat_map(|text| {
-            (0..text).map(move |other| Pair { text, backgrounds: vec![other], min_ratio: 1.25 })
-        })
-        .collect();
-    let unmet = checked_repair(&palette, &pairs, &WCAG_WEIGHTS);
+    let unmet = hostile_theme(16, 1.25).checked(Repair).unmet;
     assert!(unmet.iter().any(|each| each.reason == Reason::OutOfSteps));
 }
 
 #[test]
 fn a_mistake_arrives_as_its_own_case() {
-    let pairs = [Pair { text: 0, backgrounds: vec![1], min_ratio: 4.5 }];
-    let result = repair(&mut [], &pairs, &WCAG_WEIGHTS, DEFAULT_MAX_STEPS);
+    let result = repair(&mut [], &[on(0, 1, 4.5)], &WCAG_WEIGHTS, DEFAULT_MAX_STEPS);
     assert!(matches!(result, Err(stet::Error::Failed(Refusal::UnknownColor { pair: 0 }))));
 }
 
 #[test]
 fn an_empty_design_gives_the_same_answers() {
     for seed in 0..60 {
-        let (mut plain, pairs) = theme(&mut Random(seed), 10 + seed as usize, seed as usize % 20);
-        let mut designed = plain.clone();
-        assert_eq!(
-            answer_within(&Design::with_defaults(), &mut designed, &pairs),
-            answer(&mut plain, &pairs, &WCAG_WEIGHTS)
-        );
-        assert_eq!(designed, plain);
+        let theme = light_theme(&mut Random(seed), 10 + seed as usize, seed as usize % 20);
+        assert_eq!(theme.checked(RepairWithDesign), theme.checked(Repair), "seed {seed}");
     }
 }
 
@@ -135,16 +111,18 @@ fn an_empty_design_gives_the_same_answers() {
 fn limits_of_zero_give_the_same_answers_as_locks() {
     for seed in 0..100 {
         let mut random = Random(seed);
-        let (mut locked, pairs) = theme(&mut random, 12, 15);
-        let mut design = design(&mut random, &pairs);
-        let mut limited: Vec<_> =
-            locked.iter().map(|it| Color { is_locked: false, ..*it }).collect();
-        let expected = answer_within(&design, &mut locked, &pairs);
+        let mut locked = light_theme(&mut random, 12, 15);
+        locked.design = design(&mut random, &locked.pairs);
+        let mut limited = locked.clone();
+        for (color, each) in limited.palette.iter_mut().enumerate().filter(|it| it.1.is_locked) {
+            each.is_locked = false;
+            limited.design.limits.push(Limit { color, max_change: 0 });
+        }
 
-        let held = (0..locked.len()).filter(|&at| locked[at].is_locked);
-        design.limits.extend(held.map(|color| Limit { color, max_change: 0 }));
-        assert_eq!(answer_within(&design, &mut limited, &pairs), expected, "seed {seed}");
-        assert_eq!(distance(&limited, &locked), 0.0, "seed {seed}");
+        let [expected, answer] = [locked, limited].map(|theme| theme.checked(RepairWithDesign));
+        assert_eq!(answer.changed, expected.changed, "seed {seed}");
+        assert_eq!(answer.unmet, expected.unmet, "seed {seed}");
+        assert_eq!(distance(&answer.palette, &expected.palette), 0.0, "seed {seed}");
     }
 }
 
@@ -152,14 +130,13 @@ fn limits_of_zero_give_the_same_answers_as_locks() {
 fn a_spoiled_theme_gets_a_near_repair_within_a_design_that_allows_putting_it_back() {
     for seed in 0..1000 {
         let mut random = Random(seed);
-        let size = 8 + random.below(40);
-        let (readable, pairs) = readable_theme(&mut random, size);
-        let spoiled = spoil(&mut random, &readable);
-        let design = design_around(&mut random, &readable, &spoiled, &pairs);
+        let (mut theme, readable) = spoiled_theme(&mut random);
+        theme.design = design_around(&mut random, &theme, &readable);
 
-        let (palette, unmet) = checked_within(&design, &spoiled, &pairs);
-        assert_eq!(unmet, [], "seed {seed}");
-        assert!(distance(&palette, &spoiled) <= 2.0 * distance(&readable, &spoiled), "seed {seed}");
+        let answer = theme.checked(RepairWithDesign);
+        assert_eq!(answer.unmet, [], "seed {seed}");
+        let most = 2.0 * distance(&readable, &theme.palette);
+        assert!(distance(&answer.palette, &theme.palette) <= most, "seed {seed}");
     }
 }
 
@@ -167,21 +144,23 @@ fn a_spoiled_theme_gets_a_near_repair_within_a_design_that_allows_putting_it_bac
 fn a_stack_of_tints_is_repaired_within_a_design_that_allows_putting_it_back() {
     for seed in 0..600 {
         let mut random = Random(seed);
-        let (readable, spoiled, pairs) = spoiled_stack(&mut random);
-        let design = design_around(&mut random, &readable, &spoiled, &pairs);
-        assert_eq!(checked_within(&design, &spoiled, &pairs).1, [], "seed {seed}");
+        let (mut theme, readable) = spoiled_stack(&mut random);
+        theme.design = design_around(&mut random, &theme, &readable);
+        assert_eq!(theme.checked(RepairWithDesign).unmet, [], "seed {seed}");
     }
 }
 
 /// How far away the nearest repair of a gray stack is, or infinity if it has none. From the page
 /// up, it tries every gray for a layer on every gray that the level beneath could show.
-fn least_distance(given: &[Color], pair: &Pair, design: &Design) -> f64 {
-    let light: Vec<f64> = (0..256).map(|it| luminance([f64::from(it); 3], &WCAG_WEIGHTS)).collect();
+fn least_distance(theme: &Theme) -> f64 {
+    let Theme { palette: given, pairs, design, weights, .. } = &theme.raised();
+    let pair = &pairs[0];
+    let light: Vec<f64> = (0..256).map(|it| luminance([f64::from(it); 3], weights)).collect();
     let mut least = [f64::INFINITY; 256];
     least[0] = 0.0;
     for (at, color) in given.iter().enumerate() {
         let spacing = design.spacings.iter().find(|each| each.first[0] == at);
-        let spacing = spacing.map(|it| (luminances(given, it, &WCAG_WEIGHTS), it.min_ratio));
+        let spacing = spacing.map(|it| (luminances(given, it, weights), it.min_ratio));
         let allows = |now| {
             spacing.is_none_or(|(was, min_ratio)| stays_apart(now, was, min_ratio))
                 && (at != pair.text || ratio(now) >= pair.min_ratio)
@@ -205,18 +184,18 @@ fn a_gray_stack_that_has_a_repair_gets_one_at_most_twice_as_far_as_the_nearest()
     let (mut repairable, mut refused, mut too_far) = (0, Vec::new(), Vec::new());
     for seed in 0..1000 {
         let mut random = Random(seed);
-        let (given, pairs, design) = gray_stack(&mut random, 1 + seed as usize % 7);
-        let headroom = [0.0, 0.0, 0.3][random.below(3)];
-        let least = least_distance(&given, &raised(headroom, &given, &pairs)[0], &design);
+        let mut theme = gray_stack(&mut random, 1 + seed as usize % 7);
+        theme.headroom = [0.0, 0.0, 0.3][random.below(3)];
+        let least = least_distance(&theme);
         if least == 0.0 || least.is_infinite() {
             continue;
         }
 
         repairable += 1;
-        let (palette, unmet) = checked_with_headroom(headroom, &design, &given, &pairs);
-        if !unmet.is_empty() {
+        let answer = theme.checked(RepairWithDesign);
+        if !answer.unmet.is_empty() {
             refused.push(seed);
-        } else if distance(&palette, &given) > 2.0 * least {
+        } else if distance(&answer.palette, &theme.palette) > 2.0 * least {
             too_far.push(seed);
         }
     }
@@ -234,28 +213,29 @@ fn a_stack_with_hues_and_several_texts_gets_a_repair_about_as_near_as_putting_it
         for _ in 0..3 + seed % 4 {
             known.push(Color { alpha: 10 + random.below(20) as u8, ..random.color(150, 220) });
         }
+        let text = known.len();
         known.push(Color { alpha: 153, ..random.color(225, 255) });
-        let (mut known, mut pairs, mut design) = stack(known, 1.0);
-        let mut given: Vec<_> =
-            known.iter().map(|it| shifted(it, random.below(36) as i32)).collect();
-        given[pairs[0].text] = known[pairs[0].text];
+        let given = known.iter().map(|it| shifted(it, random.below(36) as i32)).collect();
+        let mut theme = stack(given, 1.0);
+        theme.palette[text] = known[text];
 
         for _ in 0..random.below(4) {
-            let backgrounds = pairs[0].backgrounds[random.below(3)..].to_vec();
-            pairs.push(Pair { text: known.len(), backgrounds, min_ratio: 1.0 });
+            let backgrounds = theme.pairs[0].backgrounds[random.below(3)..].to_vec();
+            theme.pairs.push(Pair { text: known.len(), backgrounds, min_ratio: 1.0 });
             known.push(random.color(170, 255));
         }
-        given.extend_from_slice(&known[given.len()..]);
-        for pair in &mut pairs {
-            pair.min_ratio = 0.99 * contrast(&known, pair, &WCAG_WEIGHTS);
+        theme.palette.extend_from_slice(&known[text + 1..]);
+        for pair in &mut theme.pairs {
+            pair.min_ratio = 0.99 * contrast(&known, pair, &theme.weights);
         }
-        for spacing in &mut design.spacings {
-            spacing.min_ratio = 0.99 * ratio(luminances(&known, spacing, &WCAG_WEIGHTS));
+        for spacing in &mut theme.design.spacings {
+            spacing.min_ratio = 0.99 * ratio(luminances(&known, spacing, &theme.weights));
         }
 
-        let (palette, unmet) = checked_within(&design, &given, &pairs);
-        assert_eq!(unmet, [], "seed {seed}");
-        assert!(distance(&palette, &given) <= 2.0 * distance(&known, &given), "seed {seed}");
+        let answer = theme.checked(RepairWithDesign);
+        assert_eq!(answer.unmet, [], "seed {seed}");
+        let most = 2.0 * distance(&known, &theme.palette);
+        assert!(distance(&answer.palette, &theme.palette) <= most, "seed {seed}");
     }
 }
 
@@ -264,18 +244,15 @@ fn the_pairs_that_are_not_listed_can_be_repaired_within_the_whole_design() {
     let mut listed = 0;
     for seed in 0..60 {
         let mut random = Random(seed);
-        let (palette, pairs) = theme(&mut random, 10 + seed as usize, 5);
-        let mut design = design(&mut random, &pairs);
-        let (_, unmet) = checked_within(&design, &palette, &pairs);
+        let mut theme = light_theme(&mut random, 10 + seed as usize, 5);
+        theme.design = design(&mut random, &theme.pairs);
+        let unmet = theme.checked(RepairWithDesign).unmet;
         assert!(unmet.iter().all(|each| each.reason == Reason::Impossible), "seed {seed}");
 
         // As spacings, the kept sides outlast the pairs that are dropped.
+        let Theme { pairs, design, .. } = &mut theme;
         design.spacings.extend(design.kept_sides.drain(..).map(|at| sides(&pairs[at])));
-        assert_eq!(
-            checked_within(&design, &palette, &without(&pairs, &unmet)).1,
-            [],
-            "seed {seed}"
-        );
+        assert_eq!(theme.without(&unmet).checked(RepairWithDesign).unmet, [], "seed {seed}");
         listed += unmet.len();
     }
     assert!(listed > 0);
@@ -296,21 +273,18 @@ fn a_headroom_gives_the_same_repair_as_raising_the_ratios() {
     let mut repaired = 0;
     for seed in 0..200 {
         let mut random = Random(seed);
-        let size = 8 + random.below(40);
-        let (readable, pairs) = readable_theme(&mut random, size);
-        let spoiled = spoil(&mut random, &readable);
-        let design = design_around(&mut random, &readable, &spoiled, &pairs);
-        let headroom = [0.1, 0.3, 1.0][random.below(3)];
+        let (mut theme, readable) = spoiled_theme(&mut random);
+        theme.design = design_around(&mut random, &theme, &readable);
+        theme.headroom = [0.1, 0.3, 1.0][random.below(3)];
 
-        let (palette, unmet) = checked_with_headroom(headroom, &design, &spoiled, &pairs);
-        let (expected, listed) =
-            checked_within(&design, &spoiled, &raised(headroom, &spoiled, &pairs));
-        assert_eq!(palette, expected, "seed {seed}");
-        assert!(unmet.iter().map(|it| it.pair).eq(listed.iter().map(|it| it.pair)), "seed {seed}");
+        let answer = theme.checked(RepairWithDesign);
+        let expected = theme.raised().checked(RepairWithDesign);
+        assert_eq!(answer.palette, expected.palette, "seed {seed}");
+        assert_eq!(answer.listed(), expected.listed(), "seed {seed}");
 
         // Putting the colors back passes every pair, so none is impossible.
-        assert!(unmet.iter().all(|each| each.reason == Reason::NoHeadroom), "seed {seed}");
-        repaired += usize::from(palette != spoiled);
+        assert!(answer.unmet.iter().all(|each| each.reason == Reason::NoHeadroom), "seed {seed}");
+        repaired += usize::from(answer.palette != theme.palette);
     }
     assert!(repaired > 100);
 }
@@ -319,15 +293,16 @@ fn a_headroom_gives_the_same_repair_as_raising_the_ratios() {
 fn a_listed_pair_lacks_only_headroom_if_it_can_be_repaired_without_any() {
     let mut reasons = Vec::new();
     for seed in 0..40 {
-        let (palette, pairs) = theme(&mut Random(seed), 10 + seed as usize, 20);
-        let design = Design::with_defaults();
-        let (_, unmet) = checked_with_headroom(1.0, &design, &palette, &pairs);
-        let rest = without(&pairs, &unmet);
-        assert_eq!(checked_with_headroom(1.0, &design, &palette, &rest).1, [], "seed {seed}");
+        let mut theme = light_theme(&mut Random(seed), 10 + seed as usize, 20);
+        theme.headroom = 1.0;
+        let unmet = theme.checked(RepairWithDesign).unmet;
+        let rest = theme.without(&unmet);
+        assert_eq!(rest.checked(RepairWithDesign).unmet, [], "seed {seed}");
 
         for each in unmet {
-            let together = [&rest[..], &pairs[each.pair..=each.pair]].concat();
-            let can_pass = checked_within(&design, &palette, &together).1.is_empty();
+            let mut together = Theme { headroom: 0.0, ..rest.clone() };
+            together.pairs.push(theme.pairs[each.pair].clone());
+            let can_pass = together.checked(RepairWithDesign).unmet.is_empty();
             let expected = if can_pass { Reason::NoHeadroom } else { Reason::Impossible };
             assert_eq!(each.reason, expected, "seed {seed}");
             reasons.push(each.reason);
@@ -338,8 +313,8 @@ fn a_listed_pair_lacks_only_headroom_if_it_can_be_repaired_without_any() {
 
 #[test]
 fn a_theme_of_ten_thousand_colors_is_repaired_with_a_headroom() {
-    let (palette, pairs) = theme(&mut Random(1), 10_000, 0);
-    assert_eq!(checked_with_headroom(0.3, &Design::with_defaults(), &palette, &pairs).1, []);
+    let theme = Theme { headroom: 0.3, ..light_theme(&mut Random(1), 10_000, 0) };
+    assert_eq!(theme.checked(RepairWithDesign).unmet, []);
 }
 
 #[test]
@@ -350,34 +325,4 @@ fn a_bad_headroom_arrives_as_its_own_case() {
             repair_with_design(&mut [], &[], &design, &WCAG_WEIGHTS, DEFAULT_MAX_STEPS, headroom);
         assert!(matches!(result, Err(stet::Error::Failed(Failure::BadHeadroom(BadHeadroom {})))));
     }
-}
-
-#[test]
-fn a_theme_that_a_million_steps_repair_is_soon_repaired_under_any_larger_limit() {
-    let mut easy = 0;
-    for seed in 0..400 {
-        let mut random = Random(seed);
-        let (given, pairs, design) = if seed % 4 == 0 {
-            gray_stack(&mut random, 3 + seed as usize / 4 % 5)
-        } else {
-            let (readable, spoiled, pairs) = spoiled_stack(&mut random);
-            let design = design_around(&mut random, &readable, &spoiled, &pairs);
-            (spoiled, pairs, design)
-        };
-        let is_repaired = |max_steps| {
-            repair_with_design(&mut given.clone(), &pairs, &design, &WCAG_WEIGHTS, max_steps, 0.0)
-                .is_ok()
-        };
-        if !is_repaired(1_000_000) {
-            continue;
-        }
-
-        easy += 1;
-        for max_steps in [4_000_000_000, 1 << 56] {
-            let start = Instant::now();
-            assert!(is_repaired(max_steps), "seed {seed}");
-            assert!(start.elapsed().as_secs() < 2, "seed {seed} with {max_steps} steps");
-        }
-    }
-    assert!(easy > 300);
 }

@@ -1,46 +1,26 @@
 //! Times the built library, to see that `max_steps` means what README.md says. Most times are
 //! only compared with another from the same machine.
+pub mod common;
+
+use common::theme::{Answer, Call::RepairWithDesign, Theme};
+use common::{formulas::distance, generators::*};
 use std::sync::Mutex;
 use std::time::Instant;
-use stet_nudge::{repair_with_design, stet, Color, Design, Pair, Refusal, Spacing};
-use stet_nudge::{RepairWithDesignFailure as Failure, DEFAULT_MAX_STEPS, WCAG_WEIGHTS};
+use stet_nudge::{Spacing, DEFAULT_MAX_STEPS};
 
-/// Only one call is timed at once.
+/// Only one call is timed at once. Cargo runs the other files' tests before or after these.
 static CLOCK: Mutex<()> = Mutex::new(());
 
-#[derive(Clone)]
-struct Theme {
-    palette: Vec<Color>,
-    pairs: Vec<Pair>,
-    design: Design,
+/// Returns the answer, and how many seconds it took.
+fn timed(theme: &Theme, max_steps: usize) -> (Answer, f64) {
+    let _alone = CLOCK.lock();
+    let start = Instant::now();
+    let answer = theme.answer(RepairWithDesign, max_steps);
+    (answer, start.elapsed().as_secs_f64())
 }
 
-struct Answer {
-    seconds: f64,
-    listed: Vec<usize>,
-    distance: i32,
-}
-
-impl Theme {
-    fn time(&self, max_steps: usize) -> Answer {
-        let Theme { mut palette, pairs, design } = self.clone();
-        let _alone = CLOCK.lock();
-        let start = Instant::now();
-        let result =
-            repair_with_design(&mut palette, &pairs, &design, &WCAG_WEIGHTS, max_steps, 0.0);
-        let seconds = start.elapsed().as_secs_f64();
-        let listed = match result {
-            Ok(_) => Vec::new(),
-            Err(stet::Error::Failed(Failure::Refusal(Refusal::Unsatisfied(unmet)))) => {
-                unmet.iter().map(|each| each.pair).collect()
-            }
-            Err(other) => panic!("{other}"),
-        };
-
-        // Every color here is a gray.
-        let changes = palette.iter().zip(&self.palette).map(|(a, b)| a.red.abs_diff(b.red));
-        Answer { seconds, listed, distance: changes.map(|it| 3 * i32::from(it).pow(2)).sum() }
-    }
+fn seconds(theme: &Theme, max_steps: usize) -> f64 {
+    timed(theme, max_steps).1
 }
 
 /// Other work on the machine can spoil a measurement, so it's taken up to three times.
@@ -49,31 +29,22 @@ fn assert_at_most(most: f64, what: &str, measure: impl Fn() -> f64) {
     assert!(too_high.len() < 3, "{what}: {too_high:.2?} is over {most}");
 }
 
-fn gray(value: u8, alpha: u8) -> Color {
-    Color { red: value, green: value, blue: value, alpha, is_locked: false }
-}
-
-fn on(text: usize, background: usize, min_ratio: f64) -> Pair {
-    Pair { text, backgrounds: vec![background], min_ratio }
-}
-
-/// Colors 0 to 8 can't all be 1.5 apart, but only trying them in every order would show it.
-fn hostile_theme(size: usize) -> Theme {
-    let pairs = (1..9).flat_map(|text| (0..text).map(move |other| on(text, other, 1.5))).collect();
-    Theme { palette: vec![gray(128, 255); size], pairs, design: Design::with_defaults() }
+/// A hostile theme of colors 0 to 8, which has 36 pairs, and then more grays that are in none.
+fn padded_hostile_theme(size: usize) -> Theme {
+    Theme { palette: vec![gray(128, 255); size], ..hostile_theme(9, 1.5) }
 }
 
 #[test]
 fn a_hostile_theme_takes_little_longer_when_it_is_linked_to_a_million_pairs_or_spacings() {
-    let mut copies = hostile_theme(11);
+    let mut copies = padded_hostile_theme(11);
     copies.pairs.extend(vec![on(9, 10, 1.0); 1_000_000]);
 
-    let mut spaced = hostile_theme(11);
+    let mut spaced = padded_hostile_theme(11);
     spaced.palette[10] = gray(0, 255);
     spaced.design.spacings =
         vec![Spacing { first: vec![9], second: vec![10], min_ratio: 1.0 }; 1_000_000];
 
-    let mut different = hostile_theme(2011);
+    let mut different = padded_hostile_theme(2011);
     different.pairs.extend((0..1_000_000).map(|at| on(11 + at / 1000, 1011 + at % 1000, 1.0)));
     different.pairs.push(on(9, 11, 1.0));
 
@@ -82,9 +53,10 @@ fn a_hostile_theme_takes_little_longer_when_it_is_linked_to_a_million_pairs_or_s
         let mut linked = apart.clone();
         linked.pairs.insert(36, on(0, 9, 1.0));
         assert_at_most(2.0, what, || {
-            let Answer { seconds, listed, .. } = linked.time(DEFAULT_MAX_STEPS);
+            let (answer, taken) = timed(&linked, DEFAULT_MAX_STEPS);
+            let listed = answer.listed();
             assert!(!listed.is_empty() && listed.iter().all(|&pair| pair < 36));
-            seconds / apart.time(DEFAULT_MAX_STEPS).seconds
+            taken / seconds(&apart, DEFAULT_MAX_STEPS)
         });
     }
 }
@@ -115,8 +87,8 @@ fn weigh_down(theme: &mut Theme, size: usize, kind: &str) {
 fn a_step_takes_about_as_long_however_many_pairs_and_spacings_there_are() {
     let max_steps = DEFAULT_MAX_STEPS / 4;
     let hopeless = (0..1000).map(|at| on(0, 1, 22.0 + f64::from(at))).collect();
-    let searches =
-        [("one", hostile_theme(9)), ("many", Theme { pairs: hopeless, ..hostile_theme(2) })];
+    let hostile = hostile_theme(9, 1.5);
+    let searches = [("one", &hostile), ("many", &Theme::new(vec![gray(128, 255); 2], hopeless))];
 
     for (searches, small) in searches {
         for (size, kind) in [(2, "pairs"), (2000, "pairs"), (2000, "spacings"), (20, "kept sides")]
@@ -124,39 +96,47 @@ fn a_step_takes_about_as_long_however_many_pairs_and_spacings_there_are() {
             let mut large = small.clone();
             weigh_down(&mut large, size, kind);
             assert_at_most(3.0, &format!("{searches}, with {kind} on {size} colors"), || {
-                let setup = large.time(0).seconds;
-                (large.time(max_steps).seconds - setup) / hostile_theme(9).time(max_steps).seconds
+                let setup = seconds(&large, 0);
+                (seconds(&large, max_steps) - setup) / seconds(&hostile, max_steps)
             });
         }
     }
 }
 
-/// White text on white tints that are nested on a page. Each level is spaced from the one beneath.
-fn stack(page: u8, tints: usize, tint_alpha: u8, text_alpha: u8, min_ratio: f64) -> Theme {
-    let level = |top: usize| (0..=top).rev().collect();
-    let spacings = (0..tints)
-        .map(|at| Spacing { first: level(at + 1), second: level(at), min_ratio })
-        .collect();
-    Theme {
-        palette: [
-            vec![gray(page, 255)],
-            vec![gray(255, tint_alpha); tints],
-            vec![gray(255, text_alpha)],
-        ]
-        .concat(),
-        pairs: vec![Pair { text: tints + 1, backgrounds: level(tints), min_ratio: 4.5 }],
-        design: Design { spacings, ..Design::with_defaults() },
+#[test]
+fn a_stack_that_only_needs_a_darker_page_is_soon_repaired_under_any_limit() {
+    let theme =
+        stack([&[gray(0x12, 255)], &[gray(255, 10); 6][..], &[gray(255, 138)]].concat(), 1.05);
+    for max_steps in [DEFAULT_MAX_STEPS, 20_000_000_000, 1 << 56] {
+        assert_at_most(1.0, &format!("seconds with {max_steps} steps"), || {
+            let (answer, taken) = timed(&theme, max_steps);
+            assert!(answer.unmet.is_empty() && distance(&answer.palette, &theme.palette) <= 363.0);
+            taken
+        });
     }
 }
 
 #[test]
-fn a_stack_that_only_needs_a_darker_page_is_soon_repaired_under_any_limit() {
-    let theme = stack(0x12, 6, 10, 138, 1.05);
-    for max_steps in [DEFAULT_MAX_STEPS, 20_000_000_000, 1 << 56] {
-        assert_at_most(1.0, &format!("seconds with {max_steps} steps"), || {
-            let answer = theme.time(max_steps);
-            assert!(answer.listed.is_empty() && answer.distance <= 363);
-            answer.seconds
-        });
+fn a_theme_that_a_million_steps_repair_is_soon_repaired_under_any_larger_limit() {
+    let mut easy = 0;
+    for seed in 0..400 {
+        let mut random = Random(seed);
+        let theme = if seed % 4 == 0 {
+            gray_stack(&mut random, 3 + seed as usize / 4 % 5)
+        } else {
+            let (theme, readable) = spoiled_stack(&mut random);
+            Theme { design: design_around(&mut random, &theme, &readable), ..theme }
+        };
+        if !timed(&theme, 1_000_000).0.unmet.is_empty() {
+            continue;
+        }
+
+        easy += 1;
+        for max_steps in [4_000_000_000, 1 << 56] {
+            let (answer, taken) = timed(&theme, max_steps);
+            assert_eq!(answer.unmet, [], "seed {seed}");
+            assert!(taken < 2.0, "seed {seed} with {max_steps} steps");
+        }
     }
+    assert!(easy > 300);
 }

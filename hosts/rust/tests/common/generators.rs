@@ -1,5 +1,6 @@
 //! Makes themes and designs. The same seed always gives the same one.
 use super::formulas::{contrast, keeps, largest_change, sides};
+use super::theme::Theme;
 use stet_nudge::{Color, Design, Limit, Pair, Spacing, WCAG_WEIGHTS};
 
 pub struct Random(pub u64);
@@ -16,6 +17,14 @@ impl Random {
     }
 }
 
+pub fn gray(value: u8, alpha: u8) -> Color {
+    Color { red: value, green: value, blue: value, alpha, is_locked: false }
+}
+
+pub fn on(text: usize, background: usize, min_ratio: f64) -> Pair {
+    Pair { text, backgrounds: vec![background], min_ratio }
+}
+
 /// Adds as much of `amount` to each channel as they all have room for.
 pub fn shifted(color: &Color, amount: i32) -> Color {
     let old = [color.red, color.green, color.blue].map(i32::from);
@@ -26,7 +35,7 @@ pub fn shifted(color: &Color, amount: i32) -> Color {
 
 /// A light theme. A tenth of its colors are surfaces, and a tenth are tints that lie on those. Each
 /// of the rest is text, with three pairs. Some text is translucent, and some is also a button.
-pub fn theme(random: &mut Random, size: usize, locked_percent: usize) -> (Vec<Color>, Vec<Pair>) {
+pub fn light_theme(random: &mut Random, size: usize, locked_percent: usize) -> Theme {
     let surfaces = size / 10;
     let mut palette: Vec<Color> = (0..surfaces).map(|_| random.color(215, 255)).collect();
     palette.extend((0..surfaces).map(|_| Color { alpha: 30, ..random.color(0, 255) }));
@@ -57,12 +66,12 @@ pub fn theme(random: &mut Random, size: usize, locked_percent: usize) -> (Vec<Co
     for color in &mut palette {
         color.is_locked = random.below(100) < locked_percent;
     }
-    (palette, pairs)
+    Theme::new(palette, pairs)
 }
 
 /// A light or a dark theme in which every pair passes. A sixth of its colors are surfaces, a sixth
 /// are tints, and the rest are text. Some surfaces and text are the other way around, as on a button.
-pub fn readable_theme(random: &mut Random, size: usize) -> (Vec<Color>, Vec<Pair>) {
+fn readable_theme(random: &mut Random, size: usize) -> Theme {
     let surfaces = size / 6;
     let (paper, ink) = [((225, 255), (0, 110)), ((0, 30), (145, 255))][random.below(2)];
     let palette: Vec<Color> = (0..size)
@@ -91,22 +100,25 @@ pub fn readable_theme(random: &mut Random, size: usize) -> (Vec<Color>, Vec<Pair
         pairs.push(Pair { text: random.below(size), backgrounds, min_ratio });
     }
     pairs.retain(|pair| contrast(&palette, pair, &WCAG_WEIGHTS) >= pair.min_ratio);
-    (palette, pairs)
+    Theme::new(palette, pairs)
 }
 
-/// Shifts up to a quarter of the colors at random.
-pub fn spoil(random: &mut Random, readable: &[Color]) -> Vec<Color> {
-    let mut spoiled = readable.to_vec();
-    for _ in 0..=random.below(readable.len() / 4) {
-        let at = random.below(readable.len());
-        spoiled[at] = shifted(&readable[at], random.below(511) as i32 - 255);
+/// A readable theme of 8 to 47 colors with up to a quarter of them shifted at random, and its
+/// palette from before that.
+pub fn spoiled_theme(random: &mut Random) -> (Theme, Vec<Color>) {
+    let size = 8 + random.below(40);
+    let mut theme = readable_theme(random, size);
+    let readable = theme.palette.clone();
+    for _ in 0..=random.below(size / 4) {
+        let at = random.below(size);
+        theme.palette[at] = shifted(&readable[at], random.below(511) as i32 - 255);
     }
-    spoiled
+    (theme, readable)
 }
 
-/// Text on a stack of tints, as it was when readable and as it is now, and its pairs. Each pair
-/// asks for nearly the contrast that it had, and then every color is shifted at random.
-pub fn spoiled_stack(random: &mut Random) -> (Vec<Color>, Vec<Color>, Vec<Pair>) {
+/// Text on a stack of tints, and its palette from when it was readable. Each pair asks for nearly
+/// the contrast that it had, and then every color is shifted at random.
+pub fn spoiled_stack(random: &mut Random) -> (Theme, Vec<Color>) {
     let (texts, tints) = (1 + random.below(3), random.below(7));
     let (paper, ink) = [((225, 255), (0, 30)), ((0, 30), (225, 255))][random.below(2)];
     let readable: Vec<Color> = (0..=texts + tints)
@@ -129,7 +141,7 @@ pub fn spoiled_stack(random: &mut Random) -> (Vec<Color>, Vec<Color>, Vec<Pair>)
 
     let spoiled: Vec<Color> =
         readable.iter().map(|color| shifted(color, random.below(511) as i32 - 255)).collect();
-    (readable, spoiled, pairs)
+    (Theme::new(spoiled, pairs), readable)
 }
 
 /// A design as an author might write it. It keeps half of the sides, keeps each tint apart from
@@ -158,15 +170,11 @@ pub fn design(random: &mut Random, pairs: &[Pair]) -> Design {
 }
 
 /// A design that allows a known repair, with limits that only just allow it.
-pub fn design_around(
-    random: &mut Random,
-    known: &[Color],
-    given: &[Color],
-    pairs: &[Pair],
-) -> Design {
+pub fn design_around(random: &mut Random, theme: &Theme, known: &[Color]) -> Design {
+    let Theme { palette: given, pairs, weights, .. } = theme;
     let mut design = design(random, pairs);
-    design.spacings.retain(|spacing| keeps(known, given, spacing, &WCAG_WEIGHTS));
-    design.kept_sides.retain(|&at| keeps(known, given, &sides(&pairs[at]), &WCAG_WEIGHTS));
+    design.spacings.retain(|spacing| keeps(known, given, spacing, weights));
+    design.kept_sides.retain(|&at| keeps(known, given, &sides(&pairs[at]), weights));
     for _ in 0..random.below(given.len() / 2) {
         let color = random.below(given.len());
         design
@@ -178,21 +186,18 @@ pub fn design_around(
 
 /// A page, tints that are nested on it, and text on the top level. Each level has a spacing from
 /// the one beneath it.
-pub fn stack(palette: Vec<Color>, min_ratio: f64) -> (Vec<Color>, Vec<Pair>, Design) {
+pub fn stack(palette: Vec<Color>, min_ratio: f64) -> Theme {
     let text = palette.len() - 1;
     let level = |top: usize| (0..=top).rev().collect();
     let spacings =
         (1..text).map(|top| Spacing { first: level(top), second: level(top - 1), min_ratio });
     let design = Design { spacings: spacings.collect(), ..Design::with_defaults() };
-    (palette, vec![Pair { text, backgrounds: level(text - 1), min_ratio: 4.5 }], design)
-}
-
-pub fn gray(value: u8, alpha: u8) -> Color {
-    Color { red: value, green: value, blue: value, alpha, is_locked: false }
+    let pair = Pair { text, backgrounds: level(text - 1), min_ratio: 4.5 };
+    Theme { design, ..Theme::new(palette, vec![pair]) }
 }
 
 /// White tints and text on a dark page, or black ones on a light page.
-pub fn gray_stack(random: &mut Random, tints: usize) -> (Vec<Color>, Vec<Pair>, Design) {
+pub fn gray_stack(random: &mut Random, tints: usize) -> Theme {
     let ink = [255, 255, 0][random.below(3)];
     let mut palette = vec![gray(random.below(50) as u8 ^ !ink, 255)];
     palette.extend(vec![gray(ink, 8 + random.below(18) as u8); tints]);
@@ -201,16 +206,18 @@ pub fn gray_stack(random: &mut Random, tints: usize) -> (Vec<Color>, Vec<Pair>, 
 }
 
 /// Colors that meet at random, with none of a real theme's order.
-pub fn tangle(
-    random: &mut Random,
-    size: usize,
-    pair_count: usize,
-    min_ratio: f64,
-) -> (Vec<Color>, Vec<Pair>) {
+pub fn tangle(random: &mut Random, size: usize, pair_count: usize, min_ratio: f64) -> Theme {
     let palette = (0..size).map(|_| random.color(0, 255)).collect();
     let pairs = (0..pair_count).map(|_| {
         let text = random.below(size);
         Pair { text, backgrounds: vec![(text + 1 + random.below(size - 1)) % size], min_ratio }
     });
-    (palette, pairs.collect())
+    Theme::new(palette, pairs.collect())
+}
+
+/// Grays that all meet each other. If they can't all be this far apart, only trying them in every
+/// order would show it.
+pub fn hostile_theme(size: usize, min_ratio: f64) -> Theme {
+    let pairs = (0..size).flat_map(|text| (0..text).map(move |other| on(text, other, min_ratio)));
+    Theme::new(vec![gray(128, 255); size], pairs.collect())
 }

@@ -2,3 +2,4 @@
 pub mod checker;
 pub mod formulas;
 pub mod generators;
+pub mod theme;
