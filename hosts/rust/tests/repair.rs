@@ -1,9 +1,9 @@
-//! Calls `repair` in the built library.
+//! Calls the built library with no design and no headroom.
 pub mod common;
 
-use common::theme::{Call::Repair, Theme};
+use common::theme::{Call::*, Theme};
 use common::{formulas::distance, generators::*};
-use stet_nudge::{repair, stet, Color, Pair, Reason, Refusal, Weights};
+use stet_nudge::{repair, repair_with_design, stet, Color, Pair, Reason, Refusal, Weights};
 use stet_nudge::{DEFAULT_MAX_STEPS, WCAG_WEIGHTS};
 
 #[test]
@@ -96,4 +96,24 @@ fn a_hostile_theme_is_given_up_on() {
 fn a_mistake_arrives_as_its_own_case() {
     let result = repair(&mut [], &[on(0, 1, 4.5)], &WCAG_WEIGHTS, DEFAULT_MAX_STEPS);
     assert!(matches!(result, Err(stet::Error::Failed(Refusal::UnknownColor { pair: 0 }))));
+}
+
+#[test]
+fn a_limit_on_steps_above_the_largest_is_an_invalid_argument() {
+    let page = Color { is_locked: true, ..gray(0xff, 255) };
+    let theme = Theme::new(vec![gray(0x99, 255), page], vec![on(0, 1, 4.5)]);
+    let (largest, too_large) = (1 << 56, (1 << 56) + 1);
+    for call in [Repair, RepairWithDesign] {
+        assert_eq!(theme.answer(call, largest).palette, [gray(0x76, 255), page]);
+    }
+
+    let Theme { mut palette, pairs, design, weights, .. } = theme.clone();
+    let plain = repair(&mut palette, &pairs, &weights, too_large);
+    let designed = repair_with_design(&mut palette, &pairs, &design, &weights, too_large, 0.0);
+    let (Err(stet::Error::Call(plain)), Err(stet::Error::Call(designed))) = (plain, designed)
+    else {
+        panic!("a call wasn't rejected")
+    };
+    assert_eq!([plain.kind, designed.kind], [stet::ErrorKind::InvalidArgument; 2]);
+    assert_eq!(palette, theme.palette);
 }

@@ -1,8 +1,12 @@
 //! Runs the sample caller.
-use std::process::Command;
+use std::process::{Command, Output};
+
+fn run(arguments: &[&str]) -> Output {
+    Command::new(env!("CARGO_BIN_EXE_review")).args(arguments).output().unwrap()
+}
 
 fn review(arguments: &[&str]) -> (Option<i32>, String) {
-    let output = Command::new(env!("CARGO_BIN_EXE_review")).args(arguments).output().unwrap();
+    let output = run(arguments);
     (output.status.code(), String::from_utf8(output.stdout).unwrap())
 }
 
@@ -36,4 +40,11 @@ fn with_a_design_the_byline_cannot_close_in_on_a_locked_caption() {
     let caption = "caption on page has 3.71 and needs 4.5: Impossible\n";
     assert_eq!(review(&["caption"]), (Some(1), caption.into()));
     assert_eq!(review(&["--design", "caption"]), (Some(1), format!("{byline}{caption}")));
+}
+
+#[test]
+fn it_says_when_no_color_has_a_name() {
+    let Output { status, stdout, stderr } = run(&["nosuch"]);
+    assert_eq!((status.code(), stdout), (Some(1), vec![]));
+    assert!(String::from_utf8(stderr).unwrap().contains("no color is named nosuch"));
 }
