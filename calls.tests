@@ -5,8 +5,8 @@ import ./color { Color, Weights, wcag_weights }
 import ./design { Design }
 import ./nudge { Refusal, default_max_steps, repair, repair_with_design }
 import ./pair { Pair }
-import ./plan { Reason }
 import ./samples { on, rgb }
+import ./listing { Reason }
 
 fn call(
   edit palette: [Color],

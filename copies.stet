@@ -3,11 +3,12 @@
 
 import ./color { Color, Weights }
 import ./design { Design }
+import ./listing { Unmet }
 import ./pair { Pair }
-import ./plan {
-  Unmet, are_failing, fails_impossible, falls_short, is_listed, passes_unlisted, rescues_unlisted,
+import ./rules {
+  are_failing, fails_impossible, falls_short, is_apart, is_listed, is_sound_design, is_well_formed,
+  keeps_spacings, passes_unlisted, rescues_unlisted,
 }
-import ./rules { is_apart, is_sound_design, is_well_formed, keeps_spacings }
 
 part proofs/copies
 

@@ -3,9 +3,9 @@
 import random
 import ./calls { repaired, unmet }
 import ./nudge { Refusal, repair_with_design }
-import ./plan { Reason }
 import ./puzzles { Puzzle, each_puzzle }
 import ./samples { limit, locked, on, rgb }
+import ./listing { Reason }
 
 test "keeping the side of one copy keeps it for all of them" {
   (given, pairs) = ([rgb(0xffffff), locked(0xff7a00)], [on(0, 1), on(0, 1)])

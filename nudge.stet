@@ -3,14 +3,14 @@
 import ./color { Color, Weights, is_valid_ratio }
 import ./copies { Distinct, copies_are_listed_truly, copies_ask_nothing_more }
 import ./design { Design, DesignMistake, given_keeps_its_design }
+import ./listing { Unmet }
 import ./pair { Headroom, Pair, is_any_opaque }
-import ./plan {
-  Unmet, are_failing, fails_impossible, falls_short, passes_unlisted, plan, rescues_unlisted,
-}
+import ./plan { plan }
 import ./rules {
-  are_shades_of, are_shares_of_one, contrast_of, could_affect, has_headroom, has_known_colors,
-  has_opaque_background, has_usable_ratio, is_apart, is_readable, is_sound_design,
-  is_usable_headroom, is_well_formed, keeps_design, leaves_unlinked_colors,
+  are_failing, are_shades_of, are_shares_of_one, contrast_of, could_affect, fails_impossible,
+  falls_short, has_headroom, has_known_colors, has_opaque_background, has_usable_ratio, is_apart,
+  is_readable, is_sound_design, is_usable_headroom, is_well_formed, keeps_design,
+  leaves_unlinked_colors, passes_unlisted, rescues_unlisted,
 }
 
 // Why a palette was left as it was. Pairs and colors are named by their positions, from 0.

@@ -3,6 +3,7 @@
 import ./board { Board }
 import ./color { Color, Weights }
 import ./design { Design }
+import ./listing { Reason, Unmet }
 import ./pair { Headroom, Pair, Side }
 import ./problem {
   Problem, are_shades_for, failing_colors_may_move, gaps_pass_as_given,
@@ -12,102 +13,16 @@ import ./problem {
 import ./refine { refine }
 import ./restack { restack }
 import ./rules {
-  contrast_of, has_headroom, is_readable, is_sound_design, is_well_formed, keeps_spacings,
-  leaves_unlinked_colors,
+  are_failing, fails_impossible, falls_short, has_headroom, is_listed, is_readable, is_sound_design,
+  is_well_formed, keeps_spacings, leaves_unlinked_colors, passes_unlisted, rescues_unlisted,
 }
 import ./search { Outcome, brief_steps, differs_only_in, search }
 import ./spacing { Gap }
 
 part proofs/plan
 
-// A pair that fails in the given palette, and that couldn't be repaired.
-pub data Unmet {
-  // Its position among the pairs.
-  pair: Size,
-  // The contrast that it has in the given palette.
-  contrast: F64,
-  reason: Reason,
-}
-
-pub type Reason =
-  // No shades pass this pair along with those that aren't listed, even with no headroom.
-  | impossible
-  // The search stopped before it knew. A larger `max_steps` may find a repair.
-  | out_of_steps
-  // Some shades pass this pair along with those that aren't listed, but none have the headroom too.
-  // Only a call with a headroom gives this reason.
-  | no_headroom
-
 // Either the shade to use for each color, or the pairs that stand in the way.
 pub type Plan = use_shades(List<Color>) | unmet(List<Unmet>)
-
-// Some pairs are listed, each once and in order, and each with the contrast by which it fails.
-pub spec fn are_failing(unmet: [Unmet], palette: [Color], pairs: [Pair], weights: Weights) -> Bool {
-  unmet.size > 0
-    and (every at in 1..unmet.size { unmet[at - 1].pair < unmet[at].pair })
-    and every each in unmet {
-      each.pair < pairs.size
-        and not is_readable(pairs[each.pair], palette, weights)
-        and identical(each.contrast, contrast_of(pairs[each.pair], palette, weights))
-    }
-}
-
-pub spec fn is_listed(pair: Int, unmet: [Unmet]) -> Bool {
-  any each in unmet { each.pair == pair }
-}
-
-pub spec fn passes_unlisted(
-  palette: [Color],
-  unmet: [Unmet],
-  pairs: [Pair],
-  weights: Weights,
-) -> Bool {
-  every at, pair in pairs { is_listed(at, unmet) or is_readable(pair, palette, weights) }
-}
-
-// A palette fails each pair that's listed as impossible.
-pub spec fn fails_impossible(
-  palette: [Color],
-  unmet: [Unmet],
-  pairs: [Pair],
-  weights: Weights,
-) -> Bool {
-  every each in unmet {
-    if each.reason == :impossible {
-      each.pair < pairs.size and not is_readable(pairs[each.pair], palette, weights)
-    }
-  }
-}
-
-pub spec fn rescues_unlisted(
-  palette: [Color],
-  given: [Color],
-  unmet: [Unmet],
-  pairs: [Pair],
-  weights: Weights,
-  headroom: F64,
-) -> Bool {
-  every at, pair in pairs {
-    is_listed(at, unmet) or has_headroom(pair, palette, given, weights, headroom)
-  }
-}
-
-// A palette falls short on each listed pair that the search decided.
-pub spec fn falls_short(
-  palette: [Color],
-  given: [Color],
-  unmet: [Unmet],
-  pairs: [Pair],
-  weights: Weights,
-  headroom: F64,
-) -> Bool {
-  every each in unmet {
-    if each.reason != :out_of_steps {
-      each.pair < pairs.size
-        and not has_headroom(pairs[each.pair], palette, given, weights, headroom)
-    }
-  }
-}
 
 spec fn is_rising(positions: [Size]) -> Bool {
   every later in 0..positions.size {
@@ -328,6 +243,7 @@ fn blame_headroom(edit board: Board, edit unmet: [Unmet], max_steps: Size) {
   claim never panics
   claim lists_the_same(unmet, old unmet)
   claim every pair: Int { is_listed(pair, unmet) == is_listed(pair, old unmet) }
+
   claim every each in unmet { is_true_of(each, unmet, board.problem) }
 
   listed = Set.of(unmet.map(each => each.pair))

@@ -3,6 +3,7 @@
 
 import ./color { Color, Pixel, Weights }
 import ./design { Design }
+import ./listing { Unmet }
 import ./pair { Pair }
 import ./spacing { Spacing }
 
@@ -348,6 +349,74 @@ pub spec fn leaves_unlinked_colors(
   every group: List<Size> {
     if is_apart(group, given, pairs, design, weights) {
       every color in group { palette.get(color) == given.get(color) }
+    }
+  }
+}
+
+// Some pairs are listed, each once and in order, and each with the contrast by which it fails.
+pub spec fn are_failing(unmet: [Unmet], palette: [Color], pairs: [Pair], weights: Weights) -> Bool {
+  unmet.size > 0
+    and (every at in 1..unmet.size { unmet[at - 1].pair < unmet[at].pair })
+    and every each in unmet {
+      each.pair < pairs.size
+        and not is_readable(pairs[each.pair], palette, weights)
+        and identical(each.contrast, contrast_of(pairs[each.pair], palette, weights))
+    }
+}
+
+pub spec fn is_listed(pair: Int, unmet: [Unmet]) -> Bool {
+  any each in unmet { each.pair == pair }
+}
+
+pub spec fn passes_unlisted(
+  palette: [Color],
+  unmet: [Unmet],
+  pairs: [Pair],
+  weights: Weights,
+) -> Bool {
+  every at, pair in pairs { is_listed(at, unmet) or is_readable(pair, palette, weights) }
+}
+
+// A palette fails each pair that's listed as impossible.
+pub spec fn fails_impossible(
+  palette: [Color],
+  unmet: [Unmet],
+  pairs: [Pair],
+  weights: Weights,
+) -> Bool {
+  every each in unmet {
+    if each.reason == :impossible {
+      each.pair < pairs.size and not is_readable(pairs[each.pair], palette, weights)
+    }
+  }
+}
+
+pub spec fn rescues_unlisted(
+  palette: [Color],
+  given: [Color],
+  unmet: [Unmet],
+  pairs: [Pair],
+  weights: Weights,
+  headroom: F64,
+) -> Bool {
+  every at, pair in pairs {
+    is_listed(at, unmet) or has_headroom(pair, palette, given, weights, headroom)
+  }
+}
+
+// A palette falls short on each listed pair that the search decided.
+pub spec fn falls_short(
+  palette: [Color],
+  given: [Color],
+  unmet: [Unmet],
+  pairs: [Pair],
+  weights: Weights,
+  headroom: F64,
+) -> Bool {
+  every each in unmet {
+    if each.reason != :out_of_steps {
+      each.pair < pairs.size
+        and not has_headroom(pairs[each.pair], palette, given, weights, headroom)
     }
   }
 }

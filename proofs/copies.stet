@@ -2,6 +2,8 @@
 
 part of copies
 
+import ../listing
+
 pub spec fn Distinct.stands_for(self, sent: [Pair]) -> Bool {
   @positions.size == sent.size
     and every at, pair in sent { identical(@pairs[@positions[at]], pair) }

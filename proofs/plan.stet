@@ -2,6 +2,8 @@
 
 part of plan
 
+import ../listing
+
 // These pairs have been enforced, but for some that are left in order, and the board passes them.
 spec fn enforces_all_but(left: [Size], pairs: [Size], board: Board, earlier: Board) -> Bool {
   board.is_repaired()
