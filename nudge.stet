@@ -7,10 +7,10 @@ import ./listing { Unmet }
 import ./pair { Headroom, Pair, is_any_opaque }
 import ./plan { plan }
 import ./rules {
-  are_failing, are_shades_of, are_shares_of_one, contrast_of, could_affect, fails_impossible,
-  falls_short, has_headroom, has_known_colors, has_opaque_background, has_usable_ratio, is_apart,
-  is_readable, is_sound_design, is_usable_headroom, is_well_formed, keeps_design,
-  leaves_unlinked_colors, passes_unlisted, rescues_unlisted,
+  Request, are_failing, are_shades_of, are_shares_of_one, contrast_of, could_affect,
+  fails_impossible, has_headroom, has_known_colors, has_opaque_background, has_usable_ratio,
+  is_apart, is_readable, is_sound_design, is_usable_headroom, is_well_formed, keeps_design,
+  leaves_unlinked_colors, passes_unlisted,
 }
 
 // Why a palette was left as it was. Pairs and colors are named by their positions, from 0.
@@ -143,6 +143,7 @@ export fn repair_with_design(
   spec has_sound_pairs = is_well_formed(given, pairs, weights)
   spec has_sound_design = has_sound_pairs and is_sound_design(design, given, pairs)
   spec is_sound = has_sound_design and is_usable_headroom(headroom)
+  spec request = Request { given, pairs, design, weights, headroom }
 
   // Success means that every pair passes and the whole design is kept, and that the result names
   // just the colors that changed.
@@ -160,7 +161,9 @@ export fn repair_with_design(
     every pair in pairs { has_headroom(pair, palette, given, weights, headroom) }
   }
 
-  // It wears no pair down: one that loses any contrast still has the headroom.
+  // It wears no pair down: one that loses any contrast still has the headroom. This follows from
+  // the claim above, but names the harm without `has_headroom`, so that a slip in that rule would
+  // show.
   claim if succeeds {
     every pair in pairs {
       has = contrast_of(pair, palette, weights)
@@ -188,49 +191,23 @@ export fn repair_with_design(
   claim if fails { is_sound == fails Refusal.unsatisfied(_) }
   claim if fails Refusal.unsatisfied(unmet) { are_failing(unmet, given, pairs, weights) }
 
-  // Within the design, the pairs that aren't listed can all pass together, with the headroom. Even
-  // without it, they can't pass along with one that's called impossible.
+  // Within the design, the pairs that aren't listed can all pass together, with the headroom.
   claim if fails Refusal.unsatisfied(unmet) {
-    any other: List<Color> {
-      are_shades_of(other, given)
-        and keeps_design(other, given, pairs, design, weights)
-        and passes_unlisted(other, unmet, pairs, weights)
-        and rescues_unlisted(other, given, unmet, pairs, weights, headroom)
-    }
+    request.can_rescue_unlisted(unmet, other => request.allows(other))
   }
 
+  // Even without it, they can't pass along with one that's called impossible.
   claim if fails Refusal.unsatisfied(unmet) {
-    every other: List<Color> {
-      if are_shades_of(other, given)
-          and keeps_design(other, given, pairs, design, weights)
-          and passes_unlisted(other, unmet, pairs, weights) {
-        fails_impossible(other, unmet, pairs, weights)
-      }
-    }
+    request.cannot_pass_impossible(unmet, other => request.allows(other))
   }
 
   // A pair that's said to lack headroom can't have it along with them, but could pass without it.
   claim if fails Refusal.unsatisfied(unmet) {
-    every other: List<Color> {
-      if are_shades_of(other, given)
-          and keeps_design(other, given, pairs, design, weights)
-          and rescues_unlisted(other, given, unmet, pairs, weights, headroom) {
-        falls_short(other, given, unmet, pairs, weights, headroom)
-      }
-    }
+    request.cannot_rescue_decided(unmet, other => request.allows(other))
   }
 
   claim if fails Refusal.unsatisfied(unmet) {
-    every each in unmet {
-      if each.reason == :no_headroom {
-        headroom > 0.0 and any other: List<Color> {
-          are_shades_of(other, given)
-            and keeps_design(other, given, pairs, design, weights)
-            and passes_unlisted(other, unmet, pairs, weights)
-            and is_readable(pairs[each.pair], other, weights)
-        }
-      }
-    }
+    request.can_pass_without_headroom(unmet, other => request.allows(other))
   }
 
   // Any other refusal names the first mistake. The design's come next to last, and the headroom
@@ -336,6 +313,8 @@ fn find_repair(
   max_steps: Size,
   headroom: Headroom,
 ) -> List<Color> fails Refusal {
+  spec request = Request { given: palette, pairs, design, weights, headroom }
+
   proved require is_well_formed(palette, pairs, weights), is_sound_design(design, palette, pairs)
   claim never panics
   claim if succeeds {
@@ -349,48 +328,7 @@ fn find_repair(
   }
 
   claim if fails {
-    fails :unsatisfied(unmet) and are_failing(unmet, palette, pairs, weights)
-  }
-
-  claim if fails :unsatisfied(unmet) {
-    any other: List<Color> {
-      are_shades_of(other, palette)
-        and keeps_design(other, palette, pairs, design, weights)
-        and rescues_unlisted(other, palette, unmet, pairs, weights, headroom)
-    }
-  }
-
-  claim if fails :unsatisfied(unmet) {
-    every other: List<Color> {
-      if are_shades_of(other, palette)
-          and keeps_design(other, palette, pairs, design, weights)
-          and passes_unlisted(other, unmet, pairs, weights) {
-        fails_impossible(other, unmet, pairs, weights)
-      }
-    }
-  }
-
-  claim if fails :unsatisfied(unmet) {
-    every other: List<Color> {
-      if are_shades_of(other, palette)
-          and keeps_design(other, palette, pairs, design, weights)
-          and rescues_unlisted(other, palette, unmet, pairs, weights, headroom) {
-        falls_short(other, palette, unmet, pairs, weights, headroom)
-      }
-    }
-  }
-
-  claim if fails :unsatisfied(unmet) {
-    every each in unmet {
-      if each.reason == :no_headroom {
-        headroom > 0.0 and any other: List<Color> {
-          are_shades_of(other, palette)
-            and keeps_design(other, palette, pairs, design, weights)
-            and passes_unlisted(other, unmet, pairs, weights)
-            and is_readable(pairs[each.pair], other, weights)
-        }
-      }
-    }
+    fails :unsatisfied(unmet) and request.is_truly_refused(unmet, other => request.allows(other))
   }
 
   shades = design.allowed_shades(palette)

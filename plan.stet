@@ -13,7 +13,7 @@ import ./problem {
 import ./refine { refine }
 import ./restack { restack }
 import ./rules {
-  are_failing, fails_impossible, falls_short, has_headroom, is_listed, is_readable, is_sound_design,
+  Request, are_failing, fails_impossible, has_headroom, is_listed, is_readable, is_sound_design,
   is_well_formed, keeps_spacings, leaves_unlinked_colors, passes_unlisted, rescues_unlisted,
 }
 import ./search { Outcome, brief_steps, differs_only_in, search }
@@ -39,10 +39,11 @@ pub fn plan(
   max_steps: Size,
   headroom: Headroom,
 ) -> Plan {
+  spec request = Request { given: palette, pairs, design, weights, headroom }
+
   proved require is_well_formed(palette, pairs, weights), is_sound_design(design, palette, pairs)
   proved require are_shades_for(shades, palette), design.locks(shades, palette)
   claim never panics
-  claim if result is :unmet(unmet) { are_failing(unmet, palette, pairs, weights) }
   claim if result is :use_shades(repaired) {
     is_made_of(repaired, shades)
       and every pair in pairs { has_headroom(pair, repaired, palette, weights, headroom) }
@@ -54,44 +55,9 @@ pub fn plan(
   }
 
   claim if result is :unmet(unmet) {
-    any other: List<Color> {
-      is_made_of(other, shades)
-        and keeps_spacings(other, palette, pairs, design, weights)
-        and rescues_unlisted(other, palette, unmet, pairs, weights, headroom)
-    }
-  }
-
-  claim if result is :unmet(unmet) {
-    every other: List<Color> {
-      if is_made_of(other, shades)
-          and keeps_spacings(other, palette, pairs, design, weights)
-          and passes_unlisted(other, unmet, pairs, weights) {
-        fails_impossible(other, unmet, pairs, weights)
-      }
-    }
-  }
-
-  claim if result is :unmet(unmet) {
-    every other: List<Color> {
-      if is_made_of(other, shades)
-          and keeps_spacings(other, palette, pairs, design, weights)
-          and rescues_unlisted(other, palette, unmet, pairs, weights, headroom) {
-        falls_short(other, palette, unmet, pairs, weights, headroom)
-      }
-    }
-  }
-
-  claim if result is :unmet(unmet) {
-    every each in unmet {
-      if each.reason == :no_headroom {
-        headroom > 0.0 and any other: List<Color> {
-          is_made_of(other, shades)
-            and keeps_spacings(other, palette, pairs, design, weights)
-            and passes_unlisted(other, unmet, pairs, weights)
-            and is_readable(pairs[each.pair], other, weights)
-        }
-      }
-    }
+    request.is_truly_refused(unmet, other => {
+      is_made_of(other, shades) and keeps_spacings(other, palette, pairs, design, weights)
+    })
   }
 
   gaps = design.gaps(palette, pairs, weights)

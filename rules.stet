@@ -420,3 +420,89 @@ pub spec fn falls_short(
     }
   }
 }
+
+// What a caller asked for. Its methods are the promises that a refusal makes about other palettes.
+//
+// Each counts only the palettes for which `is_allowed` holds. For a caller, those are the ones that
+// the request `allows`. The planner makes the same promises of whichever shades it's given.
+pub spec data Request {
+  given: [Color],
+  pairs: [Pair],
+  design: Design,
+  weights: Weights,
+  headroom: F64,
+}
+
+pub spec fn Request.allows(self, palette: [Color]) -> Bool {
+  are_shades_of(palette, @given) and keeps_design(palette, @given, @pairs, @design, @weights)
+}
+
+// All of the promises at once.
+pub spec fn Request.is_truly_refused(
+  self,
+  unmet: [Unmet],
+  is_allowed: fn([Color]) -> Bool,
+) -> Bool {
+  are_failing(unmet, @given, @pairs, @weights)
+    and @can_rescue_unlisted(unmet, is_allowed)
+    and @cannot_pass_impossible(unmet, is_allowed)
+    and @cannot_rescue_decided(unmet, is_allowed)
+    and @can_pass_without_headroom(unmet, is_allowed)
+}
+
+// Some palette passes all of the pairs that aren't listed, with the headroom.
+pub spec fn Request.can_rescue_unlisted(
+  self,
+  unmet: [Unmet],
+  is_allowed: fn([Color]) -> Bool,
+) -> Bool {
+  any other: List<Color> {
+    is_allowed(other)
+      and passes_unlisted(other, unmet, @pairs, @weights)
+      and rescues_unlisted(other, @given, unmet, @pairs, @weights, @headroom)
+  }
+}
+
+// No palette passes those along with a pair that's listed as impossible, even with no headroom.
+pub spec fn Request.cannot_pass_impossible(
+  self,
+  unmet: [Unmet],
+  is_allowed: fn([Color]) -> Bool,
+) -> Bool {
+  every other: List<Color> {
+    if is_allowed(other) and passes_unlisted(other, unmet, @pairs, @weights) {
+      fails_impossible(other, unmet, @pairs, @weights)
+    }
+  }
+}
+
+// No palette gives the headroom to those and to a listed pair that the search decided.
+pub spec fn Request.cannot_rescue_decided(
+  self,
+  unmet: [Unmet],
+  is_allowed: fn([Color]) -> Bool,
+) -> Bool {
+  every other: List<Color> {
+    if is_allowed(other) and rescues_unlisted(other, @given, unmet, @pairs, @weights, @headroom) {
+      falls_short(other, @given, unmet, @pairs, @weights, @headroom)
+    }
+  }
+}
+
+// A pair is only said to lack headroom if there is one, and some palette passes it along with
+// those.
+pub spec fn Request.can_pass_without_headroom(
+  self,
+  unmet: [Unmet],
+  is_allowed: fn([Color]) -> Bool,
+) -> Bool {
+  every each in unmet {
+    if each.reason == :no_headroom {
+      @headroom > 0.0 and each.pair < @pairs.size and any other: List<Color> {
+        is_allowed(other)
+          and passes_unlisted(other, unmet, @pairs, @weights)
+          and is_readable(@pairs[each.pair], other, @weights)
+      }
+    }
+  }
+}
