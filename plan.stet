@@ -1,6 +1,7 @@
 // Decides which searches to run, and shares the caller's steps among them.
 
 import ./board { Board }
+import ./budget { brief_length, halfway_to, share_of }
 import ./color { Color, Weights }
 import ./design { Design }
 import ./listing { Reason, Unmet }
@@ -16,7 +17,7 @@ import ./rules {
   Request, are_failing, fails_impossible, has_headroom, is_listed, is_readable, is_sound_design,
   is_well_formed, keeps_spacings, leaves_unlinked_colors, passes_unlisted, rescues_unlisted,
 }
-import ./search { Outcome, brief_steps, differs_only_in, search }
+import ./search { Outcome, differs_only_in, search }
 import ./spacing { Gap }
 
 part proofs/plan
@@ -36,7 +37,7 @@ pub fn plan(
   pairs: [Pair],
   design: Design,
   weights: Weights,
-  max_steps: Size,
+  last_step: Size,
   headroom: Headroom,
 ) -> Plan {
   spec request = Request { given: palette, pairs, design, weights, headroom }
@@ -82,11 +83,11 @@ pub fn plan(
     board.enforce(gap)
   }
 
-  left = satisfy_all(edit board, failing, max_steps)
+  left = satisfy_all(edit board, failing, last_step)
   if not left.is_empty() {
     // Taking the pairs one at a time shows which are at fault. The easy ones go first, so that they
     // aren't listed just because the hard ones used up the steps.
-    hard = satisfy_easy(edit board, left, max_steps)
+    hard = satisfy_easy(edit board, left, last_step)
 
     var unmet = List<Unmet>()
     for at, pair in hard {
@@ -108,7 +109,7 @@ pub fn plan(
         }
       }
 
-      reason: Reason = match satisfy(edit board, [pair], max_steps) {
+      reason: Reason = match satisfy(edit board, [pair], last_step) {
         :found => continue
         :impossible => :impossible
         :out_of_steps => :out_of_steps
@@ -124,14 +125,14 @@ pub fn plan(
       proof judges_as_the_caller_does(problem, pairs, design, gaps, palette)
       proof judges_as_the_caller_does(problem, pairs, design, gaps, board.nearest)
       var plain = board.carried_to(problem)
-      blame_headroom(edit plain, edit unmet, max_steps)
+      blame_headroom(edit plain, edit unmet, last_step)
       proof blame_is_true(plain.problem, unmet, pairs, design, gaps)
     }
 
     if not unmet.is_empty() { return :unmet(unmet) }
   }
 
-  refine(edit board, max_steps)
+  refine(edit board, last_step)
   proof judges_as_the_caller_does(board.problem, pairs, design, gaps, board.nearest)
   proof links_as_the_caller_does(board.problem, pairs, design, gaps, board.nearest)
   :use_shades(board.nearest)
@@ -141,12 +142,19 @@ pub fn plan(
 const first_round = 4_000_000
 const first_round_per_constraint = 400
 
+// Each round is this many times as long as the one before.
+const round_growth = 4
+
+// A round is only run if the steps that are left would pay for more than this many like it. The
+// short rounds then take under a sixth of the steps in all, and leave the rest for the last.
+const rounds_to_spare = 8
+
 // Tries to enforce all of these pairs, and returns those that are left.
 //
 // A search that's going nowhere uses whatever steps it's given. So every way to a repair is tried
 // in a short round, and then in ever longer ones, and the caller's limit only sets the last. That
 // one gets most of the steps.
-fn satisfy_all(edit board: Board, pairs: [Size], max_steps: Size) -> List<Size> {
+fn satisfy_all(edit board: Board, pairs: [Size], last_step: Size) -> List<Size> {
   proved require is_rising(pairs)
   proved require board.is_repaired(), every pair in pairs { pair < board.problem.constraints.size }
   proved require every pair in pairs { not board.problem.passes(pair, board.problem.given) }
@@ -154,42 +162,42 @@ fn satisfy_all(edit board: Board, pairs: [Size], max_steps: Size) -> List<Size> 
   claim terminates
   claim enforces_all_but(result, pairs, board, old board)
 
-  var left = copy pairs
-  var round =
-    first_round + first_round_per_constraint * min(board.problem.constraints.size, max_steps / 400)
-  while round < (max_steps - board.steps) / 8 {
-    decreases max_steps - round
+  // Counting more constraints than the steps could pay for would only risk an overflow.
+  constraints = min(board.problem.constraints.size, last_step / first_round_per_constraint)
+  var left = copy pairs, round = first_round + first_round_per_constraint * constraints
+  while round < (last_step - board.steps) / rounds_to_spare {
+    decreases last_step - round
     invariant enforces_all_but(left, pairs, board, old board) and round > 0
 
-    last_step = board.steps + round
-    match satisfy(edit board, left, last_step) {
+    end_of_round = board.steps + round
+    match satisfy(edit board, left, end_of_round) {
       :found => return []
       :impossible => return left
       :out_of_steps => {}
     }
 
-    left = satisfy_in_turn(edit board, left, last_step)
+    left = satisfy_in_turn(edit board, left, end_of_round)
     if left.is_empty() { return [] }
 
-    round *= 4
+    round *= round_growth
   }
 
-  if satisfy(edit board, left, max_steps) == :found { [] } else { left }
+  if satisfy(edit board, left, last_step) == :found { [] } else { left }
 }
 
 // Enforces the easy pairs, and then the others as far as the first that it can't. Returns the rest.
-fn satisfy_in_turn(edit board: Board, pairs: [Size], max_steps: Size) -> List<Size> {
+fn satisfy_in_turn(edit board: Board, pairs: [Size], last_step: Size) -> List<Size> {
   proved require is_rising(pairs)
   proved require board.is_repaired(), every pair in pairs { pair < board.problem.constraints.size }
   proved require every pair in pairs { not board.problem.passes(pair, board.problem.given) }
   claim never panics
   claim enforces_all_but(result, pairs, board, old board)
 
-  hard = satisfy_easy(edit board, pairs, max_steps)
+  hard = satisfy_easy(edit board, pairs, last_step)
   for at, pair in hard {
     invariant enforces_all_but(hard[at..], pairs, board, old board)
 
-    if satisfy(edit board, [pair], max_steps) != :found { return hard[at..] }
+    if satisfy(edit board, [pair], last_step) != :found { return hard[at..] }
   }
 
   []
@@ -197,7 +205,7 @@ fn satisfy_in_turn(edit board: Board, pairs: [Size], max_steps: Size) -> List<Si
 
 // A pair isn't impossible if only the headroom is in its way. So each that was found so is tried
 // again, on a board that asks for no headroom, and whose shades pass all that isn't listed.
-fn blame_headroom(edit board: Board, edit unmet: [Unmet], max_steps: Size) {
+fn blame_headroom(edit board: Board, edit unmet: [Unmet], last_step: Size) {
   proved require board.is_at_rest(), board.enforced.is_empty()
   proved require repairs_all_but(unmet, board.problem, board.nearest)
   proved require every each in unmet {
@@ -234,7 +242,7 @@ fn blame_headroom(edit board: Board, edit unmet: [Unmet], max_steps: Size) {
 
     if unmet[at].reason != :impossible { continue }
 
-    unmet[at].reason = match try_out(edit board, unmet[at].pair, max_steps) {
+    unmet[at].reason = match try_out(edit board, unmet[at].pair, last_step) {
       :found => :no_headroom
       :impossible => :impossible
       :out_of_steps => :out_of_steps
@@ -243,7 +251,7 @@ fn blame_headroom(edit board: Board, edit unmet: [Unmet], max_steps: Size) {
 }
 
 // Finds out whether a pair can pass along with those that are enforced, and doesn't enforce it.
-fn try_out(edit board: Board, pair: Size, max_steps: Size) -> Outcome {
+fn try_out(edit board: Board, pair: Size, last_step: Size) -> Outcome {
   proved require board.is_repaired(), pair < board.problem.constraints.size
   proved require not board.problem.passes(pair, board.problem.given)
   claim never panics
@@ -257,15 +265,15 @@ fn try_out(edit board: Board, pair: Size, max_steps: Size) -> Outcome {
     }
   }
 
-  is_easy = satisfy_simply(edit board, pair, max_steps)
-  outcome = if is_easy { Outcome.found } else { satisfy(edit board, [pair], max_steps) }
+  is_easy = satisfy_simply(edit board, pair, last_step)
+  outcome = if is_easy { Outcome.found } else { satisfy(edit board, [pair], last_step) }
   if outcome == :found { board.waive(pair) }
 
   outcome
 }
 
 // Enforces pairs that fail as given, if they can pass along with those that are enforced already.
-fn satisfy(edit board: Board, pairs: [Size], max_steps: Size) -> Outcome {
+fn satisfy(edit board: Board, pairs: [Size], last_step: Size) -> Outcome {
   proved require board.is_repaired(), every pair in pairs { pair < board.problem.constraints.size }
   proved require every pair in pairs { not board.problem.passes(pair, board.problem.given) }
   claim never panics
@@ -282,7 +290,7 @@ fn satisfy(edit board: Board, pairs: [Size], max_steps: Size) -> Outcome {
     return :impossible
   }
 
-  if board.steps >= max_steps { return :out_of_steps }
+  if board.steps >= last_step { return :out_of_steps }
 
   for at, pair in pairs {
     invariant board.enforced == old board.enforced + pairs[..at]
@@ -297,8 +305,8 @@ fn satisfy(edit board: Board, pairs: [Size], max_steps: Size) -> Outcome {
   free = board.linked_colors(pairs.flat_map(pair => board.problem.colors_of[pair]))
   prove every pair in pairs { free.has(board.problem.colors_of[pair][0]) }
   proof linked_colors_are_enough(board, free)
-  outcome = search_each_way(edit board, pairs, free, max_steps)
-  if outcome == :out_of_steps and board.problem.has_gaps() and skim(edit board, free, max_steps) {
+  outcome = search_each_way(edit board, pairs, free, last_step)
+  if outcome == :out_of_steps and board.problem.has_gaps() and skim(edit board, free, last_step) {
     return :found
   }
 
@@ -313,10 +321,14 @@ fn satisfy(edit board: Board, pairs: [Size], max_steps: Size) -> Outcome {
   outcome
 }
 
+// Brief searches are only run if a full one would be as long as this many of them. The three then
+// take under a fifth of the steps that are left.
+const brief_searches_to_spare = 8
+
 // On several tints, ruling out one side of a pair can take all of the steps, though the other side
 // passes at once. So if they're cheap enough, brief searches first try the text as it is, all light
 // and all dark. Nested panels are then restacked, which a longer search is no match for.
-fn search_each_way(edit board: Board, pairs: [Size], free: [Size], max_steps: Size) -> Outcome {
+fn search_each_way(edit board: Board, pairs: [Size], free: [Size], last_step: Size) -> Outcome {
   proved require board.is_at_rest(), board.problem.may_move_all(free)
   proved require every pair in pairs { board.problem.is_movable(pair) }
   proved require every pair in board.enforced {
@@ -335,31 +347,36 @@ fn search_each_way(edit board: Board, pairs: [Size], free: [Size], max_steps: Si
     }
   }
 
-  if board.steps >= max_steps { return :out_of_steps }
+  if board.steps >= last_step { return :out_of_steps }
 
-  allowed = allowance(board, max_steps)
-  brief = brief_steps(board, free, allowed)
+  halfway = halfway_to(board, last_step)
+  brief = brief_length(board, free, halfway)
+  is_cheap = board.steps + brief_searches_to_spare * brief <= halfway
   for lean in Side.all {
-    if 8 * brief > allowed { break }
+    if not is_cheap { break }
 
-    outcome = search(edit board, free, :any_repair, brief, lean)
+    outcome = search(edit board, free, :any_repair, board.steps + brief, lean)
     if outcome != :out_of_steps { return outcome }
-    if board.steps >= max_steps { return :out_of_steps }
+    if board.steps >= last_step { return :out_of_steps }
   }
 
   if pairs.max_by(pair => board.problem.spaced_levels[pair]) is some(pair)
       and board.problem.is_nested(pair) {
-    if restack(edit board, pair, pairs, board.steps + allowance(board, max_steps)) { return :found }
-    if board.steps >= max_steps { return :out_of_steps }
+    if restack(edit board, pair, pairs, halfway_to(board, last_step)) { return :found }
+    if board.steps >= last_step { return :out_of_steps }
   }
 
-  search(edit board, free, :any_repair, allowance(board, max_steps))
+  search(edit board, free, :any_repair, halfway_to(board, last_step))
 }
+
+// Each coarse search gets one part in this many of the steps that are left. All 18 of them then
+// take about a quarter.
+const skim_parts = 64
 
 // A gap's bounds are loose while its surfaces share several open colors, so a search can spend all
 // of its steps on shades that only just fail. Coarser searches get past those. Returns whether one
 // found a repair.
-fn skim(edit board: Board, free: [Size], max_steps: Size) -> Bool {
+fn skim(edit board: Board, free: [Size], last_step: Size) -> Bool {
   proved require board.is_at_rest(), board.problem.may_move_all(free)
   proved require every constraint in board.enforced {
     board.problem.passes(constraint, board.nearest)
@@ -372,10 +389,10 @@ fn skim(edit board: Board, free: [Size], max_steps: Size) -> Bool {
 
   for lean in Side.all {
     for grain in [128, 64, 32, 16, 8, 4] {
-      if board.steps >= max_steps { return false }
+      if board.steps >= last_step { return false }
 
-      steps = allowance(board, max_steps) / 32
-      if search(edit board, free, :any_repair, steps, lean, grain) == :found { return true }
+      end_of_skim = share_of(board, last_step, skim_parts)
+      if search(edit board, free, :any_repair, end_of_skim, lean, grain) == :found { return true }
     }
   }
 
@@ -383,7 +400,7 @@ fn skim(edit board: Board, free: [Size], max_steps: Size) -> Bool {
 }
 
 // Enforces each pair that a shift of one color repairs, and returns the others.
-fn satisfy_easy(edit board: Board, pairs: [Size], max_steps: Size) -> List<Size> {
+fn satisfy_easy(edit board: Board, pairs: [Size], last_step: Size) -> List<Size> {
   proved require is_rising(pairs)
   proved require board.is_repaired(), every pair in pairs { pair < board.problem.constraints.size }
   proved require every pair in pairs { not board.problem.passes(pair, board.problem.given) }
@@ -399,14 +416,14 @@ fn satisfy_easy(edit board: Board, pairs: [Size], max_steps: Size) -> List<Size>
 
     invariant is_rising(hard) and every each in hard { pairs[..at].has(each) }
 
-    if not satisfy_simply(edit board, pair, max_steps) { hard.push(pair) }
+    if not satisfy_simply(edit board, pair, last_step) { hard.push(pair) }
   }
 
   hard
 }
 
 // Enforces a pair if that takes a shift of just one of its colors.
-fn satisfy_simply(edit board: Board, pair: Size, max_steps: Size) -> Bool {
+fn satisfy_simply(edit board: Board, pair: Size, last_step: Size) -> Bool {
   proved require board.is_repaired(), pair < board.problem.constraints.size
   proved require not board.problem.passes(pair, board.problem.given)
   claim never panics
@@ -416,19 +433,12 @@ fn satisfy_simply(edit board: Board, pair: Size, max_steps: Size) -> Bool {
   board.enforce(pair)
   proof failing_colors_may_move(board.problem, pair)
   for color in board.problem.colors_of[pair].sorted_by(each => board.constraints_of[each].size) {
-    if board.steps >= max_steps { break }
-    if search(edit board, [color], :any_repair, allowance(board, max_steps)) == :found {
+    if board.steps >= last_step { break }
+    if search(edit board, [color], :any_repair, halfway_to(board, last_step)) == :found {
       return true
     }
   }
 
   board.waive(pair)
   false
-}
-
-// A search gets half of the steps that are left, so that a hard one doesn't starve the rest.
-fn allowance(board: Board, max_steps: Size) -> Size {
-  proved require board.steps <= max_steps
-
-  (max_steps - board.steps) / 2
 }

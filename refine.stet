@@ -2,11 +2,12 @@
 // and only keeps what's nearer, so the constraints pass wherever it stops.
 
 import ./board { Board }
+import ./budget { brief_length, halfway_to }
 import ./problem { constraints_are_movable, paired_colors_may_move }
 import ./restack { restack }
-import ./search { Goal, brief_steps, constraints_with, search }
+import ./search { Goal, constraints_with, search }
 
-pub fn refine(edit board: Board, max_steps: Size) {
+pub fn refine(edit board: Board, last_step: Size) {
   proved require board.is_repaired()
   claim never panics
   claim board.is_repaired()
@@ -20,25 +21,24 @@ pub fn refine(edit board: Board, max_steps: Size) {
     groups.push(group)
   }
 
-  for group in groups { settle_each(edit board, group, max_steps) }
+  for group in groups { settle_each(edit board, group, last_step) }
 
   // Shifting several colors at once takes longer, and mustn't use up the steps for the last pass.
-  last_step = (min(board.steps, max_steps) + max_steps) / 2
+  end_of_pass = halfway_to(board, last_step)
   for group in groups {
     // This undoes a needless flip of the whole theme, before steps are spent on polishing it.
-    halfway = (min(board.steps, last_step) + last_step) / 2
-    _ = bring_nearer(edit board, group, halfway, :much_nearer_repair)
-    settle_circles(edit board, group, last_step)
-    _ = bring_nearer(edit board, group, last_step)
-    settle_each(edit board, group, max_steps)
+    _ = bring_nearer(edit board, group, halfway_to(board, end_of_pass), :much_nearer_repair)
+    settle_circles(edit board, group, end_of_pass)
+    _ = bring_nearer(edit board, group, end_of_pass)
+    settle_each(edit board, group, last_step)
   }
 
   // This comes last, since the nearer a repair is already, the less a sweep has to try.
   for group in groups {
-    halfway = (min(board.steps, max_steps) + max_steps) / 2
+    halfway = halfway_to(board, last_step)
     if restack_each(edit board, group, halfway) {
       settle_circles(edit board, group, halfway)
-      settle_each(edit board, group, max_steps)
+      settle_each(edit board, group, last_step)
     }
   }
 }
@@ -206,5 +206,5 @@ fn bring_nearer(
   if board.steps >= last_step or not free.any(color => board.has_moved(color)) { return false }
 
   // A longer search would be spent on gains too small to see.
-  search(edit board, free, goal, brief_steps(board, free, last_step - board.steps)) == :found
+  search(edit board, free, goal, board.steps + brief_length(board, free, last_step)) == :found
 }

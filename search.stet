@@ -54,7 +54,7 @@ pub fn search(
   edit board: Board,
   free: [Size],
   goal: Goal,
-  max_steps: Size,
+  last_step: Int,
   lean: Side = :either,
   grain: Size = 0,
 ) -> Outcome {
@@ -64,7 +64,7 @@ pub fn search(
       or board.problem.depends_on_any(constraint, free)
   }
 
-  proved require board.steps + max_steps < most_steps
+  proved require board.steps <= last_step < most_steps
   claim free.is_empty() or board.steps > old board.steps
 
   claim never panics
@@ -83,7 +83,6 @@ pub fn search(
     }
   }
 
-  last_step = board.steps + max_steps
   var best = free.map(color => board.nearest_shade(color)), outcome = Outcome.impossible
   var to_beat = board.distance
   if goal == :much_nearer_repair { to_beat = max(to_beat - board.distance_of(free) / 2, 0) }
@@ -149,23 +148,6 @@ pub fn search(
   board.undo(state.start)
   hold_all(edit board, free, best, proof_only(best_palette))
   outcome
-}
-
-const steps_per_search = 200_000
-const steps_per_constraint = 2000
-
-// Returns how many steps a brief search of these colors gets, up to `most`.
-pub fn brief_steps(board: Board, free: [Size], most: Size) -> Size {
-  proved require every color in free { color < board.spans.size }
-  claim never panics
-  claim result <= most
-
-  var steps = min(steps_per_search, most)
-  for color in free {
-    steps = min(steps + steps_per_constraint * board.constraints_of[color].size, most)
-  }
-
-  steps
 }
 
 fn release_all(edit board: Board, free: [Size]) {

@@ -2,18 +2,18 @@ import ./color { Color, wcag_weights }
 import ./pair { Pair }
 import ./samples { locked, on, rgb, with_board }
 
-fn search_every_color(edit board: Board, max_steps: Size) -> Outcome {
-  search(edit board, List.filled_by(board.spans.size, color => Size(color)), :any_repair, max_steps)
+fn search_every_color(edit board: Board, last_step: Size) -> Outcome {
+  search(edit board, List.filled_by(board.spans.size, color => Size(color)), :any_repair, last_step)
 }
 
 // Searches with every color free, and returns the outcome and the palette that's left.
 fn search_all(
   palette: [Color],
   pairs: [Pair],
-  max_steps: Size = 1_000_000,
+  last_step: Size = 1_000_000,
 ) -> (Outcome, List<Color>) {
   with_board(palette, pairs, (edit board) => {
-    outcome = search_every_color(edit board, max_steps)
+    outcome = search_every_color(edit board, last_step)
     if outcome == :found {
       expect pairs.all(pair => pair.passes(board.nearest, wcag_weights))
     } else {
@@ -68,18 +68,18 @@ test "a conflict is found behind many choices that have nothing to do with it" {
 
 test "running out of steps isn't taken for a conflict" {
   grays = List.filled(4, rgb(0x808080))
-  for max_steps in 0..3000 by 37 {
-    expect search_all(grays, all_pairs(0, 4, 2.7), max_steps).0 != :impossible
+  for last_step in 0..3000 by 37 {
+    expect search_all(grays, all_pairs(0, 4, 2.7), last_step).0 != :impossible
   }
 
   expect search_all(grays, all_pairs(0, 4, 2.7), 10).0 == :out_of_steps
 }
 
 test "a hopeless search uses its steps, and few more" {
-  max_steps: Size = each(1000, 10_000, 100_000)
+  last_step: Size = each(1000, 10_000, 100_000)
   with_board(List.filled(16, rgb(0x808080)), all_pairs(0, 16, 1.25), (edit board) => {
-    expect search_every_color(edit board, max_steps) == :out_of_steps
-    expect max_steps < board.steps < max_steps + 300
+    expect search_every_color(edit board, last_step) == :out_of_steps
+    expect last_step < board.steps < last_step + 300
   })
 }
 
