@@ -2,8 +2,6 @@
 
 part of copies
 
-import ../listing
-
 pub spec fn Distinct.stands_for(self, sent: [Pair]) -> Bool {
   @positions.size == sent.size
     and every at, pair in sent { identical(@pairs[@positions[at]], pair) }

@@ -1,8 +1,39 @@
 // Why what's true of a problem's constraints is true of the pairs and the design.
 
-part of plan
+part of faults
 
-import ../listing
+// The board passes every constraint but these pairs, which are in order and fail as given.
+pub spec fn has_only_left(left: [Size], pairs: [Pair], board: Board) -> Bool {
+  board.is_repaired()
+    and pairs.size <= board.problem.constraints.size
+    and (every each in 0..board.problem.constraints.size {
+      board.enforced.has(each) != left.has(each)
+    })
+    and is_rising(left)
+    and every pair in left {
+      pair < pairs.size
+        and not board.problem.passes(pair, board.problem.given)
+        and not is_readable(pairs[pair], board.problem.given, board.problem.weights)
+    }
+}
+
+// The board passes every constraint that's neither listed nor waiting for its turn, and no shades
+// that do so pass a pair that's listed as impossible.
+spec fn accounts_for(unmet: [Unmet], waiting: [Size], pairs: [Pair], board: Board) -> Bool {
+  board.is_repaired()
+    and (every each in 0..board.problem.constraints.size {
+      board.enforced.has(each) == not (waiting.has(each) or is_listed(each, unmet))
+    })
+    and (unmet.is_empty() or are_failing(unmet, board.problem.given, pairs, board.problem.weights))
+    and (every each in unmet { each.reason != :no_headroom })
+    and every other: List<Color> {
+      if board.problem.is_repair(board.enforced, other) {
+        every each in unmet {
+          each.reason != :impossible or not board.problem.passes(each.pair, other)
+        }
+      }
+    }
+}
 
 proof fn listing_is_true(board: Board, unmet: [Unmet], pairs: [Pair], design: Design, gaps: [Gap]) {
   spec problem = board.problem
