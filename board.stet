@@ -260,12 +260,6 @@ pub fn Board.passes(edit self, constraint: Size) -> Bool {
   @problem.constraints[constraint].passes(@nearest, @problem.weights)
 }
 
-pub fn Board.has_lighter_text(self, pair: Size) -> Bool {
-  proved require pair < @problem.constraints.size
-
-  @problem.constraints[pair].has_lighter_text(@nearest, @problem.weights)
-}
-
 // Lets a color be any of its shades. This and `hold` are for use between searches.
 pub fn Board.release(edit self, color: Size) {
   proved require color < @spans.size

@@ -17,11 +17,6 @@ pub fn Constraint.layers(self) -> List<Size> {
   }
 }
 
-// A pair's backgrounds, nearest first. A gap has none.
-pub fn Constraint.backgrounds(self) -> List<Size> {
-  if self is :pair(pair) { pair.backgrounds } else { [] }
-}
-
 // How many steps it takes to test it on one palette.
 pub fn Constraint.cost(self) -> Size {
   match self {
@@ -68,12 +63,4 @@ pub inline fn Constraint.could_pass(
 
 pub fn Constraint.translucent_text(self, palette: [Color]) -> Size? {
   if self is :pair(pair) and not palette[pair.text].is_opaque() { pair.text } else { none }
-}
-
-pub fn Constraint.has_lighter_text(self, palette: [Color], weights: Weights) -> Bool {
-  proved require @fits(palette.size)
-
-  :pair(pair) = self else return false
-  brightness = pair.brightness(palette, weights)
-  brightness.text > brightness.background
 }

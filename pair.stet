@@ -65,6 +65,13 @@ pub inline fn Pair.brightness(self, palette: [Color], weights: Weights) -> Brigh
   }
 }
 
+pub fn Pair.has_lighter_text(self, palette: [Color], weights: Weights) -> Bool {
+  proved require has_known_colors(self, palette.size)
+
+  Brightness { text, background } = @brightness(palette, weights)
+  text > background
+}
+
 pub fn Pair.contrast(self, palette: [Color], weights: Weights) -> F64 {
   proved require has_known_colors(self, palette.size)
   claim if are_shares_of_one(weights) { identical(result, contrast_of(self, palette, weights)) }

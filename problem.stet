@@ -124,13 +124,6 @@ fn count_spaced_levels(constraints: [Constraint], gaps: [Gap]) -> List<Size> {
   })
 }
 
-// A pair is on so many spaced levels that a search is likely to get lost in them.
-pub fn Problem.is_nested(self, pair: Size) -> Bool {
-  proved require pair < @constraints.size
-
-  @spaced_levels[pair] >= 3
-}
-
 pub fn Problem.has_gaps(self) -> Bool { @constraints.last() is some(:gap(_)) }
 
 pub spec fn Problem.stands_for(

@@ -3,9 +3,9 @@
 
 import ./board { Board }
 import ./budget { brief_length, halfway_to }
-import ./problem { constraints_are_movable, paired_colors_may_move }
-import ./restack { restack }
-import ./search { Goal, constraints_with, search }
+import ./problem { paired_colors_may_move }
+import ./restack { restack_nearer }
+import ./search { Goal, search }
 
 pub fn refine(edit board: Board, last_step: Size) {
   proved require board.is_repaired()
@@ -36,51 +36,11 @@ pub fn refine(edit board: Board, last_step: Size) {
   // This comes last, since the nearer a repair is already, the less a sweep has to try.
   for group in groups {
     halfway = halfway_to(board, last_step)
-    if restack_each(edit board, group, halfway) {
+    if restack_nearer(edit board, group, halfway) {
       settle_circles(edit board, group, halfway)
       settle_each(edit board, group, last_step)
     }
   }
-}
-
-// Nested panels can only get nearer all together. Returns whether any did.
-fn restack_each(edit board: Board, group: [Size], last_step: Size) -> Bool {
-  proved require board.is_repaired(), board.problem.may_move_all(group)
-  claim never panics
-  claim board.is_repaired()
-
-  moved = group.filter(color => board.has_moved(color))
-  proof constraints_are_movable(board.problem, moved)
-  var pairs = List<Size>()
-  for pair in constraints_with(board, moved) {
-    invariant every each in pairs { board.problem.is_movable(each) }
-
-    if is_worth_restacking(board, pair) { pairs.push(pair) }
-  }
-
-  // The deepest go first, and stand in for the levels beneath them.
-  var done = Set<Size>(), has_gained = false
-  for pair in pairs.sorted_by(each => -board.problem.spaced_levels[each]) {
-    stack = board.problem.constraints[pair].backgrounds()
-    if stack.all(layer => done.has(layer)) { continue }
-
-    done.extend(stack)
-    if restack(edit board, pair, [], last_step) { has_gained = true }
-  }
-
-  has_gained
-}
-
-// With only two spaced levels, the searches are good enough unless they've turned the pair over.
-fn is_worth_restacking(board: Board, pair: Size) -> Bool {
-  proved require pair < board.problem.constraints.size
-
-  if board.problem.spaced_levels[pair] != 2 { return board.problem.is_nested(pair) }
-
-  constraint = board.problem.constraints[pair]
-  board.has_lighter_text(pair)
-      != constraint.has_lighter_text(board.problem.given, board.problem.weights)
-    and constraint.backgrounds().any(layer => board.has_moved(layer))
 }
 
 // Goes on until no color could be nearer by itself.

@@ -10,7 +10,7 @@ import ./budget { brief_length, halfway_to, share_of }
 import ./color { Color }
 import ./pair { Side }
 import ./problem { Problem, failing_colors_may_move, only_its_colors_matter }
-import ./restack { restack }
+import ./restack { restack_to_repair }
 import ./search { Outcome, differs_only_in, search }
 
 part proofs/rescue
@@ -169,11 +169,8 @@ fn search_each_way(edit board: Board, pairs: [Size], free: [Size], last_step: Si
     if board.steps >= last_step { return :out_of_steps }
   }
 
-  if pairs.max_by(pair => board.problem.spaced_levels[pair]) is some(pair)
-      and board.problem.is_nested(pair) {
-    if restack(edit board, pair, pairs, halfway_to(board, last_step)) { return :found }
-    if board.steps >= last_step { return :out_of_steps }
-  }
+  if restack_to_repair(edit board, pairs, halfway_to(board, last_step)) { return :found }
+  if board.steps >= last_step { return :out_of_steps }
 
   search(edit board, free, :any_repair, halfway_to(board, last_step))
 }

@@ -9,8 +9,9 @@
 
 import ./board { Board }
 import ./color { Pixel }
-import ./pair { flatten }
+import ./pair { Pair, flatten }
 import ./problem { Problem, constraints_are_movable }
+import ./rules { has_known_colors }
 import ./search { constraints_with, differs_only_in, hold_all, other_constraints_still_pass }
 
 part proofs/restack
@@ -23,6 +24,15 @@ const pixel_sums = 3 * 255 + 1
 // What it takes to set up a turn, and how many shades can be blended in a step.
 const steps_per_turn = 1000
 const picks_per_step = 4
+
+// On this many spaced levels, a search is likely to get lost.
+const nested_levels = 3
+
+// What a stack is swept for: to pass the constraints that fail, or to bring a repair nearer.
+type Aim = repair(failing: [Size]) | nearer
+
+// A pair's position among the constraints, and its backgrounds, nearest first.
+data Stack { pair: Size, backgrounds: List<Size> }
 
 type Distance = Int where 0 <= it <= farthest
 
@@ -43,17 +53,15 @@ data Turn {
 // One pass over some colors, which takes them in order.
 data Sweep {
   free: List<Size>,
-  // The backgrounds of a pair, nearest first.
-  stack: [Size],
+  // The stack's backgrounds, nearest first.
+  backgrounds: [Size],
   to_beat: Distance,
   last_step: Size,
 }
 
-// Looks for shades of a pair's backgrounds, and of the colors around them, that pass every enforced
-// constraint. If none is `failing`, they have to be nearer. Returns whether it found any.
-pub fn restack(edit board: Board, pair: Size, failing: [Size], last_step: Size) -> Bool {
-  proved require board.is_at_rest(), board.problem.is_movable(pair)
-  proved require every each in failing { each < board.problem.constraints.size }
+// Restacks the deepest of the pairs that fail, if it's nested. Returns whether they all pass now.
+pub fn restack_to_repair(edit board: Board, failing: [Size], last_step: Size) -> Bool {
+  proved require board.is_at_rest(), every pair in failing { board.problem.is_movable(pair) }
   proved require every each in board.enforced {
     board.problem.passes(each, board.nearest) or failing.has(each)
   }
@@ -62,35 +70,113 @@ pub fn restack(edit board: Board, pair: Size, failing: [Size], last_step: Size) 
   claim board.is_at_rest()
   claim if result { board.is_repaired() } else { board.nearest == old board.nearest }
 
-  stack = board.problem.constraints[pair].backgrounds()
-  board.spend(stack.size)
-  layers = Set.of(stack.reversed()).keys().filter(layer => board.problem.shades[layer].size > 1)
+  aim = Aim.repair(failing)
+  deepest = failing.max_by(pair => board.problem.spaced_levels[pair]) else return false
+  stack = stack_worth_sweeping(board, deepest, aim) else return false
+  restack(edit board, stack, aim, last_step)
+}
+
+// Nested panels can only get nearer all together. Returns whether any in this group did.
+pub fn restack_nearer(edit board: Board, group: [Size], last_step: Size) -> Bool {
+  proved require board.is_repaired(), board.problem.may_move_all(group)
+  claim never panics
+  claim board.is_repaired()
+
+  moved = group.filter(color => board.has_moved(color))
+  proof constraints_are_movable(board.problem, moved)
+  var stacks = List<Stack>()
+  for constraint in constraints_with(board, moved) {
+    invariant every stack in stacks { stack.fits(board.problem) }
+
+    if stack_worth_sweeping(board, constraint, :nearer) is some(stack) { stacks.push(stack) }
+  }
+
+  // The deepest go first, and stand in for the levels beneath them.
+  stacks.sort_by(stack => -board.problem.spaced_levels[stack.pair])
+  var done = Set<Size>(), has_gained = false
+  for stack in stacks {
+    if stack.backgrounds.all(layer => done.has(layer)) { continue }
+
+    done.extend(stack.backgrounds)
+    if restack(edit board, stack, :nearer, last_step) { has_gained = true }
+  }
+
+  has_gained
+}
+
+// Decides whether to restack. Returns none for a gap, and for a pair that's best left to the
+// searches.
+fn stack_worth_sweeping(board: Board, constraint: Size, aim: Aim) -> Stack? {
+  proved require board.problem.is_movable(constraint)
+  claim never panics
+  claim if result is some(stack) { stack.fits(board.problem) }
+
+  :pair(pair) = board.problem.constraints[constraint] else return none
+  levels = board.problem.spaced_levels[constraint]
+
+  // With one level fewer, the searches are good enough unless their repair turned the pair over.
+  is_worth_it = levels >= nested_levels
+    or (levels == nested_levels - 1 and aim is :nearer and is_turned_over(board, pair))
+  if is_worth_it { Stack { pair: constraint, backgrounds: pair.backgrounds } } else { none }
+}
+
+// The text is on the other side now, and that took a shift of its backgrounds.
+fn is_turned_over(board: Board, pair: Pair) -> Bool {
+  proved require has_known_colors(pair, board.spans.size)
+
+  pair.has_lighter_text(board.nearest, board.problem.weights)
+      != pair.has_lighter_text(board.problem.given, board.problem.weights)
+    and pair.backgrounds.any(layer => board.has_moved(layer))
+}
+
+// Looks for shades of a stack, and of the colors around it, that pass every enforced constraint and
+// meet the aim. Returns whether it found any.
+fn restack(edit board: Board, stack: Stack, aim: Aim, last_step: Size) -> Bool {
+  proved require board.is_at_rest(), stack.fits(board.problem), aim.suits(board)
+  claim never panics
+  claim board.is_at_rest()
+  claim if result { board.is_repaired() } else { board.nearest == old board.nearest }
+
+  Stack { pair, backgrounds } = stack
+  board.spend(backgrounds.size)
+  layers =
+    Set.of(backgrounds.reversed()).keys().filter(layer => board.problem.shades[layer].size > 1)
   prove every layer in layers { board.problem.colors_of[pair].has(layer) }
   tints = layers.filter(layer => not board.nearest[layer].is_opaque())
 
   // The more colors make way, the nearer a repair can be, but the likelier they are to clash.
-  var has_found = false, tried = 0
+  var has_gained = false, last_freed = 0
   for hubs in [layers[..], tints[..], []] {
-    invariant board.is_at_rest()
-    invariant if has_found { board.is_repaired() } else { board.nearest == old board.nearest }
+    invariant board.is_at_rest() and (aim is :nearer or not has_gained)
+    invariant if has_gained { board.is_repaired() } else { board.nearest == old board.nearest }
 
     if board.steps >= last_step { break }
 
+    // Fewer hubs free no new colors, so if they free as many, they're the ones that were just
+    // swept.
     free = colors_in_turn(edit board, pair, layers, hubs) else continue
-    if free.size == tried { continue }
+    if free.size == last_freed { continue }
 
-    tried = free.size
-    if not failing.all(each => board.problem.colors_of[each].any(color => free.has(color))) {
-      break
+    last_freed = free.size
+    match aim {
+      :repair(failing) => {
+        // A pair that has no free color would go on failing, in this sweep and the later ones.
+        if not failing.all(each => board.problem.colors_of[each].any(color => free.has(color))) {
+          return false
+        }
+
+        sweep = Sweep { free, backgrounds, to_beat: farthest, last_step }
+        if sweep.run(edit board) { return true }
+      }
+      :nearer => {
+        to_beat = Distance(min(board.distance_of(free), farthest))
+        sweep = Sweep { free, backgrounds, to_beat, last_step }
+        if sweep.run(edit board) { has_gained = true }
+      }
     }
-
-    to_beat = if failing.is_empty() { min(board.distance_of(free), farthest) } else { farthest }
-    sweep = Sweep { free, stack, to_beat: Distance(to_beat), last_step }
-    if sweep.run(edit board) { has_found = true }
-    if has_found and not failing.is_empty() { break }
   }
 
-  has_found
+  has_gained
 }
 
 // Returns the layers, the pair's text, and each color that shares a constraint with one of the
@@ -126,7 +212,7 @@ fn colors_in_turn(edit board: Board, pair: Size, layers: [Size], hubs: [Size]) -
 // Keeps the nearest draft that gets through every turn, or else puts the colors back.
 fn Sweep.run(self, edit board: Board) -> Bool {
   proved require board.is_at_rest(), board.problem.may_move_all(@free)
-  proved require every layer in @stack { layer < board.spans.size }
+  proved require every layer in @backgrounds { layer < board.spans.size }
   proved require every each in board.enforced {
     board.problem.passes(each, board.nearest) or board.problem.depends_on_any(each, @free)
   }
@@ -143,8 +229,8 @@ fn Sweep.run(self, edit board: Board) -> Bool {
     invariant @has_only_held(board, old board) and @are_sound(drafts, board.problem)
 
     board.spend(steps_per_turn)
-    drafts = match @stack.find_last_where(layer => layer == turn.color) {
-      some(place) => @add_layer(edit board, turn, drafts, @stack[place + 1..])
+    drafts = match @backgrounds.find_last_where(layer => layer == turn.color) {
+      some(place) => @add_layer(edit board, turn, drafts, @backgrounds[place + 1..])
       none => @make_way(edit board, turn, drafts, at == turns.size - 1)
     }
   }

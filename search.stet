@@ -10,8 +10,9 @@ import ./board {
 }
 import ./color { Color }
 import ./constraint { holding_has_a_side }
-import ./pair { Side }
+import ./pair { Pair, Side }
 import ./problem { Problem, only_its_colors_matter }
+import ./rules { has_known_colors }
 
 part proofs/search
 
@@ -374,8 +375,8 @@ fn Search.next_fork(edit self, edit board: Board) -> Fork? {
     constraint = @constraints[@decided]
     @decided += 1
     board.spend(1)
-    if board.sides[constraint] == :either and board.problem.constraints[constraint] is :pair(_) {
-      return side_fork(board, constraint, @lean)
+    if board.sides[constraint] == :either and board.problem.constraints[constraint] is :pair(pair) {
+      return side_fork(board, constraint, pair, @lean)
     }
   }
 
@@ -432,20 +433,22 @@ fn Search.reconsider_sides(edit self, edit board: Board, pair: Size, is_stuck: B
 }
 
 // With no lean, dark text stays dark if it can.
-fn side_fork(board: Board, pair: Size, lean: Side) -> Fork {
-  proved require pair < board.problem.constraints.size
+fn side_fork(board: Board, constraint: Size, pair: Pair, lean: Side) -> Fork {
+  proved require constraint < board.problem.constraints.size,
+    has_known_colors(pair, board.spans.size)
   claim result.first is :side(first, _)
-    and first == pair
+    and first == constraint
     and result.second is :side(second, _)
-    and second == pair
+    and second == constraint
   claim every palette: List<Color> {
-    if board.problem.passes(pair, palette) { result.admits(board.problem, palette) }
+    if board.problem.passes(constraint, palette) { result.admits(board.problem, palette) }
   } by {
-    holding_has_a_side(board.problem.constraints[pair], palette, board.problem.weights)
+    holding_has_a_side(board.problem.constraints[constraint], palette, board.problem.weights)
   }
 
-  (lighter, darker) = (Choice.side(pair, :lighter), Choice.side(pair, :darker))
-  if lean == :lighter or (lean == :either and board.has_lighter_text(pair)) {
+  (lighter, darker) = (Choice.side(constraint, :lighter), Choice.side(constraint, :darker))
+  if lean == :lighter
+      or (lean == :either and pair.has_lighter_text(board.nearest, board.problem.weights)) {
     Fork { first: lighter, second: darker }
   } else {
     Fork { first: darker, second: lighter }

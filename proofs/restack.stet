@@ -2,6 +2,23 @@
 
 part of restack
 
+// Every enforced constraint passes, but for those that are to be repaired.
+spec fn Aim.suits(self, board: Board) -> Bool {
+  match self {
+    :repair(failing) => (every each in failing { each < board.problem.constraints.size })
+      and every each in board.enforced {
+        board.problem.passes(each, board.nearest) or failing.has(each)
+      }
+    :nearer => board.is_repaired()
+  }
+}
+
+spec fn Stack.fits(self, problem: Problem) -> Bool {
+  problem.is_movable(@pair) and every layer in @backgrounds {
+    layer < problem.given.size and problem.constraints[@pair].has(layer)
+  }
+}
+
 spec fn Pick.fits(self, problem: Problem) -> Bool {
   @color < problem.shades.size and @shade < problem.shades[@color].size
 }
