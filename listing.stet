@@ -1,8 +1,11 @@
 // What a refusal says of each pair that it lists.
+//
+// The planner is given each different pair once, so inside it `Unmet.pair` is a position in
+// `Distinct.pairs`. `Distinct.list_copies` turns that into the caller's positions.
 
 // A pair that fails in the given palette, and that couldn't be repaired.
 pub data Unmet {
-  // Its position among the pairs.
+  // Its position among the pairs that were passed in.
   pair: Size,
   // The contrast that it has in the given palette.
   contrast: F64,

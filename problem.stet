@@ -20,7 +20,8 @@ pub type Problem {
   pub readonly shades: [List<Color>],
   // Where each color as it was given is among its shades.
   pub readonly homes: List<Size>,
-  // Each pair has the position that the caller gave it, and its goal as its ratio. The gaps follow.
+  // Each different pair once, at its position in `Distinct.pairs` and with its goal as its ratio.
+  // The gaps follow.
   pub readonly constraints: List<Constraint>,
   // For each constraint, the colors in it that can change.
   pub readonly colors_of: List<List<Size>>,
