@@ -1,7 +1,7 @@
 // Shares the caller's steps among the searches.
 //
 // A budget is always a `last_step`: the count in `Board.steps` to stop at. A board counts from 0,
-// so the caller's `max_steps` is the `last_step` of the whole call. Work can run a little past one.
+// so the caller's `max_steps` is the `last_step` of the whole call. Work may run past one.
 
 import ./board { Board }
 

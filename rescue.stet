@@ -140,9 +140,9 @@ const brief_searches_to_spare = 8
 fn search_each_way(edit board: Board, pairs: [Size], free: [Size], last_step: Size) -> Outcome {
   proved require board.is_at_rest(), board.problem.may_move_all(free)
   proved require every pair in pairs { board.problem.is_movable(pair) }
-  proved require every pair in board.enforced {
-    board.problem.passes(pair, board.nearest)
-      or (pairs.has(pair) and board.problem.depends_on_any(pair, free))
+  proved require every constraint in board.enforced {
+    board.problem.passes(constraint, board.nearest)
+      or (pairs.has(constraint) and board.problem.depends_on_any(constraint, free))
   }
 
   claim never panics
@@ -160,13 +160,12 @@ fn search_each_way(edit board: Board, pairs: [Size], free: [Size], last_step: Si
 
   halfway = halfway_to(board, last_step)
   brief = brief_length(board, free, halfway)
-  is_cheap = board.steps + brief_searches_to_spare * brief <= halfway
-  for lean in Side.all {
-    if not is_cheap { break }
-
-    outcome = search(edit board, free, :any_repair, board.steps + brief, lean)
-    if outcome != :out_of_steps { return outcome }
-    if board.steps >= last_step { return :out_of_steps }
+  if board.steps + brief_searches_to_spare * brief <= halfway {
+    for lean in Side.all {
+      outcome = search(edit board, free, :any_repair, board.steps + brief, lean)
+      if outcome != :out_of_steps { return outcome }
+      if board.steps >= last_step { return :out_of_steps }
+    }
   }
 
   if restack_to_repair(edit board, pairs, halfway_to(board, last_step)) { return :found }

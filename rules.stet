@@ -463,7 +463,7 @@ pub spec fn Request.can_rescue_unlisted(
   }
 }
 
-// No palette passes those along with a pair that's listed as impossible, even with no headroom.
+// No palette passes the unlisted pairs and one that's called impossible, even with no headroom.
 pub spec fn Request.cannot_pass_impossible(
   self,
   unmet: [Unmet],
@@ -476,7 +476,7 @@ pub spec fn Request.cannot_pass_impossible(
   }
 }
 
-// No palette gives the headroom to those and to a listed pair that the search decided.
+// No palette gives the headroom to the unlisted pairs and to a listed one that the search decided.
 pub spec fn Request.cannot_rescue_decided(
   self,
   unmet: [Unmet],
@@ -489,8 +489,8 @@ pub spec fn Request.cannot_rescue_decided(
   }
 }
 
-// A pair is only said to lack headroom if there is one, and some palette passes it along with
-// those.
+// A pair is only said to lack headroom if the caller asked for some, and some palette passes it
+// along with the unlisted pairs.
 pub spec fn Request.can_pass_without_headroom(
   self,
   unmet: [Unmet],
