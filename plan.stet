@@ -63,6 +63,12 @@ pub fn plan(
   if not unmet.is_empty() { return :unmet(unmet) }
 
   refine(edit board, last_step)
+
+  // Every constraint is enforced by now, so the gaps hold along with the pairs.
+  prove every each in 0..board.problem.constraints.size {
+    board.problem.passes(each, board.nearest)
+  }
+
   proof judges_as_the_caller_does(board.problem, pairs, design, gaps, board.nearest)
   proof links_as_the_caller_does(board.problem, pairs, design, gaps, board.nearest)
   :use_shades(board.nearest)
