@@ -1,6 +1,7 @@
 #!/bin/sh
-# Builds the library for Rust, and runs the caller's tests. It runs in the package's folder.
+# Builds the library for Rust, and runs the caller's tests, but for the timed ones in steps.sh. It
+# runs in the package's folder.
 set -e
 
-stet build --lib rust nudge.stet -o dist/rust
-cargo test --release --offline --quiet --manifest-path hosts/rust/Cargo.toml
+. hosts/rust/testing.sh
+run_tests $(ls hosts/rust/tests | sed -n '/^steps\.rs$/d; s/\(.*\)\.rs$/--test \1/p')

@@ -70,7 +70,8 @@ pub fn light_theme(random: &mut Random, size: usize, locked_percent: usize) -> T
 }
 
 /// A light or a dark theme in which every pair passes. A sixth of its colors are surfaces, a sixth
-/// are tints, and the rest are text. Some surfaces and text are the other way around, as on a button.
+/// are tints, and the rest are text. Some surfaces and text are the other way around, as on a
+/// button.
 fn readable_theme(random: &mut Random, size: usize) -> Theme {
     let surfaces = size / 6;
     let (paper, ink) = [((225, 255), (0, 110)), ((0, 30), (145, 255))][random.below(2)];
